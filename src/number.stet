@@ -1,0 +1,44 @@
+// Paragraph numbers such as 4.2a.1, and their order.
+
+const digits = ascii_set_where(c => c is '0'..='9')
+
+// The letters of an inserted paragraph. A suffix never ends with `_`, which sorts before `a`, and
+// so there's room for another between any two.
+pub type Suffix = List<u8> where it.all(c => c is 'a'..='z' | '_') and it.last() != '_'
+
+// What stands between two dots, such as the 2a of 4.2a.1.
+pub data Part { whole: Int, suffix: Suffix = [] } where whole >= 0
+
+Part is Ordered
+
+// The order of the parts is the reading order: 4.2, 4.2.1, 4.2a, 4.10.
+pub data Number { parts: List<Part> } where parts.size > 0
+
+Number is Ordered
+
+Part is Shown {
+  fn text(self) -> Text { "{@whole}{@suffix.utf8_lossy()}" }
+}
+
+Number is Shown {
+  fn text(self) -> Text { @parts.map(part => "{part}").join(".") }
+}
+
+// Leading zeros are refused, since strverscmp reads them as a fraction.
+fn parse_part(text: [u8]) -> Part? {
+  letters_at = text.skip(0, digits)
+  if letters_at > 1 and text[0] == '0' { return none }
+  whole = try text[..letters_at].parse_digits(10)
+  Part { whole: try Int.of(whole), suffix: try Suffix.of(copy text[letters_at..]) }
+}
+
+pub fn parse(text: Str) -> Number? {
+  var parts = List<Part>()
+  for piece in text.bytes.split('.') { parts.push(try parse_part(piece)) }
+  if parts.is_empty() { none } else { Number { parts } }
+}
+
+// The parts that this number shares with its parent and its siblings.
+pub fn Number.stem(self) -> [Part] { @parts[..@parts.size - 1] }
+
+pub fn Number.last(self) -> Part { @parts[@parts.size - 1] }
