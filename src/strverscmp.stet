@@ -1,0 +1,19 @@
+// Asks glibc for the order of paragraph numbers. strverscmp.c answers the port.
+import ./number { Number }
+
+pub port Glibc {
+  // The result is negative if `left` sorts first, zero if they're equal, and otherwise positive.
+  strverscmp(left: Str, right: Str) readonly -> Int
+    require not left.has(0), not right.has(0)
+}
+
+pub data Disagreement { earlier: Number, later: Number }
+
+// Fails unless glibc sorts each number after the one before it.
+pub fn confirm_order(numbers: [Number]) {
+  for at in 1..numbers.size {
+    if Glibc.strverscmp("{numbers[at - 1]}", "{numbers[at]}") >= 0 {
+      fail Disagreement { earlier: numbers[at - 1], later: numbers[at] }
+    }
+  }
+}
