@@ -1,0 +1,71 @@
+// Reads the lines of an outline, approved or revised. Indentation gives the nesting.
+import ./number { Number }
+
+const blanks = ascii_set(" \t")
+
+// One paragraph, as it's written.
+pub data Entry {
+  line: Int,
+  parent: Size?,   // the index of the entry that it's indented under
+  label: Number?,  // none for a new paragraph, which is written with +
+  words: Text,
+}
+
+pub data Retirement { line: Int, number: Number }
+
+pub data Draft { entries: List<Entry> = [], retirements: List<Retirement> = [] }
+
+pub data Mistake { line: Int, message: Text }
+
+// An entry that the next line may be indented under.
+data Open { indent: Str, entry: Size }
+
+// A number may be written with a full stop, as in "4. Structure".
+fn read_number(word: Str, line: Int) -> Number {
+  number.parse(word.trim_suffix(".")) else fail Mistake {
+    line,
+    message: "expected a number such as 4.2 or 4.2a, or + for a new paragraph",
+  }
+}
+
+// Closes the entries that a line with this indent isn't under, and returns its parent.
+fn find_parent(edit open: List<Open>, indent: Str, line: Int) -> Size? {
+  is_deeper =
+    open.last() is some(above) and indent.starts_with(above.indent) and indent != above.indent
+  if not is_deeper and not (open.is_empty() and indent.is_empty()) {
+    sibling = open.find_where(each => each.indent == indent)
+      else fail Mistake { line, message: "the indentation matches no paragraph above this one" }
+
+    open.truncate(sibling)
+  }
+
+  open.last()?.entry
+}
+
+pub fn parse(text: Str) -> Draft {
+  var draft = Draft {}, open = List<Open>(), labels = Set<Number>()
+  for index, whole_line in text.lines() {
+    line = index + 1
+    if whole_line.is_blank() { continue }
+
+    content = whole_line.trim()
+    first_word = content[..content.find_in(blanks) else content.size]
+    words = content[first_word.size..].trim_start()
+    if first_word == "retired" {
+      draft.retirements.push(Retirement { line, number: read_number(words, line) })
+      continue
+    }
+
+    label = if first_word == "+" { none } else { read_number(first_word, line) }
+    if label is some(written) and not labels.add(written) {
+      fail Mistake { line, message: "{written} is on two paragraphs" }
+    }
+
+    indent = whole_line[..whole_line.skip(0, blanks)]
+    parent = find_parent(edit open, indent, line)
+    open.push(Open { indent, entry: draft.entries.size })
+    draft.entries.push(Entry { line, parent, label, words })
+  }
+
+  draft
+}

@@ -1,0 +1,37 @@
+import ./number { n }
+
+fn parents(text: Str) -> List<Int> { parse(text).entries.map(entry => entry.parent else -1) }
+
+test "a line has a number or a plus, and then its words" {
+  draft = parse("\u{feff}4. Structure\r\n\r\n  +\tLoads,  in kN \r\n  4.2\r\nretired 4.1\r\n")
+  expect draft.entries == [
+    Entry { line: 1, parent: none, label: n("4"), words: "Structure" },
+    Entry { line: 3, parent: 0, label: none, words: "Loads,  in kN" },
+    Entry { line: 4, parent: 0, label: n("4.2"), words: "" },
+  ]
+  expect draft.retirements == [Retirement { line: 5, number: n("4.1") }]
+}
+
+test "any deeper indentation is one level down" {
+  expect parents("") == []
+  expect parents("+\n +\n      +\n      +\n +\n+\n\t+\n\t\t+\n+") == [-1, 0, 1, 1, 0, -1, 5, 6, -1]
+}
+
+test "indentation that could mean two things is refused" {
+  expect parse("  + a") fails Mistake { line: 1, .. }
+  expect parse("+ a\n    + b\n  + c") fails Mistake { line: 3, .. }
+  expect parse("+ a\n  + b\n\t+ c") fails Mistake { line: 3, .. }
+}
+
+test "a line that isn't a paragraph is refused, and not dropped" {
+  line = each("and so on", "+new", "4.02 Loads", "# 4.2", "retired", "retired 4.1 4.2", "é 4")
+  expect parse("1 Scope\n{line}") fails Mistake { line: 2, .. }
+}
+
+test "a number can't be on two paragraphs" {
+  expect parse("1 a\n2 b\n1 c") fails Mistake { line: 3, message: "1 is on two paragraphs" }
+}
+
+test "any text is read or refused" (lines: List<Text>) {
+  _ = parse(lines.join("\n")) catch _ {}
+}
