@@ -1,0 +1,78 @@
+// A numbered outline: what the command is given as approved, and what it writes.
+import ./draft { Draft, Entry, Mistake }
+import ./number { Number }
+
+pub data Paragraph { number: Number, words: Text }
+
+pub type Outline { pub readonly paragraphs: List<Paragraph>, pub readonly retired: Set<Number> }
+  // The numbers sort in reading order, and so no two paragraphs share one.
+  claim every at in 1..@paragraphs.size { @paragraphs[at - 1].number < @paragraphs[at].number }
+  // No paragraph has a retired number.
+  claim every paragraph in @paragraphs { not @retired.has(paragraph.number) }
+
+// Why the paragraph at this index can't be in an outline.
+pub type Flaw = out_of_order(Size) | retired(Size)
+
+pub fn Outline.new(take paragraphs: List<Paragraph>, take retired: Set<Number>) -> Outline {
+  claim if succeeds {
+    result.paragraphs == old paragraphs and result.retired == old retired
+  }
+
+  for at, paragraph in paragraphs {
+    if at > 0 and paragraph.number <= paragraphs[at - 1].number { fail Flaw.out_of_order(at) }
+    if retired.has(paragraph.number) { fail Flaw.retired(at) }
+  }
+
+  Outline { paragraphs, retired }
+}
+
+fn approved_number(entry: Entry, earlier: [Paragraph]) -> Number {
+  line = entry.line
+  label = entry.label else fail Mistake { line, message: "an approved paragraph needs a number" }
+  stem = if entry.parent is some(parent) { earlier[parent].number.parts[..] } else { [] }
+  if label.stem() == stem { return label }
+
+  if label.stem().is_empty() {
+    fail Mistake { line, message: "{label} shouldn't be indented" }
+  }
+
+  heading = Number { parts: label.stem() }
+  fail Mistake { line, message: "{label} should be indented under {heading}" }
+}
+
+pub fn parse(text: Str) -> Outline {
+  Draft { entries, retirements } = draft.parse(text)
+  var paragraphs = List<Paragraph>()
+  for entry in entries {
+    paragraphs.push(Paragraph { number: approved_number(entry, paragraphs), words: entry.words })
+  }
+
+  Outline(paragraphs, Set.of(retirements.map(each => each.number))) catch flaw {
+    fail match flaw {
+      :out_of_order(at) => Mistake {
+        line: entries[at].line,
+        message: "{paragraphs[at].number} should come before {paragraphs[at - 1].number}",
+      }
+      :retired(at) => Mistake {
+        line: entries[at].line,
+        message: "{paragraphs[at].number} is also listed as retired",
+      }
+    }
+  }
+}
+
+pub fn Outline.numbers(self) -> List<Number> { @paragraphs.map(paragraph => paragraph.number) }
+
+// Writes what `parse` reads, so that this revision's output can be the next one's input.
+pub fn Outline.text(self) -> Text {
+  var text = ""
+  for paragraph in @paragraphs {
+    text.add("  ".repeat(paragraph.number.stem().size))
+    text.add("{paragraph.number} {paragraph.words}".trim_end())
+    text.add("\n")
+  }
+
+  if not @retired.is_empty() { text.add("\n") }
+  for retired in @retired.keys().sorted() { text.add("retired {retired}\n") }
+  text
+}
