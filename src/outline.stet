@@ -6,7 +6,9 @@ pub data Paragraph { number: Number, words: Text }
 
 pub type Outline { pub readonly paragraphs: List<Paragraph>, pub readonly retired: Set<Number> }
   // The numbers sort in reading order, and so no two paragraphs share one.
-  claim every at in 1..@paragraphs.size { @paragraphs[at - 1].number < @paragraphs[at].number }
+  claim every j, later in @paragraphs {
+    every i in 0..j { @paragraphs[i].number < later.number }
+  }
   // No paragraph has a retired number.
   claim every paragraph in @paragraphs { not @retired.has(paragraph.number) }
 
@@ -15,7 +17,7 @@ pub type Flaw = out_of_order(Size) | retired(Size)
 
 pub fn Outline.new(take paragraphs: List<Paragraph>, take retired: Set<Number>) -> Outline {
   claim if succeeds {
-    result.paragraphs == old paragraphs and result.retired == old retired
+    result.paragraphs == old paragraphs and identical(result.retired, old retired)
   }
 
   for at, paragraph in paragraphs {
@@ -72,7 +74,7 @@ pub fn Outline.text(self) -> Text {
     text.add("\n")
   }
 
-  if not @retired.is_empty() { text.add("\n") }
+  if not @paragraphs.is_empty() and not @retired.is_empty() { text.add("\n") }
   for retired in @retired.keys().sorted() { text.add("retired {retired}\n") }
   text
 }
