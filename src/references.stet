@@ -1,0 +1,179 @@
+// Finds the references in a text, such as "4.2" and "sections 4 through 6". Where a number could be
+// a reference or something else, it's taken as one, since a missed reference costs more.
+import scan
+import unicode
+import ./number { Number }
+
+// A reference to one paragraph has it as both its first and its last.
+pub data Reference { first: Number, last: Number } where first <= last
+
+Reference is Shown {
+  fn text(self) -> Text {
+    if @first == @last { "{@first}" } else { "{@first} through {@last}" }
+  }
+}
+
+pub data Found { line: Int, reference: Reference }
+
+const digits = ascii_set_where(c => c is '0'..='9')
+const part_bytes = ascii_set_where(c => c is '0'..='9' | 'a'..='z' | '_')
+const letters = ascii_set_where(c => c is 'a'..='z' | 'A'..='Z')
+
+// After one of these, even a number with no dot is a reference.
+const cues: List<Text> = [
+  "§", "¶", "see", "section", "sections", "sec.", "secs.", "paragraph", "paragraphs", "para",
+  "para.", "paras", "paras.", "subsection", "subsections", "subparagraph", "subparagraphs",
+  "clause", "clauses", "chapter", "chapters",
+]
+
+const dashes: List<Text> = ["--", "-", "‐", "‑", "–", "—", "−"]
+
+// A cue carries on past these, as in "sections 1 to 3, 5 and 7".
+const list_separators: List<Text> =
+  dashes + [",", "and", "or", ", and", ", or", "and/or", "&", "through", "thru", "to"]
+
+const other_series: List<Text> = ["figure", "fig.", "table", "equation", "eq.", "version"]
+
+const units: List<Text> = [
+  "%", "°", "mm", "cm", "km", "inch", "inches", "ft", "kg", "lb", "lbf", "kN", "kPa", "MPa", "psi",
+  "ksi", "Hz", "kHz", "MHz", "ms", "seconds", "volts", "VDC", "VAC",
+]
+
+// Something that's spelled like a paragraph number.
+data Mention {
+  number: Number,
+  line: Int,
+  lead: Text,  // the text since the last mention, in lower case, without any cue at its end
+  follows_line_break: Bool,
+  is_cued: Bool,
+  is_something_else: Bool,  // a measurement, or the number of a figure or a table
+}
+
+// Returns what's before the first of the words that the text ends with.
+fn strip_last_word(text: Str, words: [Text]) -> Str? {
+  from text
+
+  for word in words {
+    rest = text.strip_suffix(word) else continue
+    if letters.has(word[0]) and rest.bytes.last() is some(c) and letters.has(c) { continue }
+    return unicode.trim(rest)
+  }
+
+  none
+}
+
+fn starts_with_unit(text: Str) -> Bool {
+  (_, rest) = unicode.split_prefix_where(text, c => c is ' ' | '\u{a0}' | '\u{202f}')
+  units.any(unit => rest.strip_prefix(unit) is some(after) and after.skip(0, letters) == 0)
+}
+
+// Returns where the number that starts here ends. A full stop after it isn't part of it.
+fn end_of_number(text: Str, start: Size) -> Size {
+  var end = text.skip(start, part_bytes)
+  while text.get(end) == '.' and text.get(end + 1) is some(c) and c.is_digit() {
+    end = text.skip(end + 1, part_bytes)
+  }
+
+  while text[end - 1] == '_' { end -= 1 }
+  end
+}
+
+fn find_mentions(text: Str) -> List<Mention> {
+  lines = scan.LineIndex(text)
+  var mentions = List<Mention>(), gap_start = 0, end = 0
+  while text[end..].find_in(digits) is some(offset) {
+    start = end + offset
+    end = end_of_number(text, start)
+    found = number.parse(text[start..end]) else continue
+    gap = unicode.lower(text[gap_start..start])
+    gap_start = end
+
+    var lead = unicode.trim(gap), has_cue = false
+    while strip_last_word(lead, cues) is some(rest) {
+      lead = rest
+      has_cue = true
+    }
+
+    continues_list = mentions.last() is some(last) and last.is_cued and list_separators.has(lead)
+    mentions.push(Mention {
+      number: found,
+      line: lines.line_at(start),
+      lead,
+      follows_line_break: gap.trim_chars(ascii_set(" \t\r")).starts_with("\n"),
+      is_cued: has_cue or continues_list,
+      is_something_else: not has_cue
+        and (strip_last_word(lead, other_series) is not none or starts_with_unit(text[end..])),
+    })
+  }
+
+  mentions
+}
+
+fn Mention.is_dotted(self) -> Bool { @number.parts.size > 1 }
+
+fn Mention.is_reference(self) -> Bool { not @is_something_else and (@is_cued or @is_dotted()) }
+
+type Link = through | to | dash
+
+fn link_between(left: Mention, right: Mention) -> Link? {
+  // The first paragraph's title may come between, as in "4.2 Loads through 4.7 Tests".
+  if strip_last_word(right.lead, ["through", "thru"]) is some(title) {
+    is_one_sentence = not title.has('.') and not title.has(';')
+    return if title.is_empty() or (is_one_sentence and left.is_reference()) {
+      :through
+    } else {
+      none
+    }
+  }
+
+  lead = if right.lead.starts_with("(") and right.lead.cut_last(')') is (_, some(after)) {
+    unicode.trim(after)
+  } else {
+    right.lead[..]
+  }
+
+  if lead == "to" { return :to }
+  if lead == "and" and strip_last_word(left.lead, ["between"]) is not none { return :to }
+
+  // A dash that starts a line is a bullet.
+  if dashes.has(lead) and not right.follows_line_break { :dash } else { none }
+}
+
+fn range_between(left: Mention, right: Mention) -> Reference? {
+  if left.is_something_else or right.is_something_else { return none }
+  link = try link_between(left, right)
+  if right.is_dotted() and (left.is_reference() or link == :through) {
+    if right.number < left.number { return Reference { first: right.number, last: left.number } }
+    return Reference { first: left.number, last: right.number }
+  }
+
+  // 4.2-7 is short for 4.2 through 4.7.
+  is_short = link == :dash and left.is_dotted()
+  last = if is_short {
+    Number { parts: left.number.stem() + right.number.parts }
+  } else {
+    right.number
+  }
+
+  is_range = is_short or left.is_cued or right.is_cued or (link == :through and left.is_dotted())
+  if is_range and left.number < last { Reference { first: left.number, last } } else { none }
+}
+
+pub fn find(text: Str) -> List<Found> {
+  mentions = find_mentions(text)
+  var found = List<Found>(), at = 0
+  while mentions.get(at) is some(left) {
+    at += 1
+    if mentions.get(at) is some(right) and range_between(left, right) is some(reference) {
+      found.push(Found { line: left.line, reference })
+      at += 1
+    } else if left.is_reference() {
+      found.push(Found {
+        line: left.line,
+        reference: Reference { first: left.number, last: left.number },
+      })
+    }
+  }
+
+  found
+}
