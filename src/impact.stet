@@ -92,6 +92,12 @@ fn Version.only_here(self, reference: Reference) -> List<Place> {
   })
 }
 
+// Returns none if the paragraph kept its number, or there's no such paragraph.
+pub fn Version.change_of(self, paragraph: Number) -> Place? {
+  place = try @changed.get(count_before(@changed, paragraph))
+  if place.number == paragraph { place } else { none }
+}
+
 pub type Changes {
   pub readonly approved: Version,
   pub readonly revised: Version,

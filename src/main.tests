@@ -28,6 +28,13 @@ const numbered = """
 
   """
 
+const changes = """
+  Paragraphs:
+    deleted 4.1
+    added 4.2a
+
+  """
+
 fn with_tool(scene: fn()) {
   scenarios.run(main, autostart: false, files: [("a", approved), ("b", revised)], scene)
 }
@@ -38,7 +45,20 @@ fn refused(message: Str) -> CommandResult {
 
 test "the numbered outline is printed" with scenarios {
   with_tool(() => {
-    expect run_command("a b") == CommandResult { stdout: numbered }
+    expect run_command("a b")
+      == CommandResult { stdout: "{numbered}\n{changes}\nReferences: 0 checked, 0 to review\n" }
+  })
+}
+
+test "a reference that needs review is reported, and the exit code is 1" with scenarios {
+  with_tool(() => {
+    write_file("plan", "Test per 4.2.\n")
+    write_file("spec", "Meet\n4.2 through 4.3.\n")
+    findings =
+      "References: 2 checked, 1 to review\n  spec:2: 4.2 through 4.3\n    gained 4.2a (added)\n"
+    expect run_command("a b plan spec")
+      == CommandResult { exit_code: 1, stdout: "{numbered}\n{changes}\n{findings}" }
+    expect run_command("a b plan missing") == refused("missing: no such file or folder")
   })
 }
 

@@ -22,7 +22,11 @@ printf '4 Structure\n  4.2 Loads\n  4.10 Finish\n' > approved
 printf '4 Structure\n  4.2 Loads\n  + Fatigue\n  4.10 Finish\n' > revised
 printf '4 Structure\n  4.2 Loads\n  4.2a Fatigue\n  4.10 Finish\n' > expected
 expect_exit 0 "$PROGRAM" approved revised
-diff expected out
+head -n 4 out | diff expected -
+
+echo 'Test per 4.2 through 4.10.' > plan
+expect_exit 1 "$PROGRAM" approved revised plan
+expect_text out 'gained 4.2a (added)'
 
 expect_exit 2 "$PROGRAM" approved missing
 expect_text err 'no such file or folder'

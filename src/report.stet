@@ -1,0 +1,84 @@
+// Checks references against a revision, and words what was found.
+import ./impact { Changes, Place }
+import ./number { Number }
+import ./outline { Outline }
+import ./references { Reference }
+
+pub type Report { changes: Changes, checked: Int = 0, findings: List<Text> = [] }
+
+pub fn Report.new(take changes: Changes) -> Report { Report { changes } }
+
+fn how_it_came(place: Place) -> Text {
+  if place.other is some(was) { "moved from {was}" } else { "added" }
+}
+
+fn how_it_went(place: Place) -> Text {
+  if place.other is some(now) { "moved to {now}" } else { "deleted" }
+}
+
+fn Report.how_it_retired(self, retired: Number) -> Text {
+  place = @changes.approved.change_of(retired) else return "retired in an earlier revision"
+  how_it_went(place)
+}
+
+fn Report.check(edit self, source: Str, reference: Reference) {
+  @checked += 1
+  found = @changes.impact_on(reference) else return
+  var finding = "  {source}: {reference}\n"
+  for place in found.gained {
+    finding.add("    gained {place.number} ({how_it_came(place)})\n")
+  }
+
+  for place in found.lost {
+    finding.add("    lost {place.number} ({how_it_went(place)})\n")
+  }
+
+  for end in found.outlived { finding.add("    outlived {end} ({@how_it_retired(end)})\n") }
+  @findings.push(finding)
+}
+
+// Checks the references that the outline's paragraphs make to each other.
+pub fn Report.check_outline(edit self, numbered: Outline) {
+  for paragraph in numbered.paragraphs {
+    for found in references.find(paragraph.words) {
+      @check("paragraph {paragraph.number}", found.reference)
+    }
+  }
+}
+
+// Checks the references in another document.
+pub fn Report.check_document(edit self, name: Str, text: Str) {
+  for found in references.find(text) { @check("{name}:{found.line}", found.reference) }
+}
+
+pub fn Report.needs_review(self) -> Bool { not @findings.is_empty() }
+
+fn Report.paragraph_lines(self) -> Text {
+  var lines = ""
+  for place in @changes.approved.changed {
+    lines.add(
+      if place.other is some(now) {
+        "  moved {place.number} to {now}\n"
+      } else {
+        "  deleted {place.number}\n"
+      }
+    )
+  }
+
+  for place in @changes.revised.changed {
+    if place.other is none { lines.add("  added {place.number}\n") }
+  }
+
+  lines
+}
+
+pub fn Report.text(self) -> Text {
+  lines = @paragraph_lines()
+  paragraphs = if lines.is_empty() {
+    "Paragraphs: no number changed\n"
+  } else {
+    "Paragraphs:\n{lines}"
+  }
+
+  "{paragraphs}\nReferences: {@checked} checked, {@findings.size} to review\n{@findings.join("")}"
+}
