@@ -1,4 +1,4 @@
-// freeze APPROVED REVISED [CITING...]
+// freeze APPROVED REVISED [CITING...] [--out FILE]
 //
 // Numbers a revised outline without disturbing the approved numbers, and reports the references
 // whose meaning has changed. As diff does, it exits with 1 if it has any to report, and with 2 if
@@ -9,22 +9,23 @@ import system
 import ./draft
 import ./impact { Changes }
 import ./numbering
-import ./outline
+import ./outline { Outline }
 import ./report { Report }
 import ./strverscmp
 
-// Nothing is printed until glibc has confirmed the order.
-claim before io.write_stdout(_) { strverscmp.confirm_order returned _ }
+// No outline is printed or saved until glibc has confirmed the order.
+claim before write_results(_, _, _) { strverscmp.confirm_order returned _ }
 
 // Numbers the new paragraphs of an approved document, and reports the references that changed.
 data Options {
   approved: cli.File,      // the numbered outline that other documents cite
   revised: cli.File,       // an edited copy of it, with + before each new paragraph
   citing: List<cli.File>,  // text files that cite the document, whose references are checked too
+  out: cli.File?,          // save the numbered outline here, and print only the report
 }
 
 Options is cli.Cli {
-  approved as "APPROVED", revised as "REVISED", citing as "CITING"
+  approved as "APPROVED", revised as "REVISED", citing as "CITING", out as "--out FILE"
 }
 
 type Failure { message: Text }
@@ -37,8 +38,31 @@ fn read(file: cli.File) -> Text {
   io.read_text(file.path()) catch e { fail Failure { message: "{e.unquoted()}" } }
 }
 
+// The approved outline is the only record of the old numbers, and a second run needs the revised
+// one as it was.
+fn check_inputs_are_safe(options: Options) {
+  out = options.out else return
+  for input in [options.approved, options.revised] + options.citing {
+    is_same = io.is_same_file(input.path(), out.path()) catch e {
+      fail Failure { message: "{e.unquoted()}" }
+    }
+
+    if is_same { fail Failure { message: "--out would overwrite {input}" } }
+  }
+}
+
+fn write_results(out: Path?, numbered: Outline, findings: Report) {
+  if out is not none {
+    io.save_or_print(out, add => add(numbered.text()))
+    io.write_stdout(findings.text())
+  } else {
+    io.write_stdout("{numbered.text()}\n{findings.text()}")
+  }
+}
+
 // Returns true if any reference needs review.
 fn run(options: Options) -> Bool {
+  check_inputs_are_safe(options)
   approved_text = read(options.approved)
   revised_text = read(options.revised)
   approved = outline.parse(approved_text) catch e { fail failure_in(options.approved, e) }
@@ -53,7 +77,7 @@ fn run(options: Options) -> Bool {
   findings.check_outline(numbered)
   for file in options.citing { findings.check_document("{file}", read(file)) }
 
-  io.write_stdout("{numbered.text()}\n{findings.text()}") catch e {
+  write_results(options.out?.path(), numbered, findings) catch e {
     fail Failure { message: "the output is incomplete: {e.unquoted()}" }
   }
 

@@ -1,5 +1,7 @@
 // These tests run the real main on a simulated machine.
-import server/scenarios { CommandResult, run_command, start_command, write_file }
+import server/scenarios {
+  CommandResult, check_all_or_nothing, read_file, run_command, start_command, write_file,
+}
 import ./strverscmp { Glibc }
 
 const approved = """
@@ -87,5 +89,41 @@ test "output that's lost is a failure" with scenarios {
     process = start_command("a b")
     process.close_output()
     expect process.wait_for_exit(1m) == 2
+  })
+}
+
+test "the saved outline can be the next revision's approved one" with scenarios {
+  with_tool(() => {
+    expect run_command("a b --out c")
+      == CommandResult { stdout: "{changes}\nReferences: 0 checked, 0 to review\n" }
+    expect read_file("c") == numbered
+
+    write_file("d", numbered.replace("  4.2 ", "  + Alloys\n  4.2 "))
+    expect run_command("c d --out e").exit_code == 0
+    expect read_file("e") == numbered.replace("  4.2 ", "  4.1a Alloys\n  4.2 ")
+  })
+}
+
+test "an input is never overwritten" with scenarios {
+  with_tool(() => {
+    write_file("plan", "4.2")
+    input = each("a", "b", "plan")
+    before = read_file(input)
+    expect run_command("a b plan --out ./{input}") == refused("--out would overwrite {input}")
+    expect read_file(input) == before
+  })
+}
+
+test "a run that's refused saves nothing" with scenarios {
+  with_tool(() => {
+    expect run_command("a b missing --out c").exit_code == 2
+    expect read_file("c") is none
+  })
+}
+
+test "whatever fails, the saved outline is the old one or the new one" with scenarios {
+  with_tool(() => {
+    write_file("c", "an earlier attempt")
+    check_all_or_nothing("a b --out c")
   })
 }

@@ -23,6 +23,8 @@ printf '4 Structure\n  4.2 Loads\n  + Fatigue\n  4.10 Finish\n' > revised
 printf '4 Structure\n  4.2 Loads\n  4.2a Fatigue\n  4.10 Finish\n' > expected
 expect_exit 0 "$PROGRAM" approved revised
 head -n 4 out | diff expected -
+expect_exit 0 "$PROGRAM" approved revised --out numbered
+diff expected numbered
 
 echo 'Test per 4.2 through 4.10.' > plan
 expect_exit 1 "$PROGRAM" approved revised plan
