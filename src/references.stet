@@ -156,7 +156,7 @@ fn range_between(left: Mention, right: Mention) -> Reference? {
   }
 
   is_range = is_short or left.is_cued or right.is_cued or (link == :through and left.is_dotted())
-  if is_range and left.number < last { Reference { first: left.number, last } } else { none }
+  if is_range and left.number <= last { Reference { first: left.number, last } } else { none }
 }
 
 pub fn find(text: Str) -> List<Found> {

@@ -34,6 +34,7 @@ test "a range can be written in many ways" {
 
 test "a range can end at a section" {
   expect found("sections 4 to 6") == "4 through 6"
+  expect found("sections 4 through 4") == "4"
   expect found("4.2 through 6 and 1 through 2.1") == "4.2 through 6, 1 through 2.1"
   expect found("sections 1-2, 4 and 6-7") == "1 through 2, 4, 6 through 7"
 }
