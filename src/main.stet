@@ -1,13 +1,14 @@
 // freeze APPROVED REVISED [CITING...] [--out FILE]
 //
 // Numbers a revised outline without disturbing the approved numbers, and reports the references
-// whose meaning has changed. As diff does, it exits with 1 if it has any to report, and with 2 if
+// whose meaning has changed. As diff does, it exits with 1 if anything needs review, and with 2 if
 // it couldn't do its job.
 import cli
 import io
 import system
 import ./draft
 import ./impact { Changes }
+import ./mixups
 import ./numbering
 import ./outline { Outline }
 import ./report { Report }
@@ -60,7 +61,7 @@ fn write_results(out: Path?, numbered: Outline, findings: Report) {
   }
 }
 
-// Returns true if any reference needs review.
+// Returns true if anything in the report needs review.
 fn run(options: Options) -> Bool {
   check_inputs_are_safe(options)
   approved_text = read(options.approved)
@@ -74,6 +75,7 @@ fn run(options: Options) -> Bool {
   }
 
   var findings = Report(Changes(approved, numbered, revised.entries.map(entry => entry.label)))
+  for mixup in mixups.find(approved, revised.entries) { findings.warn_of(mixup, numbered) }
   findings.check_outline(numbered)
   for file in options.citing { findings.check_document("{file}", read(file)) }
 

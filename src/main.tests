@@ -127,3 +127,22 @@ test "whatever fails, the saved outline is the old one or the new one" with scen
     check_all_or_nothing("a b --out c")
   })
 }
+
+test "a revision that looks renumbered needs review" with scenarios {
+  with_tool(() => {
+    write_file("shifted", "4 Structure\n  4.1 Materials\n  4.2 Finish\n")
+    expect run_command("a shifted --out c") == CommandResult {
+      exit_code: 1,
+      stdout: """
+        Paragraphs:
+          deleted 4.3
+
+        Was the revision renumbered by mistake?
+          4.2 has the words of the approved 4.3
+
+        References: 0 checked, 0 to review
+
+        """,
+    }
+  })
+}

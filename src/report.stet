@@ -1,10 +1,16 @@
 // Checks references against a revision, and words what was found.
 import ./impact { Changes, Place }
+import ./mixups { Mixup }
 import ./number { Number }
 import ./outline { Outline }
 import ./references { Reference }
 
-pub type Report { changes: Changes, checked: Int = 0, findings: List<Text> = [] }
+pub type Report {
+  changes: Changes,
+  checked: Int = 0,
+  findings: List<Text> = [],
+  warnings: List<Text> = [],
+}
 
 pub fn Report.new(take changes: Changes) -> Report { Report { changes } }
 
@@ -51,7 +57,12 @@ pub fn Report.check_document(edit self, name: Str, text: Str) {
   for found in references.find(text) { @check("{name}:{found.line}", found.reference) }
 }
 
-pub fn Report.needs_review(self) -> Bool { not @findings.is_empty() }
+pub fn Report.warn_of(edit self, mixup: Mixup, numbered: Outline) {
+  now = numbered.paragraphs[mixup.entry].number
+  @warnings.push("  {now} has the words of the approved {mixup.owner}\n")
+}
+
+pub fn Report.needs_review(self) -> Bool { not @findings.is_empty() or not @warnings.is_empty() }
 
 fn Report.paragraph_lines(self) -> Text {
   var lines = ""
@@ -74,11 +85,13 @@ fn Report.paragraph_lines(self) -> Text {
 
 pub fn Report.text(self) -> Text {
   lines = @paragraph_lines()
-  paragraphs = if lines.is_empty() {
-    "Paragraphs: no number changed\n"
-  } else {
-    "Paragraphs:\n{lines}"
+  var sections: List<Text> = [
+    if lines.is_empty() { "Paragraphs: no number changed\n" } else { "Paragraphs:\n{lines}" },
+  ]
+  if not @warnings.is_empty() {
+    sections.push("Was the revision renumbered by mistake?\n{@warnings.join("")}")
   }
 
-  "{paragraphs}\nReferences: {@checked} checked, {@findings.size} to review\n{@findings.join("")}"
+  sections.push("References: {@checked} checked, {@findings.size} to review\n{@findings.join("")}")
+  sections.join("\n")
 }
