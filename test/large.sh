@@ -1,0 +1,30 @@
+#!/bin/sh
+# Revises an outline of 100,000 paragraphs that each hold a range, in a time that would catch a
+# search that had become quadratic.
+set -eu
+
+awk 'BEGIN {
+  print "1 Requirements"
+  for (n = 1; n <= 100000; n++) printf "  1.%d Item, per 1.%d through 1.%d\n", n, n, n + 1
+}' > approved
+
+# A new paragraph follows every tenth one, and 1.1 moves to the end.
+awk 'NR == 2 { first = $0; next }
+  { print }
+  NR > 1 && (NR - 1) % 10 == 0 { print "  + New" }
+  END { print first }' approved > revised
+
+code=0
+timeout 60 "$PROGRAM" approved revised --out numbered > report || code=$?
+[ "$code" = 1 ]
+grep -qx 'References: 100000 checked, 10001 to review' report
+grep -qx '  moved 1.1 to 1.100002' report
+grep -qx '  1.99990a New' numbered
+[ "$(grep -c '^  added ' report)" = 10000 ]
+
+# Revising it again with no edits changes no number.
+code=0
+timeout 60 "$PROGRAM" numbered numbered --out again > report || code=$?
+[ "$code" = 1 ]
+cmp numbered again
+grep -qx 'References: 100000 checked, 1 to review' report
