@@ -1,0 +1,2 @@
+Buy the alloy per 4.1.
+Paint it per 4.4.
