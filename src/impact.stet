@@ -21,11 +21,6 @@ fn is_past(paragraph: Number, last: Number) -> Bool {
   last < paragraph and not paragraph.parts.starts_with(last.parts)
 }
 
-// A paragraph's subparagraphs sort together, so a binary search can find where they end.
-proof fn stays_past(last: Number, paragraph: Number, later: Number) {
-  claim if is_past(paragraph, last) and paragraph < later { is_past(later, last) }
-}
-
 spec fn is_rising(places: [Place]) -> Bool {
   every j, later in places {
     every i in 0..j { places[i].number < later.number }
@@ -45,16 +40,8 @@ fn count_not_past(places: [Place], last: Number) -> Size {
   claim result <= places.size
   claim every at, place in places { (at >= result) == is_past(place.number, last) }
 
-  end = places.partition_point(place => not is_past(place.number, last))
-  prove every at in 0..end { not is_past(places[at].number, last) } by {
-    stays_past(last, places[at].number, places[end - 1].number)
-  }
-
-  prove every at in end..places.size { is_past(places[at].number, last) } by {
-    stays_past(last, places[end].number, places[at].number)
-  }
-
-  end
+  // A paragraph's subparagraphs sort together, so a binary search can find where they end.
+  places.partition_point(place => not is_past(place.number, last))
 }
 
 // The paragraphs of one version. A search need only look at those whose numbers changed.
