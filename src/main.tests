@@ -146,3 +146,141 @@ test "a revision that looks renumbered needs review" with scenarios {
     }
   })
 }
+
+const structure = """
+  4 Structure
+    4.1 Materials
+    4.2 Limit loads
+    4.3 Ultimate loads
+    4.4 Finish
+  5 Verification
+
+  """
+
+// Checks the lines of a work order against a revision that adds 4.2a.
+fn expect_review(order: [Text], exit_code: u8, references: Str) {
+  with_tool(() => {
+    write_file("a", structure)
+    write_file("b", structure.replace("  4.3", "  + Fatigue loads\n  4.3"))
+    write_file("order", "{order.join("\n")}\n")
+    saved = structure.replace("  4.3", "  4.2a Fatigue loads\n  4.3")
+    expect run_command("a b order") == CommandResult {
+      exit_code,
+      stdout: "{saved}\nParagraphs:\n  added 4.2a\n\nReferences: {references}",
+    }
+  })
+}
+
+// The findings for a work order whose first lines each mean 4.2 through 4.4.
+fn gains(count: Size) -> Text {
+  List
+    .filled_by(count, at => "  order:{at + 1}: 4.2 through 4.4\n    gained 4.2a (added)\n")
+    .join("")
+}
+
+test "a range is reviewed with something in parentheses after its first number" with scenarios {
+  with_tool(() => {
+    without_materials = structure.replace("  4.1 Materials\n", "")
+    write_file("a", structure)
+    write_file("b", without_materials.replace("  4.3", "  + Fatigue loads\n  4.3"))
+    write_file(
+      "order",
+      """
+        Test per 4.2 (Type 1 loads) through 4.4 (Finish).
+        Test per 4.2 (Max. loads) through 4.4.
+        Test per 4.2(1) to 4.4(3).
+        Test per 4.2 (with the alloys of 4.1) through 4.4.
+
+        """,
+    )
+    saved = without_materials.replace("  4.3", "  4.2a Fatigue loads\n  4.3")
+    inside = "  order:4: 4.1\n    lost 4.1 (deleted)\n    outlived 4.1 (deleted)\n"
+    findings = "References: 5 checked, 5 to review\n{gains(4)}{inside}"
+    expect run_command("a b order")
+      == CommandResult { exit_code: 1, stdout: "{saved}\nretired 4.1\n\n{changes}\n{findings}" }
+  })
+}
+
+test "a range is reviewed with a full stop after its first number" with scenarios {
+  order: List<Text> = [
+    "Test per paragraphs 4.2. through 4.4.",
+    "Test per 4.2. to 4.4.",
+    "Test per 4.2.-4.4.",
+    "Test per sections 4. through 5.",
+  ]
+  sections = "  order:4: 4 through 5\n    gained 4.2a (added)\n"
+  expect_review(order, 1, "4 checked, 4 to review\n{gains(3)}{sections}")
+}
+
+test "a range is reviewed with marks around its numbers" with scenarios {
+  order: List<Text> = [
+    "Test per **4.2** through **4.4**.",
+    "Test per \"4.2\" to \"4.4\".",
+    "Test per “4.2” thru “4.4”.",
+    "Test per [4.2]–[4.4].",
+    "Test per (4.2) through (4.4).",
+    "Test between `4.2` and `4.4`.",
+  ]
+  expect_review(order, 1, "6 checked, 6 to review\n{gains(6)}")
+}
+
+test "a range is reviewed with \"up to\" or \"and including\"" with scenarios {
+  order: List<Text> = [
+    "Test per 4.2 through and including 4.4.",
+    "Test per 4.2 up to and including 4.4.",
+    "Test per 4.2 to and including paragraph 4.4.",
+    "Test per 4.3 up to 4.4.",
+  ]
+  expect_review(order, 1, "4 checked, 3 to review\n{gains(3)}")
+}
+
+test "a range is reviewed with a label on its last number" with scenarios {
+  order: List<Text> = [
+    "Test per requirement 4.2 through requirement 4.4.",
+    "Test per SRD-4.2 through SRD-4.4.",
+    "Test per Req. 4.2 thru Req. 4.4.",
+    "Test per item 4.2 to item 4.4.",
+  ]
+  expect_review(order, 1, "4 checked, 4 to review\n{gains(4)}")
+}
+
+test "a range in the outline is reviewed with several additions at once" with scenarios {
+  with_tool(() => {
+    verify =
+      "  5.1 Verify requirements **4.2.** through and including requirement **4.4.** by test.\n"
+    shortened = structure.replace("  4.3 Ultimate loads\n  4.4 Finish\n", "") + verify
+    write_file("a", "{structure}{verify}")
+    write_file("b", shortened)
+    expect run_command("a b") == CommandResult {
+      exit_code: 1,
+      stdout: """
+        {shortened}
+        retired 4.3
+        retired 4.4
+
+        Paragraphs:
+          deleted 4.3
+          deleted 4.4
+
+        References: 1 checked, 1 to review
+          paragraph 5.1: 4.2 through 4.4
+            lost 4.3 (deleted)
+            lost 4.4 (deleted)
+            outlived 4.4 (deleted)
+
+        """,
+    }
+  })
+}
+
+test "numbers that only stand near a range's word aren't reviewed as one" with scenarios {
+  order: List<Text> = [
+    "See 4.2. Go through 4.4 again.",
+    "Note that 4.2 applies to 4.4.",
+    "Per 4.2, route the wires through the grommets of 4.4.",
+    "Add 4.2 to Table 4.4.",
+    "Meet **4.2** and **4.4**.",
+    "Hold 4.2 through all 6 cycles.",
+  ]
+  expect_review(order, 0, "10 checked, 0 to review\n")
+}
