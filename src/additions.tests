@@ -1,0 +1,117 @@
+// Writes documents whose ranges have any mix of the allowed additions, and expects each range to
+// be read as its plain wording is.
+import ./references
+
+// The ways to write a range with nothing added. `cue` stands before the last number.
+table Plain | intro: Str | first: Str | title: Str | link: Str | cue: Str | last: Str
+    | reading: Str {
+  through  | ""           | "4.2" | ""         | " through " | ""         | "4.4" | "4.2 through 4.4"
+  thru     | "§"          | "4.2" | ""         | " THRU "    | "§"        | "4.4" | "4.2 through 4.4"
+  wrapped  | ""           | "4.2" | ""         | "\r\n to\n" | ""         | "4.4" | "4.2 through 4.4"
+  to       | "SRD-"       | "4.2" | ""         | " to "      | ""         | "4.4" | "4.2 through 4.4"
+  hyphen   | ""           | "4.2" | ""         | "-"         | ""         | "4.4" | "4.2 through 4.4"
+  dash     | "para. "     | "4.2" | ""         | " – "       | "para. "   | "4.4" | "4.2 through 4.4"
+  short    | ""           | "4.2" | ""         | "-"         | ""         | "4"   | "4.2 through 4.4"
+  between  | "between "   | "4.2" | ""         | " and "     | ""         | "4.4" | "4.2 through 4.4"
+  titled   | ""           | "4.2" | ", Loads," | " through " | ""         | "4.4" | "4.2 through 4.4"
+  backward | ""           | "4.4" | ""         | " through " | ""         | "4.2" | "4.2 through 4.4"
+  sections | "sections "  | "4"   | ""         | " to "      | ""         | "6"   | "4 through 6"
+  listed   | "see 1, "    | "4"   | ""         | " through " | ""         | "6"   | "1, 4 through 6"
+  cued     | ""           | "4"   | ""         | " to "      | "section " | "6"   | "4 through 6"
+  to_whole | ""           | "4a"  | ""         | " through " | ""         | "4.2" | "4.2 through 4a"
+  to_end   | ""           | "4.2" | ""         | " through " | ""         | "6"   | "4.2 through 6"
+  after    | "1.1, then " | "4.2" | ""         | " through " | ""         | "4.4" | "1.1, 4.2 through 4.4"
+}
+
+table Marks  | open: Str | close: Str {
+  bare       | ""        | ""
+  double     | "\""      | "\""
+  single     | "'"       | "'"
+  curly      | "“"       | "”"
+  curly_one  | "‘"       | "’"
+  bold       | "**"      | "**"
+  code       | "`"       | "`"
+  square     | "["       | "]"
+  round      | "("       | ")"
+  everything | "(*“"     | "”*)"
+}
+
+// What's in parentheses after the first number, and the references in it.
+table Aside  | written: Str                       | reading: Str {
+  absent     | ""                                 | ""
+  item       | "(1)"                              | ""
+  items      | " (a)(2)"                          | ""
+  digits     | " (Type 1 loads)"                  | ""
+  stops      | " (Max. loads; 2.5 kN.)"           | ""
+  nested     | " (Loads (Type 1), Table 4.3)"     | ""
+  link_words | " (Flow through 9 valves up to 3)" | ""
+  reference  | " (with the alloys of 4.1)"        | ", 4.1"
+  references | " (see 3, 4.1)"                    | ", 3, 4.1"
+  range      | " (but **3.1** (Type 2) to 3.3)"   | ", 3.1 through 3.3"
+}
+
+table Label  | written: Str {
+  absent     | ""
+  word       | "requirement "
+  short      | "Req. "
+  joined     | "SRD-"
+  hyphenated | "sub-item "
+  with_digit | "L2-"
+  accented   | "Précis "
+}
+
+type Stop = absent | inside_marks | outside_marks
+
+data Wording {
+  plain: Plain,
+  first_marks: Marks,
+  stop: Stop,
+  aside: Aside,
+  follows_title: Bool,  // the parentheses come after the title, and not before it
+  says_up: Bool,
+  says_including: Bool,
+  label: Label,
+  last_marks: Marks,
+}
+
+// An addition is left out where it isn't allowed.
+fn Wording.written(self) -> Text {
+  plain = @plain
+  word = plain.link.trim().lower_ascii()
+  is_word = word == "through" or word == "thru" or word == "to"
+
+  var text = "{plain.intro}{@first_marks.open}{plain.first}"
+  if @stop == :inside_marks and plain.title == "" { text.add(".") }
+  text.add(@first_marks.close)
+  if @stop == :outside_marks and plain.title == "" { text.add(".") }
+  text.add(if @follows_title { plain.title + @aside.written } else { @aside.written + plain.title })
+  if @says_up and word == "to" { text.add(" up") }
+  text.add(plain.link)
+  if @says_including and is_word { text.add("and including ") }
+  text.add(plain.cue)
+  if is_word and plain.last.has('.') { text.add(@label.written) }
+  "{text}{@last_marks.open}{plain.last}{@last_marks.close}"
+}
+
+fn found(text: Str) -> Text {
+  references.find(text).map(each => "{each.reference}").join(", ")
+}
+
+test "each plain wording is read as its row says" {
+  plain = each(Plain.all)
+  text = "{plain.intro}{plain.first}{plain.title}{plain.link}{plain.cue}{plain.last}"
+  expect found(text) == plain.reading
+}
+
+test "no addition changes how a range is read" (wordings: List<Wording>) {
+  var document = "", readings = List<Text>()
+  for wording in wordings {
+    sentence = "Test per {wording.written()}.\n"
+    reading = wording.plain.reading + wording.aside.reading
+    expect (sentence, found(sentence)) == (sentence, reading)
+    document.add(sentence)
+    readings.push(reading)
+  }
+
+  expect found(document) == readings.join(", ")
+}
