@@ -1,5 +1,7 @@
 // Finds the references in a text, such as "4.2" and "sections 4 through 6". Where a number could be
 // a reference or something else, it's taken as one, since a missed reference costs more.
+part additions
+
 import scan
 import unicode
 import ./number { Number }
@@ -43,6 +45,8 @@ const units: List<Text> = [
 data Mention {
   number: Number,
   line: Int,
+  start: Size,
+  end: Size,
   lead: Text,  // the text since the last mention, in lower case, without any cue at its end
   follows_line_break: Bool,
   is_cued: Bool,
@@ -54,6 +58,7 @@ fn strip_last_word(text: Str, words: [Text]) -> Str? {
   from text
 
   for word in words {
+    if word.bytes.last() != text.bytes.last() { continue }  // This is only for speed.
     rest = text.strip_suffix(word) else continue
     if letters.has(word[0]) and rest.bytes.last() is some(c) and letters.has(c) { continue }
     return unicode.trim(rest)
@@ -65,6 +70,14 @@ fn strip_last_word(text: Str, words: [Text]) -> Str? {
 fn starts_with_unit(text: Str) -> Bool {
   (_, rest) = unicode.split_prefix_where(text, c => c is ' ' | '\u{a0}' | '\u{202f}')
   units.any(unit => rest.strip_prefix(unit) is some(after) and after.skip(0, letters) == 0)
+}
+
+fn names_something_else(before: Str, after: Str) -> Bool {
+  strip_last_word(before, other_series) is not none or starts_with_unit(after)
+}
+
+fn starts_with_line_break(text: Str) -> Bool {
+  text.trim_start_chars(ascii_set(" \t\r")).starts_with("\n")
 }
 
 // Returns where the number that starts here ends. A full stop after it isn't part of it.
@@ -98,11 +111,12 @@ fn find_mentions(text: Str) -> List<Mention> {
     mentions.push(Mention {
       number: found,
       line: lines.line_at(start),
+      start,
+      end,
       lead,
-      follows_line_break: gap.trim_chars(ascii_set(" \t\r")).starts_with("\n"),
+      follows_line_break: starts_with_line_break(gap),
       is_cued: has_cue or continues_list,
-      is_something_else: not has_cue
-        and (strip_last_word(lead, other_series) is not none or starts_with_unit(text[end..])),
+      is_something_else: not has_cue and names_something_else(lead, text[end..]),
     })
   }
 
@@ -113,17 +127,16 @@ fn Mention.is_dotted(self) -> Bool { @number.parts.size > 1 }
 
 fn Mention.is_reference(self) -> Bool { not @is_something_else and (@is_cued or @is_dotted()) }
 
-type Link = through | to | dash
+fn Mention.can_have_title(self, title: Str) -> Bool {
+  @is_reference() and not title.has('.') and not title.has(';')
+}
+
+type Link = through | to | between | dash
 
 fn link_between(left: Mention, right: Mention) -> Link? {
   // The first paragraph's title may come between, as in "4.2 Loads through 4.7 Tests".
   if strip_last_word(right.lead, ["through", "thru"]) is some(title) {
-    is_one_sentence = not title.has('.') and not title.has(';')
-    return if title.is_empty() or (is_one_sentence and left.is_reference()) {
-      :through
-    } else {
-      none
-    }
+    return if title.is_empty() or left.can_have_title(title) { :through } else { none }
   }
 
   lead = if right.lead.starts_with("(") and right.lead.cut_last(')') is (_, some(after)) {
@@ -133,15 +146,14 @@ fn link_between(left: Mention, right: Mention) -> Link? {
   }
 
   if lead == "to" { return :to }
-  if lead == "and" and strip_last_word(left.lead, ["between"]) is not none { return :to }
+  if lead == "and" and strip_last_word(left.lead, ["between"]) is not none { return :between }
 
   // A dash that starts a line is a bullet.
   if dashes.has(lead) and not right.follows_line_break { :dash } else { none }
 }
 
-fn range_between(left: Mention, right: Mention) -> Reference? {
+fn range_between(left: Mention, right: Mention, link: Link) -> Reference? {
   if left.is_something_else or right.is_something_else { return none }
-  link = try link_between(left, right)
   if right.is_dotted() and (left.is_reference() or link == :through) {
     if right.number < left.number { return Reference { first: right.number, last: left.number } }
     return Reference { first: left.number, last: right.number }
@@ -159,15 +171,54 @@ fn range_between(left: Mention, right: Mention) -> Reference? {
   if is_range and left.number <= last { Reference { first: left.number, last } } else { none }
 }
 
+// For each mention, the range that it starts in plain wording, which ends at the next mention.
+fn find_plain_ranges(mentions: [Mention]) -> List<Reference?> {
+  var ranges = List<Reference?>()
+  for at, left in mentions {
+    is_taken = at > 0 and ranges[at - 1] is not none
+    ranges.push(
+      if not is_taken
+          and mentions.get(at + 1) is some(right)
+          and link_between(left, right) is some(link) {
+        range_between(left, right, link)
+      } else {
+        none
+      }
+    )
+  }
+
+  ranges
+}
+
+// Plain ranges are paired off first, so that a looser reading can't take a number from one. In
+// "Apply 4.1 to items 4.2 through 4.4", 4.2 ends one range and still starts another.
 pub fn find(text: Str) -> List<Found> {
   mentions = find_mentions(text)
-  var found = List<Found>(), at = 0
-  while mentions.get(at) is some(left) {
-    at += 1
-    if mentions.get(at) is some(right) and range_between(left, right) is some(reference) {
+  plain_ranges = find_plain_ranges(mentions)
+  var reader = Reader(text, mentions), found = List<Found>()
+  for at, left in mentions {
+    unmarked = reader.visit(at)
+    if at > 0 and plain_ranges[at - 1] is not none { continue }
+
+    // In "4.2 (see 4.1) through 4.4", 4.1 starts no range, since 4.4 already ends one.
+    var is_plain = plain_ranges[at] is not none and not reader.has_ended_range(at + 1)
+    is_settled = is_plain and not mentions[at + 1].lead.has('(')
+    count_before = found.size
+    if not is_settled
+        and reader.read_range(at, unmarked else left) is some(span)
+        and (not is_plain or span.last > at + 1) {
+      found.push(Found { line: left.line, reference: span.reference })
+
+      // Nor does 9 end one in "4.2 (Flow through 9 valves) through 4.4", where it's in a title.
+      inner = mentions[at + 1]
+      if not inner.is_reference() and inner.lead.words().count() > 1 { is_plain = false }
+    }
+
+    if is_plain and plain_ranges[at] is some(reference) {
       found.push(Found { line: left.line, reference })
-      at += 1
-    } else if left.is_reference() {
+    }
+
+    if found.size == count_before and left.is_reference() and not reader.has_ended_range(at) {
       found.push(Found {
         line: left.line,
         reference: Reference { first: left.number, last: left.number },

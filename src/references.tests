@@ -61,3 +61,92 @@ test "a reference has the line that it starts on" {
 test "any reference is found among any words" (reference: Reference, before: Text, after: Text) {
   expect find("{before}. See {reference}; and {after}").any(each => each.reference == reference)
 }
+
+test "an addition can't make a range of numbers that aren't one" {
+  expect found("4.2 (Type 1) and 4.4, 4.2 (Type 1) applies up to 4.4") == "4.2, 4.4, 4.2, 4.4"
+  expect found("See 4.2 (Loads). Through 4.4") == "4.2, 4.4"
+  expect found("See **4.2.** Go through **4.4**") == "4.2, 4.4"
+  expect found("4.2 (Type 1); through item 4.4") == "4.2, 4.4"
+  expect found("- **4.2.**\n- **4.3** (Type 1)\n- **4.4**") == "4.2, 4.3, 4.4"
+  expect found("Apply the loads (see 4.2) to 4.4") == "4.2, 4.4"
+  expect found("4.2\" to 4.4\"") == "4.2, 4.4"
+  expect found("take **1** through **3**, and see **4**") == ""
+  expect found("see **4.2**, 3 to 5 times") == "4.2"
+  expect found("**1.5** to **3.5** kN") == "1.5, 3.5"
+  expect found("Table 4.2(1) through 4.4") == "4.4"
+}
+
+test "a label is one word, after a range's word, on a number with a dot" {
+  expect found("4.2 through to 4.4") == "4.2 through 4.4"
+  expect found("4.2 through the item 4.4") == "4.2, 4.4"
+  expect found("4.2 through item 6") == "4.2"
+  expect found("4.2 through A4.4") == "4.2, 4.4"
+  expect found("4.2 - item 4.4") == "4.2, 4.4"
+  expect found("between item 4.2 and item 4.4") == "4.2, 4.4"
+}
+
+test "a table or a figure never ends a range" {
+  last = each("Table 4.4", "Fig. 4.4", "Fig 4.4", "Tables 4.4", "Figure-4.4", "Table **4.4**")
+  expect find("4.2 up to {last}").all(each => each.reference.first == each.reference.last)
+}
+
+test "marks may take in a label, a cue or a title" {
+  text = each(
+    "**SRD-4.2** to **SRD-4.4**",
+    "**Section 4.2** to Section 4.4",
+    "(item 4.2) to (item 4.4)",
+    "**4.2 (Type 1)** - **4.4 (Finish)**",
+    "\"4.2 Loads\" through \"4.4 Finish\"",
+    "4.2 (Type 1) through (paragraph 4.4)",
+    "(4.2 (Type 1)) to (4.4(3))",
+  )
+  expect found(text) == "4.2 through 4.4"
+}
+
+test "a cue carries on through a list of ranges with additions" {
+  expect found("sections **1**-**2**, **4**-**5**") == "1 through 2, 4 through 5"
+  expect found("sections 1(a) up to 2 and 4 to 5") == "1 through 2, 4 through 5"
+}
+
+test "a looser reading takes no number from a plain range" {
+  expect found("Apply 4.1 to items 4.2 through 4.4") == "4.1 through 4.2, 4.2 through 4.4"
+  expect found("Apply 4.1 to items **4.2** to **4.4**") == "4.1 through 4.2, 4.2 through 4.4"
+  expect found("Apply 4.2 (through 4.4) to 3.1") == "3.1 through 4.2, 4.2 through 4.4"
+  expect found("Apply 4.2 (through 6) to 5.1") == "4.2 through 5.1, 4.2 through 6"
+  expect found("Per 5.1, test the loads (see 4.2) through 4.4") == "5.1, 4.2 through 4.4"
+  expect found("4.2 (see 4.1) through 4.4 to 5.1 through 5.3")
+    == "4.2 through 4.4, 4.1, 5.1 through 5.3"
+}
+
+test "parentheses after a number may be an aside, or the marks of the next one" {
+  expect found("4.2 (4.1) through 4.4") == "4.2 through 4.4, 4.1"
+  expect found("4.2 Loads (see 4.1) through (4.4)") == "4.2 through 4.4, 4.1"
+  expect found("4.2 (through and including 4.4)") == "4.2 through 4.4"
+  expect found("4.1 and (4.2) through 4.4") == "4.1, 4.2 through 4.4"
+  expect found("4.1 and (4.2(1)) through (4.4(3))") == "4.1, 4.2 through 4.4"
+  expect found("4.1 (4.2) through (4.4)") == "4.1, 4.2 through 4.4"
+  expect found("4.1, then (item 4.2) through (item 4.4)") == "4.1, 4.2 through 4.4"
+  expect found("4.1 (or else 4.2 to item 4.4") == "4.1, 4.2 through 4.4"
+}
+
+test "a reference in parentheses has its own line" {
+  expect find("4.2 (see\n4.1)\nthrough 4.4").map(each => each.line) == [1, 2]
+}
+
+// Odd phrases, made of all that a range can be made of.
+const scraps: List<Text> = [
+  "4.1", "4.2", "4.4", "6", " ", "\n", " through ", " to ", " up", " and ", "including ", "-", ".",
+  "see ", "between ", "item ", "Table ", "**", "”", "(", ")",
+]
+
+test "a plain range is found among any additions, unless it's half in parentheses" (picks: [u8]) {
+  text = picks.map(pick => scraps[pick % scraps.size]).join("")
+  mentions = find_mentions(text)
+  all_found = find(text)
+  for at, range in find_plain_ranges(mentions) {
+    reference = range else continue
+    lead = mentions[at + 1].lead
+    if lead.has('(') or lead.has(')') { continue }
+    expect all_found.has(Found { line: mentions[at].line, reference })
+  }
+}

@@ -28,3 +28,17 @@ timeout 60 "$PROGRAM" numbered numbered --out again > report || code=$?
 [ "$code" = 1 ]
 cmp numbered again
 grep -qx 'References: 100000 checked, 1 to review' report
+
+# A citing document has as many ranges with additions, and then parentheses that stand in a row,
+# nest deeply or never close.
+awk 'BEGIN {
+  for (n = 1; n <= 100000; n++) print "Per **1.10.** (Type 1) up to and including item **1.11**."
+  for (n = 1; n <= 100000; n++) printf "(1) "
+  for (n = 1; n <= 100000; n++) printf "(1 "
+  for (n = 1; n <= 100000; n++) printf ")"
+  for (n = 1; n <= 100000; n++) printf "1 ("
+}' > order
+code=0
+timeout 60 "$PROGRAM" approved revised order --out numbered > report || code=$?
+[ "$code" = 1 ]
+grep -qx 'References: 200000 checked, 110001 to review' report

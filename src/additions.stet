@@ -1,0 +1,305 @@
+// Reads a range past what writers add to its plain wording, as in
+// "**4.2.** (Type 1 loads) up to and including item **4.4**".
+part of references
+
+fn is_opening_mark(c: Char) -> Bool { c is '"' | '\'' | '“' | '‘' | '*' | '`' | '[' | '(' }
+
+fn is_closing_mark(c: Char) -> Bool { c is '"' | '\'' | '”' | '’' | '*' | '`' | ']' | ')' }
+
+fn is_mark(c: Char) -> Bool { is_opening_mark(c) or is_closing_mark(c) }
+
+fn is_hyphen(c: Char) -> Bool { c is '-' | '‐' | '‑' }
+
+fn is_word_char(c: Char) -> Bool { unicode.is_letter(c) or c.is_digit() or is_hyphen(c) }
+
+fn skip_closing_marks(text: Str, at: Size) -> Size {
+  at + unicode.split_prefix_where(text[at..], is_closing_mark).0.size
+}
+
+// Returns where a number's closing marks end, and whether there's a full stop among them.
+fn skip_closing(text: Str, number_end: Size) -> (Size, Bool) {
+  at = skip_closing_marks(text, number_end)
+  if text.get(at) == '.' { (skip_closing_marks(text, at + 1), true) } else { (at, false) }
+}
+
+// Whether there's an opening mark since the text's last space, as before the number of "[SRD-4.2]".
+fn has_opening_mark(text: Str) -> Bool {
+  unicode.split_suffix_where(text, c => not c.is_space()).1.chars.any(is_opening_mark)
+}
+
+fn strip_opening_marks(text: Str) -> Str {
+  unicode.split_suffix_where(text, c => is_opening_mark(c) or c.is_space()).0
+}
+
+// Returns what's before the marks and cues that the text ends with, and whether there was a cue.
+fn strip_marks_and_cues(text: Str) -> (Str, Bool) {
+  var lead = strip_opening_marks(text), has_cue = false
+  while strip_last_word(lead, cues) is some(rest) {
+    lead = strip_opening_marks(rest)
+    has_cue = true
+  }
+
+  (lead, has_cue)
+}
+
+fn is_other_series(word: Str) -> Bool {
+  name = word[..word.skip(0, letters)].trim_suffix("s")
+  other_series.any(series => series.trim_suffix(".") == name)
+}
+
+// Returns what's before a label such as "item", "req." or "srd-".
+fn strip_label(lead: Str) -> Str? {
+  (before, label) = unicode.split_suffix_where(lead.trim_suffix("."), is_word_char)
+  is_word = not unicode.split_prefix_where(label, unicode.is_letter).0.is_empty()
+  if is_word and not is_other_series(label) { strip_marks_and_cues(before).0 } else { none }
+}
+
+// Returns the range's word that the text ends with, and what's before it.
+fn split_word(lead: Str) -> (Str, Link)? {
+  var rest = lead
+  if strip_last_word(lead, ["including"]) is some(before) {
+    rest = try strip_last_word(before, ["and"])
+  }
+
+  if strip_last_word(rest, ["through", "thru"]) is some(title) { return (title, :through) }
+  title = try strip_last_word(rest, ["to"])
+  (strip_last_word(title, ["up"]) else title, :to)
+}
+
+// Returns the word or dash that leads to a last number, and what's before it.
+fn split_link(gap: Str, right: Mention) -> (Str, Link)? {
+  lead = strip_marks_and_cues(gap).0
+  is_apart = not (gap.bytes.last() is some(c) and letters.has(c))
+  unlabeled = if right.is_dotted() and is_apart { strip_label(lead) } else { none }
+
+  // Only "through" can follow a title, so the "to" of "through to" is a label.
+  if split_word(lead) is some((title, link)) and (link == :through or title.is_empty()) {
+    return (title, link)
+  }
+
+  if unlabeled is some(rest) and split_word(rest) is some(split) { return split }
+  if strip_last_word(lead, ["and"]) is some(title) { return (title, :between) }
+
+  // A dash that starts a line is a bullet.
+  if starts_with_line_break(gap) { return none }
+  (try strip_last_word(lead, dashes), :dash)
+}
+
+// Maps where each pair of parentheses opens to where it closes.
+fn match_parentheses(text: Str) -> Map<Size, Size> {
+  var pairs = Map<Size, Size>(), unclosed = List<Size>()
+  for at, byte in text.bytes {
+    if byte == '(' { unclosed.push(at) }
+    if byte == ')' and unclosed.pop() is some(open) { pairs[open] = at }
+  }
+
+  pairs
+}
+
+// A range, and the index of the mention that ends it.
+data Span { reference: Reference, last: Int }
+
+// A range that's been read from its first number as far as `at`.
+data Unfinished { first: read Mention, at: Size, has_stop: Bool, has_title: Bool = false }
+
+// Where a pair of parentheses opens and closes.
+data Pair { open: Size, close: Size }
+
+// What the reading of earlier mentions has found out about one.
+data Notes {
+  ends_range: Bool = false,
+  passes_on_cue: Bool = false,  // it has a cue, or ends a range that has one
+  is_skipped_to: Bool = false,  // a search has reached it by skipping numbers in parentheses
+}
+
+// Visits each of a text's mentions in order.
+type Reader {
+  original: Str,
+  text: Text,  // in lower case
+  mentions: [Mention],
+  notes: List<Notes>,
+  parentheses: Map<Size, Size>,
+}
+
+fn Reader.new(text: Str, mentions: [Mention]) -> Reader {
+  Reader {
+    original: text,
+    text: text.lower_ascii(),
+    mentions,
+    notes: List.filled(mentions.size, Notes {}),
+    parentheses: match_parentheses(text),
+  }
+}
+
+fn Reader.has_ended_range(self, at: Int) -> Bool { @notes.get(at)?.ends_range == true }
+
+fn Reader.gap_before(self, at: Int) -> Str {
+  @text[(if at > 0 { @mentions[at - 1].end } else { 0 })..@mentions[at].start]
+}
+
+// Returns the mention as it would be read with no marks around it.
+fn Reader.unmarked(self, at: Int, gap: Str, follows_cue: Bool) -> Mention {
+  mention = @mentions[at]
+  (lead, has_cue) = strip_marks_and_cues(gap)
+  after = @original[skip_closing_marks(@text, mention.end)..]
+  Mention {
+    ..mention,
+    lead,
+    is_cued: mention.is_cued
+      or has_cue
+      or (follows_cue and list_separators.has(unicode.trim(lead))),
+    is_something_else: not has_cue and names_something_else(lead, after),
+  }
+}
+
+// Notes whether a mention has a cue once marks are ignored, and returns the mention if that or
+// its marks make it read differently.
+fn Reader.visit(edit self, at: Int) -> Mention? {
+  mention = @mentions[at]
+  follows_cue = at > 0 and @notes[at - 1].passes_on_cue
+  var gap = @gap_before(at)
+  if follows_cue == (at > 0 and @mentions[at - 1].is_cued) and not gap.chars.any(is_mark) {
+    if mention.is_cued { @notes[at].passes_on_cue = true }
+    return none
+  }
+
+  // A cue carries on past marks in "sections **1**, **3** to **5**" or after a range, but not in
+  // "see **4.2**, 3 to 5 times".
+  if has_opening_mark(gap) or @has_ended_range(at - 1) { gap = gap[skip_closing_marks(gap, 0)..] }
+  unmarked = @unmarked(at, gap, follows_cue)
+  if unmarked.is_cued { @notes[at].passes_on_cue = true }
+  unmarked
+}
+
+// The next number opens in the same way, as in "(item 4.2) to (item 4.4)".
+fn Reader.has_twin(self, at: Int, opening: Str) -> Bool {
+  next = @mentions.get(at + 1) else return false
+  gap = @gap_before(at + 1)
+  gap.ends_with(opening) and split_link(gap[skip_closing(gap, 0).0..], next) is not none
+}
+
+// Whether the closing marks after a number are its own. Those of "(see 4.2)" aren't.
+fn Reader.is_in_marks(self, at: Int, mention: Mention) -> Bool {
+  gap = @gap_before(at)
+
+  // The 1 of "Table 4.2(1)" belongs to the number before it.
+  if not mention.is_reference() {
+    is_attached = at > 0 and gap[skip_closing(gap, 0).0..].trim_start_chars(" ").starts_with("(")
+    return has_opening_mark(gap) and not is_attached
+  }
+
+  if has_opening_mark(gap) { return true }
+  (before, label) = unicode.split_suffix_where(strip_opening_marks(gap), c => not c.is_space())
+  has_opening_mark(label)
+    and (label.find_in(ascii_set("([")) is none or @has_twin(at, gap[before.size..]))
+}
+
+fn Reader.first_pair(self, start: Size, end: Size) -> Pair? {
+  for open in start..end {
+    if @text[open] == '(' and @parentheses.get(open) is some(close) { return Pair { open, close } }
+  }
+
+  none
+}
+
+// Whether parentheses are only the marks of the reference in them, which may then start a range
+// of its own, as in "4.1 and (4.2) through 4.4". In "4.2 (4.1) through 4.4" they're an aside.
+fn Reader.only_marks(self, range: Unfinished, aside: Pair, at: Int) -> Bool {
+  inner = @unmarked(at, @text[range.at..@mentions[at].start], range.first.is_cued)
+  text = @text[..aside.close + 1]
+  var end = skip_closing(text, inner.end).0
+  if end < aside.close and @first_pair(end, end + 2) is some(own_aside) {
+    end = skip_closing_marks(text, own_aside.close)
+  }
+
+  if not inner.is_reference() or end < text.size { return false }
+
+  opening = @text[aside.open..inner.start]
+  is_straight_after = range.first.is_reference() and not range.has_stop and not range.has_title
+  @has_twin(at, opening) or (not is_straight_after and not opening.chars.any(c => c.is_space()))
+}
+
+// Returns the range if it ends at this mention, and the title that comes before its word.
+fn Reader.end_at(self, range: Unfinished, last: Int) -> (Span, Str)? {
+  gap = @text[range.at..@mentions[last].start]
+  (title, link) = try split_link(gap, @mentions[last])
+  if range.has_title or not title.is_empty() {
+    if link != :through or not range.allows_title(title) { return none }
+  }
+
+  if link == :between and strip_last_word(range.first.lead, ["between"]) is none { return none }
+  reference = try range_between(range.first, @unmarked(last, gap, false), link)
+  (Span { reference, last }, title)
+}
+
+fn Unfinished.allows_title(self, title: Str) -> Bool {
+  not @has_stop and @first.can_have_title(title)
+}
+
+// As `end_at`, except that this mention may be part of the next one's label, as in "L2-4.4".
+fn Reader.end_near(self, range: Unfinished, at: Int) -> (Span, Str)? {
+  if @end_at(range, at) is some(ending) { return ending }
+  if @mentions[at].is_dotted() or at + 1 == @mentions.size or @has_ended_range(at + 1) {
+    return none
+  }
+
+  (span, title) = try @end_at(range, at + 1)
+  if title.find_in(digits) is none { (span, title) } else { none }
+}
+
+// Skips each aside in turn, until the text that's left leads to a last number or can't.
+fn Reader.find_end(edit self, at: Int, first: Mention) -> Span? {
+  is_in_marks = @is_in_marks(at, first)
+  is_closed = skip_closing_marks(@text, first.end) > first.end
+  (end, has_stop) = if is_closed and not is_in_marks {
+    (first.end, false)
+  } else {
+    skip_closing(@text, first.end)
+  }
+
+  var range = Unfinished { first, at: end, has_stop }, next = at + 1
+
+  // A range that ends inside the parentheses, as in "4.2 (through 4.4)", is the second choice.
+  var inside: Span? = none
+  while @mentions.get(next) is some(right) and not @has_ended_range(next) {
+    aside = @first_pair(range.at, right.start)
+    holds_right = aside is some(pair) and pair.close > right.start
+    if (aside is none or holds_right) and @end_near(range, next) is some((span, title)) {
+      // "Per 5.1, test the loads (see 4.2) through 4.4" runs from 4.2, and not back from 5.1.
+      is_backward = span.reference.first < first.number
+      if is_backward and range.has_title and next > at + 1 and @mentions[next - 1].is_reference() {
+        break
+      }
+
+      if not title.has('(') { return span }
+      inside = inside else span
+    }
+
+    pair = aside else break
+    title = unicode.trim(@text[range.at..pair.open])
+    if not title.is_empty() {
+      if not range.allows_title(title) { break }
+      range.has_title = true
+    }
+
+    if holds_right {
+      if @only_marks(range, pair, next) { break }
+
+      // Only one number may skip to each mention, or "(1) (2) (3)…" would take quadratic time.
+      next = @mentions.partition_point(mention => mention.start < pair.close)
+      if next == @notes.size or replace(edit @notes[next].is_skipped_to, true) { break }
+    }
+
+    range.at = if is_in_marks { skip_closing_marks(@text, pair.close) } else { pair.close + 1 }
+  }
+
+  inside
+}
+
+// Returns the range that starts at the mention that was just visited.
+fn Reader.read_range(edit self, at: Int, first: Mention) -> Span? {
+  span = try @find_end(at, first)
+  @notes[span.last].ends_range = true
+  @notes[span.last].passes_on_cue = @notes[at].passes_on_cue
+  span
+}
