@@ -1,17 +1,14 @@
 # Notes
 
 ## Open questions
-SPEC.md is a brief, so these were decided without the owner.
-
-- **How is a revised paragraph matched to an approved one?** By the approved number that it still
-  carries, so rewording is free. A new paragraph starts with `+`. Matching by words would have to
-  guess, and a wrong guess would point a citation at the wrong requirement.
-- **Which paragraph moved, when two trade places?** The choice that retires the fewest numbers,
-  counting subparagraphs.
-- **What goes between 4.2 and 4.2a, in a later revision?** 4.2_a. No lower-case letter sorts there,
-  a hyphen would sort before 4.2.1, and 4.2A would be mistaken for 4.2a.
-- **Does a reference cover subparagraphs?** Yes. 4.2 covers 4.2.1, but not 4.2a.
-- **Are lettered appendices (A.1), or a 4.0 that heads 4.1, needed?** Both are refused today.
+- **Should any word count as a label?** It does, so "Use 4.2 to verify 4.4" is a range, and so is
+  "See 4.2. To meet 4.4". A list of labels would report less, but could miss a range.
+- **Is "4.2(1)-(3)" a range of paragraphs?** It's read as 4.2-3 with additions, so as 4.2 through 4.3.
+- **Does a reference in parentheses start the range, or the number before them?** The number before,
+  as in "4.2 (see 4.1) through 4.4" and "4.2 (4.1) through 4.4". But the one inside starts it if
+  it's alone there and apart from that number ("4.1 and (4.2) through 4.4"), if the last number is
+  written the same way ("4.1 (4.2) through (4.4)"), or if the range would run backward over other
+  words ("Per 5.1, test the loads (see 4.2) through 4.4").
 
 ## Rules that must always hold
 1. A paragraph that hasn't moved keeps its number.
@@ -19,10 +16,14 @@ SPEC.md is a brief, so these were decided without the owner.
 3. Numbers sort in exactly the document's reading order, by glibc's strverscmp.
 4. Every reference that gained, lost or outlived a paragraph is reported, and no other is.
 5. The numbered outline has the revised paragraphs, with their words, order and nesting unchanged.
+6. A range with any of the additions that README.md lists gets the same findings as the plain range.
+7. An addition nearby never hides a plain range, unless one of its ends is in another's parentheses.
 
 ## Other rules
 ### Outlines
 - Files are UTF-8. Blank lines are dropped, and the output is indented by two spaces a level.
+- A revised paragraph is matched to an approved one by its number, and never by its words.
+- Lettered appendices (A.1), and a 4.0 that heads 4.1, are refused for now.
 - Each part of a number is digits with no leading zero, and then any suffix of `a` to `z` and `_`
   that ends in a letter. A full stop after the number is dropped.
 - A line that's neither a paragraph nor a `retired` line is refused, and so is an approved outline
@@ -36,17 +37,19 @@ SPEC.md is a brief, so these were decided without the owner.
 
 ### Numbers
 - A paragraph has moved if it has another parent, if its parent moved, or if it's out of order
-  among its siblings. Where two choices retire equally few numbers, the paragraphs that come
-  earlier in the revision stay.
+  among its siblings. The choice that retires the fewest numbers is taken, counting subparagraphs.
+  Where two retire equally few, the paragraphs that come earlier in the revision stay.
 - A moved paragraph is numbered as a new one is, and its old number is retired.
 - An insertion gets a letter: 4.2a, 4.2b, and after 4.2z comes 4.2za. Before 4.1 comes 4.0a, and
-  between 4.2a and 4.2b comes 4.2aa. Nothing can go before a 4.0, so that's refused.
+  between 4.2a and 4.2b comes 4.2aa. Between 4.2 and 4.2a comes 4.2_a. Nothing can go before a 4.0,
+  so that's refused.
 - An insertion follows any retired numbers in its gap, so what replaces 4.3 is 4.3a.
 - Only the end of a list gets a whole number. One that's missing from the middle is never given out.
 
 ### References
 - The references that are checked are those in the revised outline and the CITING files. Each is
   expanded, as it's written there, in both versions.
+- A reference covers its subparagraphs: 4.2 covers 4.2.1, but not 4.2a.
 - A paragraph that's reworded, or that moves within a range, doesn't change the range.
 - A reference to a number that was retired earlier is reported each time. A number that was never
   used isn't reported for that.
@@ -57,3 +60,11 @@ SPEC.md is a brief, so these were decided without the owner.
 - A range is written with through, thru, to, a dash, or between … and. 4.2-7 means 4.2 through 4.7,
   but letters can't be shortened like that. A backward range of dotted numbers is turned around.
 - A title may come before "through". Before the other forms, it has to be in parentheses.
+- A dash that starts a line is a bullet, except in "4.2 (Loads)" and then "- 4.4" with nothing added.
+- Additions count only in a range. Outside one, `see **4**` is no reference, and `Table **4.4**` is.
+- Marks may take in a label or a cue too, as in `**SRD-4.2**`. Brackets and parentheses with a
+  separate word in them count only if both numbers have it, so "(see 4.2) to 4.4" is no range.
+- A label starts with a letter, and may hold digits and hyphens. No form of table, figure, equation
+  or version is a label.
+- The last number of a range with additions may also start one, so "Apply 4.1 to items 4.2 through
+  4.4" has two ranges.

@@ -46,6 +46,21 @@ next revision's APPROVED. Keep its `retired` lines, which are the only record of
 The exit code is 0 if nothing needs review, 1 if something does, and 2 if the command couldn't do
 its job. NOTES.md says how numbers are chosen, and which wordings count as references.
 
+## How ranges may be worded
+A range is written with through, thru, to, a dash, or between … and. It may have any of these
+additions, alone or together, and still counts as one reference, printed as `4.2 through 4.4`.
+
+| Addition | Example |
+|-|-|
+| Parentheses after the first number. A reference in them is checked too, after the range | `4.2 (Type 1 loads) through 4.4` |
+| A full stop straight after the first number | `4.2. through 4.4` |
+| Quotation marks, asterisks, backticks, square brackets or parentheses around either number | `**4.2** to "4.4"` |
+| "and including" after through, thru or to, and "up" before to | `4.2 up to and including 4.4` |
+| After through, thru or to, one word as a label on a last number that has a dot, but not Table or Figure | `Req. 4.2 to Req. 4.4`, `SRD-4.2 thru SRD-4.4` |
+
+**A range in any other wording, such as "4.2a through c", is checked only as the single numbers
+that it spells out, so a change inside it isn't reported.**
+
 ## What's proved
 - Given a reference, and each revised paragraph's approved number, the paragraphs that it gained
   and lost and the numbers that it outlived are worked out exactly. Finding references in text,
@@ -62,5 +77,6 @@ its job. NOTES.md says how numbers are chosen, and which wordings count as refer
 
 ## What's only tested
 Which paragraphs count as moved, that the others keep their numbers, and reading and writing
-outlines. A slow model checks those and the report through generated runs of revisions. A script
-revises 100,000 paragraphs with as many ranges, which takes about a second.
+outlines. A slow model checks those and the report through generated runs of revisions. Ranges are
+drawn with any mix of additions, and each has to be read as its plain wording is. A script revises
+100,000 paragraphs with as many ranges, which takes about a second.
