@@ -3,7 +3,8 @@
 ## Open questions
 - **Should any word count as a label?** It does, so "Use 4.2 to verify 4.4" is a range, and so is
   "See 4.2. To meet 4.4". A list of labels would report less, but could miss a range.
-- **Is "4.2(1)-(3)" a range of paragraphs?** It's read as 4.2-3 with additions, so as 4.2 through 4.3.
+- **Is "4.2(1)-(3)" a range of paragraphs?** It's read as 4.2-3 with additions, so as 4.2 through
+  4.3.
 - **Does a reference in parentheses start the range, or the number before them?** The number before,
   as in "4.2 (see 4.1) through 4.4" and "4.2 (4.1) through 4.4". But the one inside starts it if
   it's alone there and apart from that number ("4.1 and (4.2) through 4.4"), if the last number is
@@ -60,7 +61,8 @@
 - A range is written with through, thru, to, a dash, or between … and. 4.2-7 means 4.2 through 4.7,
   but letters can't be shortened like that. A backward range of dotted numbers is turned around.
 - A title may come before "through". Before the other forms, it has to be in parentheses.
-- A dash that starts a line is a bullet, except in "4.2 (Loads)" and then "- 4.4" with nothing added.
+- A dash that starts a line is a bullet, except in "4.2 (Loads)" and then "- 4.4" with nothing
+  added.
 - Additions count only in a range. Outside one, `see **4**` is no reference, and `Table **4.4**` is.
 - Marks may take in a label or a cue too, as in `**SRD-4.2**`. Brackets and parentheses with a
   separate word in them count only if both numbers have it, so "(see 4.2) to 4.4" is no range.
