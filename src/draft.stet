@@ -3,6 +3,9 @@ import ./number { Number }
 
 const blanks = ascii_set(" \t")
 
+// Text that's exported from a paged document has a form feed before each page's first line.
+const breaks = ascii_set("\u{c}\r")
+
 // One paragraph, as it's written.
 pub data Entry {
   line: Int,
@@ -61,7 +64,8 @@ pub fn parse(text: Str) -> Draft {
       fail Mistake { line, message: "{written} is on two paragraphs" }
     }
 
-    indent = whole_line[..whole_line.skip(0, blanks)]
+    indented = whole_line.trim_start_chars(breaks)
+    indent = indented[..indented.skip(0, blanks)]
     parent = find_parent(edit open, indent, line)
     open.push(Open { indent, entry: draft.entries.size })
     draft.entries.push(Entry { line, parent, label, words })

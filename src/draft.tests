@@ -17,6 +17,11 @@ test "any deeper indentation is one level down" {
   expect parents("+\n +\n      +\n      +\n +\n+\n\t+\n\t\t+\n+") == [-1, 0, 1, 1, 0, -1, 5, 6, -1]
 }
 
+test "a page break or a stray carriage return doesn't hide a line's indentation" {
+  mark = each("\u{c}", "\r", "\r\u{c}\u{c}")
+  expect parents("4\n  4.1\n{mark}  4.2\n  4.3\n{mark}5") == [-1, 0, 0, 0, -1]
+}
+
 test "indentation that could mean two things is refused" {
   expect parse("  + a") fails Mistake { line: 1, .. }
   expect parse("+ a\n    + b\n  + c") fails Mistake { line: 3, .. }
