@@ -1,10 +1,8 @@
-// Takes a document through generated revisions, and checks the rules against a slow model. The
-// model knows paragraphs by their words and numbers as text, and asks glibc for every order.
-import ./draft
-import ./impact { Changes }
-import ./numbering
-import ./outline
-import ./report { Report }
+// Takes a document through generated revisions, and checks all that the command saves and prints
+// against a slow model. The model knows paragraphs by their names and numbers as text, and asks
+// glibc for every order.
+import server/scenarios { CommandResult, read_file, run_command, write_file }
+import ./main { with_tool }
 import ./strverscmp { Glibc }
 
 type Depth = Int where 0 <= it <= 3
@@ -14,16 +12,30 @@ type Edit =
   | delete(at: u8)
   | move(source: u8, target: u8, count: Depth)
   | indent(at: u8, depth: Depth)
+  | cite(at: u8, first: u8, last: u8)
   | approve(first_cited: u8, last_cited: u8)
 
-data Row { name: Text, depth: Int, number: Text }
+data Citation { first: Text, last: Text }
+
+fn Citation.written(self) -> Text {
+  if @first == @last { @first } else { "{@first} through {@last}" }
+}
+
+// A paragraph keeps its citations as they were written, through all later revisions.
+data Row { name: Text, depth: Int, number: Text, citations: List<Citation> = [] }
+
+fn Row.line(self, indent: Str) -> Text {
+  cited = @citations.map(citation => "; see {citation.written()}").join("")
+  "{indent.repeat(@depth)}{@number} {@name}{cited}\n"
+}
 
 data History {
-  approved_text: Text = "",
   approved: List<Row> = [],
   rows: List<Row> = [],
   owners: Map<Text, Text> = Map(),  // who had each number that was ever given out
+  ranks: Map<Text, Int> = Map(),    // where glibc sorts each number that can be cited
   inserted: Int = 0,
+  max_ends: Int,
 }
 
 fn History.apply(edit self, step: Edit) {
@@ -42,7 +54,12 @@ fn History.apply(edit self, step: Edit) {
       @rows = @rows[..at] + block + @rows[at..]
     }
     :indent(at, depth) => if size > 0 { @rows[at % size].depth = depth }
-    :approve(first_cited, last_cited) => @approve(first_cited, last_cited)
+    :cite(at, first, last) => if size > 0 {
+      @rows[at % size].citations.push(@citation(first, last))
+    }
+    :approve(first_cited, last_cited) => {
+      @approve([@citation(first_cited, last_cited)] + @all_citations(first_cited))
+    }
   }
 
   var deepest = 0
@@ -53,6 +70,44 @@ fn History.apply(edit self, step: Edit) {
 }
 
 fn is_before(left: Str, right: Str) -> Bool { Glibc.strverscmp(left, right) < 0 }
+
+// The numbers that can be cited: all that were ever given out, and a few that may not have been.
+fn History.citable(self) -> List<Text> { Set.of(@owners.keys() + ["1.1a", "1.2.9", "9"]).keys() }
+
+// A call of glibc is slow, so each number is given its place once, by a binary search.
+fn History.rank_numbers(edit self) {
+  var ranked = @in_order(@ranks.keys())
+  for number in @citable() {
+    if @ranks.has(number) { continue }
+    ranked.insert(ranked.partition_point(other => is_before(other, number)), number)
+  }
+
+  for rank, number in ranked { @ranks[number] = rank }
+}
+
+fn History.in_order(self, numbers: [Text]) -> List<Text> {
+  numbers.sorted_by(number => @ranks[number])
+}
+
+fn History.citation(self, one_end: u8, other_end: u8) -> Citation {
+  numbers = @citable()
+  ends = @in_order([numbers[one_end % numbers.size], numbers[other_end % numbers.size]])
+  Citation { first: ends[0], last: ends[1] }
+}
+
+// Every range and every single reference. Once there are too many numbers for that, it takes
+// those that follow `start` in the order that they were given out.
+fn History.all_citations(self, start: u8) -> List<Citation> {
+  numbers = @citable()
+  ends =
+    @in_order((numbers[start % numbers.size..] + numbers).first_items(min(numbers.size, @max_ends)))
+  var citations = List<Citation>()
+  for at, first in ends {
+    for last in ends[at..] { citations.push(Citation { first, last }) }
+  }
+
+  citations
+}
 
 fn position(rows: [Row], name: Str) -> Int? { rows.find_where(row => row.name == name) }
 
@@ -81,31 +136,93 @@ fn is_undisturbed(before: [Row], after: [Row], at: Int) -> Bool {
   is_undisturbed(before, after, parent_at)
 }
 
-fn expand(rows: [Row], first: Str, last: Str) -> List<Row> {
+fn number_in(rows: [Row], name: Str) -> Text? { rows.first_where(row => row.name == name)?.number }
+
+fn History.expand(self, rows: [Row], citation: Citation) -> List<Row> {
+  (first, last) = (@ranks[citation.first], @ranks[citation.last])
   rows.filter(row => {
-    not is_before(row.number, first)
-      and (not is_before(last, row.number) or row.number.starts_with("{last}."))
+    rank = @ranks[row.number]
+    first <= rank and (rank <= last or row.number.starts_with("{citation.last}."))
   })
 }
 
-// The first two words of each line that the report should have under this range.
-fn History.expected_findings(self, first: Str, last: Str) -> List<Text> {
-  before = expand(@approved, first, last)
-  after = expand(@rows, first, last)
-  var lines = List<Text>()
+fn History.fate(self, name: Str) -> Text {
+  if number_in(@rows, name) is some(now) { "moved to {now}" } else { "deleted" }
+}
+
+// What the report should have under a citation.
+fn History.expected_findings(self, citation: Citation) -> Text {
+  before = @expand(@approved, citation)
+  after = @expand(@rows, citation)
+  var lines = ""
   for row in after {
-    if position(before, row.name) is none { lines.push("gained {row.number}") }
+    if position(before, row.name) is not none { continue }
+    how = if number_in(@approved, row.name) is some(was) { "moved from {was}" } else { "added" }
+    lines.add("    gained {row.number} ({how})\n")
   }
 
   for row in before {
-    if position(after, row.name) is none { lines.push("lost {row.number}") }
+    if position(after, row.name) is none {
+      lines.add("    lost {row.number} ({@fate(row.name)})\n")
+    }
   }
 
-  for end in Set.of([first, last]) {
-    if not @rows.any(row => row.number == end) { lines.push("outlived {end}") }
+  for end in Set.of([citation.first, citation.last]) {
+    owner = @owners.get(end) else continue
+    if number_in(@rows, owner) == end { continue }
+    how = if number_in(@approved, owner) == end {
+      @fate(owner)
+    } else {
+      "retired in an earlier revision"
+    }
+
+    lines.add("    outlived {end} ({how})\n")
   }
 
   lines
+}
+
+fn History.expected_paragraphs(self) -> Text {
+  var lines = ""
+  for row in @approved {
+    match number_in(@rows, row.name) {
+      some(now) => if now != row.number { lines.add("  moved {row.number} to {now}\n") }
+      none => lines.add("  deleted {row.number}\n")
+    }
+  }
+
+  for row in @rows {
+    if position(@approved, row.name) is none { lines.add("  added {row.number}\n") }
+  }
+
+  if lines == "" { "Paragraphs: no number changed\n" } else { "Paragraphs:\n{lines}" }
+}
+
+// The plan is a citing file with one citation on each line.
+fn History.expected_result(self, plan: [Citation]) -> CommandResult {
+  var cited = List<(Text, Citation)>(), findings = List<Text>()
+  for row in @rows {
+    for citation in row.citations { cited.push(("paragraph {row.number}", citation)) }
+  }
+
+  for at, citation in plan { cited.push(("plan:{at + 1}", citation)) }
+  for (source, citation) in cited {
+    lines = @expected_findings(citation)
+    if lines != "" { findings.push("  {source}: {citation.written()}\n{lines}") }
+  }
+
+  references = "References: {cited.size} checked, {findings.size} to review\n{findings.join("")}"
+  CommandResult {
+    exit_code: if findings.is_empty() { 0 } else { 1 },
+    stdout: "{@expected_paragraphs()}\n{references}",
+  }
+}
+
+fn History.expected_outline(self) -> Text {
+  gone = @in_order(@owners.keys().filter(used => not @rows.any(row => row.number == used)))
+  paragraphs = @rows.map(row => row.line("  ")).join("")
+  gap = if @rows.is_empty() or gone.is_empty() { "" } else { "\n" }
+  "{paragraphs}{gap}{gone.map(used => "retired {used}\n").join("")}"
 }
 
 fn History.expect_sound_numbers(edit self) {
@@ -120,57 +237,54 @@ fn History.expect_sound_numbers(edit self) {
   }
 }
 
-fn History.approve(edit self, first_cited: u8, last_cited: u8) {
-  approved = outline.parse(@approved_text)
-  revised =
-    draft.parse(@rows.map(row => "{"\t".repeat(row.depth)}{row.number} {row.name}").join("\n"))
-  numbered = numbering.revise(approved, revised)
-  numbered_text = numbered.text()
-  @approved_text = numbered_text
+// The model takes the numbers from the saved outline, and predicts everything else.
+fn History.approve(edit self, plan: [Citation]) {
+  write_file("plan", plan.map(citation => "See {citation.written()}.\n").join(""))
+  write_file("revised", @rows.map(row => row.line("\t")).join(""))
+  outcome = run_command("approved revised plan --out numbered")
+  expect outcome.stderr == ""
 
-  lines = numbered_text.lines().filter(line => line != "")
-  for at, edit row in @rows {
-    row.number = lines[at].trim().cut(' ').0
-    expect lines[at] == "{"  ".repeat(row.depth)}{row.number} {row.name}"
-  }
-
+  numbered = read_file("numbered") else panic("nothing was saved")
+  lines = numbered.lines()
+  for at, edit row in @rows { row.number = lines[at].trim().cut(' ').0 }
   @expect_sound_numbers()
-  gone = @owners.keys().filter(used => not @rows.any(row => row.number == used))
-  expect lines[@rows.size..].sorted().join(",")
-    == gone.map(used => "retired {used}").sorted().join(",")
+  @rank_numbers()
+  expect numbered == @expected_outline()
+  expect outcome == @expected_result(plan)
 
-  if not @owners.is_empty() {
-    used = @owners.keys()
-    var first = copy used[first_cited % used.size], last = copy used[last_cited % used.size]
-    if is_before(last, first) { swap(edit first, edit last) }
-    var report = Report(Changes(approved, numbered, revised.entries.map(entry => entry.label)))
-    report.check_document("plan", "See {first} through {last}.")
-    text = report.text()
-    findings = text.lines().filter(line => line.starts_with("    "))
-    expected = @expected_findings(first, last)
-    expect findings.map(line => "{line.cut('(').0.trim()}") == expected
-    expect report.needs_review() == (expected.size > 0)
-  }
-
+  write_file("approved", numbered)
   @approved = @rows
 }
 
-fn run_history(steps: [Edit]) {
-  var history = History {}
-  for at, depth in [0, 1, 1, 2, 2, 1, 0, 1, 1, 0] { history.apply(:insert(u8(at), depth)) }
-  history.approve(0, 0)
-  for step in steps { history.apply(step) }
-  history.approve(1, 7)
+fn run_history(steps: [Edit], max_ends: Int) {
+  with_tool(() => {
+    write_file("approved", "")
+    var history = History { max_ends }
+    history.rank_numbers()
+    for at, depth in [0, 1, 1, 2, 2, 1, 0, 1, 1, 0] { history.apply(:insert(u8(at), depth)) }
+    history.approve([])
+
+    // 1.2.1 cites 1.1 through 1.3, 2.2 cites 1.2, and 3 cites 1.2.2 through 2.1.
+    for step in [Edit.cite(3, 1, 5), :cite(8, 2, 2), :cite(9, 4, 7)] { history.apply(step) }
+    for step in steps { history.apply(step) }
+    history.apply(:approve(1, 7))
+
+    // With nothing in the plan, the exit code depends on the outline's own references alone.
+    history.apply(:delete(2))
+    history.approve([])
+  })
 }
 
-test "the rules hold through any revisions" (steps: List<Edit>) { run_history(steps) }
+test "the rules hold through any revisions" (steps: List<Edit>) with scenarios {
+  run_history(steps, max_ends: 20)
+}
 
-test "the rules hold through many revisions of one spot" {
+test "the rules hold through many revisions of one spot" with scenarios {
   var steps = List<Edit>()
   for round in 0..60 {
     steps.extend([:insert(2, 1), :insert(u8(2 + round % 3), 1), :approve(1, u8(round))])
     steps.extend([:delete(3), :move(u8(round), 2, 0), :approve(u8(round), 2)])
   }
 
-  run_history(steps)
+  run_history(steps, max_ends: 4)
 }

@@ -37,7 +37,7 @@ const changes = """
 
   """
 
-fn with_tool(scene: fn()) {
+pub fn with_tool(scene: fn()) {
   scenarios.run(main, autostart: false, files: [("a", approved), ("b", revised)], scene)
 }
 
