@@ -16,7 +16,19 @@ pub data Entry {
 
 pub data Retirement { line: Int, number: Number }
 
-pub data Draft { entries: List<Entry> = [], retirements: List<Retirement> = [] }
+// Each entry comes after its parent, with only that parent's descendants in between.
+pub spec fn is_nested(entries: [Entry]) -> Bool {
+  every at, entry in entries {
+    if entry.parent is some(parent) {
+      parent < at and every between in parent + 1..at {
+        entries[between].parent is some(above) and above >= parent
+      }
+    }
+  }
+}
+
+pub type Draft { pub readonly entries: List<Entry>, pub readonly retirements: List<Retirement> }
+  claim is_nested(@entries)
 
 pub data Mistake { line: Int, message: Text }
 
@@ -33,6 +45,9 @@ fn read_number(word: Str, line: Int) -> Number {
 
 // Closes the entries that a line with this indent isn't under, and returns its parent.
 fn find_parent(edit open: List<Open>, indent: Str, line: Int) -> Size? {
+  claim open.is_prefix_of(old open)
+  claim if succeeds { result == open.last()?.entry }
+
   is_deeper =
     open.last() is some(above) and indent.starts_with(above.indent) and indent != above.indent
   if not is_deeper and not (open.is_empty() and indent.is_empty()) {
@@ -46,8 +61,20 @@ fn find_parent(edit open: List<Open>, indent: Str, line: Int) -> Size? {
 }
 
 pub fn parse(text: Str) -> Draft {
-  var draft = Draft {}, open = List<Open>(), labels = Set<Number>()
+  var entries = List<Entry>(), retirements = List<Retirement>()
+  var open = List<Open>(), labels = Set<Number>()
   for index, whole_line in text.lines() {
+    invariant is_nested(entries)
+    invariant every j in 0..open.size {
+      every i in 0..j { open[i].entry < open[j].entry }
+    }
+
+    invariant every each in open {
+      each.entry < entries.size and every later in each.entry + 1..entries.size {
+        entries[later].parent is some(above) and above >= each.entry
+      }
+    }
+
     line = index + 1
     if whole_line.is_blank() { continue }
 
@@ -55,7 +82,7 @@ pub fn parse(text: Str) -> Draft {
     first_word = content[..content.find_in(blanks) else content.size]
     words = content[first_word.size..].trim_start()
     if first_word == "retired" {
-      draft.retirements.push(Retirement { line, number: read_number(words, line) })
+      retirements.push(Retirement { line, number: read_number(words, line) })
       continue
     }
 
@@ -67,9 +94,9 @@ pub fn parse(text: Str) -> Draft {
     indented = whole_line.trim_start_chars(breaks)
     indent = indented[..indented.skip(0, blanks)]
     parent = find_parent(edit open, indent, line)
-    open.push(Open { indent, entry: draft.entries.size })
-    draft.entries.push(Entry { line, parent, label, words })
+    open.push(Open { indent, entry: entries.size })
+    entries.push(Entry { line, parent, label, words })
   }
 
-  draft
+  Draft { entries, retirements }
 }

@@ -17,6 +17,8 @@ fn better(left: Run?, right: Run?) -> Run? {
 
 // Returns the heaviest run. Of two that tie, it's the one that starts earlier.
 fn heaviest_run(candidates: [Candidate]) -> List<Candidate> {
+  claim every candidate in result { candidates.has(candidate) }
+
   parts = candidates.map(candidate => candidate.part).sorted()
 
   // A Fenwick tree of the best runs so far, by their first number, with the highest at rank 1.
@@ -48,12 +50,44 @@ fn heaviest_run(candidates: [Candidate]) -> List<Candidate> {
   chosen
 }
 
+// The entry has a number, and it's still under the paragraph that this number belongs under.
+pub spec fn is_under_old_parent(entries: [Entry], entry: Entry) -> Bool {
+  label = entry.label else return false
+  parent = entry.parent else return label.stem().is_empty()
+  entries.get(parent) is some(above)
+    and above.label is some(heading)
+    and heading.parts == label.stem()
+}
+
 // Says for each entry whether it keeps its number. As many do as the order and the nesting allow.
 pub fn find_unmoved(entries: [Entry]) -> List<Bool> {
+  proved require draft.is_nested(entries)
+  claim result.size == entries.size
+  claim every at, entry in entries {
+    if result[at] {
+      is_under_old_parent(entries, entry) and if entry.parent is some(parent) { result[parent] }
+    }
+  }
+
   // Children come after their parent, so going backward weighs them first.
   var top_level = List<Candidate>(), children = List.filled(entries.size, List<Candidate>())
   var is_unmoved = List.filled(entries.size, false)
   for at, entry in reverse entries {
+    invariant children.size == entries.size and is_unmoved.size == entries.size
+    invariant every each in top_level {
+      each.entry < entries.size and is_under_old_parent(entries, entries[each.entry])
+    }
+
+    invariant every siblings in children {
+      every each in siblings {
+        each.entry < entries.size and is_under_old_parent(entries, entries[each.entry])
+      }
+    }
+
+    invariant every i in 0..entries.size {
+      if is_unmoved[i] { is_under_old_parent(entries, entries[i]) }
+    }
+
     label = entry.label else continue
     weight = 1 + keep_heaviest_run(children[at].reversed(), edit is_unmoved)
     candidate = Candidate { entry: at, part: label.last(), weight }
@@ -78,6 +112,10 @@ pub fn find_unmoved(entries: [Entry]) -> List<Bool> {
 
 // Marks the siblings that are in the heaviest run, and returns its weight.
 fn keep_heaviest_run(siblings: [Candidate], edit is_unmoved: [Bool]) -> Int {
+  claim every at in 0..is_unmoved.size {
+    is_unmoved[at] == (old is_unmoved)[at] or siblings.any(each => each.entry == at)
+  }
+
   run = heaviest_run(siblings)
   for candidate in run { is_unmoved[candidate.entry] = true }
   run.sum(candidate => candidate.weight)

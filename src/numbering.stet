@@ -63,16 +63,32 @@ fn next_unmoved_parts(entries: [Entry], is_unmoved: [Bool]) -> List<Part?> {
   parts
 }
 
+// The number is its parent's with one more part, or has just one part if there's no parent.
+spec fn is_numbered_under(number: Number, parent: Size?, numbers: [Number]) -> Bool {
+  above = parent else return number.stem().is_empty()
+  above < numbers.size and number.stem() == numbers[above].parts
+}
+
 // A new or moved paragraph is numbered after everything that was ever used before its next unmoved
 // sibling. So it can't get a retired number, and it needs no search for a free one.
 fn assign_numbers(approved: Outline, entries: [Entry]) -> List<Number> {
+  proved require draft.is_nested(entries)
   claim if succeeds { result.size == entries.size }
+  claim if succeeds {
+    every at, entry in entries { is_numbered_under(result[at], entry.parent, result) }
+  }
 
   used = UsedParts(approved)
   is_unmoved = moves.find_unmoved(entries)
   limits = next_unmoved_parts(entries, is_unmoved)
   var numbers = List<Number>(), latest_under = Map<Size?, Part>()
   for at, entry in entries {
+    invariant numbers.size == at
+    invariant every i in 0..at { is_numbered_under(numbers[i], entries[i].parent, numbers) }
+    invariant every i in 0..at {
+      if is_unmoved[i] { entries[i].label == numbers[i] }
+    }
+
     assigned = if is_unmoved[at] and entry.label is some(label) {
       label
     } else {
@@ -103,6 +119,18 @@ pub fn revise(approved: Outline, revised: Draft) -> Outline {
     every at, entry in revised.entries { result.paragraphs[at].words == entry.words }
   }
 
+  // They keep their nesting: each one's number is its parent's, with one more part.
+  claim if succeeds {
+    every at, entry in revised.entries {
+      stem = result.paragraphs[at].number.stem()
+      if entry.parent is some(parent) {
+        stem == result.paragraphs[parent].number.parts
+      } else {
+        stem.is_empty()
+      }
+    }
+  }
+
   // What's retired stays retired.
   claim if succeeds {
     every retired in approved.retired { result.retired.has(retired) }
@@ -128,8 +156,18 @@ pub fn revise(approved: Outline, revised: Draft) -> Outline {
 
   check_numbers_are_known(approved, revised)
   numbers = assign_numbers(approved, revised.entries)
+  prove every at, entry in revised.entries {
+    if entry.parent is some(parent) {
+      parent < at and numbers[at].stem() == numbers[parent].parts
+    } else {
+      numbers[at].stem().is_empty()
+    }
+  }
+
   var paragraphs = List<Paragraph>(), kept = Set<Number>()
   for at, entry in revised.entries {
+    invariant paragraphs.size == at
+    invariant every done in 0..at { paragraphs[done].number == numbers[done] }
     invariant every each in kept {
       any done in 0..at {
         revised.entries[done].label == each and paragraphs[done].number == each

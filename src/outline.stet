@@ -1,5 +1,5 @@
 // A numbered outline: what the command is given as approved, and what it writes.
-import ./draft { Draft, Entry, Mistake }
+import ./draft { Entry, Mistake }
 import ./number { Number }
 
 pub data Paragraph { number: Number, words: Text }
@@ -43,13 +43,14 @@ fn approved_number(entry: Entry, earlier: [Paragraph]) -> Number {
 }
 
 pub fn parse(text: Str) -> Outline {
-  Draft { entries, retirements } = draft.parse(text)
+  written = draft.parse(text)
+  entries = written.entries
   var paragraphs = List<Paragraph>()
   for entry in entries {
     paragraphs.push(Paragraph { number: approved_number(entry, paragraphs), words: entry.words })
   }
 
-  Outline(paragraphs, Set.of(retirements.map(each => each.number))) catch flaw {
+  Outline(paragraphs, Set.of(written.retirements.map(each => each.number))) catch flaw {
     fail match flaw {
       :out_of_order(at) => Mistake {
         line: entries[at].line,
