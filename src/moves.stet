@@ -15,36 +15,148 @@ fn better(left: Run?, right: Run?) -> Run? {
   if a.weight > b.weight or (a.weight == b.weight and a.first < b.first) { a } else { b }
 }
 
-// Returns the heaviest run. Of two that tie, it's the one that starts earlier.
-fn heaviest_run(candidates: [Candidate]) -> List<Candidate> {
-  claim every candidate in result { candidates.has(candidate) }
+// These two read and update a Fenwick tree of the best runs by rank, which counts from 1.
+fn best_up_to(tree: [Run?], rank: Size) -> Run? {
+  proved require rank < tree.size
+  claim result is none or any node in 1..=rank { tree[node] == result }
 
-  parts = candidates.map(candidate => candidate.part).sorted()
+  var best: Run? = none, node = Int(rank)
+  while node > 0 {
+    invariant 0 <= node <= rank
+    invariant best is none or any seen in 1..=rank { tree[seen] == best }
 
-  // A Fenwick tree of the best runs so far, by their first number, with the highest at rank 1.
-  var best_by_rank = List<Run?>.filled(parts.size + 1, none)
-  var rest_after = List<Run?>.filled(parts.size, none), best: Run? = none
-  for at, candidate in reverse candidates {
-    rank = parts.size - parts.partition_point(part => part < candidate.part)
-    var node = rank - 1
-    while node > 0 {
-      rest_after[at] = better(rest_after[at], best_by_rank[node])
-      node -= node & -node
-    }
-
-    run = Run { weight: candidate.weight + (rest_after[at]?.weight else 0), first: at }
-    best = better(best, run)
-    node = rank
-    while node < best_by_rank.size {
-      best_by_rank[node] = better(best_by_rank[node], run)
-      node += node & -node
-    }
+    best = better(best, tree[node])
+    node -= node & -node
   }
 
-  var chosen = List<Candidate>()
-  while best is some(run) {
+  best
+}
+
+fn offer(edit tree: [Run?], rank: Size, run: Run) {
+  proved require rank > 0
+  claim every node in 0..tree.size {
+    tree[node] == (old tree)[node] or (node >= rank and tree[node] == run)
+  }
+
+  var node = Int(rank)
+  while node < tree.size {
+    invariant node >= rank
+    invariant every each in 0..tree.size {
+      tree[each] == (old tree)[each] or (each >= rank and tree[each] == run)
+    }
+
+    tree[node] = better(tree[node], run)
+    node += node & -node
+  }
+}
+
+// Ranks the candidates by their numbers, with the highest at rank 1.
+fn ranks_of(candidates: [Candidate]) -> List<Size> {
+  claim result.size == candidates.size
+  claim every rank in result { 1 <= rank <= candidates.size }
+  claim every i, a in candidates {
+    every j, b in candidates { (result[j] < result[i]) == (a.part < b.part) }
+  }
+
+  parts = candidates.map(candidate => candidate.part).sorted()
+  prove every candidate in candidates { parts.has(candidate.part) }
+  var ranks = List<Size>()
+  for at, candidate in candidates {
+    invariant ranks.size == at
+    invariant every i in 0..at {
+      1 <= ranks[i] <= parts.size
+        and parts[parts.size - ranks[i]] == candidates[i].part
+        and every below in 0..parts.size - ranks[i] { parts[below] < candidates[i].part }
+    }
+
+    ranks.push(parts.size - count_below(parts, candidate.part))
+  }
+
+  ranks
+}
+
+fn count_below(parts: [Part], limit: Part) -> Size {
+  proved require every j in 0..parts.size {
+    every i in 0..j { parts[i] <= parts[j] }
+  }
+
+  claim result <= parts.size
+  claim every at, part in parts { (at < result) == (part < limit) }
+
+  parts.partition_point(part => part < limit)
+}
+
+// The two are in the same order as their numbers.
+spec fn precedes(a: Candidate, b: Candidate) -> Bool { a.entry < b.entry and a.part < b.part }
+
+spec fn is_in_reading_order(candidates: [Candidate]) -> Bool {
+  every j, later in candidates {
+    every i in 0..j { candidates[i].entry < later.entry }
+  }
+}
+
+// The best run of all, and the best that can follow each candidate.
+data Runs { best: Run?, rest_after: List<Run?> }
+
+spec fn Runs.are_linked(self, candidates: [Candidate]) -> Bool {
+  @rest_after.size == candidates.size
+    and (if @best is some(run) { run.first < candidates.size })
+    and every at, rest in @rest_after {
+      if rest is some(run) {
+        at < run.first < candidates.size and candidates[at].part < candidates[run.first].part
+      }
+    }
+}
+
+fn find_runs(candidates: [Candidate]) -> Runs {
+  claim result.are_linked(candidates)
+
+  ranks = ranks_of(candidates)
+  var best_by_rank = List<Run?>.filled(ranks.size + 1, none)
+  var rest_after = List<Run?>.filled(ranks.size, none), best: Run? = none
+  for at, candidate in reverse candidates {
+    invariant best_by_rank.size == ranks.size + 1 and rest_after.size == ranks.size
+    invariant if best is some(run) { run.first < candidates.size }
+    invariant every node, held in best_by_rank {
+      if held is some(run) { at <= run.first < ranks.size and ranks[run.first] <= node }
+    }
+
+    invariant every i, rest in rest_after {
+      if rest is some(run) { i < run.first < ranks.size and ranks[run.first] < ranks[i] }
+    }
+
+    rest_after[at] = best_up_to(best_by_rank, ranks[at] - 1)
+    run = Run { weight: candidate.weight + (rest_after[at]?.weight else 0), first: at }
+    best = better(best, run)
+    offer(edit best_by_rank, ranks[at], run)
+  }
+
+  Runs { best, rest_after }
+}
+
+// Returns the heaviest run. Of two that tie, it's the one that starts earlier.
+fn heaviest_run(candidates: [Candidate]) -> List<Candidate> {
+  proved require is_in_reading_order(candidates)
+  claim every candidate in result { candidates.has(candidate) }
+  claim every j, later in result {
+    every i in 0..j { precedes(result[i], later) }
+  }
+
+  runs = find_runs(candidates)
+  var chosen = List<Candidate>(), next = runs.best
+  while next is some(run) {
+    invariant every candidate in chosen { candidates.has(candidate) }
+    invariant every j, later in chosen {
+      every i in 0..j { precedes(chosen[i], later) }
+    }
+
+    invariant if next is some(rest) {
+      rest.first < candidates.size
+        and every earlier in chosen { precedes(earlier, candidates[rest.first]) }
+    }
+
     chosen.push(candidates[run.first])
-    best = rest_after[run.first]
+    next = runs.rest_after[run.first]
   }
 
   chosen
@@ -59,37 +171,60 @@ pub spec fn is_under_old_parent(entries: [Entry], entry: Entry) -> Bool {
     and heading.parts == label.stem()
 }
 
-// Says for each entry whether it keeps its number. As many do as the order and the nesting allow.
-pub fn find_unmoved(entries: [Entry]) -> List<Bool> {
-  proved require draft.is_nested(entries)
-  claim result.size == entries.size
-  claim every at, entry in entries {
-    if result[at] {
-      is_under_old_parent(entries, entry) and if entry.parent is some(parent) { result[parent] }
+// Of two siblings, the first had the lower number.
+pub spec fn was_before(first: Entry, second: Entry) -> Bool {
+  first.label is some(a) and second.label is some(b) and a.last() < b.last()
+}
+
+// The siblings that keep their numbers are in the order of those numbers.
+pub spec fn keeps_order(entries: [Entry], keeps: [Bool]) -> Bool {
+  keeps.size == entries.size and every j, later in entries {
+    every i in 0..j {
+      if keeps[i] and keeps[j] and entries[i].parent == later.parent {
+        was_before(entries[i], later)
+      }
     }
+  }
+}
+
+// The list has candidates from `start` on that are under this parent, from the last to the first.
+spec fn lists_children(siblings: [Candidate], entries: [Entry], parent: Size?, start: Int) -> Bool {
+  (every each in siblings {
+    start <= each.entry < entries.size
+      and entries[each.entry].parent == parent
+      and entries[each.entry].label is some(label)
+      and label.last() == each.part
+      and is_under_old_parent(entries, entries[each.entry])
+  })
+    and every j, earlier in siblings {
+      every i in 0..j { earlier.entry < siblings[i].entry }
+    }
+}
+
+// Says for each entry whether it would keep its number if its parent did.
+fn find_unmoved_among_siblings(entries: [Entry]) -> List<Bool> {
+  proved require draft.is_nested(entries)
+  claim keeps_order(entries, result)
+  claim every at, entry in entries {
+    if result[at] { is_under_old_parent(entries, entry) }
   }
 
   // Children come after their parent, so going backward weighs them first.
   var top_level = List<Candidate>(), children = List.filled(entries.size, List<Candidate>())
   var is_unmoved = List.filled(entries.size, false)
   for at, entry in reverse entries {
-    invariant children.size == entries.size and is_unmoved.size == entries.size
-    invariant every each in top_level {
-      each.entry < entries.size and is_under_old_parent(entries, entries[each.entry])
-    }
-
-    invariant every siblings in children {
-      every each in siblings {
-        each.entry < entries.size and is_under_old_parent(entries, entries[each.entry])
+    invariant children.size == entries.size and keeps_order(entries, is_unmoved)
+    invariant lists_children(top_level, entries, none, at)
+    invariant every parent, siblings in children { lists_children(siblings, entries, parent, at) }
+    invariant every i, each in entries {
+      if is_unmoved[i] {
+        is_under_old_parent(entries, each) and each.parent is some(parent) and parent >= at
       }
     }
 
-    invariant every i in 0..entries.size {
-      if is_unmoved[i] { is_under_old_parent(entries, entries[i]) }
-    }
-
     label = entry.label else continue
-    weight = 1 + keep_heaviest_run(children[at].reversed(), edit is_unmoved)
+    weight =
+      1 + keep_heaviest_run(children[at], edit is_unmoved, proof_only(entries), proof_only(at))
     candidate = Candidate { entry: at, part: label.last(), weight }
     if entry.parent is some(parent) {
       if entries[parent].label is some(above) and above.parts == label.stem() {
@@ -100,23 +235,63 @@ pub fn find_unmoved(entries: [Entry]) -> List<Bool> {
     }
   }
 
-  _ = keep_heaviest_run(top_level.reversed(), edit is_unmoved)
-
-  // A paragraph that moves takes its subparagraphs along.
-  for at, entry in entries {
-    if entry.parent is some(parent) and not is_unmoved[parent] { is_unmoved[at] = false }
-  }
-
+  _ = keep_heaviest_run(top_level, edit is_unmoved, proof_only(entries), proof_only(none))
   is_unmoved
 }
 
 // Marks the siblings that are in the heaviest run, and returns its weight.
-fn keep_heaviest_run(siblings: [Candidate], edit is_unmoved: [Bool]) -> Int {
-  claim every at in 0..is_unmoved.size {
-    is_unmoved[at] == (old is_unmoved)[at] or siblings.any(each => each.entry == at)
+fn keep_heaviest_run(
+  siblings: [Candidate],
+  edit is_unmoved: [Bool],
+  entries: ProofOnly<List<Entry>>,
+  parent: ProofOnly<Size?>,
+) -> Int {
+  proved require lists_children(siblings, entries, parent, 0) and keeps_order(entries, is_unmoved)
+  proved require every at, entry in entries {
+    if entry.parent == parent { not is_unmoved[at] }
   }
 
-  run = heaviest_run(siblings)
-  for candidate in run { is_unmoved[candidate.entry] = true }
+  claim keeps_order(entries, is_unmoved)
+  claim every at, entry in entries {
+    is_unmoved[at] == (old is_unmoved)[at]
+      or (entry.parent == parent and is_under_old_parent(entries, entry))
+  }
+
+  run = heaviest_run(siblings.reversed())
+  prove every each in run { siblings.has(each) }
+  for done, candidate in run {
+    invariant every at in 0..is_unmoved.size {
+      is_unmoved[at] == ((old is_unmoved)[at] or any i in 0..done { run[i].entry == at })
+    }
+
+    is_unmoved[candidate.entry] = true
+  }
+
   run.sum(candidate => candidate.weight)
+}
+
+// Says for each entry whether it keeps its number. As many do as the order and the nesting allow.
+pub fn find_unmoved(entries: [Entry]) -> List<Bool> {
+  proved require draft.is_nested(entries)
+  claim keeps_order(entries, result)
+  claim every at, entry in entries {
+    if result[at] {
+      is_under_old_parent(entries, entry) and if entry.parent is some(parent) { result[parent] }
+    }
+  }
+
+  // A paragraph that moves takes its subparagraphs along.
+  var is_unmoved = find_unmoved_among_siblings(entries)
+  spec among_siblings = is_unmoved
+  for at, entry in entries {
+    invariant is_unmoved.size == entries.size
+    invariant every i, each in entries {
+      is_unmoved[i]
+        == (among_siblings[i] and if i < at and each.parent is some(parent) { is_unmoved[parent] })
+    }
+
+    if entry.parent is some(parent) and not is_unmoved[parent] { is_unmoved[at] = false }
+  }
+
+  is_unmoved
 }
