@@ -69,21 +69,10 @@ fn ranks_of(candidates: [Candidate]) -> List<Size> {
         and every below in 0..parts.size - ranks[i] { parts[below] < candidates[i].part }
     }
 
-    ranks.push(parts.size - count_below(parts, candidate.part))
+    ranks.push(parts.size - number.count_below(parts, candidate.part))
   }
 
   ranks
-}
-
-fn count_below(parts: [Part], limit: Part) -> Size {
-  proved require every j in 0..parts.size {
-    every i in 0..j { parts[i] <= parts[j] }
-  }
-
-  claim result <= parts.size
-  claim every at, part in parts { (at < result) == (part < limit) }
-
-  parts.partition_point(part => part < limit)
 }
 
 // The two are in the same order as their numbers.
@@ -187,6 +176,15 @@ pub spec fn keeps_order(entries: [Entry], keeps: [Bool]) -> Bool {
   }
 }
 
+// A paragraph that keeps its number is under its old parent, which keeps its number too.
+pub spec fn keeps_parents(entries: [Entry], keeps: [Bool]) -> Bool {
+  keeps.size == entries.size and every at, entry in entries {
+    if keeps[at] {
+      is_under_old_parent(entries, entry) and if entry.parent is some(parent) { keeps[parent] }
+    }
+  }
+}
+
 // The list has candidates from `start` on that are under this parent, from the last to the first.
 spec fn lists_children(siblings: [Candidate], entries: [Entry], parent: Size?, start: Int) -> Bool {
   (every each in siblings {
@@ -274,11 +272,7 @@ fn keep_heaviest_run(
 pub fn find_unmoved(entries: [Entry]) -> List<Bool> {
   proved require draft.is_nested(entries)
   claim keeps_order(entries, result)
-  claim every at, entry in entries {
-    if result[at] {
-      is_under_old_parent(entries, entry) and if entry.parent is some(parent) { result[parent] }
-    }
-  }
+  claim keeps_parents(entries, result)
 
   // A paragraph that moves takes its subparagraphs along.
   var is_unmoved = find_unmoved_among_siblings(entries)

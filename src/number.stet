@@ -42,3 +42,17 @@ pub fn parse(text: Str) -> Number? {
 pub fn Number.stem(self) -> [Part] { @parts[..@parts.size - 1] }
 
 pub fn Number.last(self) -> Part { @parts[@parts.size - 1] }
+
+pub spec fn are_sorted(parts: [Part]) -> Bool {
+  every j, later in parts {
+    every i in 0..j { parts[i] <= later }
+  }
+}
+
+pub fn count_below(parts: [Part], limit: Part) -> Size {
+  proved require are_sorted(parts)
+  claim result <= parts.size
+  claim every at, part in parts { (at < result) == (part < limit) }
+
+  parts.partition_point(part => part < limit)
+}

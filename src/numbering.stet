@@ -1,4 +1,6 @@
 // Numbers a revised outline, given the approved one.
+part proofs/numbering
+
 import ./draft { Draft, Entry, Mistake }
 import ./invent
 import ./moves
@@ -32,30 +34,115 @@ fn check_numbers_are_known(approved: Outline, revised: Draft) {
 
 // Every part that has ever been used, in order, under each stem.
 type UsedParts { by_stem: Map<List<Part>, List<Part>> }
+  claim every _, siblings in @by_stem { number.are_sorted(siblings) }
 
-fn UsedParts.new(approved: Outline) -> UsedParts {
-  var by_stem = Map<List<Part>, List<Part>>()
-  for used in (approved.numbers() + approved.retired.keys()).sorted() {
-    // A retired 4.3.1 shows that there was a 4.3, even if that isn't listed.
-    for depth, part in used.parts {
-      edit siblings = by_stem.get_or_insert(used.parts[..depth], [])
-      if siblings.last() != part { siblings.push(part) }
-    }
+spec fn is_listed(by_stem: Map<List<Part>, List<Part>>, used: Number) -> Bool {
+  by_stem.get(used.stem()) is some(siblings) and siblings.has(used.last())
+}
+
+fn list_parts(edit by_stem: Map<List<Part>, List<Part>>, used: Number) {
+  claim is_listed(by_stem, used)
+  claim every other: Number {
+    if is_listed(old by_stem, other) { is_listed(by_stem, other) }
   }
 
+  // A retired 4.3.1 shows that there was a 4.3, even if that isn't listed.
+  for depth, part in used.parts {
+    invariant if depth == used.parts.size { is_listed(by_stem, used) }
+    invariant every other: Number {
+      if is_listed(old by_stem, other) { is_listed(by_stem, other) }
+    }
+
+    edit siblings = by_stem.get_or_insert(used.parts[..depth], [])
+    if siblings.last() != part { siblings.push(part) }
+  }
+}
+
+fn UsedParts.new(approved: Outline) -> UsedParts {
+  claim every paragraph in approved.paragraphs { is_listed(result.by_stem, paragraph.number) }
+  claim every retired in approved.retired { is_listed(result.by_stem, retired) }
+
+  var by_stem = Map<List<Part>, List<Part>>()
+  for paragraph in approved.paragraphs { list_parts(edit by_stem, paragraph.number) }
+  for retired in approved.retired { list_parts(edit by_stem, retired) }
+  for _, edit siblings in by_stem { siblings.sort() }
   UsedParts { by_stem }
 }
 
+// None stands for no limit.
+spec fn is_below(part: Part, limit: Part?) -> Bool {
+  if limit is some(high) { part < high } else { true }
+}
+
 fn UsedParts.last_before(self, stem: [Part], limit: Part?) -> Part? {
+  claim if result is some(part) { is_below(part, limit) }
+  claim if @by_stem.get(stem) is some(siblings) {
+    every part in siblings {
+      if is_below(part, limit) { result is some(found) and part <= found }
+    }
+  }
+
   siblings = try @by_stem.get(stem)
   high = limit else return siblings.last()
-  siblings.get(siblings.partition_point(part => part < high) - 1)
+  siblings.get(number.count_below(siblings, high) - 1)
+}
+
+// Returns a number that was never used, and that's between its siblings `previous` and `limit`.
+fn UsedParts.invent(self, stem: [Part], previous: Part?, limit: Part?) -> Number? {
+  proved require if previous is some(part) { is_below(part, limit) }
+  claim (result is none) == (limit == Part { whole: 0 })
+  claim if result is some(fresh) {
+    fresh.stem() == stem
+      and is_below(fresh.last(), limit)
+      and not is_listed(@by_stem, fresh)
+      and if previous is some(part) { part < fresh.last() }
+  }
+
+  part = try invent.part_between(later(previous, @last_before(stem, limit)), limit)
+  Number { parts: stem + [part] }
+}
+
+// The limit is the lowest last part of the unmoved paragraphs under this parent, from `start` on.
+spec fn is_limit(
+  limit: Part?,
+  entries: [Entry],
+  is_unmoved: [Bool],
+  parent: Size?,
+  start: Size,
+) -> Bool {
+  is_unmoved.size == entries.size
+    and (every at in start..entries.size {
+      if is_unmoved[at] and entries[at].parent == parent and entries[at].label is some(label) {
+        limit is some(part) and part <= label.last()
+      }
+    })
+    and if limit is some(part) {
+      any at in start..entries.size {
+        is_unmoved[at]
+          and entries[at].parent == parent
+          and entries[at].label is some(label)
+          and label.last() == part
+      }
+    }
 }
 
 // For each entry, the last part of the first unmoved paragraph among it and its later siblings.
 fn next_unmoved_parts(entries: [Entry], is_unmoved: [Bool]) -> List<Part?> {
+  proved require moves.keeps_order(entries, is_unmoved)
+  claim result.size == entries.size
+  claim every at, entry in entries { is_limit(result[at], entries, is_unmoved, entry.parent, at) }
+
   var parts = List<Part?>.filled(entries.size, none), next_under = Map<Size?, Part>()
   for at, entry in reverse entries {
+    invariant parts.size == entries.size
+    invariant every parent: Size? {
+      is_limit(next_under.get(parent), entries, is_unmoved, parent, at)
+    }
+
+    invariant every done in at..entries.size {
+      is_limit(parts[done], entries, is_unmoved, entries[done].parent, done)
+    }
+
     if is_unmoved[at] and entry.label is some(label) { next_under[entry.parent] = label.last() }
     parts[at] = next_under.get(entry.parent)
   }
@@ -63,47 +150,85 @@ fn next_unmoved_parts(entries: [Entry], is_unmoved: [Bool]) -> List<Part?> {
   parts
 }
 
-// The number is its parent's with one more part, or has just one part if there's no parent.
-spec fn is_numbered_under(number: Number, parent: Size?, numbers: [Number]) -> Bool {
-  above = parent else return number.stem().is_empty()
-  above < numbers.size and number.stem() == numbers[above].parts
+// Each number is its parent's with one more part, or has just one part if there's no parent.
+spec fn follow_nesting(entries: [Entry], numbers: [Number]) -> Bool {
+  numbers.size <= entries.size and every at, number in numbers {
+    if entries[at].parent is some(parent) {
+      parent < at and number.stem() == numbers[parent].parts
+    } else {
+      number.stem().is_empty()
+    }
+  }
+}
+
+spec fn rise_among_siblings(entries: [Entry], numbers: [Number]) -> Bool {
+  numbers.size <= entries.size and every j, number in numbers {
+    every i in 0..j {
+      if entries[i].parent == entries[j].parent { numbers[i].last() < number.last() }
+    }
+  }
+}
+
+spec fn was_used(approved: Outline, number: Number) -> Bool {
+  approved.retired.has(number) or any was in approved.paragraphs { was.number == number }
 }
 
 // A new or moved paragraph is numbered after everything that was ever used before its next unmoved
 // sibling. So it can't get a retired number, and it needs no search for a free one.
-fn assign_numbers(approved: Outline, entries: [Entry]) -> List<Number> {
-  proved require draft.is_nested(entries)
+fn assign_numbers(approved: Outline, entries: [Entry], is_unmoved: [Bool]) -> List<Number> {
+  proved require draft.is_nested(entries),
+    moves.keeps_order(entries, is_unmoved),
+    moves.keeps_parents(entries, is_unmoved)
   claim if succeeds { result.size == entries.size }
+  claim if succeeds { follow_nesting(entries, result) }
   claim if succeeds {
-    every at, entry in entries { is_numbered_under(result[at], entry.parent, result) }
+    every j, number in result {
+      every i in 0..j { result[i] < number }
+    }
+  }
+
+  claim if succeeds {
+    every at, number in result {
+      if is_unmoved[at] { entries[at].label == number } else { not was_used(approved, number) }
+    }
   }
 
   used = UsedParts(approved)
-  is_unmoved = moves.find_unmoved(entries)
   limits = next_unmoved_parts(entries, is_unmoved)
   var numbers = List<Number>(), latest_under = Map<Size?, Part>()
   for at, entry in entries {
     invariant numbers.size == at
-    invariant every i in 0..at { is_numbered_under(numbers[i], entries[i].parent, numbers) }
-    invariant every i in 0..at {
-      if is_unmoved[i] { entries[i].label == numbers[i] }
+    invariant follow_nesting(entries, numbers)
+    invariant rise_among_siblings(entries, numbers)
+    invariant every i, number in numbers {
+      if is_unmoved[i] { entries[i].label == number } else { not is_listed(used.by_stem, number) }
+    }
+
+    invariant every i, number in numbers {
+      latest_under.get(entries[i].parent) is some(latest) and number.last() <= latest
+    }
+
+    invariant every j in at..entries.size {
+      if is_unmoved[j]
+          and entries[j].label is some(label)
+          and latest_under.get(entries[j].parent) is some(latest) {
+        latest < label.last()
+      }
     }
 
     assigned = if is_unmoved[at] and entry.label is some(label) {
       label
     } else {
       stem = if entry.parent is some(parent) { numbers[parent].parts[..] } else { [] }
-      low = later(latest_under.get(entry.parent), used.last_before(stem, limits[at]))
-      part = invent.part_between(low, limits[at])
+      used.invent(stem, latest_under.get(entry.parent), limits[at])
         else fail Mistake { line: entry.line, message: "no number sorts before one that ends in 0" }
-
-      Number { parts: stem + [part] }
     }
 
     latest_under[entry.parent] = assigned.last()
     numbers.push(assigned)
   }
 
+  proof numbers_rise(entries, numbers)
   numbers
 }
 
@@ -155,7 +280,7 @@ pub fn revise(approved: Outline, revised: Draft) -> Outline {
   }
 
   check_numbers_are_known(approved, revised)
-  numbers = assign_numbers(approved, revised.entries)
+  numbers = assign_numbers(approved, revised.entries, moves.find_unmoved(revised.entries))
   prove every at, entry in revised.entries {
     if entry.parent is some(parent) {
       parent < at and numbers[at].stem() == numbers[parent].parts
