@@ -9,6 +9,15 @@ data Candidate { entry: Size, part: Part, weight: Int }
 // A run of candidates whose numbers rise, and the index of its first one.
 data Run { weight: Int, first: Size }
 
+spec fn weight_of(run: Run?) -> Int { run?.weight else 0 }
+
+spec fn total_weight(candidates: [Candidate]) -> Int { candidates.sum(each => each.weight) }
+
+// The weights count paragraphs, so they can be added up without overflow.
+spec fn have_sound_weights(candidates: [Candidate]) -> Bool {
+  (every each in candidates { each.weight > 0 }) and total_weight(candidates) <= 1 << 56
+}
+
 fn better(left: Run?, right: Run?) -> Run? {
   a = left else return right
   b = right else return left
@@ -98,6 +107,8 @@ spec fn Runs.are_linked(self, candidates: [Candidate]) -> Bool {
 }
 
 fn find_runs(candidates: [Candidate]) -> Runs {
+  proved require have_sound_weights(candidates)
+  claim never panics
   claim result.are_linked(candidates)
 
   ranks = ranks_of(candidates)
@@ -114,6 +125,10 @@ fn find_runs(candidates: [Candidate]) -> Runs {
       if rest is some(run) { i < run.first < ranks.size and ranks[run.first] < ranks[i] }
     }
 
+    invariant every held in best_by_rank { 0 <= weight_of(held) <= total_weight(candidates[at..]) }
+
+    prove total_weight(candidates[at..]) == candidate.weight + total_weight(candidates[at + 1..])
+    prove total_weight(candidates[at..]) <= total_weight(candidates)
     rest_after[at] = best_up_to(best_by_rank, ranks[at] - 1)
     run = Run { weight: candidate.weight + (rest_after[at]?.weight else 0), first: at }
     best = better(best, run)
@@ -125,7 +140,10 @@ fn find_runs(candidates: [Candidate]) -> Runs {
 
 // Returns the heaviest run. Of two that tie, it's the one that starts earlier.
 fn heaviest_run(candidates: [Candidate]) -> List<Candidate> {
-  proved require is_in_reading_order(candidates)
+  proved require is_in_reading_order(candidates), have_sound_weights(candidates)
+  claim never panics
+  claim terminates
+  claim total_weight(result) <= total_weight(candidates)
   claim every candidate in result { candidates.has(candidate) }
   claim every j, later in result {
     every i in 0..j { precedes(result[i], later) }
@@ -144,6 +162,11 @@ fn heaviest_run(candidates: [Candidate]) -> List<Candidate> {
         and every earlier in chosen { precedes(earlier, candidates[rest.first]) }
     }
 
+    invariant total_weight(chosen) <= total_weight(candidates[..next?.first else candidates.size])
+    decreases candidates.size - (next?.first else candidates.size)
+
+    prove total_weight(candidates[..run.first + 1])
+      == total_weight(candidates[..run.first]) + candidates[run.first].weight
     chosen.push(candidates[run.first])
     next = runs.rest_after[run.first]
   }
@@ -189,6 +212,7 @@ pub spec fn keeps_parents(entries: [Entry], keeps: [Bool]) -> Bool {
 spec fn lists_children(siblings: [Candidate], entries: [Entry], parent: Size?, start: Int) -> Bool {
   (every each in siblings {
     start <= each.entry < entries.size
+      and each.weight > 0
       and entries[each.entry].parent == parent
       and entries[each.entry].label is some(label)
       and label.last() == each.part
@@ -202,6 +226,7 @@ spec fn lists_children(siblings: [Candidate], entries: [Entry], parent: Size?, s
 // Says for each entry whether it would keep its number if its parent did.
 fn find_unmoved_among_siblings(entries: [Entry]) -> List<Bool> {
   proved require draft.is_nested(entries)
+  claim never panics
   claim keeps_order(entries, result)
   claim every at, entry in entries {
     if result[at] { is_under_old_parent(entries, entry) }
@@ -220,6 +245,16 @@ fn find_unmoved_among_siblings(entries: [Entry]) -> List<Bool> {
       }
     }
 
+    invariant total_weight(top_level) + children[..at].sum(siblings => total_weight(siblings))
+      <= entries.size - at
+
+    prove every siblings in children { total_weight(siblings) >= 0 }
+    prove children[..at].sum(siblings => total_weight(siblings)) >= 0
+    prove total_weight(top_level) >= 0
+    prove total_weight(top_level)
+        + children[..at].sum(siblings => total_weight(siblings))
+        + total_weight(children[at])
+      < entries.size - at
     label = entry.label else continue
     weight =
       1 + keep_heaviest_run(children[at], edit is_unmoved, proof_only(entries), proof_only(at))
@@ -249,6 +284,9 @@ fn keep_heaviest_run(
     if entry.parent == parent { not is_unmoved[at] }
   }
 
+  proved require total_weight(siblings) <= 1 << 56
+  claim never panics
+  claim 0 <= result <= total_weight(siblings)
   claim keeps_order(entries, is_unmoved)
   claim every at, entry in entries {
     is_unmoved[at] == (old is_unmoved)[at]

@@ -7,9 +7,22 @@ import ./moves
 import ./number { Number, Part }
 import ./outline { Outline, Paragraph }
 
+spec fn is_approved(approved: Outline, number: Number) -> Bool {
+  any was in approved.paragraphs { was.number == number }
+}
+
+// Each number in the revision is an approved paragraph's, and each `retired` line is an old one.
+spec fn has_only_known_numbers(approved: Outline, revised: Draft) -> Bool {
+  (every entry in revised.entries {
+    if entry.label is some(label) { is_approved(approved, label) }
+  }) and every retirement in revised.retirements { approved.retired.has(retirement.number) }
+}
+
 // A number that the approved outline doesn't have is more likely a slip than a new paragraph, and
 // guessing would retire the number that was meant.
 fn check_numbers_are_known(approved: Outline, revised: Draft) {
+  claim succeeds == has_only_known_numbers(approved, revised)
+
   known = Set.of(approved.numbers())
   for entry in revised.entries {
     label = entry.label else continue
@@ -170,7 +183,16 @@ spec fn rise_among_siblings(entries: [Entry], numbers: [Number]) -> Bool {
 }
 
 spec fn was_used(approved: Outline, number: Number) -> Bool {
-  approved.retired.has(number) or any was in approved.paragraphs { was.number == number }
+  approved.retired.has(number) or is_approved(approved, number)
+}
+
+// A paragraph whose number ends in a plain 0 has a sibling before it.
+spec fn has_sibling_before_zero(entries: [Entry]) -> Bool {
+  any j, entry in entries {
+    entry.label is some(label)
+      and label.last() == Part { whole: 0 }
+      and any i in 0..j { entries[i].parent == entry.parent }
+  }
 }
 
 // A new or moved paragraph is numbered after everything that was ever used before its next unmoved
@@ -179,6 +201,7 @@ fn assign_numbers(approved: Outline, entries: [Entry], is_unmoved: [Bool]) -> Li
   proved require draft.is_nested(entries),
     moves.keeps_order(entries, is_unmoved),
     moves.keeps_parents(entries, is_unmoved)
+  claim if fails { has_sibling_before_zero(entries) }
   claim if succeeds { result.size == entries.size }
   claim if succeeds { follow_nesting(entries, result) }
   claim if succeeds {
@@ -238,6 +261,17 @@ fn later(left: Part?, right: Part?) -> Part? {
 
 // Returns an outline with one paragraph for each of the revised entries.
 pub fn revise(approved: Outline, revised: Draft) -> Outline {
+  // A revision is refused only for an unknown number, or for putting something before a 0.
+  claim if fails {
+    not has_only_known_numbers(approved, revised) or has_sibling_before_zero(revised.entries)
+  }
+
+  claim if succeeds { has_only_known_numbers(approved, revised) }
+
+  // Any other is numbered. So the check at the end never trips.
+  claim never panics
+  claim terminates
+
   // The paragraphs keep their words and their order.
   claim if succeeds { result.paragraphs.size == revised.entries.size }
   claim if succeeds {
@@ -293,6 +327,10 @@ pub fn revise(approved: Outline, revised: Draft) -> Outline {
   for at, entry in revised.entries {
     invariant paragraphs.size == at
     invariant every done in 0..at { paragraphs[done].number == numbers[done] }
+    invariant every done in 0..at {
+      if revised.entries[done].label == numbers[done] { kept.has(numbers[done]) }
+    }
+
     invariant every each in kept {
       any done in 0..at {
         revised.entries[done].label == each and paragraphs[done].number == each
@@ -303,8 +341,15 @@ pub fn revise(approved: Outline, revised: Draft) -> Outline {
     if entry.label == numbers[at] { kept.add(numbers[at]) }
   }
 
+  prove every number in numbers {
+    not was_used(approved, number) or (is_approved(approved, number) and kept.has(number))
+  }
+
+  prove every number in numbers { not approved.retired.has(number) }
   var retired = copy approved.retired
   for was in approved.paragraphs {
+    invariant every number in numbers { not retired.has(number) }
+
     if not kept.has(was.number) { retired.add(was.number) }
   }
 

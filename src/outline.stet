@@ -16,6 +16,11 @@ pub type Outline { pub readonly paragraphs: List<Paragraph>, pub readonly retire
 pub type Flaw = out_of_order(Size) | retired(Size)
 
 pub fn Outline.new(take paragraphs: List<Paragraph>, take retired: Set<Number>) -> Outline {
+  claim succeeds
+    == ((every at in 1..(old paragraphs).size {
+      (old paragraphs)[at - 1].number < (old paragraphs)[at].number
+    }) and every paragraph in old paragraphs { not (old retired).has(paragraph.number) })
+
   claim if succeeds {
     result.paragraphs == old paragraphs and identical(result.retired, old retired)
   }
