@@ -24,13 +24,41 @@ fn better(left: Run?, right: Run?) -> Run? {
   if a.weight > b.weight or (a.weight == b.weight and a.first < b.first) { a } else { b }
 }
 
-// These two read and update a Fenwick tree of the best runs by rank, which counts from 1.
+// In a Fenwick tree of the best runs by rank, which counts from 1, a node stands for as many ranks
+// as its lowest bit says, ending with its own.
+spec fn stands_for(node: Size, rank: Int) -> Bool { node - (node & -node) < rank <= node }
+
+// The tree has been offered a run of at least this weight at this rank.
+spec fn was_offered(tree: [Run?], rank: Int, weight: Int) -> Bool {
+  every node, held in tree {
+    if stands_for(node, rank) { weight <= weight_of(held) }
+  }
+}
+
+// An update skips no node that stands for its rank.
+proof fn skips_none(node: Size, skipped: Size) {
+  require node < skipped < node + (node & -node)
+  claim node <= skipped - (skipped & -skipped) by bits
+}
+
 fn best_up_to(tree: [Run?], rank: Size) -> Run? {
-  proved require rank < tree.size
+  proved require rank < tree.size, every held in tree { weight_of(held) >= 0 }
   claim result is none or any node in 1..=rank { tree[node] == result }
+
+  claim every lower in 1..=rank {
+    every weight: Int {
+      if was_offered(tree, lower, weight) { weight <= weight_of(result) }
+    }
+  }
 
   var best: Run? = none, node = Int(rank)
   while node > 0 {
+    invariant every lower in node + 1..=rank {
+      every weight: Int {
+        if was_offered(tree, lower, weight) { weight <= weight_of(best) }
+      }
+    }
+
     invariant 0 <= node <= rank
     invariant best is none or any seen in 1..=rank { tree[seen] == best }
 
@@ -42,7 +70,9 @@ fn best_up_to(tree: [Run?], rank: Size) -> Run? {
 }
 
 fn offer(edit tree: [Run?], rank: Size, run: Run) {
-  proved require rank > 0
+  proved require rank > 0, run.weight >= 0
+  claim was_offered(tree, rank, run.weight)
+  claim every node in 0..tree.size { weight_of(tree[node]) >= weight_of((old tree)[node]) }
   claim every node in 0..tree.size {
     tree[node] == (old tree)[node] or (node >= rank and tree[node] == run)
   }
@@ -52,6 +82,17 @@ fn offer(edit tree: [Run?], rank: Size, run: Run) {
     invariant node >= rank
     invariant every each in 0..tree.size {
       tree[each] == (old tree)[each] or (each >= rank and tree[each] == run)
+    }
+
+    invariant every each in 0..tree.size { weight_of(tree[each]) >= weight_of((old tree)[each]) }
+    invariant every each in 0..min(node, tree.size) {
+      if stands_for(each, rank) { run.weight <= weight_of(tree[each]) }
+    }
+
+    prove every skipped in node + 1..min(node + (node & -node), tree.size) {
+      not stands_for(skipped, rank)
+    } by {
+      skips_none(node, skipped)
     }
 
     tree[node] = better(tree[node], run)
@@ -87,6 +128,13 @@ fn ranks_of(candidates: [Candidate]) -> List<Size> {
 // The two are in the same order as their numbers.
 spec fn precedes(a: Candidate, b: Candidate) -> Bool { a.entry < b.entry and a.part < b.part }
 
+// The candidate is in the run, or is out of order with one that is.
+spec fn cannot_join(candidate: Candidate, run: [Candidate]) -> Bool {
+  any each in run {
+    not precedes(each, candidate) and not precedes(candidate, each)
+  }
+}
+
 spec fn is_in_reading_order(candidates: [Candidate]) -> Bool {
   every j, later in candidates {
     every i in 0..j { candidates[i].entry < later.entry }
@@ -106,10 +154,40 @@ spec fn Runs.are_linked(self, candidates: [Candidate]) -> Bool {
     }
 }
 
+// The weight of the run that starts with this candidate.
+spec fn weight_from(at: Int, candidates: [Candidate], rest_after: [Run?]) -> Int {
+  if candidates.get(at) is some(first) and rest_after.get(at) is some(rest) {
+    first.weight + weight_of(rest)
+  } else {
+    0
+  }
+}
+
+// Each run has the weight that it says, and no other that could take its place is heavier.
+spec fn Runs.are_heaviest(self, candidates: [Candidate]) -> Bool {
+  @rest_after.size == candidates.size
+    and (if @best is some(run) {
+      run.weight == weight_from(run.first, candidates, @rest_after)
+    })
+    and (every rest in @rest_after {
+      if rest is some(run) {
+        0 < run.weight == weight_from(run.first, candidates, @rest_after)
+      }
+    })
+    and every j, later in candidates {
+      weight_from(j, candidates, @rest_after) <= weight_of(@best) and every i in 0..j {
+        if candidates[i].part < later.part {
+          weight_from(j, candidates, @rest_after) <= weight_of(@rest_after[i])
+        }
+      }
+    }
+}
+
 fn find_runs(candidates: [Candidate]) -> Runs {
   proved require have_sound_weights(candidates)
   claim never panics
   claim result.are_linked(candidates)
+  claim result.are_heaviest(candidates)
 
   ranks = ranks_of(candidates)
   var best_by_rank = List<Run?>.filled(ranks.size + 1, none)
@@ -126,6 +204,38 @@ fn find_runs(candidates: [Candidate]) -> Runs {
     }
 
     invariant every held in best_by_rank { 0 <= weight_of(held) <= total_weight(candidates[at..]) }
+
+    invariant if best is some(run) {
+      at <= run.first and run.weight == weight_from(run.first, candidates, rest_after)
+    }
+
+    invariant every held in best_by_rank {
+      if held is some(run) {
+        0 < run.weight == weight_from(run.first, candidates, rest_after)
+      }
+    }
+
+    invariant every i, rest in rest_after {
+      if rest is some(run) {
+        at <= i and 0 < run.weight == weight_from(run.first, candidates, rest_after)
+      }
+    }
+
+    invariant every j in at..ranks.size {
+      0 < weight_from(j, candidates, rest_after) <= weight_of(best)
+    }
+
+    invariant every j in at..ranks.size {
+      was_offered(best_by_rank, ranks[j], weight_from(j, candidates, rest_after))
+    }
+
+    invariant every j in at..ranks.size {
+      every i in at..j {
+        if ranks[j] < ranks[i] {
+          weight_from(j, candidates, rest_after) <= weight_of(rest_after[i])
+        }
+      }
+    }
 
     prove total_weight(candidates[at..]) == candidate.weight + total_weight(candidates[at + 1..])
     prove total_weight(candidates[at..]) <= total_weight(candidates)
@@ -149,6 +259,8 @@ fn heaviest_run(candidates: [Candidate]) -> List<Candidate> {
     every i in 0..j { precedes(result[i], later) }
   }
 
+  claim every candidate in candidates { cannot_join(candidate, result) }
+
   runs = find_runs(candidates)
   var chosen = List<Candidate>(), next = runs.best
   while next is some(run) {
@@ -163,6 +275,15 @@ fn heaviest_run(candidates: [Candidate]) -> List<Candidate> {
     }
 
     invariant total_weight(chosen) <= total_weight(candidates[..next?.first else candidates.size])
+    invariant if next is some(rest) {
+      rest.weight == weight_from(rest.first, candidates, runs.rest_after)
+    }
+
+    invariant every at, candidate in candidates {
+      cannot_join(candidate, chosen)
+        or weight_from(at, candidates, runs.rest_after) <= weight_of(next)
+    }
+
     decreases candidates.size - (next?.first else candidates.size)
 
     prove total_weight(candidates[..run.first + 1])
