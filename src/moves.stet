@@ -329,6 +329,40 @@ pub spec fn keeps_parents(entries: [Entry], keeps: [Bool]) -> Bool {
   }
 }
 
+// The entry is out of order with a sibling that keeps its number.
+pub spec fn is_displaced(entries: [Entry], keeps: [Bool], at: Int) -> Bool {
+  entry = entries.get(at) else return false
+  any other_at, other in entries {
+    keeps.get(other_at) == true
+      and other.parent == entry.parent
+      and ((other_at < at and not was_before(other, entry))
+        or (at < other_at and not was_before(entry, other)))
+  }
+}
+
+// A paragraph gives up its number only if keeping it would break the nesting or the order.
+pub spec fn spares_all_it_can(entries: [Entry], keeps: [Bool]) -> Bool {
+  keeps.size == entries.size and every at, entry in entries {
+    if is_under_old_parent(entries, entry) and (if entry.parent is some(parent) { keeps[parent] }) {
+      keeps[at] or is_displaced(entries, keeps, at)
+    }
+  }
+}
+
+// The list has every candidate from `start` on that's under this parent.
+spec fn lists_all_children(
+  siblings: [Candidate],
+  entries: [Entry],
+  parent: Size?,
+  start: Size,
+) -> Bool {
+  every at in start..entries.size {
+    if entries[at].parent == parent and is_under_old_parent(entries, entries[at]) {
+      any each in siblings { each.entry == at }
+    }
+  }
+}
+
 // The list has candidates from `start` on that are under this parent, from the last to the first.
 spec fn lists_children(siblings: [Candidate], entries: [Entry], parent: Size?, start: Int) -> Bool {
   (every each in siblings {
@@ -353,6 +387,10 @@ fn find_unmoved_among_siblings(entries: [Entry]) -> List<Bool> {
     if result[at] { is_under_old_parent(entries, entry) }
   }
 
+  claim every at, entry in entries {
+    if is_under_old_parent(entries, entry) { result[at] or is_displaced(entries, result, at) }
+  }
+
   // Children come after their parent, so going backward weighs them first.
   var top_level = List<Candidate>(), children = List.filled(entries.size, List<Candidate>())
   var is_unmoved = List.filled(entries.size, false)
@@ -363,6 +401,17 @@ fn find_unmoved_among_siblings(entries: [Entry]) -> List<Bool> {
     invariant every i, each in entries {
       if is_unmoved[i] {
         is_under_old_parent(entries, each) and each.parent is some(parent) and parent >= at
+      }
+    }
+
+    invariant lists_all_children(top_level, entries, none, at)
+    invariant every parent, siblings in children {
+      lists_all_children(siblings, entries, parent, at)
+    }
+
+    invariant every i, each in entries {
+      if is_under_old_parent(entries, each) and each.parent is some(parent) and parent >= at {
+        is_unmoved[i] or is_displaced(entries, is_unmoved, i)
       }
     }
 
@@ -405,7 +454,7 @@ fn keep_heaviest_run(
     if entry.parent == parent { not is_unmoved[at] }
   }
 
-  proved require total_weight(siblings) <= 1 << 56
+  proved require total_weight(siblings) <= 1 << 56, lists_all_children(siblings, entries, parent, 0)
   claim never panics
   claim 0 <= result <= total_weight(siblings)
   claim keeps_order(entries, is_unmoved)
@@ -414,7 +463,18 @@ fn keep_heaviest_run(
       or (entry.parent == parent and is_under_old_parent(entries, entry))
   }
 
+  claim every at, entry in entries {
+    if entry.parent == parent and is_under_old_parent(entries, entry) {
+      is_unmoved[at] or is_displaced(entries, is_unmoved, at)
+    }
+  }
+
+  claim every at in 0..entries.size {
+    if is_displaced(entries, old is_unmoved, at) { is_displaced(entries, is_unmoved, at) }
+  }
+
   run = heaviest_run(siblings.reversed())
+  prove every each in siblings { cannot_join(each, run) }
   prove every each in run { siblings.has(each) }
   for done, candidate in run {
     invariant every at in 0..is_unmoved.size {
@@ -422,6 +482,11 @@ fn keep_heaviest_run(
     }
 
     is_unmoved[candidate.entry] = true
+  }
+
+  prove every each in run { is_unmoved[each.entry] }
+  prove every each in siblings {
+    is_unmoved[each.entry] or is_displaced(entries, is_unmoved, each.entry)
   }
 
   run.sum(candidate => candidate.weight)
@@ -432,6 +497,7 @@ pub fn find_unmoved(entries: [Entry]) -> List<Bool> {
   proved require draft.is_nested(entries)
   claim keeps_order(entries, result)
   claim keeps_parents(entries, result)
+  claim spares_all_it_can(entries, result)
 
   // A paragraph that moves takes its subparagraphs along.
   var is_unmoved = find_unmoved_among_siblings(entries)

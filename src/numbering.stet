@@ -259,6 +259,89 @@ fn later(left: Part?, right: Part?) -> Part? {
   if left is some(a) and right is some(b) and a < b { b } else { left else right }
 }
 
+// Of two paragraphs that had the same parent and still share one, each is now on the wrong side of
+// the other.
+spec fn have_crossed(entries: [Entry], one: Int, other: Int) -> Bool {
+  first = entries.get(min(one, other)) else return false
+  second = entries.get(max(one, other)) else return false
+  one != other
+    and first.parent == second.parent
+    and first.label is some(a)
+    and second.label is some(b)
+    and a.stem() == b.stem()
+    and not (a < b)
+}
+
+// Nobody could say that this paragraph has moved: it has crossed no sibling, and it's under its old
+// parent, of which the same is true.
+spec fn is_undisturbed(entries: [Entry], at: Size) -> Bool {
+  decreases at
+
+  entry = entries.get(at) else return false
+  label = entry.label else return false
+  if any other in 0..entries.size { have_crossed(entries, at, other) } { return false }
+  parent = entry.parent else return label.parts.size == 1
+  parent < at
+    and entries[parent].label is some(heading)
+    and heading.parts == label.stem()
+    and is_undisturbed(entries, parent)
+}
+
+// The paragraph has another parent, or its parent has another number, or it has crossed a sibling
+// that kept its number.
+spec fn has_moved(entries: [Entry], numbers: [Number], at: Size) -> Bool {
+  if not (at < entries.size == numbers.size) { return false }
+  not moves.is_under_old_parent(entries, entries[at])
+    or (entries[at].parent is some(parent)
+      and parent < at
+      and entries[parent].label != numbers[parent])
+    or any other, sibling in entries {
+      have_crossed(entries, at, other) and sibling.label == numbers[other]
+    }
+}
+
+// Adds each approved number that its own paragraph no longer has to those that were retired before.
+fn retire_the_rest(approved: Outline, entries: [Entry], numbers: [Number]) -> Set<Number> {
+  proved require numbers.size == entries.size
+  proved require every at, number in numbers {
+    if was_used(approved, number) {
+      entries[at].label == number and is_approved(approved, number)
+    }
+  }
+
+  claim every number in numbers { not result.has(number) }
+  claim every retired in approved.retired { result.has(retired) }
+  claim every retired in result { was_used(approved, retired) }
+  claim every was in approved.paragraphs {
+    result.has(was.number)
+      or any at, entry in entries { entry.label == was.number and numbers[at] == was.number }
+  }
+
+  var kept = Set<Number>()
+  for at, entry in entries {
+    invariant every done in 0..at {
+      if entries[done].label == numbers[done] { kept.has(numbers[done]) }
+    }
+
+    invariant every each in kept {
+      any done in 0..at { entries[done].label == each and numbers[done] == each }
+    }
+
+    if entry.label == numbers[at] { kept.add(numbers[at]) }
+  }
+
+  prove every number in numbers { not approved.retired.has(number) }
+  var retired = copy approved.retired
+  for was in approved.paragraphs {
+    invariant every number in numbers { not retired.has(number) }
+    invariant every each in retired { was_used(approved, each) }
+
+    if not kept.has(was.number) { retired.add(was.number) }
+  }
+
+  retired
+}
+
 // Returns an outline with one paragraph for each of the revised entries.
 pub fn revise(approved: Outline, revised: Draft) -> Outline {
   // A revision is refused only for an unknown number, or for putting something before a 0.
@@ -271,6 +354,21 @@ pub fn revise(approved: Outline, revised: Draft) -> Outline {
   // Any other is numbered. So the check at the end never trips.
   claim never panics
   claim terminates
+
+  // A paragraph that hasn't moved keeps its number.
+  claim if succeeds {
+    every at, entry in revised.entries {
+      if is_undisturbed(revised.entries, at) { entry.label == result.paragraphs[at].number }
+    }
+  }
+
+  // Nor does any other lose its number without a cause.
+  claim if succeeds {
+    numbers = result.paragraphs.map(paragraph => paragraph.number)
+    every at, entry in revised.entries {
+      if entry.label is some(was) and was != numbers[at] { has_moved(revised.entries, numbers, at) }
+    }
+  }
 
   // The paragraphs keep their words and their order.
   claim if succeeds { result.paragraphs.size == revised.entries.size }
@@ -295,6 +393,11 @@ pub fn revise(approved: Outline, revised: Draft) -> Outline {
     every retired in approved.retired { result.retired.has(retired) }
   }
 
+  // Nothing else is retired, so a number that was never used isn't reported as outlived.
+  claim if succeeds {
+    every retired in result.retired { was_used(approved, retired) }
+  }
+
   // An approved number stays with its own paragraph, or else it's retired.
   claim if succeeds {
     every was in approved.paragraphs {
@@ -314,45 +417,17 @@ pub fn revise(approved: Outline, revised: Draft) -> Outline {
   }
 
   check_numbers_are_known(approved, revised)
-  numbers = assign_numbers(approved, revised.entries, moves.find_unmoved(revised.entries))
-  prove every at, entry in revised.entries {
-    if entry.parent is some(parent) {
-      parent < at and numbers[at].stem() == numbers[parent].parts
-    } else {
-      numbers[at].stem().is_empty()
-    }
-  }
+  is_unmoved = moves.find_unmoved(revised.entries)
+  numbers = assign_numbers(approved, revised.entries, is_unmoved)
+  proof only_moved_are_renumbered(revised.entries, is_unmoved, numbers)
 
-  var paragraphs = List<Paragraph>(), kept = Set<Number>()
-  for at, entry in revised.entries {
-    invariant paragraphs.size == at
-    invariant every done in 0..at { paragraphs[done].number == numbers[done] }
-    invariant every done in 0..at {
-      if revised.entries[done].label == numbers[done] { kept.has(numbers[done]) }
-    }
+  paragraphs = List.filled_by(numbers.size, at => Paragraph {
+    number: numbers[at],
+    words: revised.entries[at].words,
+  })
 
-    invariant every each in kept {
-      any done in 0..at {
-        revised.entries[done].label == each and paragraphs[done].number == each
-      }
-    }
-
-    paragraphs.push(Paragraph { number: numbers[at], words: entry.words })
-    if entry.label == numbers[at] { kept.add(numbers[at]) }
-  }
-
-  prove every number in numbers {
-    not was_used(approved, number) or (is_approved(approved, number) and kept.has(number))
-  }
-
-  prove every number in numbers { not approved.retired.has(number) }
-  var retired = copy approved.retired
-  for was in approved.paragraphs {
-    invariant every number in numbers { not retired.has(number) }
-
-    if not kept.has(was.number) { retired.add(was.number) }
-  }
-
+  prove paragraphs.map(paragraph => paragraph.number) == numbers
+  retired = retire_the_rest(approved, revised.entries, numbers)
   Outline(paragraphs, retired) catch _ {
     panic("an invented number is out of order or was used before")
   }

@@ -71,3 +71,59 @@ proof fn numbers_rise(entries: [Entry], numbers: [Number]) {
     earlier_is_less(entries, numbers, i, j)
   }
 }
+
+proof fn displaced_has_crossed(entries: [Entry], keeps: [Bool], at: Size) {
+  require moves.keeps_parents(entries, keeps), at < entries.size
+  require moves.is_under_old_parent(entries, entries[at]), moves.is_displaced(entries, keeps, at)
+  claim any other in 0..entries.size { keeps[other] and have_crossed(entries, at, other) }
+
+  prove every other, sibling in entries {
+    if keeps[other] and sibling.parent == entries[at].parent {
+      sibling.label is some(a)
+        and entries[at].label is some(b)
+        and a.stem() == b.stem()
+        and (a < b) == (a.last() < b.last())
+        and (b < a) == (b.last() < a.last())
+    }
+  } by {
+    if sibling.label is some(a) and entries[at].label is some(b) {
+      siblings_sort_by_last_part(a, b)
+    }
+  }
+}
+
+proof fn siblings_sort_by_last_part(a: Number, b: Number) {
+  require a.stem() == b.stem()
+  claim (a < b) == (a.last() < b.last()) and (b < a) == (b.last() < a.last())
+}
+
+proof fn undisturbed_is_kept(entries: [Entry], keeps: [Bool], at: Size) {
+  require moves.keeps_parents(entries, keeps), moves.spares_all_it_can(entries, keeps)
+  require at < entries.size, is_undisturbed(entries, at)
+  claim keeps[at]
+  decreases at
+
+  if entries[at].parent is some(parent) { undisturbed_is_kept(entries, keeps, parent) }
+  if moves.is_displaced(entries, keeps, at) { displaced_has_crossed(entries, keeps, at) }
+}
+
+proof fn only_moved_are_renumbered(entries: [Entry], keeps: [Bool], numbers: [Number]) {
+  require draft.is_nested(entries),
+    moves.keeps_parents(entries, keeps),
+    moves.spares_all_it_can(entries, keeps)
+  require numbers.size == entries.size
+  require every at, entry in entries { keeps[at] == (entry.label == numbers[at]) }
+  claim every at, entry in entries {
+    if is_undisturbed(entries, at) { entry.label == numbers[at] }
+  } by {
+    undisturbed_is_kept(entries, keeps, at)
+  }
+
+  claim every at, entry in entries {
+    if entry.label != numbers[at] { has_moved(entries, numbers, at) }
+  } by {
+    if moves.is_under_old_parent(entries, entry) and moves.is_displaced(entries, keeps, at) {
+      displaced_has_crossed(entries, keeps, at)
+    }
+  }
+}
