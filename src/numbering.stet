@@ -53,6 +53,8 @@ spec fn is_listed(by_stem: Map<List<Part>, List<Part>>, used: Number) -> Bool {
   by_stem.get(used.stem()) is some(siblings) and siblings.has(used.last())
 }
 
+spec fn UsedParts.has(self, used: Number) -> Bool { is_listed(@by_stem, used) }
+
 fn list_parts(edit by_stem: Map<List<Part>, List<Part>>, used: Number) {
   claim is_listed(by_stem, used)
   claim every other: Number {
@@ -72,13 +74,18 @@ fn list_parts(edit by_stem: Map<List<Part>, List<Part>>, used: Number) {
 }
 
 fn UsedParts.new(approved: Outline) -> UsedParts {
-  claim every paragraph in approved.paragraphs { is_listed(result.by_stem, paragraph.number) }
-  claim every retired in approved.retired { is_listed(result.by_stem, retired) }
+  claim every paragraph in approved.paragraphs { result.has(paragraph.number) }
+  claim every retired in approved.retired { result.has(retired) }
 
   var by_stem = Map<List<Part>, List<Part>>()
   for paragraph in approved.paragraphs { list_parts(edit by_stem, paragraph.number) }
   for retired in approved.retired { list_parts(edit by_stem, retired) }
+  spec unsorted = by_stem
   for _, edit siblings in by_stem { siblings.sort() }
+  prove every used: Number {
+    if is_listed(unsorted, used) { is_listed(by_stem, used) }
+  }
+
   UsedParts { by_stem }
 }
 
@@ -107,7 +114,7 @@ fn UsedParts.invent(self, stem: [Part], previous: Part?, limit: Part?) -> Number
   claim if result is some(fresh) {
     fresh.stem() == stem
       and is_below(fresh.last(), limit)
-      and not is_listed(@by_stem, fresh)
+      and not @has(fresh)
       and if previous is some(part) { part < fresh.last() }
   }
 
@@ -224,7 +231,7 @@ fn assign_numbers(approved: Outline, entries: [Entry], is_unmoved: [Bool]) -> Li
     invariant follow_nesting(entries, numbers)
     invariant rise_among_siblings(entries, numbers)
     invariant every i, number in numbers {
-      if is_unmoved[i] { entries[i].label == number } else { not is_listed(used.by_stem, number) }
+      if is_unmoved[i] { entries[i].label == number } else { not used.has(number) }
     }
 
     invariant every i, number in numbers {
