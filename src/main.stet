@@ -14,8 +14,16 @@ import ./outline { Outline }
 import ./report { Report }
 import ./strverscmp
 
-// No outline is printed or saved until glibc has confirmed the order.
-claim before write_results(_, _, _) { strverscmp.confirm_order returned _ }
+// The outline that's printed or saved is the one that `revise` returned.
+claim before write_results(_, written, _) {
+  last numbering.revise returned numbered and identical(numbered, written)
+}
+
+// No outline is printed or saved until glibc has confirmed the order of all its numbers.
+claim before write_results(_, written, _) {
+  last strverscmp.confirm_order(numbers) returned _
+    and numbers == written.paragraphs.map(paragraph => paragraph.number)
+}
 
 // Numbers the new paragraphs of an approved document, and reports the references that changed.
 data Options {

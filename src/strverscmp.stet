@@ -9,9 +9,23 @@ pub port Glibc {
 
 pub data Disagreement { earlier: Number, later: Number }
 
+spec fn was_confirmed(earlier: Number, later: Number) -> Bool {
+  any Glibc.strverscmp(left, right) returned order {
+    left == "{earlier}" and right == "{later}" and order < 0
+  }
+}
+
 // Fails unless glibc sorts each number after the one before it.
 pub fn confirm_order(numbers: [Number]) {
+  claim if succeeds {
+    every at in 1..numbers.size { was_confirmed(numbers[at - 1], numbers[at]) }
+  }
+
   for at in 1..numbers.size {
+    invariant every done in 1..min(at, numbers.size) {
+      was_confirmed(numbers[done - 1], numbers[done])
+    }
+
     if Glibc.strverscmp("{numbers[at - 1]}", "{numbers[at]}") >= 0 {
       fail Disagreement { earlier: numbers[at - 1], later: numbers[at] }
     }
