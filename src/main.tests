@@ -64,6 +64,18 @@ test "a reference that needs review is reported, and the exit code is 1" with sc
   })
 }
 
+test "every citing file is checked, in the order given" with scenarios {
+  with_tool(() => {
+    names = List.filled_by(12, at => "plan{12 - at}")
+    for name in names { write_file(name, "Meet 4.2 through 4.3.\n") }
+    findings = names.map(name => "  {name}:1: 4.2 through 4.3\n    gained 4.2a (added)\n").join("")
+    expect run_command("a b {names.join(" ")} --out c") == CommandResult {
+      exit_code: 1,
+      stdout: "{changes}\nReferences: 12 checked, 12 to review\n{findings}",
+    }
+  })
+}
+
 test "a mistake is reported with its file and line" with scenarios {
   with_tool(() => {
     write_file("typo", "4 Structure\n  4.22 Loads\n")
@@ -71,6 +83,8 @@ test "a mistake is reported with its file and line" with scenarios {
     expect run_command("b a") == refused("b:3: an approved paragraph needs a number")
     expect run_command("a typo")
       == refused("typo:2: 4.22 isn't in the approved outline; write + for a new paragraph")
+    write_file("twice", "4 Structure\n4 Loads\n")
+    expect run_command("a twice") == refused("twice:2: 4 is on two paragraphs")
     expect run_command("a missing") == refused("missing: no such file or folder")
     expect run_command("a latin1") == refused("latin1: it isn't UTF-8 text")
     expect run_command("a").exit_code == 2

@@ -1,5 +1,5 @@
 // A numbered outline: what the command is given as approved, and what it writes.
-import ./draft { Entry, Mistake }
+import ./draft { Draft, Entry, Mistake }
 import ./number { Number }
 
 pub data Paragraph { number: Number, words: Text }
@@ -47,8 +47,19 @@ fn approved_number(entry: Entry, earlier: [Paragraph]) -> Number {
   fail Mistake { line, message: "{label} should be indented under {heading}" }
 }
 
-pub fn parse(text: Str) -> Outline {
-  written = draft.parse(text)
+pub fn parse(text: Str) -> Outline { as_approved(draft.parse(text)) }
+
+fn as_approved(written: Draft) -> Outline {
+  // No number that the file lists is forgotten, whether it's a paragraph's or retired.
+  claim if succeeds { result.paragraphs.size == written.entries.size }
+  claim if succeeds {
+    every at, entry in written.entries { entry.label == result.paragraphs[at].number }
+  }
+
+  claim if succeeds {
+    every each in written.retirements { result.retired.has(each.number) }
+  }
+
   entries = written.entries
   var paragraphs = List<Paragraph>()
   for entry in entries {

@@ -1,3 +1,5 @@
+import ./number { Part }
+
 fn refusal(text: Str) -> Text {
   _ = parse(text) catch mistake { return "{mistake.line}: {mistake.message}" }
   "accepted"
@@ -25,4 +27,47 @@ test "an approved outline has to be numbered soundly" {
   expect refusal("1 a\n  2 b") == "2: 2 shouldn't be indented"
   expect refusal("10 a\n9 b") == "2: 9 should come before 10"
   expect refusal("1 a\n2 b\nretired 2") == "2: 2 is also listed as retired"
+}
+
+// Words that could be mistaken for the rest of the format.
+const scraps: List<Text> = ["+", "+ ", "retired ", "4.2 ", ".", "  ", "\t", "\u{c}", "\u{a0}", "é"]
+
+data Line { outdent: u8, part: Part, picks: List<u8>, more_words: Text }
+
+// Any outline that a file could hold: it has no line break in its words, or space around them.
+fn outline_of(lines: [Line], retired: [Number]) -> Outline {
+  var paragraphs = List<Paragraph>(), path = List<Part>(), used = Set<Number>()
+  for line in lines {
+    path.truncate(max(path.size - line.outdent % 3, 0))
+    path.push(line.part)
+    words = line.picks.map(pick => scraps[pick % scraps.size]).join("") + line.more_words
+    if used.add(Number { parts: path }) {
+      paragraphs.push(Paragraph {
+        number: Number { parts: path },
+        words: words.replace("\n", " ").trim(),
+      })
+    }
+  }
+
+  Outline(paragraphs.sorted_by(each => copy each.number), Set.of(retired).difference(used))
+}
+
+fn expect_to_read_back(outline: Outline) {
+  read_back = parse(outline.text())
+  expect read_back.paragraphs == outline.paragraphs
+  expect read_back.retired == outline.retired
+}
+
+test "any outline reads back with its words and its retired numbers" (
+  lines: [Line],
+  retired: [Number],
+) {
+  expect_to_read_back(outline_of(lines, retired))
+}
+
+test "an outline reads back when it's deep, with long paragraphs and many retired numbers" {
+  line = Line { outdent: 0, part: Part { whole: 1 }, picks: [], more_words: "shall ".repeat(2000) }
+  retired =
+    List.filled_by(2000, at => Number { parts: List.filled(1 + at % 12, Part { whole: 2 + at }) })
+  expect_to_read_back(outline_of(List.filled(40, line), retired))
 }
