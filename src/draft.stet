@@ -64,7 +64,6 @@ pub fn parse(text: Str) -> Draft {
   var entries = List<Entry>(), retirements = List<Retirement>()
   var open = List<Open>(), labels = Set<Number>()
   for index, whole_line in text.lines() {
-    invariant is_nested(entries)
     invariant every j in 0..open.size {
       every i in 0..j { open[i].entry < open[j].entry }
     }

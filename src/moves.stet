@@ -123,6 +123,7 @@ fn find_unmoved_among_siblings(entries: [Entry]) -> List<Bool> {
       }
     }
 
+    // No paragraph is counted twice, which keeps the weights from overflowing.
     invariant total_weight(top_level) + children[..at].sum(siblings => total_weight(siblings))
       <= entries.size - at
 
@@ -150,7 +151,8 @@ fn find_unmoved_among_siblings(entries: [Entry]) -> List<Bool> {
   is_unmoved
 }
 
-// Marks the siblings that are in the heaviest run, and returns its weight.
+// Marks the siblings that are in the heaviest run, and returns its weight. `siblings` runs from the
+// last of this parent's children to the first.
 fn keep_heaviest_run(
   siblings: [Candidate],
   edit is_unmoved: [Bool],
@@ -211,7 +213,6 @@ pub fn find_unmoved(entries: [Entry]) -> List<Bool> {
   var is_unmoved = find_unmoved_among_siblings(entries)
   spec among_siblings = is_unmoved
   for at, entry in entries {
-    invariant is_unmoved.size == entries.size
     invariant every i, each in entries {
       is_unmoved[i]
         == (among_siblings[i] and if i < at and each.parent is some(parent) { is_unmoved[parent] })

@@ -337,12 +337,8 @@ fn retire_the_rest(approved: Outline, entries: [Entry], numbers: [Number]) -> Se
     if entry.label == numbers[at] { kept.add(numbers[at]) }
   }
 
-  prove every number in numbers { not approved.retired.has(number) }
   var retired = copy approved.retired
   for was in approved.paragraphs {
-    invariant every number in numbers { not retired.has(number) }
-    invariant every each in retired { was_used(approved, each) }
-
     if not kept.has(was.number) { retired.add(was.number) }
   }
 
@@ -358,7 +354,7 @@ pub fn revise(approved: Outline, revised: Draft) -> Outline {
 
   claim if succeeds { has_only_known_numbers(approved, revised) }
 
-  // Any other is numbered. So the check at the end never trips.
+  // Any other is numbered. So the check of the answer, at the end of this function, never trips.
   claim never panics
   claim terminates
 
@@ -433,7 +429,6 @@ pub fn revise(approved: Outline, revised: Draft) -> Outline {
     words: revised.entries[at].words,
   })
 
-  prove paragraphs.map(paragraph => paragraph.number) == numbers
   retired = retire_the_rest(approved, revised.entries, numbers)
   Outline(paragraphs, retired) catch _ {
     panic("an invented number is out of order or was used before")

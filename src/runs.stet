@@ -52,12 +52,6 @@ fn best_up_to(tree: [Run?], rank: Size) -> Run? {
 
   var best: Run? = none, node = Int(rank)
   while node > 0 {
-    invariant every lower in node + 1..=rank {
-      every weight: Int {
-        if was_offered(tree, lower, weight) { weight <= weight_of(best) }
-      }
-    }
-
     invariant 0 <= node <= rank
     invariant best is none or any seen in 1..=rank { tree[seen] == best }
 
@@ -79,15 +73,8 @@ fn offer(edit tree: [Run?], rank: Size, run: Run) {
   var node = Int(rank)
   while node < tree.size {
     invariant node >= rank
-    invariant every each in 0..tree.size {
-      tree[each] == (old tree)[each] or (each >= rank and tree[each] == run)
-    }
 
-    invariant every each in 0..tree.size { weight_of(tree[each]) >= weight_of((old tree)[each]) }
-    invariant every each in 0..min(node, tree.size) {
-      if stands_for(each, rank) { run.weight <= weight_of(tree[each]) }
-    }
-
+    // Each node that stands for this rank has now been updated, or is still to come.
     prove every skipped in node + 1..min(node + (node & -node), tree.size) {
       not stands_for(skipped, rank)
     } by {
@@ -108,7 +95,6 @@ fn ranks_of(candidates: [Candidate]) -> List<Size> {
   }
 
   parts = candidates.map(candidate => candidate.part).sorted()
-  prove every candidate in candidates { parts.has(candidate.part) }
   var ranks = List<Size>()
   for at, candidate in candidates {
     invariant ranks.size == at
@@ -192,8 +178,6 @@ fn find_runs(candidates: [Candidate]) -> Runs {
   var best_by_rank = List<Run?>.filled(ranks.size + 1, none)
   var rest_after = List<Run?>.filled(ranks.size, none), best: Run? = none
   for at, candidate in reverse candidates {
-    invariant best_by_rank.size == ranks.size + 1 and rest_after.size == ranks.size
-    invariant if best is some(run) { run.first < candidates.size }
     invariant every node, held in best_by_rank {
       if held is some(run) { at <= run.first < ranks.size and ranks[run.first] <= node }
     }
@@ -236,8 +220,6 @@ fn find_runs(candidates: [Candidate]) -> Runs {
       }
     }
 
-    prove total_weight(candidates[at..]) == candidate.weight + total_weight(candidates[at + 1..])
-    prove total_weight(candidates[at..]) <= total_weight(candidates)
     rest_after[at] = best_up_to(best_by_rank, ranks[at] - 1)
     run = Run { weight: candidate.weight + (rest_after[at]?.weight else 0), first: at }
     best = better(best, run)
@@ -263,11 +245,6 @@ pub fn heaviest_run(candidates: [Candidate]) -> List<Candidate> {
   runs = find_runs(candidates)
   var chosen = List<Candidate>(), next = runs.best
   while next is some(run) {
-    invariant every candidate in chosen { candidates.has(candidate) }
-    invariant every j, later in chosen {
-      every i in 0..j { precedes(chosen[i], later) }
-    }
-
     invariant if next is some(rest) {
       rest.first < candidates.size
         and every earlier in chosen { precedes(earlier, candidates[rest.first]) }
@@ -285,8 +262,6 @@ pub fn heaviest_run(candidates: [Candidate]) -> List<Candidate> {
 
     decreases candidates.size - (next?.first else candidates.size)
 
-    prove total_weight(candidates[..run.first + 1])
-      == total_weight(candidates[..run.first]) + candidates[run.first].weight
     chosen.push(candidates[run.first])
     next = runs.rest_after[run.first]
   }

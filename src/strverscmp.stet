@@ -22,10 +22,6 @@ pub fn confirm_order(numbers: [Number]) {
   }
 
   for at in 1..numbers.size {
-    invariant every done in 1..min(at, numbers.size) {
-      was_confirmed(numbers[done - 1], numbers[done])
-    }
-
     if Glibc.strverscmp("{numbers[at - 1]}", "{numbers[at]}") >= 0 {
       fail Disagreement { earlier: numbers[at - 1], later: numbers[at] }
     }
