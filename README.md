@@ -62,21 +62,43 @@ additions, alone or together, and still counts as one reference, printed as `4.2
 that it spells out, so a change inside it isn't reported.**
 
 ## What's proved
+The proofs start from the two outlines once their lines have been read, and end at the numbered
+outline and the findings before they're turned into text.
+
+- **A paragraph that hasn't moved keeps its number.** That's any paragraph that has crossed none of
+  its old siblings and is still under its old parent, of which the same is true. Any other loses its
+  number only if it has another parent, if its parent lost its number, or if it crossed a sibling
+  that kept its own.
+- **A retired number is never reused.** No paragraph gets a number that the approved outline lists
+  as retired, or another paragraph's approved one. Every approved number is kept or retired, what's
+  retired stays retired, and nothing else is retired.
+- **The numbers rise in reading order,** by the program's own comparison of them.
+- The paragraphs keep their words, their order and their nesting: each one's number is its parent's
+  with one more part.
+- The numbering always ends, and never stops on an internal error, given enough memory. It refuses
+  a revision only if that has a number that no approved paragraph has, adds a `retired` line, or
+  puts a sibling before a paragraph whose number ends in a plain 0, such as 4.0.
+- The outline that's handed over to be printed or saved is the one that the numbering returned.
 - Given a reference, and each revised paragraph's approved number, the paragraphs that it gained
-  and lost and the numbers that it outlived are worked out exactly. Finding references in text,
-  and printing the findings, are only tested.
-- Between any two siblings' numbers, the number that's invented sorts after the one and before the
-  other. There always is one, except before a paragraph that's numbered 0.
+  and lost and the numbers that it outlived are worked out exactly.
 
 ## What's checked on every run
-- The numbers rise in reading order, no paragraph has a retired number or another's approved one,
-  and every approved number is kept or retired for good. It's proved that the numbering can't
-  return an outline that breaks these, but the proof rests on a check of its answer. That the check
-  never fails is only tested.
-- glibc's strverscmp confirms the order before the outline is printed or saved.
+- glibc's strverscmp confirms the order. It's proved that no outline is printed or saved until glibc
+  has put each of its numbers before the next. That glibc always agrees with the program's own
+  comparison is only tested. If it didn't, the run would be refused.
+- An approved outline is refused unless its numbers rise, match its indentation and aren't retired.
 
 ## What's only tested
-Which paragraphs count as moved, that the others keep their numbers, and reading and writing
-outlines. A slow model checks those and the report through generated runs of revisions. Ranges are
-drawn with any mix of additions, and each has to be read as its plain wording is. A script revises
-100,000 paragraphs with as many ranges, which takes about a second.
+- **Reading and writing outlines,** including how indentation gives each paragraph its parent, and
+  the `retired` lines that carry old numbers from one revision to the next. Generated outlines have
+  to read back as they were written.
+- **Which of the siblings that crossed count as moved.** That the choice retires the fewest numbers,
+  and the rule for ties, are compared with a search of every choice, on up to ten paragraphs.
+- **Which number is invented,** such as 4.2a and not 4.2b, and the warning about renumbering.
+- **Finding references in text.** Ranges are drawn with any mix of additions, and each has to be
+  read as its plain wording is.
+- **That every reference that's found is checked and printed, and the exit code.** Generated runs of
+  revisions go through the command, and a slow model predicts the whole report. Their paragraphs
+  cite each other, and a citing file has every range over up to 20 numbers, including retired ones
+  and some that were never used.
+- **Speed.** A script revises 100,000 paragraphs with as many ranges, which takes about a second.
