@@ -25,6 +25,10 @@ claim before write_results(_, written, _) {
     and numbers == written.paragraphs.map(paragraph => paragraph.number)
 }
 
+// There's no other way to save or print one. cli prints only its own messages, such as the help.
+claim never uses files except [files.read, write_results]
+claim never uses Stdout except [write_results, cli.read, cli.report]
+
 // Numbers the new paragraphs of an approved document, and reports the references that changed.
 data Options {
   approved: cli.File,      // the numbered outline that other documents cite
