@@ -150,3 +150,9 @@ test "a plain range is found among any additions, unless it's half in parenthese
     expect all_found.has(Found { line: mentions[at].line, reference })
   }
 }
+
+test "a section that's named as one isn't the short end of a range" {
+  expect found("§4.2–§6") == "4.2 through 6"
+  expect found("4.2 - see section 3") == "4.2, 3"
+  expect found("§4.2–6") == "4.2 through 4.6"
+}
