@@ -74,23 +74,26 @@ data Wording {
   last_marks: Marks,
 }
 
-// An addition is left out where it isn't allowed.
-fn Wording.written(self) -> Text {
-  plain = @plain
-  word = plain.link.trim().lower_ascii()
-  is_word = word == "through" or word == "thru" or word == "to"
+fn Plain.has_word(self) -> Bool { @link.trim().lower_ascii() is "through" | "thru" | "to" }
 
+// The range up to the end of its word or dash. An addition is left out where it isn't allowed.
+fn Wording.lead_up(self) -> Text {
+  plain = @plain
   var text = "{plain.intro}{@first_marks.open}{plain.first}"
   if @stop == :inside_marks and plain.title == "" { text.add(".") }
   text.add(@first_marks.close)
   if @stop == :outside_marks and plain.title == "" { text.add(".") }
   text.add(if @follows_title { plain.title + @aside.written } else { @aside.written + plain.title })
-  if @says_up and word == "to" { text.add(" up") }
+  if @says_up and plain.link.trim() == "to" { text.add(" up") }
   text.add(plain.link)
-  if @says_including and is_word { text.add("and including ") }
-  text.add(plain.cue)
-  if is_word and plain.last.has('.') { text.add(@label.written) }
-  "{text}{@last_marks.open}{plain.last}{@last_marks.close}"
+  if @says_including and plain.has_word() { text.add("and including ") }
+  text
+}
+
+fn Wording.written(self) -> Text {
+  var text = @lead_up() + @plain.cue
+  if @plain.has_word() and @plain.last.has('.') { text.add(@label.written) }
+  "{text}{@last_marks.open}{@plain.last}{@last_marks.close}"
 }
 
 fn found(text: Str) -> Text {
@@ -114,4 +117,15 @@ test "no addition changes how a range is read" (wordings: List<Wording>) {
   }
 
   expect found(document) == readings.join(", ")
+}
+
+test "a number that has a cue of its own is always read as it's written" (wording: Wording) {
+  cue = each("§", "Section ", "para. ")
+  last = each("1", "7", "7.1")
+
+  // Marks count only in a range, and none runs backward to 1.
+  marks = if last == "1" { Marks.bare } else { wording.last_marks }
+  text = "Per {wording.lead_up()}{cue}{marks.open}{last}{marks.close}."
+  ends = references.find(text).flat_map(each => ["{each.reference.first}", "{each.reference.last}"])
+  expect (text, ends.has(last)) == (text, true)
 }
