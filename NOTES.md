@@ -60,7 +60,8 @@
 - A number with no dot needs a word before it, such as section, paragraph, see or §, or has to be
   one end of a range such as 4.2 through 6.
 - A range is written with through, thru, to, a dash, or between … and. 4.2-7 means 4.2 through 4.7,
-  but letters can't be shortened like that. A backward range of dotted numbers is turned around.
+  but §4.2-§7 runs to section 7, and letters can't be shortened. A backward range of dotted numbers
+  is turned around.
 - A title may come before "through". Before the other forms, it has to be in parentheses.
 - A dash that starts a line is a bullet, except in "4.2 (Loads)" and then "- 4.4" with nothing
   added.

@@ -145,6 +145,7 @@ fn Reader.unmarked(self, at: Int, gap: Str, follows_cue: Bool) -> Mention {
   Mention {
     ..mention,
     lead,
+    has_own_cue: mention.has_own_cue or has_cue,
     is_cued: mention.is_cued
       or has_cue
       or (follows_cue and list_separators.has(unicode.trim(lead))),

@@ -49,7 +49,8 @@ data Mention {
   end: Size,
   lead: Text,  // the text since the last mention, in lower case, without any cue at its end
   follows_line_break: Bool,
-  is_cued: Bool,
+  has_own_cue: Bool,
+  is_cued: Bool,            // by its own cue, or by that of a list that it's in
   is_something_else: Bool,  // a measurement, or the number of a figure or a table
 }
 
@@ -115,6 +116,7 @@ fn find_mentions(text: Str) -> List<Mention> {
       end,
       lead,
       follows_line_break: starts_with_line_break(gap),
+      has_own_cue: has_cue,
       is_cued: has_cue or continues_list,
       is_something_else: not has_cue and names_something_else(lead, text[end..]),
     })
@@ -159,8 +161,8 @@ fn range_between(left: Mention, right: Mention, link: Link) -> Reference? {
     return Reference { first: left.number, last: right.number }
   }
 
-  // 4.2-7 is short for 4.2 through 4.7.
-  is_short = link == :dash and left.is_dotted()
+  // 4.2-7 is short for 4.2 through 4.7, but §4.2-§7 isn't.
+  is_short = link == :dash and left.is_dotted() and not right.has_own_cue
   last = if is_short {
     Number { parts: left.number.stem() + right.number.parts }
   } else {
