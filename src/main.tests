@@ -298,3 +298,13 @@ test "numbers that only stand near a range's word aren't reviewed as one" with s
   ]
   expect_review(order, 0, "10 checked, 0 to review\n")
 }
+
+test "a range is reviewed when its first number could also end one" with scenarios {
+  order: List<Text> = [
+    "Apply 4.1 to 4.2 through 4.4.",
+    "Step 4.1 - 4.2 through 4.4 apply.",
+    "Per 4.1, work through 4.2-4.4.",
+    "Apply 4.1 to 4.2 (Type 1) through 4.4.",
+  ]
+  expect_review(order, 1, "8 checked, 4 to review\n{gains(4)}")
+}
