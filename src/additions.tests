@@ -129,3 +129,18 @@ test "a number that has a cue of its own is always read as it's written" (wordin
   ends = references.find(text).flat_map(each => ["{each.reference.first}", "{each.reference.last}"])
   expect (text, ends.has(last)) == (text, true)
 }
+
+test "a range is still found when a neighbor is linked to either end" (wording: Wording) {
+  before = each("", "3.1 to ", "3.1 - ", "3.1, go through ", "2.1 (Type 1) through 3.1 to ")
+  after = each("", " to 7.1", " - 7.1 through 7.3")
+  text = "Per {before}{wording.written()}{after}."
+
+  // In "3.1 to (4a) through 4.2", 4a is no reference, so it's an aside, as in "3.1 Loads (4a)".
+  is_aside = before.ends_with(" to ")
+    and wording.plain == :to_whole
+    and wording.first_marks.open.has('(')
+    and wording.stop != :outside_marks
+  reading = if is_aside { "3.1 through 4.2" } else { wording.plain.reading }
+  range = reading.split_text(", ").last() else panic("a reading is never empty")
+  expect (text, references.find(text).any(each => "{each.reference}" == range)) == (text, true)
+}
