@@ -18,7 +18,8 @@
 4. Every reference that gained, lost or outlived a paragraph is reported, and no other is.
 5. The numbered outline has the revised paragraphs, with their words, order and nesting unchanged.
 6. A range with any of the additions that README.md lists gets the same findings as the plain range.
-7. An addition nearby never hides a plain range, unless one of its ends is in another's parentheses.
+7. An addition or a range nearby never hides a plain range, unless one of its ends is in another's
+   parentheses.
 
 ## Other rules
 ### Outlines
@@ -70,5 +71,5 @@
   separate word in them count only if both numbers have it, so "(see 4.2) to 4.4" is no range.
 - A label starts with a letter, and may hold digits and hyphens. No form of table, figure, equation
   or version is a label.
-- The last number of a range with additions may also start one, so "Apply 4.1 to items 4.2 through
-  4.4" has two ranges.
+- The last number of a range may also start one, so "Apply 4.1 to 4.2 through 4.4" has two ranges,
+  and "Apply 4.2 through 4.4 to 5.1 through 5.3" has three.

@@ -105,11 +105,15 @@ data Unfinished { first: read Mention, at: Size, has_stop: Bool, has_title: Bool
 // Where a pair of parentheses opens and closes.
 data Pair { open: Size, close: Size }
 
+// Several numbers may skip the same parentheses, as 3.1 and 4 do in "3.1, then (4) (Type 1) to §6".
+// With no limit, "(1) (2) (3)…" would take quadratic time.
+const max_skips_to = 8
+
 // What the reading of earlier mentions has found out about one.
 data Notes {
   ends_range: Bool = false,
   passes_on_cue: Bool = false,  // it has a cue, or ends a range that has one
-  is_skipped_to: Bool = false,  // a search has reached it by skipping numbers in parentheses
+  skips_to: Int = 0,            // how many searches have reached it by skipping other numbers
 }
 
 // Visits each of a text's mentions in order.
@@ -222,6 +226,7 @@ fn Reader.only_marks(self, range: Unfinished, aside: Pair, at: Int) -> Bool {
 
 // Returns the range if it ends at this mention, and the title that comes before its word.
 fn Reader.end_at(self, range: Unfinished, last: Int) -> (Span, Str)? {
+  if @has_ended_range(last) { return none }
   gap = @text[range.at..@mentions[last].start]
   (title, link) = try split_link(gap, @mentions[last])
   if range.has_title or not title.is_empty() {
@@ -240,9 +245,7 @@ fn Unfinished.allows_title(self, title: Str) -> Bool {
 // As `end_at`, except that this mention may be part of the next one's label, as in "L2-4.4".
 fn Reader.end_near(self, range: Unfinished, at: Int) -> (Span, Str)? {
   if @end_at(range, at) is some(ending) { return ending }
-  if @mentions[at].is_dotted() or at + 1 == @mentions.size or @has_ended_range(at + 1) {
-    return none
-  }
+  if @mentions[at].is_dotted() or at + 1 == @mentions.size { return none }
 
   (span, title) = try @end_at(range, at + 1)
   if title.find_in(digits) is none { (span, title) } else { none }
@@ -262,7 +265,7 @@ fn Reader.find_end(edit self, at: Int, first: Mention) -> Span? {
 
   // A range that ends inside the parentheses, as in "4.2 (through 4.4)", is the second choice.
   var inside: Span? = none
-  while @mentions.get(next) is some(right) and not @has_ended_range(next) {
+  while @mentions.get(next) is some(right) {
     aside = @first_pair(range.at, right.start)
     holds_right = aside is some(pair) and pair.close > right.start
     if (aside is none or holds_right) and @end_near(range, next) is some((span, title)) {
@@ -286,9 +289,9 @@ fn Reader.find_end(edit self, at: Int, first: Mention) -> Span? {
     if holds_right {
       if @only_marks(range, pair, next) { break }
 
-      // Only one number may skip to each mention, or "(1) (2) (3)…" would take quadratic time.
       next = @mentions.partition_point(mention => mention.start < pair.close)
-      if next == @notes.size or replace(edit @notes[next].is_skipped_to, true) { break }
+      if next == @notes.size or @notes[next].skips_to == max_skips_to { break }
+      @notes[next].skips_to += 1
     }
 
     range.at = if is_in_marks { skip_closing_marks(@text, pair.close) } else { pair.close + 1 }

@@ -175,32 +175,20 @@ fn range_between(left: Mention, right: Mention, link: Link) -> Reference? {
 
 // For each mention, the range that it starts in plain wording, which ends at the next mention.
 fn find_plain_ranges(mentions: [Mention]) -> List<Reference?> {
-  var ranges = List<Reference?>()
-  for at, left in mentions {
-    is_taken = at > 0 and ranges[at - 1] is not none
-    ranges.push(
-      if not is_taken
-          and mentions.get(at + 1) is some(right)
-          and link_between(left, right) is some(link) {
-        range_between(left, right, link)
-      } else {
-        none
-      }
-    )
-  }
-
-  ranges
+  List.filled_by(mentions.size, at => {
+    right = try mentions.get(at + 1)
+    range_between(mentions[at], right, try link_between(mentions[at], right))
+  })
 }
 
-// Plain ranges are paired off first, so that a looser reading can't take a number from one. In
-// "Apply 4.1 to items 4.2 through 4.4", 4.2 ends one range and still starts another.
+// Plain ranges are found first, so that a looser reading can't take a number from one. In
+// "Apply 4.1 to 4.2 through 4.4", 4.2 ends one range and still starts another.
 pub fn find(text: Str) -> List<Found> {
   mentions = find_mentions(text)
   plain_ranges = find_plain_ranges(mentions)
   var reader = Reader(text, mentions), found = List<Found>()
   for at, left in mentions {
     unmarked = reader.visit(at)
-    if at > 0 and plain_ranges[at - 1] is not none { continue }
 
     // In "4.2 (see 4.1) through 4.4", 4.1 starts no range, since 4.4 already ends one.
     var is_plain = plain_ranges[at] is not none and not reader.has_ended_range(at + 1)
@@ -220,7 +208,8 @@ pub fn find(text: Str) -> List<Found> {
       found.push(Found { line: left.line, reference })
     }
 
-    if found.size == count_before and left.is_reference() and not reader.has_ended_range(at) {
+    ends_range = reader.has_ended_range(at) or (at > 0 and plain_ranges[at - 1] is not none)
+    if found.size == count_before and left.is_reference() and not ends_range {
       found.push(Found {
         line: left.line,
         reference: Reference { first: left.number, last: left.number },

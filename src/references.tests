@@ -115,7 +115,12 @@ test "a looser reading takes no number from a plain range" {
   expect found("Apply 4.2 (through 6) to 5.1") == "4.2 through 5.1, 4.2 through 6"
   expect found("Per 5.1, test the loads (see 4.2) through 4.4") == "5.1, 4.2 through 4.4"
   expect found("4.2 (see 4.1) through 4.4 to 5.1 through 5.3")
-    == "4.2 through 4.4, 4.1, 5.1 through 5.3"
+    == "4.2 through 4.4, 4.1, 4.4 through 5.1, 5.1 through 5.3"
+}
+
+test "an earlier number's search doesn't keep the next one from skipping its parentheses" {
+  expect found("3.1, then (4) (Type 1) to §6") == "3.1, 4 through 6"
+  expect found("3.1, then (4) (Flow through 9 valves) to §6") == "3.1 through 9, 4 through 6"
 }
 
 test "parentheses after a number may be an aside, or the marks of the next one" {
