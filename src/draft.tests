@@ -22,6 +22,10 @@ test "a page break or a stray carriage return doesn't hide a line's indentation"
   expect parents("4\n  4.1\n{mark}  4.2\n  4.3\n{mark}5") == [-1, 0, 0, 0, -1]
 }
 
+test "a page break in the middle of the indentation hides none of it" {
+  expect parents("4\n  4.2\n  \u{c}  4.2.1") == [-1, 0, 1]
+}
+
 test "indentation that could mean two things is refused" {
   expect parse("  + a") fails Mistake { line: 1, .. }
   expect parse("+ a\n    + b\n  + c") fails Mistake { line: 3, .. }

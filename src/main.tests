@@ -308,3 +308,15 @@ test "a range is reviewed when its first number could also end one" with scenari
   ]
   expect_review(order, 1, "8 checked, 4 to review\n{gains(4)}")
 }
+
+test "files whose lines end with a carriage return alone are read by their lines" with scenarios {
+  with_tool(() => {
+    write_file("a", approved.replace("\n", "\r"))
+    write_file("b", revised.replace("\n", "\r"))
+    write_file("spec", "Meet\r4.2 through 4.3.\r")
+    findings =
+      "References: 1 checked, 1 to review\n  spec:2: 4.2 through 4.3\n    gained 4.2a (added)\n"
+    expect run_command("a b spec")
+      == CommandResult { exit_code: 1, stdout: "{numbered}\n{changes}\n{findings}" }
+  })
+}
