@@ -44,3 +44,29 @@ test "a number can't be on two paragraphs" {
 test "any text is read or refused" (lines: List<Text>) {
   _ = parse(lines.join("\n")) catch _ {}
 }
+
+pub table LineEnd | written: Str {
+  lf              | "\n"
+  cr_lf           | "\r\n"
+  cr              | "\r"
+  doubled         | "\r\r\n"
+  backward        | "\n\r"
+  next_line       | "\u{85}"
+  paragraph       | "\u{2029}"
+}
+
+data Layout { outdent: u8, page_break_at: u8?, end: LineEnd }
+
+test "line ends and page breaks change no paragraph's line, parent or words" (layouts: [Layout]) {
+  var text = "", expected = List<Entry>(), path = List<Size>()
+  for at, layout in layouts {
+    path.truncate(max(path.size - layout.outdent % 3, 0))
+    var indent = "  ".repeat(path.size)
+    if layout.page_break_at is some(column) { indent.insert(column % (indent.size + 1), "\u{c}") }
+    text.add("{indent}+ p{at}{layout.end.written}")
+    expected.push(Entry { line: at + 1, parent: path.last(), label: none, words: "p{at}" })
+    path.push(at)
+  }
+
+  expect parse(text).entries == expected
+}

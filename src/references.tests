@@ -1,3 +1,5 @@
+import ./draft { LineEnd }
+
 fn found(text: Str) -> Text { find(text).map(each => "{each.reference}").join(", ") }
 
 test "a number with a dot is a reference wherever it stands" {
@@ -160,4 +162,9 @@ test "a section that's named as one isn't the short end of a range" {
   expect found("§4.2–§6") == "4.2 through 6"
   expect found("4.2 - see section 3") == "4.2, 3"
   expect found("§4.2–6") == "4.2 through 4.6"
+}
+
+test "each bullet has its own line, however the lines end" (ends: [LineEnd]) {
+  text = ends.map(end => "- 4.2{end.written}").join("")
+  expect find(text).map(each => each.line) == List.filled_by(ends.size, at => at + 1)
 }
