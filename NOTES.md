@@ -24,7 +24,9 @@
 ## Other rules
 ### Outlines
 - Files are UTF-8. Blank lines are dropped, and the output is indented by two spaces a level.
-- A page break (a form feed) or a stray carriage return before a line's indentation is dropped.
+- A line ends at LF, CR, U+0085 or U+2029, in a citing file too. Carriage returns beside an LF are
+  part of that one line end.
+- A page break (a form feed) anywhere in a line's indentation is dropped.
 - A revised paragraph is matched to an approved one by its number, and never by its words.
 - Lettered appendices (A.1), and a 4.0 that heads 4.1, are refused for now.
 - Each part of a number is digits with no leading zero, and then any suffix of `a` to `z` and `_`

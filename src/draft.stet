@@ -1,10 +1,11 @@
 // Reads the lines of an outline, approved or revised. Indentation gives the nesting.
+import ./lines
 import ./number { Number }
 
 const blanks = ascii_set(" \t")
 
 // Text that's exported from a paged document has a form feed before each page's first line.
-const breaks = ascii_set("\u{c}\r")
+const page_break = "\u{c}"
 
 // One paragraph, as it's written.
 pub data Entry {
@@ -33,7 +34,7 @@ pub type Draft { pub readonly entries: List<Entry>, pub readonly retirements: Li
 pub data Mistake { line: Int, message: Text }
 
 // An entry that the next line may be indented under.
-data Open { indent: Str, entry: Size }
+data Open { indent: Text, entry: Size }
 
 // A number may be written with a full stop, as in "4. Structure".
 fn read_number(word: Str, line: Int) -> Number {
@@ -63,7 +64,7 @@ fn find_parent(edit open: List<Open>, indent: Str, line: Int) -> Size? {
 pub fn parse(text: Str) -> Draft {
   var entries = List<Entry>(), retirements = List<Retirement>()
   var open = List<Open>(), labels = Set<Number>()
-  for index, whole_line in text.lines() {
+  for index, whole_line in lines.split(text) {
     invariant every j in 0..open.size {
       every i in 0..j { open[i].entry < open[j].entry }
     }
@@ -90,8 +91,8 @@ pub fn parse(text: Str) -> Draft {
       fail Mistake { line, message: "{written} is on two paragraphs" }
     }
 
-    indented = whole_line.trim_start_chars(breaks)
-    indent = indented[..indented.skip(0, blanks)]
+    margin = whole_line[..whole_line.size - whole_line.trim_start().size]
+    indent = margin.replace(page_break, "")
     parent = find_parent(edit open, indent, line)
     open.push(Open { indent, entry: entries.size })
     entries.push(Entry { line, parent, label, words })

@@ -1,3 +1,4 @@
+import ./lines { split }
 import ./number { Part }
 
 fn refusal(text: Str) -> Text {
@@ -44,7 +45,7 @@ fn outline_of(lines: [Line], retired: [Number]) -> Outline {
     if used.add(Number { parts: path }) {
       paragraphs.push(Paragraph {
         number: Number { parts: path },
-        words: words.replace("\n", " ").trim(),
+        words: split(words).join(" ").trim(),
       })
     }
   }

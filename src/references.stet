@@ -4,6 +4,7 @@ part additions
 
 import scan
 import unicode
+import ./lines
 import ./number { Number }
 
 // A reference to one paragraph has it as both its first and its last.
@@ -78,7 +79,7 @@ fn names_something_else(before: Str, after: Str) -> Bool {
 }
 
 fn starts_with_line_break(text: Str) -> Bool {
-  text.trim_start_chars(ascii_set(" \t\r")).starts_with("\n")
+  text.trim_start_chars(ascii_set(" \t")).starts_with("\n")
 }
 
 // Returns where the number that starts here ends. A full stop after it isn't part of it.
@@ -93,7 +94,7 @@ fn end_of_number(text: Str, start: Size) -> Size {
 }
 
 fn find_mentions(text: Str) -> List<Mention> {
-  lines = scan.LineIndex(text)
+  line_index = scan.LineIndex(text)
   var mentions = List<Mention>(), gap_start = 0, end = 0
   while text[end..].find_in(digits) is some(offset) {
     start = end + offset
@@ -111,7 +112,7 @@ fn find_mentions(text: Str) -> List<Mention> {
     continues_list = mentions.last() is some(last) and last.is_cued and list_separators.has(lead)
     mentions.push(Mention {
       number: found,
-      line: lines.line_at(start),
+      line: line_index.line_at(start),
       start,
       end,
       lead,
@@ -183,7 +184,8 @@ fn find_plain_ranges(mentions: [Mention]) -> List<Reference?> {
 
 // Plain ranges are found first, so that a looser reading can't take a number from one. In
 // "Apply 4.1 to 4.2 through 4.4", 4.2 ends one range and still starts another.
-pub fn find(text: Str) -> List<Found> {
+pub fn find(written: Str) -> List<Found> {
+  text = lines.split(written).join("\n")
   mentions = find_mentions(text)
   plain_ranges = find_plain_ranges(mentions)
   var reader = Reader(text, mentions), found = List<Found>()
