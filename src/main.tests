@@ -320,3 +320,10 @@ test "files whose lines end with a carriage return alone are read by their lines
       == CommandResult { exit_code: 1, stdout: "{numbered}\n{changes}\n{findings}" }
   })
 }
+
+test "a citing file in UTF-16 is refused, and not passed as having no references" with scenarios {
+  with_tool(() => {
+    write_file("plan", "4\u{0}.\u{0}1\u{0}")
+    expect run_command("a b plan") == refused("plan: it isn't UTF-8 text")
+  })
+}
