@@ -327,3 +327,17 @@ test "a citing file in UTF-16 is refused, and not passed as having no references
     expect run_command("a b plan") == refused("plan: it isn't UTF-8 text")
   })
 }
+
+test "any input in a wider encoding is refused as that" with scenarios {
+  with_tool(() => {
+    write_file("plan", "See 4.1.")
+    input = each("a", "b", "plan")
+    (zeros_before, zeros_after) = each((0, 1), (1, 0), (0, 3), (3, 0))
+    text = read_file(input) else panic("every input was written")
+    wide = text.bytes.flat_map(
+      byte => List.filled(zeros_before, u8(0)) + [byte] + List.filled(zeros_after, u8(0))
+    )
+    write_file(input, wide)
+    expect run_command("a b plan") == refused("{input}: it isn't UTF-8 text")
+  })
+}
