@@ -23,7 +23,8 @@
 
 ## Other rules
 ### Outlines
-- Files are UTF-8. Blank lines are dropped, and the output is indented by two spaces a level.
+- Files are UTF-8. One with a zero byte is refused, since it's likely to be UTF-16.
+- Blank lines are dropped, and the output is indented by two spaces a level.
 - A line ends at LF, CR, U+0085 or U+2029, in a citing file too. Carriage returns beside an LF are
   part of that one line end.
 - A page break (a form feed) anywhere in a line's indentation is dropped.

@@ -48,7 +48,11 @@ fn failure_in(file: cli.File, mistake: draft.Mistake) -> Failure {
 }
 
 fn read(file: cli.File) -> Text {
-  io.read_text(file.path()) catch e { fail Failure { message: "{e.unquoted()}" } }
+  text = io.read_text(file.path()) catch e { fail Failure { message: "{e.unquoted()}" } }
+
+  // UTF-16 can pass for UTF-8, but its zero bytes would hide every reference.
+  if text.has(0) { fail Failure { message: "{file}: it isn't UTF-8 text" } }
+  text
 }
 
 // The approved outline is the only record of the old numbers, and a second run needs the revised
