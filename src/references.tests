@@ -168,3 +168,7 @@ test "each bullet has its own line, however the lines end" (ends: [LineEnd]) {
   text = ends.map(end => "- 4.2{end.written}").join("")
   expect find(text).map(each => each.line) == List.filled_by(ends.size, at => at + 1)
 }
+
+test "a range can be written with a figure dash, or with TeX's em dash" {
+  expect found("4.2‒4.4, 5.1---5.3") == "4.2 through 4.4, 5.1 through 5.3"
+}
