@@ -172,3 +172,13 @@ test "each bullet has its own line, however the lines end" (ends: [LineEnd]) {
 test "a range can be written with a figure dash, or with TeX's em dash" {
   expect found("4.2‒4.4, 5.1---5.3") == "4.2 through 4.4, 5.1 through 5.3"
 }
+
+test "whatever Unicode calls a dash is read as a hyphen is" {
+  text = each("4.2-4.4", "4.2 - 7", "**4.2** (Type 1) - **4.4**", "sections 1-2, 4")
+  bounds = unicode.property_ranges("Dash") else panic("Unicode has this property")
+  for run in bounds.chunks(2) {
+    for code in run[0]..=run[1] {
+      expect found(text.replace("-", "{Char(code)}")) == found(text)
+    }
+  }
+}
