@@ -29,7 +29,18 @@ const cues: List<Text> = [
   "clause", "clauses", "chapter", "chapters",
 ]
 
-const dashes: List<Text> = ["--", "-", "‐", "‑", "–", "—", "−"]
+const dashes: List<Text> = list_dashes()
+
+// The longest come first, so that each is stripped whole.
+fn list_dashes() -> List<Text> {
+  var listed: List<Text> = ["---", "--"]
+  bounds = unicode.property_ranges("Dash") else panic("Unicode has this property")
+  for run in bounds.chunks(2) {
+    for code in run[0]..=run[1] { listed.push("{Char(code)}") }
+  }
+
+  listed
+}
 
 // A cue carries on past these, as in "sections 1 to 3, 5 and 7".
 const list_separators: List<Text> =
