@@ -182,3 +182,8 @@ test "whatever Unicode calls a dash is read as a hyphen is" {
     }
   }
 }
+
+test "a label may hold several runs of digits" {
+  expect found("D6-1234-4.2 through D6-1234-4.4") == "4.2 through 4.4"
+  expect found("4.2 through rev2 1234-4.4") == "4.2, 4.4"
+}
