@@ -144,3 +144,13 @@ test "a range is still found when a neighbor is linked to either end" (wording: 
   range = reading.split_text(", ").last() else panic("a reading is never empty")
   expect (text, references.find(text).any(each => "{each.reference}" == range)) == (text, true)
 }
+
+const label_pieces: List<Text> = ["A", "b", "é", "0", "6", "737", "-"]
+
+test "any word of letters, digits and hyphens is a label" (wording: Wording, picks: [u8]) {
+  plain = wording.plain
+  if not plain.has_word() or not plain.last.has('.') { return }
+  label = "D" + picks.map(pick => label_pieces[pick % label_pieces.size]).join("")
+  text = "Per {wording.lead_up()}{label}{each("-", " ", ". ")}{plain.last}."
+  expect (text, found(text)) == (text, plain.reading + wording.aside.reading)
+}
