@@ -242,12 +242,21 @@ fn Unfinished.allows_title(self, title: Str) -> Bool {
   not @has_stop and @first.can_have_title(title)
 }
 
-// As `end_at`, except that this mention may be part of the next one's label, as in "L2-4.4".
+fn Reader.continues_word(self, at: Int) -> Bool { @gap_before(at).chars.all(is_word_char) }
+
+// As `end_at`, except that this mention may be part of a later one's label, as in "D6-12-4.4".
 fn Reader.end_near(self, range: Unfinished, at: Int) -> (Span, Str)? {
   if @end_at(range, at) is some(ending) { return ending }
-  if @mentions[at].is_dotted() or at + 1 == @mentions.size { return none }
 
-  (span, title) = try @end_at(range, at + 1)
+  // Only a word's first digits look for its end, or a long word would take quadratic time.
+  if @mentions[at].is_dotted() or @continues_word(at) { return none }
+  var last = at + 1
+  while not (try @mentions.get(last)).is_dotted() {
+    if not @continues_word(last) { return none }
+    last += 1
+  }
+
+  (span, title) = try @end_at(range, last)
   if title.find_in(digits) is none { (span, title) } else { none }
 }
 

@@ -29,10 +29,11 @@ timeout 60 "$PROGRAM" numbered numbered --out again > report || code=$?
 cmp numbered again
 grep -qx 'References: 100000 checked, 1 to review' report
 
-# A citing document has as many ranges with additions, and then parentheses that stand in a row,
-# nest deeply or never close.
+# A citing document has as many ranges with additions, a word with as many digits, and then
+# parentheses that stand in a row, nest deeply or never close.
 awk 'BEGIN {
   for (n = 1; n <= 100000; n++) print "Per **1.10.** (Type 1) up to and including item **1.11**."
+  for (n = 1; n <= 100000; n++) printf "A1-"
   for (n = 1; n <= 100000; n++) printf "(1) "
   for (n = 1; n <= 100000; n++) printf "(1 "
   for (n = 1; n <= 100000; n++) printf ")"
