@@ -187,3 +187,7 @@ test "a label may hold several runs of digits" {
   expect found("D6-1234-4.2 through D6-1234-4.4") == "4.2 through 4.4"
   expect found("4.2 through rev2 1234-4.4") == "4.2, 4.4"
 }
+
+test "a line that ends in a word such as table hides no reference on the next" {
+  expect found("4.1 Load table\n4.2 through 4.4 Not applicable") == "4.1, 4.2 through 4.4"
+}
