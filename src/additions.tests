@@ -154,3 +154,10 @@ test "any word of letters, digits and hyphens is a label" (wording: Wording, pic
   text = "Per {wording.lead_up()}{label}{each("-", " ", ". ")}{plain.last}."
   expect (text, found(text)) == (text, plain.reading + wording.aside.reading)
 }
+
+test "a range is read the same under any heading" (wording: Wording) {
+  heading = each("Load table", "Noise figure", "VERSION", "Governing equation", "As in the fig.")
+  line_end = each("\n", " \r\n\r\n  ", "\n* ")
+  text = "{heading}{line_end}{wording.written()}"
+  expect (text, found(text)) == (text, wording.plain.reading + wording.aside.reading)
+}
