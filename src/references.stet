@@ -85,8 +85,11 @@ fn starts_with_unit(text: Str) -> Bool {
   units.any(unit => rest.strip_prefix(unit) is some(after) and after.skip(0, letters) == 0)
 }
 
-fn names_something_else(before: Str, after: Str) -> Bool {
-  strip_last_word(before, other_series) is not none or starts_with_unit(after)
+// `lead` is what's left of the gap before a number. A word on an earlier line may only end a
+// heading, such as "Load table".
+fn names_something_else(gap: Str, lead: Str, after: Str) -> Bool {
+  starts_line = gap[strip_opening_marks(gap).size..].has('\n')
+  (not starts_line and strip_last_word(lead, other_series) is not none) or starts_with_unit(after)
 }
 
 fn starts_with_line_break(text: Str) -> Bool {
@@ -130,7 +133,7 @@ fn find_mentions(text: Str) -> List<Mention> {
       follows_line_break: starts_with_line_break(gap),
       has_own_cue: has_cue,
       is_cued: has_cue or continues_list,
-      is_something_else: not has_cue and names_something_else(lead, text[end..]),
+      is_something_else: not has_cue and names_something_else(gap, lead, text[end..]),
     })
   }
 
