@@ -341,3 +341,24 @@ test "any input in a wider encoding is refused as that" with scenarios {
     expect run_command("a b plan") == refused("{input}: it isn't UTF-8 text")
   })
 }
+
+test "a drawing note in capitals is reviewed when its paragraph is deleted" with scenarios {
+  with_tool(() => {
+    write_file("a", numbered)
+    write_file("b", numbered.replace("  4.2a Fatigue\n", ""))
+    write_file("notes", "TEST PER PARA 4.2A.\nFINISH PER PARA 4.3B.\n")
+    expect run_command("a b notes --out c") == CommandResult {
+      exit_code: 1,
+      stdout: """
+        Paragraphs:
+          deleted 4.2a
+
+        References: 2 checked, 1 to review
+          notes:1: 4.2a
+            lost 4.2a (deleted)
+            outlived 4.2a (deleted)
+
+        """,
+    }
+  })
+}
