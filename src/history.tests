@@ -21,6 +21,10 @@ fn Citation.written(self) -> Text {
   if @first == @last { @first } else { "{@first} through {@last}" }
 }
 
+fn citing_text(citations: [Citation]) -> Text {
+  citations.map(citation => "See {citation.written()}.\n").join("")
+}
+
 // A paragraph keeps its citations as they were written, through all later revisions.
 data Row { name: Text, depth: Int, number: Text, citations: List<Citation> = [] }
 
@@ -198,14 +202,15 @@ fn History.expected_paragraphs(self) -> Text {
   if lines == "" { "Paragraphs: no number changed\n" } else { "Paragraphs:\n{lines}" }
 }
 
-// The plan is a citing file with one citation on each line.
-fn History.expected_result(self, plan: [Citation]) -> CommandResult {
+// The plan is a citing file with one citation on each line, and the drawing is another.
+fn History.expected_result(self, plan: [Citation], drawing: [Citation]) -> CommandResult {
   var cited = List<(Text, Citation)>(), findings = List<Text>()
   for row in @rows {
     for citation in row.citations { cited.push(("paragraph {row.number}", citation)) }
   }
 
   for at, citation in plan { cited.push(("plan:{at + 1}", citation)) }
+  for at, citation in drawing { cited.push(("drawing:{at + 1}", citation)) }
   for (source, citation) in cited {
     lines = @expected_findings(citation)
     if lines != "" { findings.push("  {source}: {citation.written()}\n{lines}") }
@@ -239,9 +244,12 @@ fn History.expect_sound_numbers(edit self) {
 
 // The model takes the numbers from the saved outline, and predicts everything else.
 fn History.approve(edit self, plan: [Citation]) {
-  write_file("plan", plan.map(citation => "See {citation.written()}.\n").join(""))
+  // The drawing is in capitals, and cites only numbers that have been given out.
+  drawing = plan.filter(citation => @owners.has(citation.first) and @owners.has(citation.last))
+  write_file("plan", citing_text(plan))
+  write_file("drawing", citing_text(drawing).upper_ascii())
   write_file("revised", @rows.map(row => row.line("\t")).join(""))
-  outcome = run_command("approved revised plan --out numbered")
+  outcome = run_command("approved revised plan drawing --out numbered")
   expect outcome.stderr == ""
 
   numbered = read_file("numbered") else panic("nothing was saved")
@@ -250,7 +258,7 @@ fn History.approve(edit self, plan: [Citation]) {
   @expect_sound_numbers()
   @rank_numbers()
   expect numbered == @expected_outline()
-  expect outcome == @expected_result(plan)
+  expect outcome == @expected_result(plan, drawing)
 
   write_file("approved", numbered)
   @approved = @rows
