@@ -62,6 +62,7 @@
 - A number with a dot is a reference, unless it follows a word such as Table or Figure on the same
   line, or has a common unit after it, as in 2.5 mm. So another document's own 4.2 is taken for one
   too.
+- 4.2A means 4.2a if the document has that number or has retired it. Otherwise it means 4.2.
 - A number with no dot needs a word before it, such as section, paragraph, see or §, or has to be
   one end of a range such as 4.2 through 6.
 - A range is written with through, thru, to, a dash, or between … and. 4.2-7 means 4.2 through 4.7,

@@ -107,6 +107,21 @@ fn end_of_number(text: Str, start: Size) -> Size {
   end
 }
 
+// In a text that's all capitals, 4.2A is 4.2a. But if there was never a 4.2a, it's item A of 4.2.
+fn lower_used_numbers(text: Str, used: Set<Number>) -> Text {
+  lowered = text.lower_ascii()
+  var respelled = "", end = 0
+  while text[end..].find_in(digits) is some(offset) {
+    start = end + offset
+    respelled.add(text[end..start])
+    end = end_of_number(lowered, start)
+    is_used = number.parse(lowered[start..end]) is some(found) and used.has(found)
+    respelled.add(if is_used { lowered[start..end] } else { text[start..end] })
+  }
+
+  respelled + text[end..]
+}
+
 fn find_mentions(text: Str) -> List<Mention> {
   line_index = scan.LineIndex(text)
   var mentions = List<Mention>(), gap_start = 0, end = 0
@@ -196,10 +211,12 @@ fn find_plain_ranges(mentions: [Mention]) -> List<Reference?> {
   })
 }
 
+// `used` has every number that a paragraph of the cited document has or once had.
+//
 // Plain ranges are found first, so that a looser reading can't take a number from one. In
 // "Apply 4.1 to 4.2 through 4.4", 4.2 ends one range and still starts another.
-pub fn find(written: Str) -> List<Found> {
-  text = lines.split(written).join("\n")
+pub fn find(written: Str, used: Set<Number> = Set()) -> List<Found> {
+  text = lower_used_numbers(lines.split(written).join("\n"), used)
   mentions = find_mentions(text)
   plain_ranges = find_plain_ranges(mentions)
   var reader = Reader(text, mentions), found = List<Found>()

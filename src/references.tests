@@ -1,6 +1,9 @@
 import ./draft { LineEnd }
+import ./number { n }
 
-fn found(text: Str) -> Text { find(text).map(each => "{each.reference}").join(", ") }
+fn found(text: Str, used: Set<Number> = Set()) -> Text {
+  find(text, used).map(each => "{each.reference}").join(", ")
+}
 
 test "a number with a dot is a reference wherever it stands" {
   expect found("") == ""
@@ -190,4 +193,9 @@ test "a label may hold several runs of digits" {
 
 test "a line that ends in a word such as table hides no reference on the next" {
   expect found("4.1 Load table\n4.2 through 4.4 Not applicable") == "4.1, 4.2 through 4.4"
+}
+
+test "capitals are part of a number only if the document has used it" {
+  used = Set.of([n("4.2a"), n("4.2a.1"), n("4.3")])
+  expect found("4.2A.1 TO 4.3B, 4.2A, 4.2Approval", used) == "4.2a.1 through 4.3, 4.2a, 4.2"
 }

@@ -7,12 +7,17 @@ import ./references { Reference }
 
 pub type Report {
   changes: Changes,
+  used: Set<Number>,
   checked: Int = 0,
   findings: List<Text> = [],
   warnings: List<Text> = [],
 }
 
-pub fn Report.new(take changes: Changes) -> Report { Report { changes } }
+pub fn Report.new(take changes: Changes) -> Report {
+  var used = copy changes.retired
+  for place in changes.revised.places { used.add(place.number) }
+  Report { changes, used }
+}
 
 fn how_it_came(place: Place) -> Text {
   if place.other is some(was) { "moved from {was}" } else { "added" }
@@ -46,7 +51,7 @@ fn Report.check(edit self, source: Str, reference: Reference) {
 // Checks the references that the outline's paragraphs make to each other.
 pub fn Report.check_outline(edit self, numbered: Outline) {
   for paragraph in numbered.paragraphs {
-    for found in references.find(paragraph.words) {
+    for found in references.find(paragraph.words, @used) {
       @check("paragraph {paragraph.number}", found.reference)
     }
   }
@@ -54,7 +59,7 @@ pub fn Report.check_outline(edit self, numbered: Outline) {
 
 // Checks the references in another document.
 pub fn Report.check_document(edit self, name: Str, text: Str) {
-  for found in references.find(text) { @check("{name}:{found.line}", found.reference) }
+  for found in references.find(text, @used) { @check("{name}:{found.line}", found.reference) }
 }
 
 pub fn Report.warn_of(edit self, mixup: Mixup, numbered: Outline) {
