@@ -199,3 +199,7 @@ test "capitals are part of a number only if the document has used it" {
   used = Set.of([n("4.2a"), n("4.2a.1"), n("4.3")])
   expect found("4.2A.1 TO 4.3B, 4.2A, 4.2Approval", used) == "4.2a.1 through 4.3, 4.2a, 4.2"
 }
+
+test "a measurement is no reference when its unit is joined to it" {
+  expect found("Drill 2.5mm to 6.5mm, and load to 4.1-4.5kN") == "4.1"
+}
