@@ -203,3 +203,9 @@ test "capitals are part of a number only if the document has used it" {
 test "a measurement is no reference when its unit is joined to it" {
   expect found("Drill 2.5mm to 6.5mm, and load to 4.1-4.5kN") == "4.1"
 }
+
+test "a space before a unit makes no difference" {
+  unit = each(units)
+  text = each("2.5#", "2.5# to 6.5#", "2.5-6.5#", "**2.5#** up to **6.5#**", "4.2 through 6#")
+  expect found(text.replace("#", unit)) == found(text.replace("#", " {unit}"))
+}
