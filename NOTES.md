@@ -62,6 +62,7 @@
 - A number with a dot is a reference, unless it follows a word such as Table or Figure on the same
   line, or has a common unit after it, as in 2.5 mm. So another document's own 4.2 is taken for one
   too.
+- A unit may be joined on, as in 2.5mm, unless the document has used that number, letters and all.
 - 4.2A means 4.2a if the document has that number or has retired it. Otherwise it means 4.2.
 - A number with no dot needs a word before it, such as section, paragraph, see or §, or has to be
   one end of a range such as 4.2 through 6.

@@ -153,7 +153,8 @@ fn Reader.unmarked(self, at: Int, gap: Str, follows_cue: Bool) -> Mention {
     is_cued: mention.is_cued
       or has_cue
       or (follows_cue and list_separators.has(unicode.trim(lead))),
-    is_something_else: not has_cue and names_something_else(gap, lead, after),
+    is_something_else: not has_cue
+      and (mention.has_joined_unit or names_something_else(gap, lead, after)),
   }
 }
 

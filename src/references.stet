@@ -63,6 +63,7 @@ data Mention {
   follows_line_break: Bool,
   has_own_cue: Bool,
   is_cued: Bool,            // by its own cue, or by that of a list that it's in
+  has_joined_unit: Bool,    // what looks like its suffix is a unit, as in 2.5mm
   is_something_else: Bool,  // a measurement, or the number of a figure or a table
 }
 
@@ -122,7 +123,7 @@ fn lower_used_numbers(text: Str, used: Set<Number>) -> Text {
   respelled + text[end..]
 }
 
-fn find_mentions(text: Str) -> List<Mention> {
+fn find_mentions(text: Str, used: Set<Number>) -> List<Mention> {
   line_index = scan.LineIndex(text)
   var mentions = List<Mention>(), gap_start = 0, end = 0
   while text[end..].find_in(digits) is some(offset) {
@@ -139,6 +140,12 @@ fn find_mentions(text: Str) -> List<Mention> {
     }
 
     continues_list = mentions.last() is some(last) and last.is_cued and list_separators.has(lead)
+    is_cued = has_cue or continues_list
+    suffix_start = end - found.last().suffix.size
+    has_joined_unit = suffix_start < end
+      and starts_with_unit(text[suffix_start..])
+      and not is_cued
+      and not used.has(found)
     mentions.push(Mention {
       number: found,
       line: line_index.line_at(start),
@@ -147,8 +154,10 @@ fn find_mentions(text: Str) -> List<Mention> {
       lead,
       follows_line_break: starts_with_line_break(gap),
       has_own_cue: has_cue,
-      is_cued: has_cue or continues_list,
-      is_something_else: not has_cue and names_something_else(gap, lead, text[end..]),
+      is_cued,
+      has_joined_unit,
+      is_something_else: has_joined_unit
+        or (not has_cue and names_something_else(gap, lead, text[end..])),
     })
   }
 
@@ -217,7 +226,7 @@ fn find_plain_ranges(mentions: [Mention]) -> List<Reference?> {
 // "Apply 4.1 to 4.2 through 4.4", 4.2 ends one range and still starts another.
 pub fn find(written: Str, used: Set<Number> = Set()) -> List<Found> {
   text = lower_used_numbers(lines.split(written).join("\n"), used)
-  mentions = find_mentions(text)
+  mentions = find_mentions(text, used)
   plain_ranges = find_plain_ranges(mentions)
   var reader = Reader(text, mentions), found = List<Found>()
   for at, left in mentions {

@@ -151,7 +151,7 @@ const scraps: List<Text> = [
 
 test "a plain range is found among any additions, unless it's half in parentheses" (picks: [u8]) {
   text = picks.map(pick => scraps[pick % scraps.size]).join("")
-  mentions = find_mentions(text)
+  mentions = find_mentions(text, Set())
   all_found = find(text)
   for at, range in find_plain_ranges(mentions) {
     reference = range else continue
@@ -208,4 +208,8 @@ test "a space before a unit makes no difference" {
   unit = each(units)
   text = each("2.5#", "2.5# to 6.5#", "2.5-6.5#", "**2.5#** up to **6.5#**", "4.2 through 6#")
   expect found(text.replace("#", unit)) == found(text.replace("#", " {unit}"))
+}
+
+test "a paragraph whose letters spell a unit can still be cited" {
+  expect found("4.2lb and 4.3lb", Set.of([n("4.2lb")])) == "4.2lb"
 }
