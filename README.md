@@ -79,8 +79,9 @@ outline and the findings before they're turned into text.
   a revision only if that has a number that no approved paragraph has, adds a `retired` line, or
   puts a sibling before a paragraph whose number ends in a plain 0, such as 4.0.
 - The outline that's handed over to be printed or saved is the one that the numbering returned.
-- Given a reference, and each revised paragraph's approved number, the paragraphs that it gained
-  and lost and the numbers that it outlived are worked out exactly.
+- Given a reference, the paragraphs that it gained and lost and the numbers that it outlived are
+  worked out exactly. The two versions are the outline that the numbering was given and the one that
+  it returned, and each paragraph is traced by the number that the revision left on it.
 
 ## What's checked on every run
 - glibc's strverscmp confirms the order. It's proved that no outline is printed or saved until glibc

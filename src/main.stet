@@ -25,6 +25,15 @@ claim before write_results(_, written, _) {
     and numbers == written.paragraphs.map(paragraph => paragraph.number)
 }
 
+// References are expanded in the outline that `revise` was given and the one that it returned, and
+// each paragraph is traced by the number that the revision left on it.
+claim before Changes.new(earlier, later, origins) {
+  last numbering.revise(approved, revised) returned numbered
+    and identical(earlier, approved)
+    and identical(later, numbered)
+    and origins == revised.entries.map(entry => entry.label)
+}
+
 // There's no other way to save or print one. cli prints only its own messages, such as the help.
 claim never uses files except [files.read, write_results]
 claim never uses Stdout except [write_results, cli.read, cli.report]
