@@ -2,7 +2,8 @@
 
 ## Open questions
 - **Should any word count as a label?** It does, so "Use 4.2 to verify 4.4" is a range, and so is
-  "See 4.2. To meet 4.4". A list of labels would report less, but could miss a range.
+  "See 4.2. To meet 4.4". Its ends aren't also checked alone, so a move from 4.2.1 to 4.3.1 isn't
+  reported for it. A list of labels would make fewer false ranges, but could miss a true one.
 - **Is "4.2(1)-(3)" a range of paragraphs?** It's read as 4.2-3 with additions, so as 4.2 through
   4.3.
 - **Does a reference in parentheses start the range, or the number before them?** The number before,
@@ -10,6 +11,21 @@
   it's alone there and apart from that number ("4.1 and (4.2) through 4.4"), if the last number is
   written the same way ("4.1 (4.2) through (4.4)"), or if the range would run backward over other
   words ("Per 5.1, test the loads (see 4.2) through 4.4").
+- **Should more wordings be read?** Each of these can let a change pass, but reading it takes
+  another guess. "4.2 to 6" and "between 4.2 and 6" are only 4.2, and "4 to 4.4" is only 4.4.
+  "4.2 Type 1 loads through 4.4" is two single numbers. "sections 3 (Loads) and 4" is only 3.
+- **Should a bullet after a title in parentheses make a range?** "- 4.2 (Loads)" and then
+  "- 4.4 (Finish)" is 4.2 through 4.4, so such a list reports too much. Reading it as a list would
+  miss a range that wraps before its dash.
+- **Is a number at the start of a line a reference, if the line before ends in "Table"?** It is,
+  since that may be a heading such as "Load table". So a "Table 4.2" that wraps may be reported.
+- **Should a cited number that was never used be reported?** It isn't. So a "4.2b" that means item b
+  of 4.2 passes even if 4.2 is deleted. Reporting it would also report stray decimals.
+- **Should a soft line break or a page break end a paragraph?** A vertical tab, U+2028 or form feed
+  after a paragraph's first word is part of its words, so a `+` after one gets no number. Ending the
+  line there would refuse a paragraph that only wraps.
+- **Should an empty revision be refused?** It retires every number, and the report lists them, but
+  the exit code is 0 unless a citing file refers to one.
 
 ## Rules that must always hold
 1. A paragraph that hasn't moved keeps its number.
@@ -65,11 +81,13 @@
 - A unit may be joined on, as in 2.5mm, unless the document has used that number, letters and all.
 - 4.2A means 4.2a if the document has that number or has retired it. Otherwise it means 4.2.
 - A number with no dot needs a word before it, such as section, paragraph, see or §, or has to be
-  one end of a range such as 4.2 through 6.
+  one end of a range whose other end has such a word. With "through" or "thru", a dot in the other
+  end will do, as in 4.2 through 6.
 - A range is written with through, thru, to, a dash, or between … and. 4.2-7 means 4.2 through 4.7,
   but §4.2-§7 runs to section 7, and letters can't be shortened. A backward range of dotted numbers
   is turned around.
-- A title may come before "through". Before the other forms, it has to be in parentheses.
+- A title with no number, full stop or semicolon may come before "through". Any other title, or one
+  before the other forms, has to be in parentheses.
 - A dash that starts a line is a bullet, except in "4.2 (Loads)" and then "- 4.4" with nothing
   added.
 - Additions count only in a range. Outside one, `see **4**` is no reference, and `Table **4.4**` is.

@@ -92,14 +92,17 @@ outline and the findings before they're turned into text.
 ## What's only tested
 - **Reading and writing outlines,** including how indentation gives each paragraph its parent, and
   the `retired` lines that carry old numbers from one revision to the next. Generated outlines have
-  to read back as they were written.
+  to read back as they were written, whatever their line ends and page breaks.
+- **That `--out` never replaces an input,** and saves all of the outline or none of it.
 - **Which of the siblings that crossed count as moved.** That the choice retires the fewest numbers,
   and the rule for ties, are compared with a search of every choice, on up to ten paragraphs.
 - **Which number is invented,** such as 4.2a and not 4.2b, and the warning about renumbering.
 - **Finding references in text.** Ranges are drawn with any mix of additions, and each has to be
-  read as its plain wording is.
+  read as its plain wording is, and be found under a heading or beside another range.
 - **That every reference that's found is checked and printed, and the exit code.** Generated runs of
   revisions go through the command, and a slow model predicts the whole report. Their paragraphs
   cite each other, and a citing file has every range over up to 20 numbers, including retired ones
-  and some that were never used.
+  and some that were never used. Another is in capitals.
 - **Speed.** A script revises 100,000 paragraphs with as many ranges, which takes about a second.
+  Each reference also takes time for every changed paragraph that it covers, so 20,000 references
+  to a section in which 20,000 paragraphs moved take a few seconds.
