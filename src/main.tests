@@ -362,3 +362,94 @@ test "a drawing note in capitals is reviewed when its paragraph is deleted" with
     }
   })
 }
+
+// Revises an outline, and checks the lines of a work order against it.
+fn review(earlier: Str, later: Str, order: [Text]) -> CommandResult {
+  write_file("a", earlier)
+  write_file("b", later)
+  write_file("order", order.map(line => "{line}\n").join(""))
+  run_command("a b order")
+}
+
+test "a lettered item is reviewed when its paragraph is deleted" with scenarios {
+  with_tool(() => {
+    earlier = "{structure}  5.1 Test the gust case of 4.2b.\n"
+    later = earlier.replace("  4.2 Limit loads\n", "")
+    order: List<Text> = [
+      "Inspect per paragraph 4.2b.",
+      "Inspect per 4.2b through 4.2c.",
+      "Inspect per 4.3b.",
+      "Drill to 4.2mm.",
+    ]
+    expect review(earlier, later, order) == CommandResult {
+      exit_code: 1,
+      stdout: """
+        {later}
+        retired 4.2
+
+        Paragraphs:
+          deleted 4.2
+
+        References: 4 checked, 3 to review
+          paragraph 5.1: 4.2
+            lost 4.2 (deleted)
+            outlived 4.2 (deleted)
+          order:1: 4.2
+            lost 4.2 (deleted)
+            outlived 4.2 (deleted)
+          order:2: 4.2
+            lost 4.2 (deleted)
+            outlived 4.2 (deleted)
+
+        """,
+    }
+  })
+}
+
+test "a range that ends at a lettered item ends at its paragraph" with scenarios {
+  order: List<Text> = ["Test per 4.2b through 4.4.", "Test per 4.1 through 4.2c.", "Test per 4.2a."]
+  single = "  order:3: 4.2a\n    gained 4.2a (added)\n"
+  expect_review(order, 1, "3 checked, 2 to review\n{gains(1)}{single}")
+}
+
+test "an inserted paragraph has lettered items too" with scenarios {
+  with_tool(() => {
+    earlier = """
+      4 Structure
+        4.2 Limit loads
+        4.2a Fatigue loads
+        4.2b Crash loads
+        4.3 Ultimate loads
+      5 Verification
+
+      """
+    later = earlier.replace("  4.2b Crash loads\n", "")
+    order: List<Text> = [
+      "Test per 4.2bc.",
+      "Test per 4.2a through 4.2d.",
+      "Test per 4.2b.",
+      "Test per 4.2d.",
+    ]
+    expect review(earlier, later, order) == CommandResult {
+      exit_code: 1,
+      stdout: """
+        {later}
+        retired 4.2b
+
+        Paragraphs:
+          deleted 4.2b
+
+        References: 4 checked, 3 to review
+          order:1: 4.2b
+            lost 4.2b (deleted)
+            outlived 4.2b (deleted)
+          order:2: 4.2a through 4.2d
+            lost 4.2b (deleted)
+          order:3: 4.2b
+            lost 4.2b (deleted)
+            outlived 4.2b (deleted)
+
+        """,
+    }
+  })
+}
