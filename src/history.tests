@@ -75,8 +75,10 @@ fn History.apply(edit self, step: Edit) {
 
 fn is_before(left: Str, right: Str) -> Bool { Glibc.strverscmp(left, right) < 0 }
 
+const guessed: List<Text> = ["1.1a", "1.1ab", "1.2b", "1.2c", "1.2.9", "2b", "9"]
+
 // The numbers that can be cited: all that were ever given out, and a few that may not have been.
-fn History.citable(self) -> List<Text> { Set.of(@owners.keys() + ["1.1a", "1.2.9", "9"]).keys() }
+fn History.citable(self) -> List<Text> { Set.of(@owners.keys() + guessed).keys() }
 
 // A call of glibc is slow, so each number is given its place once, by a binary search.
 fn History.rank_numbers(edit self) {
@@ -141,6 +143,23 @@ fn is_undisturbed(before: [Row], after: [Row], at: Int) -> Bool {
 }
 
 fn number_in(rows: [Row], name: Str) -> Text? { rows.first_where(row => row.name == name)?.number }
+
+// Every paragraph has lettered items, except where such a number was given to another paragraph.
+fn History.paragraph_of(self, cited: Str) -> Text {
+  if @owners.has(cited) { return cited }
+  for paragraph, _ in @owners {
+    if cited.strip_prefix(paragraph) is some(item) and item.size == 1 and item[0].is_letter() {
+      return paragraph
+    }
+  }
+
+  cited
+}
+
+fn History.meaning(self, citation: Citation) -> Citation {
+  (first, last) = (@paragraph_of(citation.first), @paragraph_of(citation.last))
+  Citation { first, last: if @ranks[last] < @ranks[first] { citation.last } else { last } }
+}
 
 fn History.expand(self, rows: [Row], citation: Citation) -> List<Row> {
   (first, last) = (@ranks[citation.first], @ranks[citation.last])
@@ -211,7 +230,8 @@ fn History.expected_result(self, plan: [Citation], drawing: [Citation]) -> Comma
 
   for at, citation in plan { cited.push(("plan:{at + 1}", citation)) }
   for at, citation in drawing { cited.push(("drawing:{at + 1}", citation)) }
-  for (source, citation) in cited {
+  for (source, written) in cited {
+    citation = @meaning(written)
     lines = @expected_findings(citation)
     if lines != "" { findings.push("  {source}: {citation.written()}\n{lines}") }
   }
@@ -272,8 +292,11 @@ fn run_history(steps: [Edit], max_ends: Int) {
     for at, depth in [0, 1, 1, 2, 2, 1, 0, 1, 1, 0] { history.apply(:insert(u8(at), depth)) }
     history.approve([])
 
-    // 1.2.1 cites 1.1 through 1.3, 2.2 cites 1.2, and 3 cites 1.2.2 through 2.1.
-    for step in [Edit.cite(3, 1, 5), :cite(8, 2, 2), :cite(9, 4, 7)] { history.apply(step) }
+    // 1.2.1 cites 1.1 through 1.3, 2.2 cites 1.2, 3 cites 1.2.2 through 2.1, and 2.1 cites 1.2b.
+    for step in [Edit.cite(3, 1, 5), :cite(8, 2, 2), :cite(9, 4, 7), :cite(7, 12, 12)] {
+      history.apply(step)
+    }
+
     for step in steps { history.apply(step) }
     history.apply(:approve(1, 7))
 
