@@ -19,8 +19,6 @@
   miss a range that wraps before its dash.
 - **Is a number at the start of a line a reference, if the line before ends in "Table"?** It is,
   since that may be a heading such as "Load table". So a "Table 4.2" that wraps may be reported.
-- **Should a cited number that was never used be reported?** It isn't. So a "4.2b" that means item b
-  of 4.2 passes even if 4.2 is deleted. Reporting it would also report stray decimals.
 - **Should a soft line break or a page break end a paragraph?** A vertical tab, U+2028 or form feed
   after a paragraph's first word is part of its words, so a `+` after one gets no number. Ending the
   line there would refuse a paragraph that only wraps.
@@ -36,6 +34,8 @@
 6. A range with any of the additions that README.md lists gets the same findings as the plain range.
 7. An addition or a range nearby never hides a plain range, unless one of its ends is in another's
    parentheses.
+8. A reference to an item of a paragraph gets the same findings as one to that paragraph, in the
+   outline or a citing file, within the limits that README.md gives.
 
 ## Other rules
 ### Outlines
@@ -79,7 +79,9 @@
   line, or has a common unit after it, as in 2.5 mm. So another document's own 4.2 is taken for one
   too.
 - A unit may be joined on, as in 2.5mm, unless the document has used that number, letters and all.
-- 4.2A means 4.2a if the document has that number or has retired it. Otherwise it means 4.2.
+- 4.2A means 4.2a if that number is used. Otherwise it means 4.2.
+- Only one letter, at the very end of a number, can be an item. So 4.2bc is read as it's written
+  unless 4.2b is used, and 4.2b.1 and 4.2_a always are.
 - A number with no dot needs a word before it, such as section, paragraph, see or §, or has to be
   one end of a range whose other end has such a word. With "through" or "thru", a dot in the other
   end will do, as in 4.2 through 6.

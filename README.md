@@ -61,6 +61,14 @@ additions, alone or together, and still counts as one reference, printed as `4.2
 **A range in any other wording, such as "4.2a through c", is checked only as the single numbers
 that it spells out, so a change inside it isn't reported.**
 
+## Items of a paragraph
+A reference to an item is checked and printed as one to its paragraph. A number is *used* if either
+version has it, or it's retired. One that isn't used, but is without its last letter, is an item: so
+4.2b is 4.2, and 4.2ab is 4.2a. **Once 4.2b is used, it always means that paragraph.**
+
+That goes for both ends of a range, so "4.2b through 4.2c" is just 4.2. But the higher end stays as
+it's written if it would fall below the lower, as in "4.2a through 4.2d" where 4.2a is used.
+
 ## What's proved
 The proofs start from the two outlines once their lines have been read, and end at the numbered
 outline and the findings before they're turned into text.
@@ -102,7 +110,7 @@ outline and the findings before they're turned into text.
 - **That every reference that's found is checked and printed, and the exit code.** Generated runs of
   revisions go through the command, and a slow model predicts the whole report. Their paragraphs
   cite each other, and a citing file has every range over up to 20 numbers, including retired ones
-  and some that were never used. Another is in capitals.
+  and some that were never used, such as lettered items. Another is in capitals.
 - **Speed.** A script revises 100,000 paragraphs with as many ranges, which takes about a second.
   Each reference also takes time for every changed paragraph that it covers, so 20,000 references
   to a section in which 20,000 paragraphs moved take a few seconds.

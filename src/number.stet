@@ -43,6 +43,14 @@ pub fn Number.stem(self) -> [Part] { @parts[..@parts.size - 1] }
 
 pub fn Number.last(self) -> Part { @parts[@parts.size - 1] }
 
+// 4.2ab becomes 4.2a. Returns none for 4.2, and for 4.2_a, which would leave no number.
+pub fn Number.without_last_letter(self) -> Number? {
+  Part { whole, suffix } = @last()
+  if suffix.is_empty() { return none }
+  shorter = Part { whole, suffix: try Suffix.of(copy suffix[..suffix.size - 1]) }
+  Number { parts: @stem() + [shorter] }
+}
+
 pub spec fn are_sorted(parts: [Part]) -> Bool {
   every j, later in parts {
     every i in 0..j { parts[i] <= later }

@@ -220,6 +220,19 @@ fn find_plain_ranges(mentions: [Mention]) -> List<Reference?> {
   })
 }
 
+// If there was never a 4.2b, that's item b of 4.2.
+fn paragraph_of(cited: Number, used: Set<Number>) -> Number {
+  shorter = cited.without_last_letter() else return cited
+  if used.has(shorter) and not used.has(cited) { shorter } else { cited }
+}
+
+// In "4.2a through 4.2d", 4.2d stays even if it's an item, since 4.2 comes before 4.2a.
+fn Reference.without_items(self, used: Set<Number>) -> Reference {
+  first = paragraph_of(@first, used)
+  last = paragraph_of(@last, used)
+  Reference { first, last: if last < first { @last } else { last } }
+}
+
 // `used` has every number that a paragraph of the cited document has or once had.
 //
 // Plain ranges are found first, so that a looser reading can't take a number from one. In
@@ -259,5 +272,5 @@ pub fn find(written: Str, used: Set<Number> = Set()) -> List<Found> {
     }
   }
 
-  found
+  found.map(each => Found { ..each, reference: each.reference.without_items(used) })
 }

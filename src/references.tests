@@ -213,3 +213,16 @@ test "a space before a unit makes no difference" {
 test "a paragraph whose letters spell a unit can still be cited" {
   expect found("4.2lb and 4.3lb", Set.of([n("4.2lb")])) == "4.2lb"
 }
+
+test "only a number's last letter can be an item, and only of a paragraph that was used" {
+  used = Set.of([n("4"), n("4.2"), n("4.2a"), n("4.2.1"), n("4.4")])
+  expect found("4.2b, 4.2ab, 4.2a, section 4c, 4.2-4d", used)
+    == "4.2, 4.2a, 4.2a, 4, 4.2 through 4.4"
+  expect found("4.2bc, 4.2_a, 4.2b.1, 4.3b", used) == "4.2bc, 4.2_a, 4.2b.1, 4.3b"
+  expect found("4.4c through 4.2b; 4.2c through 4.2b", used) == "4.2 through 4.4, 4.2"
+  expect found("4.2b through 4.2.1; 4.2ab to 4.2c", used) == "4.2.1 through 4.2b, 4.2a through 4.2c"
+}
+
+test "a capital or a unit is never read as a lettered item" {
+  expect found("4.2AB, 4.2kN, 4.2mm", Set.of([n("4.2"), n("4.2a"), n("4.2m")])) == "4.2"
+}
