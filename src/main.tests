@@ -453,3 +453,62 @@ test "an inserted paragraph has lettered items too" with scenarios {
     }
   })
 }
+
+// Checks the lines of a work order against a revision that adds 4.2a and moves 4.2.2 under 4.3.
+fn expect_review_of_move(order: [Text], references: Str) {
+  earlier = """
+    4 Structure
+      4.2 Limit loads
+        4.2.1 Gust
+        4.2.2 Landing
+      4.3 Ultimate loads
+      4.4 Finish
+    5 Verification
+
+    """
+  later = """
+    4 Structure
+      4.2 Limit loads
+        4.2.1 Gust
+      + Fatigue loads
+      4.3 Ultimate loads
+        4.2.2 Landing
+      4.4 Finish
+    5 Verification
+
+    """
+  saved = later.replace("+", "4.2a").replace("4.2.2", "4.3.1")
+  paragraphs = "Paragraphs:\n  moved 4.2.2 to 4.3.1\n  added 4.2a\n"
+  with_tool(() => {
+    expect review(earlier, later, order) == CommandResult {
+      exit_code: 1,
+      stdout: "{saved}\nretired 4.2.2\n\n{paragraphs}\nReferences: {references}",
+    }
+  })
+}
+
+test "each entry of a bulleted list is reviewed by itself" with scenarios {
+  order: List<Text> = [
+    "These apply:",
+    "- 4.2 (Loads)",
+    "- 4.4 (Finish)",
+    "And for spares:",
+    "  - 4.2 (Loads)",
+    "  - 4.3 (Ultimate)",
+    "Test per 4.2 (Loads) -",
+    "4.4 (Finish).",
+  ]
+  references = """
+    5 checked, 4 to review
+      order:2: 4.2
+        lost 4.2.2 (moved to 4.3.1)
+      order:5: 4.2
+        lost 4.2.2 (moved to 4.3.1)
+      order:6: 4.3
+        gained 4.3.1 (moved from 4.2.2)
+      order:7: 4.2 through 4.4
+        gained 4.2a (added)
+
+    """
+  expect_review_of_move(order, references)
+}
