@@ -161,3 +161,52 @@ test "a range is read the same under any heading" (wording: Wording) {
   text = "{heading}{line_end}{wording.written()}"
   expect (text, found(text)) == (text, wording.plain.reading + wording.aside.reading)
 }
+
+// What may stand between one line's last word and the next line's first.
+table LineStart | written: Str {
+  plain         | "\n"
+  indented      | " \r\n\r\n \t"
+  wide_spaces   | "\u{a0}\n\u{a0}\u{2003}"
+  next_page     | "\n\u{c}  "
+  page_break    | "\u{c}"
+  vertical_tab  | "\u{b}"
+  separator     | "\u{2028}  "
+}
+
+table Bullet | written: Str {
+  hyphen     | "- "
+  joined     | "-"
+  doubled    | "-- "
+  en_dash    | "–\t"
+}
+
+// One line of a bulleted list.
+data Listed {
+  start: LineStart,
+  bullet: Bullet,
+  has_cue: Bool,
+  marks: Marks,
+  number: u8,
+  has_stop: Bool,
+  aside: Aside,
+}
+
+fn Listed.written(self) -> Text {
+  cue = if @has_cue { "Section " } else { "" }
+  stop = if @has_stop { "." } else { "" }
+  "{cue}{@marks.open}4.{@number}{stop}{@marks.close}{@aside.written}"
+}
+
+test "a bulleted list has just the references that its lines have" (list: List<Listed>) {
+  text = list.map(line => "{line.start.written}{line.bullet.written}{line.written()}").join("")
+  readings = list.map(line => found(line.written()))
+  expect (text, found(text)) == (text, readings.join(", "))
+}
+
+test "a range may wrap anywhere but before its dash" {
+  (start, aside, marks) = (each(LineStart.all).written, each(Aside.all), each(Marks.bare, :bold))
+  first = "{marks.open}4.2{marks.close}"
+  expect found("{first}{aside.written} -{start}4.4") == "4.2 through 4.4{aside.reading}"
+  expect found("{first}{start}(Loads){aside.written} - 4.4") == "4.2 through 4.4{aside.reading}"
+  expect found("{first}{aside.written}{start}- 4.4") == "{found(first + aside.written)}, 4.4"
+}
