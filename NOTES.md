@@ -14,9 +14,6 @@
 - **Should more wordings be read?** Each of these can let a change pass, but reading it takes
   another guess. "4.2 to 6" and "between 4.2 and 6" are only 4.2, and "4 to 4.4" is only 4.4.
   "4.2 Type 1 loads through 4.4" is two single numbers. "sections 3 (Loads) and 4" is only 3.
-- **Should a bullet after a title in parentheses make a range?** "- 4.2 (Loads)" and then
-  "- 4.4 (Finish)" is 4.2 through 4.4, so such a list reports too much. Reading it as a list would
-  miss a range that wraps before its dash.
 - **Is a number at the start of a line a reference, if the line before ends in "Table"?** It is,
   since that may be a heading such as "Load table". So a "Table 4.2" that wraps may be reported.
 - **Should a soft line break or a page break end a paragraph?** A vertical tab, U+2028 or form feed
@@ -36,6 +33,7 @@
    parentheses.
 8. A reference to an item of a paragraph gets the same findings as one to that paragraph, in the
    outline or a citing file, within the limits that README.md gives.
+9. A bullet never joins two references into a range.
 
 ## Other rules
 ### Outlines
@@ -90,8 +88,8 @@
   is turned around.
 - A title with no number, full stop or semicolon may come before "through". Any other title, or one
   before the other forms, has to be in parentheses.
-- A dash that starts a line is a bullet, except in "4.2 (Loads)" and then "- 4.4" with nothing
-  added.
+- A dash after a soft line break or a page break starts a line too, so it's a bullet. That holds in
+  a paragraph's words as well as in a citing file.
 - Additions count only in a range. Outside one, `see **4**` is no reference, and `Table **4.4**` is.
 - Marks may take in a label or a cue too, as in `**SRD-4.2**`. Brackets and parentheses with a
   separate word in them count only if both numbers have it, so "(see 4.2) to 4.4" is no range.

@@ -61,6 +61,9 @@ additions, alone or together, and still counts as one reference, printed as `4.2
 **A range in any other wording, such as "4.2a through c", is checked only as the single numbers
 that it spells out, so a change inside it isn't reported.**
 
+A dash that starts a line, indented or not, is always a bullet. **So a range that wraps before its
+dash is two single numbers.**
+
 ## Items of a paragraph
 A reference to an item is checked and printed as one to its paragraph. A number is *used* if either
 version has it, or it's retired. One that isn't used, but is without its last letter, is an item: so
@@ -106,7 +109,8 @@ outline and the findings before they're turned into text.
   and the rule for ties, are compared with a search of every choice, on up to ten paragraphs.
 - **Which number is invented,** such as 4.2a and not 4.2b, and the warning about renumbering.
 - **Finding references in text.** Ranges are drawn with any mix of additions, and each has to be
-  read as its plain wording is, and be found under a heading or beside another range.
+  read as its plain wording is, and be found under a heading or beside another range. A drawn
+  bulleted list has to have just the references that its lines have.
 - **That every reference that's found is checked and printed, and the exit code.** Generated runs of
   revisions go through the command, and a slow model predicts the whole report. Their paragraphs
   cite each other, and a citing file has every range over up to 20 numbers, including retired ones

@@ -94,7 +94,8 @@ fn names_something_else(gap: Str, lead: Str, after: Str) -> Bool {
 }
 
 fn starts_with_line_break(text: Str) -> Bool {
-  text.trim_start_chars(ascii_set(" \t")).starts_with("\n")
+  spaces = unicode.split_prefix_where(text, c => c.is_space()).0
+  spaces.chars.any(c => c == '\n' or lines.is_soft_break(c))
 }
 
 // Returns where the number that starts here ends. A full stop after it isn't part of it.
@@ -180,17 +181,19 @@ fn link_between(left: Mention, right: Mention) -> Link? {
     return if title.is_empty() or left.can_have_title(title) { :through } else { none }
   }
 
-  lead = if right.lead.starts_with("(") and right.lead.cut_last(')') is (_, some(after)) {
-    unicode.trim(after)
+  untitled = if right.lead.starts_with("(") and right.lead.cut_last(')') is (_, some(after)) {
+    after
   } else {
     right.lead[..]
   }
 
+  lead = unicode.trim(untitled)
   if lead == "to" { return :to }
   if lead == "and" and strip_last_word(left.lead, ["between"]) is not none { return :between }
 
   // A dash that starts a line is a bullet.
-  if dashes.has(lead) and not right.follows_line_break { :dash } else { none }
+  if right.follows_line_break or starts_with_line_break(untitled) { return none }
+  if dashes.has(lead) { :dash } else { none }
 }
 
 fn range_between(left: Mention, right: Mention, link: Link) -> Reference? {
