@@ -512,3 +512,22 @@ test "each entry of a bulleted list is reviewed by itself" with scenarios {
     """
   expect_review_of_move(order, references)
 }
+
+test "a run of numbered items is reviewed as their paragraph" with scenarios {
+  order: List<Text> = [
+    "Test per 4.2(1)-(3).",
+    "Test per paragraphs 4.2(1) through (7).",
+    "Test per 4.2(1) to 4.4(3).",
+  ]
+  references = """
+    3 checked, 3 to review
+      order:1: 4.2
+        lost 4.2.2 (moved to 4.3.1)
+      order:2: 4.2
+        lost 4.2.2 (moved to 4.3.1)
+      order:3: 4.2 through 4.4
+        gained 4.2a (added)
+
+    """
+  expect_review_of_move(order, references)
+}
