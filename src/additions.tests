@@ -96,6 +96,20 @@ fn Wording.written(self) -> Text {
   "{text}{@last_marks.open}{@plain.last}{@last_marks.close}"
 }
 
+fn Wording.has_joined_aside(self) -> Bool {
+  @aside.written.starts_with("(") and (@plain.title == "" or not @follows_title)
+}
+
+// As in 4.2(1)-(3), where the last number is an item of the first.
+fn Wording.is_run_of_items(self) -> Bool {
+  @has_joined_aside() and @last_marks.open.has('(') and not @plain.last.has('.')
+}
+
+// What's found, apart from any references in the parentheses.
+fn Wording.reading(self) -> Text {
+  if @is_run_of_items() { @plain.reading.cut_text(" through ").0 } else { @plain.reading }
+}
+
 fn found(text: Str) -> Text {
   references.find(text).map(each => "{each.reference}").join(", ")
 }
@@ -110,7 +124,7 @@ test "no addition changes how a range is read" (wordings: List<Wording>) {
   var document = "", readings = List<Text>()
   for wording in wordings {
     sentence = "Test per {wording.written()}.\n"
-    reading = wording.plain.reading + wording.aside.reading
+    reading = wording.reading() + wording.aside.reading
     expect (sentence, found(sentence)) == (sentence, reading)
     document.add(sentence)
     readings.push(reading)
@@ -119,7 +133,9 @@ test "no addition changes how a range is read" (wordings: List<Wording>) {
   expect found(document) == readings.join(", ")
 }
 
-test "a number that has a cue of its own is always read as it's written" (wording: Wording) {
+test "a number with a cue of its own is read as it's written, unless it's an item" (
+  wording: Wording,
+) {
   cue = each("§", "Section ", "para. ")
   last = each("1", "7", "7.1")
 
@@ -127,10 +143,12 @@ test "a number that has a cue of its own is always read as it's written" (wordin
   marks = if last == "1" { Marks.bare } else { wording.last_marks }
   text = "Per {wording.lead_up()}{cue}{marks.open}{last}{marks.close}."
   ends = references.find(text).flat_map(each => ["{each.reference.first}", "{each.reference.last}"])
-  expect (text, ends.has(last)) == (text, true)
+  is_item = wording.has_joined_aside() and marks.open.has('(') and last == "7"
+  expect (text, ends.has(last)) == (text, not is_item)
 }
 
 test "a range is still found when a neighbor is linked to either end" (wording: Wording) {
+  if wording.is_run_of_items() { return }  // That's no range, and has its own test.
   before = each("", "3.1 to ", "3.1 - ", "3.1, go through ", "2.1 (Type 1) through 3.1 to ")
   after = each("", " to 7.1", " - 7.1 through 7.3")
   text = "Per {before}{wording.written()}{after}."
@@ -159,7 +177,7 @@ test "a range is read the same under any heading" (wording: Wording) {
   heading = each("Load table", "Noise figure", "VERSION", "Governing equation", "As in the fig.")
   line_end = each("\n", " \r\n\r\n  ", "\n* ")
   text = "{heading}{line_end}{wording.written()}"
-  expect (text, found(text)) == (text, wording.plain.reading + wording.aside.reading)
+  expect (text, found(text)) == (text, wording.reading() + wording.aside.reading)
 }
 
 // What may stand between one line's last word and the next line's first.
@@ -209,4 +227,29 @@ test "a range may wrap anywhere but before its dash" {
   expect found("{first}{aside.written} -{start}4.4") == "4.2 through 4.4{aside.reading}"
   expect found("{first}{start}(Loads){aside.written} - 4.4") == "4.2 through 4.4{aside.reading}"
   expect found("{first}{aside.written}{start}- 4.4") == "{found(first + aside.written)}, 4.4"
+}
+
+table ItemLink | written: Str {
+  hyphen       | "-"
+  dash         | " – "
+  to           | " to "
+  through      | " through "
+  wrapped      | "\nTHRU\n"
+  including    | " up to and including "
+  cued         | " through paragraph "
+}
+
+// Items of the number before them, as in 4.2(1)-(3).
+data Items { first: u8, is_nested: Bool, link: ItemLink, last: u8 }
+
+fn Items.written(self) -> Text {
+  "{if @is_nested { "(a)" } else { "" }}({@first}){@link.written}({@last})"
+}
+
+test "items are read as their paragraph is, whatever is around them" (items: Items) {
+  before = each("Per ", "3.1 to ", "3.1 - ", "3.1 (Type 1) through ", "sections 1, ", "Table ")
+  paragraph = each("4.2", "§4", "4.2a.1")
+  after = each(".", " through 7.1", " to 7.1", "-7.1(2)", " (see 4.1) thru 8", " and 7.1")
+  text = "{before}{paragraph}{items.written()}{after}"
+  expect (text, found(text)) == (text, found("{before}{paragraph}{after}"))
 }
