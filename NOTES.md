@@ -4,8 +4,6 @@
 - **Should any word count as a label?** It does, so "Use 4.2 to verify 4.4" is a range, and so is
   "See 4.2. To meet 4.4". Its ends aren't also checked alone, so a move from 4.2.1 to 4.3.1 isn't
   reported for it. A list of labels would make fewer false ranges, but could miss a true one.
-- **Is "4.2(1)-(3)" a range of paragraphs?** It's read as 4.2-3 with additions, so as 4.2 through
-  4.3.
 - **Does a reference in parentheses start the range, or the number before them?** The number before,
   as in "4.2 (see 4.1) through 4.4" and "4.2 (4.1) through 4.4". But the one inside starts it if
   it's alone there and apart from that number ("4.1 and (4.2) through 4.4"), if the last number is
@@ -29,6 +27,7 @@
 4. Every reference that gained, lost or outlived a paragraph is reported, and no other is.
 5. The numbered outline has the revised paragraphs, with their words, order and nesting unchanged.
 6. A range with any of the additions that README.md lists gets the same findings as the plain range.
+   A run of items, such as "4.2(1)-(3)", is no range.
 7. An addition or a range nearby never hides a plain range, unless one of its ends is in another's
    parentheses.
 8. A reference to an item of a paragraph gets the same findings as one to that paragraph, in the
@@ -80,6 +79,9 @@
 - 4.2A means 4.2a if that number is used. Otherwise it means 4.2.
 - Only one letter, at the very end of a number, can be an item. So 4.2bc is read as it's written
   unless 4.2b is used, and 4.2b.1 and 4.2_a always are.
+- Marks, a full stop or a cue don't keep numbers from being items, so `**4.2**(1) to paragraph (7)`
+  is 4.2. A space before the first parentheses does, so "4.2 (1)-(3)" is 4.2 through 4.3.
+- A run of items may stand at either end of a range, so "4.2(1)-(3) to 4.4" is 4.2 through 4.4.
 - A number with no dot needs a word before it, such as section, paragraph, see or §, or has to be
   one end of a range whose other end has such a word. With "through" or "thru", a dot in the other
   end will do, as in 4.2 through 6.

@@ -72,6 +72,10 @@ version has it, or it's retired. One that isn't used, but is without its last le
 That goes for both ends of a range, so "4.2b through 4.2c" is just 4.2. But the higher end stays as
 it's written if it would fall below the lower, as in "4.2a through 4.2d" where 4.2a is used.
 
+"4.2(1)-(3)" and "4.2(1) through (7)" are each one reference to 4.2. That's wherever parentheses are
+joined to the first number, and the other end is a number with no dot, alone in parentheses.
+"4.2(1) to 4.4(3)" is a range.
+
 ## What's proved
 The proofs start from the two outlines once their lines have been read, and end at the numbered
 outline and the findings before they're turned into text.
@@ -110,7 +114,8 @@ outline and the findings before they're turned into text.
 - **Which number is invented,** such as 4.2a and not 4.2b, and the warning about renumbering.
 - **Finding references in text.** Ranges are drawn with any mix of additions, and each has to be
   read as its plain wording is, and be found under a heading or beside another range. A drawn
-  bulleted list has to have just the references that its lines have.
+  bulleted list has to have just the references that its lines have, and a drawn run of numbered
+  items has to be read as its paragraph is.
 - **That every reference that's found is checked and printed, and the exit code.** Generated runs of
   revisions go through the command, and a slow model predicts the whole report. Their paragraphs
   cite each other, and a citing file has every range over up to 20 numbers, including retired ones

@@ -112,8 +112,10 @@ const max_skips_to = 8
 // What the reading of earlier mentions has found out about one.
 data Notes {
   ends_range: Bool = false,
-  passes_on_cue: Bool = false,  // it has a cue, or ends a range that has one
-  skips_to: Int = 0,            // how many searches have reached it by skipping other numbers
+  is_last_item: Bool = false,     // it's the 3 of "4.2(1)-(3)"
+  has_cited_items: Bool = false,  // it's the 4.2 there, or the 4 of "4(1) to §(3)"
+  passes_on_cue: Bool = false,    // it has a cue, or ends a range that has one
+  skips_to: Int = 0,              // how many searches have reached it by skipping other numbers
 }
 
 // Visits each of a text's mentions in order.
@@ -162,7 +164,11 @@ fn Reader.unmarked(self, at: Int, gap: Str, follows_cue: Bool) -> Mention {
 // its marks make it read differently.
 fn Reader.visit(edit self, at: Int) -> Mention? {
   mention = @mentions[at]
-  follows_cue = at > 0 and @notes[at - 1].passes_on_cue
+
+  // In "paragraphs 4.2(1)-(3) and (5)-(7)", 5 is one more item, and gets no cue.
+  follows_cue = at > 0
+    and @notes[at - 1].passes_on_cue
+    and not (@notes[at - 1].is_last_item and @looks_like_item(at))
   var gap = @gap_before(at)
   if follows_cue == (at > 0 and @mentions[at - 1].is_cued) and not gap.chars.any(is_mark) {
     if mention.is_cued { @notes[at].passes_on_cue = true }
@@ -225,18 +231,48 @@ fn Reader.only_marks(self, range: Unfinished, aside: Pair, at: Int) -> Bool {
   @has_twin(at, opening) or (not is_straight_after and not opening.chars.any(c => c.is_space()))
 }
 
-// Returns the range if it ends at this mention, and the title that comes before its word.
-fn Reader.end_at(self, range: Unfinished, last: Int) -> (Span, Str)? {
+fn Reader.gap_to(self, range: Unfinished, last: Int) -> Str {
+  @text[range.at..@mentions[last].start]
+}
+
+// Returns the word or dash that leads from the range to this mention, and the title before it.
+fn Reader.link_to(self, range: Unfinished, last: Int) -> (Str, Link)? {
   if @has_ended_range(last) { return none }
-  gap = @text[range.at..@mentions[last].start]
-  (title, link) = try split_link(gap, @mentions[last])
+  (title, link) = try split_link(@gap_to(range, last), @mentions[last])
   if range.has_title or not title.is_empty() {
     if link != :through or not range.allows_title(title) { return none }
   }
 
   if link == :between and strip_last_word(range.first.lead, ["between"]) is none { return none }
-  reference = try range_between(range.first, @unmarked(last, gap, false), link)
+  (title, link)
+}
+
+// Returns the range if it ends at this mention, and the title that comes before its word.
+fn Reader.end_at(self, range: Unfinished, last: Int) -> (Span, Str)? {
+  (title, link) = try @link_to(range, last)
+  reference = try range_between(range.first, @unmarked(last, @gap_to(range, last), false), link)
   (Span { reference, last }, title)
+}
+
+// Whether the mention has no dot, and is alone in parentheses but for any marks.
+fn Reader.looks_like_item(self, at: Int) -> Bool {
+  mention = @mentions.get(at) else return false
+  if mention.is_dotted() { return false }
+  gap = @gap_before(at)
+  closing =
+    unicode.split_prefix_where(@text[mention.end..], c => is_closing_mark(c) or c.is_space()).0
+  gap[strip_opening_marks(gap).size..].has('(') and closing.has(')')
+}
+
+// Notes that the mention at `last` ends a run of items of the range's first number, which is at
+// `at`.
+fn Reader.note_items(edit self, at: Int, range: Unfinished, last: Int) {
+  item = @unmarked(last, @gap_to(range, last), false)
+  @notes[at].has_cited_items =
+    not range.first.is_something_else and (range.first.is_reference() or item.is_cued)
+  @notes[last].ends_range = true
+  @notes[last].is_last_item = true
+  @notes[last].passes_on_cue = @notes[at].passes_on_cue
 }
 
 fn Unfinished.allows_title(self, title: Str) -> Bool {
@@ -261,7 +297,8 @@ fn Reader.end_near(self, range: Unfinished, at: Int) -> (Span, Str)? {
   if title.find_in(digits) is none { (span, title) } else { none }
 }
 
-// Skips each aside in turn, until the text that's left leads to a last number or can't.
+// Skips each aside in turn, until the text that's left leads to a last number or can't. The "-(3)"
+// of "4.2(1)-(3)" is skipped as one.
 fn Reader.find_end(edit self, at: Int, first: Mention) -> Span? {
   is_in_marks = @is_in_marks(at, first)
   is_closed = skip_closing_marks(@text, first.end) > first.end
@@ -272,13 +309,20 @@ fn Reader.find_end(edit self, at: Int, first: Mention) -> Span? {
   }
 
   var range = Unfinished { first, at: end, has_stop }, next = at + 1
+  may_have_items = @text.get(end) == '('
 
   // A range that ends inside the parentheses, as in "4.2 (through 4.4)", is the second choice.
   var inside: Span? = none
   while @mentions.get(next) is some(right) {
     aside = @first_pair(range.at, right.start)
     holds_right = aside is some(pair) and pair.close > right.start
-    if (aside is none or holds_right) and @end_near(range, next) is some((span, title)) {
+    is_last_item = may_have_items
+      and holds_right
+      and @looks_like_item(next)
+      and @link_to(range, next) is not none
+    if is_last_item {
+      @note_items(at, range, next)
+    } else if (aside is none or holds_right) and @end_near(range, next) is some((span, title)) {
       // "Per 5.1, test the loads (see 4.2) through 4.4" runs from 4.2, and not back from 5.1.
       is_backward = span.reference.first < first.number
       if is_backward and range.has_title and next > at + 1 and @mentions[next - 1].is_reference() {
@@ -291,13 +335,13 @@ fn Reader.find_end(edit self, at: Int, first: Mention) -> Span? {
 
     pair = aside else break
     title = unicode.trim(@text[range.at..pair.open])
-    if not title.is_empty() {
+    if not title.is_empty() and not is_last_item {
       if not range.allows_title(title) { break }
       range.has_title = true
     }
 
     if holds_right {
-      if @only_marks(range, pair, next) { break }
+      if not is_last_item and @only_marks(range, pair, next) { break }
 
       next = @mentions.partition_point(mention => mention.start < pair.close)
       if next == @notes.size or @notes[next].skips_to == max_skips_to { break }
@@ -312,6 +356,7 @@ fn Reader.find_end(edit self, at: Int, first: Mention) -> Span? {
 
 // Returns the range that starts at the mention that was just visited.
 fn Reader.read_range(edit self, at: Int, first: Mention) -> Span? {
+  if @notes[at].is_last_item { return none }
   span = try @find_end(at, first)
   @notes[span.last].ends_range = true
   @notes[span.last].passes_on_cue = @notes[at].passes_on_cue

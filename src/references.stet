@@ -267,7 +267,8 @@ pub fn find(written: Str, used: Set<Number> = Set()) -> List<Found> {
     }
 
     ends_range = reader.has_ended_range(at) or (at > 0 and plain_ranges[at - 1] is not none)
-    if found.size == count_before and left.is_reference() and not ends_range {
+    is_reference = left.is_reference() or reader.notes[at].has_cited_items
+    if found.size == count_before and is_reference and not ends_range {
       found.push(Found {
         line: left.line,
         reference: Reference { first: left.number, last: left.number },

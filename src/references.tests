@@ -226,3 +226,19 @@ test "only a number's last letter can be an item, and only of a paragraph that w
 test "a capital or a unit is never read as a lettered item" {
   expect found("4.2AB, 4.2kN, 4.2mm", Set.of([n("4.2"), n("4.2a"), n("4.2m")])) == "4.2"
 }
+
+test "a run of items needs parentheses on the first number, and a dotless number alone in its own" {
+  expect found("4.2(a)-(3), 4.2(1)-( 3 ), **4.2**(1) to **(7)**") == "4.2, 4.2, 4.2"
+  expect found("between paragraphs 4.2(1) and (7)") == "4.2"
+  expect found("4.2 (1)-(3); 4.2(1)-3") == "4.2 through 4.3, 4.2 through 4.3"
+  expect found("4.2(1)-(4.4)") == "4.2 through 4.4"
+  expect found("4.2(1) through (7 Tests)") == "4.2 through 7"
+  expect found("4.2(1) through (section 7)") == "4.2 through 7"
+}
+
+test "a cue carries on past a run of items, but not to more items" {
+  expect found("paragraphs 4.2(1)-(3) and 5 to 6") == "4.2, 5 through 6"
+  expect found("paragraphs 4.2(1)-(3) and (5)-(7)") == "4.2"
+  expect found("paragraphs 4.2(1)-(3), (5) through (7)") == "4.2"
+  expect found("step 4(1) through (7)") == ""
+}

@@ -43,3 +43,14 @@ code=0
 timeout 60 "$PROGRAM" approved revised order --out numbered > report || code=$?
 [ "$code" = 1 ]
 grep -qx 'References: 200000 checked, 110001 to review' report
+
+# Another has as many runs of items, and then one run that never ends.
+awk 'BEGIN {
+  for (n = 1; n <= 100000; n++) print "- 1.10b(1)-(3) to 1.11c(2)-(4)"
+  printf "1.1(1)"
+  for (n = 1; n <= 100000; n++) printf "-(2)(1)"
+}' > order
+code=0
+timeout 60 "$PROGRAM" approved revised order --out numbered > report || code=$?
+[ "$code" = 1 ]
+grep -qx 'References: 200001 checked, 110002 to review' report
