@@ -531,3 +531,17 @@ test "a run of numbered items is reviewed as their paragraph" with scenarios {
     """
   expect_review_of_move(order, references)
 }
+
+test "a paragraph after a soft line break is refused, in either outline" with scenarios {
+  with_tool(() => {
+    write_file("a", structure)
+    write_file("b", structure)
+    write_file("c", "an earlier attempt")
+    input = each("b", "a")
+    write_file(input, structure.replace("Limit loads", "Limit loads\u{b}  + Fatigue loads"))
+    expect run_command("a b --out c") == refused(
+      "{input}:3: + follows a soft line break or a page break; use a line end or a space"
+    )
+    expect read_file("c") == "an earlier attempt"
+  })
+}
