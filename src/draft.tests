@@ -70,3 +70,47 @@ test "line ends and page breaks change no paragraph's line, parent or words" (la
 
   expect parse(text).entries == expected
 }
+
+table Gap      | written: Str     | has_break: Bool {
+  space        | " "              | false
+  no_break     | "\u{a0}"         | false
+  vertical_tab | "\u{b}"          | true
+  separator    | "\u{2028}"       | true
+  page_break   | "\u{c}"          | true
+  indented     | " \u{b} \t"      | true
+  wide_indent  | "\u{2028}\u{a0}" | true
+  doubled      | "\u{c}\u{b}"     | true
+}
+
+table Word   | written: Str | starts_line: Bool {
+  plus       | "+"          | true
+  number     | "4.2a"       | true
+  section    | "5."         | true
+  whole      | "5"          | true
+  retired    | "retired"    | true
+  plain      | "loads"      | false
+  capital    | "Retired"    | false
+  signed     | "+5"         | false
+  with_comma | "4.2,"       | false
+  decimal    | "0.05"       | false
+}
+
+test "no paragraph is hidden after a soft break, and any other stays in the words" (
+  title: [(Gap, Word)],
+  size: u8,
+) {
+  // A long title would almost always hide a paragraph.
+  pieces = title.first_items(size % 5)
+  label = each("+", "4.1")
+  rest = pieces.map(((gap, word)) => "{gap.written}{word.written}").join("")
+  if pieces.any(((gap, word)) => gap.has_break and word.starts_line) {
+    _ = parse("4 Structure\n  {label}{each(" Limit", " ", "")}{rest}\n5") catch mistake {
+      expect mistake.line == 2 and mistake.message.ends_with("use a line end or a space")
+      return
+    }
+
+    panic("a paragraph was hidden")
+  }
+
+  expect parse("4 Structure\n\u{c}  {label} Limit{rest}\n5").entries[1].words == "Limit{rest}"
+}
