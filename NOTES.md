@@ -14,9 +14,6 @@
   "4.2 Type 1 loads through 4.4" is two single numbers. "sections 3 (Loads) and 4" is only 3.
 - **Is a number at the start of a line a reference, if the line before ends in "Table"?** It is,
   since that may be a heading such as "Load table". So a "Table 4.2" that wraps may be reported.
-- **Should a soft line break or a page break end a paragraph?** A vertical tab, U+2028 or form feed
-  after a paragraph's first word is part of its words, so a `+` after one gets no number. Ending the
-  line there would refuse a paragraph that only wraps.
 - **Should an empty revision be refused?** It retires every number, and the report lists them, but
   the exit code is 0 unless a citing file refers to one.
 
@@ -41,6 +38,8 @@
 - A line ends at LF, CR, U+0085 or U+2029, in a citing file too. Carriage returns beside an LF are
   part of that one line end.
 - A page break (a form feed) anywhere in a line's indentation is dropped.
+- After a soft line break or a page break, any kind of space parts the words, and a paragraph number
+  is any that could start a line. So a paragraph that breaks just before "5 samples" is refused too.
 - A revised paragraph is matched to an approved one by its number, and never by its words.
 - Lettered appendices (A.1), and a 4.0 that heads 4.1, are refused for now.
 - Each part of a number is digits with no leading zero, and then any suffix of `a` to `z` and `_`

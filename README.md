@@ -43,6 +43,10 @@ number that it spells out, and that's now retired.
 `--out FILE` saves the outline, and prints only the report. Once it's approved, that file is the
 next revision's APPROVED. Keep its `retired` lines, which are the only record of those numbers.
 
+Either outline is refused if a soft line break (a vertical tab or U+2028) or a page break (a form
+feed) comes after a paragraph's first word, and the next word is `+`, a paragraph number or
+`retired`. Use a line end or a space there. Any other such break stays in the words.
+
 The exit code is 0 if nothing needs review, 1 if something does, and 2 if the command couldn't do
 its job. NOTES.md says how numbers are chosen, and which wordings count as references.
 
@@ -107,7 +111,8 @@ outline and the findings before they're turned into text.
 ## What's only tested
 - **Reading and writing outlines,** including how indentation gives each paragraph its parent, and
   the `retired` lines that carry old numbers from one revision to the next. Generated outlines have
-  to read back as they were written, whatever their line ends and page breaks.
+  to read back as they were written, whatever their line ends and page breaks. One that hides a
+  paragraph after a soft break has to be refused.
 - **That `--out` never replaces an input,** and saves all of the outline or none of it.
 - **Which of the siblings that crossed count as moved.** That the choice retires the fewest numbers,
   and the rule for ties, are compared with a search of every choice, on up to ten paragraphs.

@@ -1,4 +1,5 @@
 // Reads the lines of an outline, approved or revised. Indentation gives the nesting.
+import unicode
 import ./lines
 import ./number { Number }
 
@@ -37,10 +38,25 @@ pub data Mistake { line: Int, message: Text }
 data Open { indent: Text, entry: Size }
 
 // A number may be written with a full stop, as in "4. Structure".
+fn parse_number(word: Str) -> Number? { number.parse(word.trim_suffix(".")) }
+
 fn read_number(word: Str, line: Int) -> Number {
-  number.parse(word.trim_suffix(".")) else fail Mistake {
+  parse_number(word) else fail Mistake {
     line,
     message: "expected a number such as 4.2 or 4.2a, or + for a new paragraph",
+  }
+}
+
+// What follows a soft break looks like a line of its own, but would only be more of these words.
+fn check_no_line_is_hidden(paragraph: Str, line: Int) {
+  for piece in unicode.split_where(unicode.trim(paragraph), lines.is_soft_break)[1..] {
+    word = unicode.split_prefix_where(unicode.trim(piece), c => not c.is_space()).0
+    if word is "+" | "retired" or parse_number(word) is not none {
+      fail Mistake {
+        line,
+        message: "{word} follows a soft line break or a page break; use a line end or a space",
+      }
+    }
   }
 }
 
@@ -86,6 +102,7 @@ pub fn parse(text: Str) -> Draft {
       continue
     }
 
+    check_no_line_is_hidden(content, line)
     label = if first_word == "+" { none } else { read_number(first_word, line) }
     if label is some(written) and not labels.add(written) {
       fail Mistake { line, message: "{written} is on two paragraphs" }

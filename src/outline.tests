@@ -1,4 +1,5 @@
-import ./lines { split }
+import unicode
+import ./lines { is_soft_break, split }
 import ./number { Part }
 
 fn refusal(text: Str) -> Text {
@@ -35,7 +36,17 @@ const scraps: List<Text> = ["+", "+ ", "retired ", "4.2 ", ".", "  ", "\t", "\u{
 
 data Line { outdent: u8, part: Part, picks: List<u8>, more_words: Text }
 
-// Any outline that a file could hold: it has no line break in its words, or space around them.
+// Words that a file could hold: they have no line end, no space around them, and no soft break that
+// hides a paragraph.
+fn as_one_line(text: Str) -> Text {
+  words = split(text).join(" ")
+  _ = draft.parse("+ {words}") catch _ {
+    return unicode.split_where(words, is_soft_break).join(" ").trim()
+  }
+
+  words.trim()
+}
+
 fn outline_of(lines: [Line], retired: [Number]) -> Outline {
   var paragraphs = List<Paragraph>(), path = List<Part>(), used = Set<Number>()
   for line in lines {
@@ -43,10 +54,7 @@ fn outline_of(lines: [Line], retired: [Number]) -> Outline {
     path.push(line.part)
     words = line.picks.map(pick => scraps[pick % scraps.size]).join("") + line.more_words
     if used.add(Number { parts: path }) {
-      paragraphs.push(Paragraph {
-        number: Number { parts: path },
-        words: split(words).join(" ").trim(),
-      })
+      paragraphs.push(Paragraph { number: Number { parts: path }, words: as_one_line(words) })
     }
   }
 
