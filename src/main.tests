@@ -545,3 +545,24 @@ test "a paragraph after a soft line break is refused, in either outline" with sc
     expect read_file("c") == "an earlier attempt"
   })
 }
+
+const no_paragraphs = "it has no paragraphs, which would retire every approved number"
+
+test "a revision with no paragraphs is refused" with scenarios {
+  with_tool(() => {
+    write_file("a", "{structure}retired 6\n")
+    write_file("b", each("\n", "", "\u{feff} \r\n\u{c}", "retired 6\n", "retired 4\n"))
+    write_file("c", "an earlier attempt")
+    expect run_command("a b --out c") == refused("b: {no_paragraphs}")
+    expect read_file("c") == "an earlier attempt"
+  })
+}
+
+test "a revision may have no paragraphs if the approved outline has none" with scenarios {
+  with_tool(() => {
+    write_file("a", each("", "retired 6\n"))
+    write_file("b", "")
+    expect run_command("a b --out c").exit_code == 0
+    expect read_file("c") == read_file("a")
+  })
+}
