@@ -2,7 +2,7 @@
 // against a slow model. The model knows paragraphs by their names and numbers as text, and asks
 // glibc for every order.
 import server/scenarios { CommandResult, read_file, run_command, write_file }
-import ./main { with_tool }
+import ./main { no_paragraphs, refused, with_tool }
 import ./strverscmp { Glibc }
 
 type Depth = Int where 0 <= it <= 3
@@ -270,6 +270,12 @@ fn History.approve(edit self, plan: [Citation]) {
   write_file("drawing", citing_text(drawing).upper_ascii())
   write_file("revised", @rows.map(row => row.line("\t")).join(""))
   outcome = run_command("approved revised plan drawing --out numbered")
+  if @rows.is_empty() and not @approved.is_empty() {
+    expect outcome == refused("revised: {no_paragraphs}")
+    expect read_file("numbered") == read_file("approved")
+    return
+  }
+
   expect outcome.stderr == ""
 
   numbered = read_file("numbered") else panic("nothing was saved")
@@ -318,4 +324,8 @@ test "the rules hold through many revisions of one spot" with scenarios {
   }
 
   run_history(steps, max_ends: 4)
+}
+
+test "the rules hold after a revision that deletes everything" with scenarios {
+  run_history(List.filled(10, Edit.delete(0)) + [:approve(0, 0), :insert(0, 0)], max_ends: 4)
 }

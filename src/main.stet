@@ -34,6 +34,12 @@ claim before Changes.new(earlier, later, origins) {
     and origins == revised.entries.map(entry => entry.label)
 }
 
+// A document that had paragraphs is never printed or saved with none.
+claim before write_results(_, written, _) {
+  last outline.parse returned approved
+    and (approved.paragraphs.is_empty() or not written.paragraphs.is_empty())
+}
+
 // There's no other way to save or print one. cli prints only its own messages, such as the help.
 claim never uses files except [files.read, write_results]
 claim never uses Stdout except [write_results, cli.read, cli.report]

@@ -41,7 +41,7 @@ pub fn with_tool(scene: fn()) {
   scenarios.run(main, autostart: false, files: [("a", approved), ("b", revised)], scene)
 }
 
-fn refused(message: Str) -> CommandResult {
+pub fn refused(message: Str) -> CommandResult {
   CommandResult { exit_code: 2, stderr: "freeze: {message}\n" }
 }
 
@@ -546,7 +546,7 @@ test "a paragraph after a soft line break is refused, in either outline" with sc
   })
 }
 
-const no_paragraphs = "it has no paragraphs, which would retire every approved number"
+pub const no_paragraphs = "it has no paragraphs, which would retire every approved number"
 
 test "a revision with no paragraphs is refused" with scenarios {
   with_tool(() => {
