@@ -14,8 +14,6 @@
   "4.2 Type 1 loads through 4.4" is two single numbers. "sections 3 (Loads) and 4" is only 3.
 - **Is a number at the start of a line a reference, if the line before ends in "Table"?** It is,
   since that may be a heading such as "Load table". So a "Table 4.2" that wraps may be reported.
-- **Should an empty revision be refused?** It retires every number, and the report lists them, but
-  the exit code is 0 unless a citing file refers to one.
 
 ## Rules that must always hold
 1. A paragraph that hasn't moved keeps its number.

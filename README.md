@@ -45,7 +45,9 @@ next revision's APPROVED. Keep its `retired` lines, which are the only record of
 
 Either outline is refused if a soft line break (a vertical tab or U+2028) or a page break (a form
 feed) comes after a paragraph's first word, and the next word is `+`, a paragraph number or
-`retired`. Use a line end or a space there. Any other such break stays in the words.
+`retired`. Use a line end or a space there. Any other such break stays in the words. A revision with
+no paragraphs is refused too, if the approved outline has some. A refusal prints nothing on standard
+output, and leaves any `--out` file as it was.
 
 The exit code is 0 if nothing needs review, 1 if something does, and 2 if the command couldn't do
 its job. NOTES.md says how numbers are chosen, and which wordings count as references.
@@ -97,7 +99,8 @@ outline and the findings before they're turned into text.
 - The numbering always ends, and never stops on an internal error, given enough memory. It refuses
   a revision only if that has a number that no approved paragraph has, adds a `retired` line, or
   puts a sibling before a paragraph whose number ends in a plain 0, such as 4.0.
-- The outline that's handed over to be printed or saved is the one that the numbering returned.
+- The outline that's handed over to be printed or saved is the one that the numbering returned. It
+  has at least one paragraph if the approved outline has.
 - Given a reference, the paragraphs that it gained and lost and the numbers that it outlived are
   worked out exactly. The two versions are the outline that the numbering was given and the one that
   it returned, and each paragraph is traced by the number that the revision left on it.

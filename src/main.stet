@@ -99,6 +99,12 @@ fn run(options: Options) -> Bool {
   revised_text = read(options.revised)
   approved = outline.parse(approved_text) catch e { fail failure_in(options.approved, e) }
   revised = draft.parse(revised_text) catch e { fail failure_in(options.revised, e) }
+  if revised.entries.is_empty() and not approved.paragraphs.is_empty() {
+    fail Failure {
+      message: "{options.revised}: it has no paragraphs, which would retire every approved number",
+    }
+  }
+
   numbered = numbering.revise(approved, revised) catch e { fail failure_in(options.revised, e) }
 
   strverscmp.confirm_order(numbered.numbers()) catch e {
