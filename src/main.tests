@@ -566,3 +566,27 @@ test "a revision may have no paragraphs if the approved outline has none" with s
     expect read_file("c") == read_file("a")
   })
 }
+
+test "a paragraph in capitals is reviewed when the one that it cites is deleted" with scenarios {
+  with_tool(() => {
+    later = "4 Structure\n  4.2 Limit loads\n5 Verification\n  5.1 TEST PER PARA 4.2A.\n"
+    write_file("a", later.replace("5 V", "  4.2a Fatigue loads\n5 V"))
+    write_file("b", later)
+    expect run_command("a b") == CommandResult {
+      exit_code: 1,
+      stdout: """
+        {later}
+        retired 4.2a
+
+        Paragraphs:
+          deleted 4.2a
+
+        References: 1 checked, 1 to review
+          paragraph 5.1: 4.2a
+            lost 4.2a (deleted)
+            outlived 4.2a (deleted)
+
+        """,
+    }
+  })
+}

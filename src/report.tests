@@ -39,3 +39,17 @@ test "each finding says where the reference is, and what became of each paragrap
 
     """
 }
+
+// Many of these are read one way if the document has used the number, and another if it hasn't.
+const scraps: List<Text> = [
+  "4.2", "4.2a", "4.2A", "4.2b", "4.2AB", "4.2ab", "4.2lb", "4.3A", "4.3lb", "4.4", "(1)", "(3)",
+  " ", ", ", "-", " THROUGH ", "PARA ",
+]
+
+test "a paragraph's words get the findings that a citing file with them does" (picks: [u8]) {
+  words = picks.map(pick => scraps[pick % scraps.size]).join("")
+  approved = "4\n 4.2\n 4.2a\n 4.2lb\n 4.3\n 4.4\n5"
+  revised = "4\n 4.2\n 4.3\n +\n 4.4\n5"
+  in_outline = report_on(approved, "{revised} {words}", "")
+  expect in_outline.replace("paragraph 5:", "plan:1:") == report_on(approved, revised, words)
+}
