@@ -111,7 +111,7 @@ fn Wording.reading(self) -> Text {
 }
 
 fn found(text: Str) -> Text {
-  references.find(text).map(each => "{each.reference}").join(", ")
+  references.find(text, Set()).map(each => "{each.reference}").join(", ")
 }
 
 test "each plain wording is read as its row says" {
@@ -142,7 +142,8 @@ test "a number with a cue of its own is read as it's written, unless it's an ite
   // Marks count only in a range, and none runs backward to 1.
   marks = if last == "1" { Marks.bare } else { wording.last_marks }
   text = "Per {wording.lead_up()}{cue}{marks.open}{last}{marks.close}."
-  ends = references.find(text).flat_map(each => ["{each.reference.first}", "{each.reference.last}"])
+  ends = references.find(text, Set())
+    .flat_map(each => ["{each.reference.first}", "{each.reference.last}"])
   is_item = wording.has_joined_aside() and marks.open.has('(') and last == "7"
   expect (text, ends.has(last)) == (text, not is_item)
 }
@@ -160,7 +161,8 @@ test "a range is still found when a neighbor is linked to either end" (wording: 
     and wording.stop != :outside_marks
   reading = if is_aside { "3.1 through 4.2" } else { wording.plain.reading }
   range = reading.split_text(", ").last() else panic("a reading is never empty")
-  expect (text, references.find(text).any(each => "{each.reference}" == range)) == (text, true)
+  expect (text, references.find(text, Set()).any(each => "{each.reference}" == range))
+    == (text, true)
 }
 
 const label_pieces: List<Text> = ["A", "b", "é", "0", "6", "737", "-"]

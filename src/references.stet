@@ -240,7 +240,7 @@ fn Reference.without_items(self, used: Set<Number>) -> Reference {
 //
 // Plain ranges are found first, so that a looser reading can't take a number from one. In
 // "Apply 4.1 to 4.2 through 4.4", 4.2 ends one range and still starts another.
-pub fn find(written: Str, used: Set<Number> = Set()) -> List<Found> {
+pub fn find(written: Str, used: Set<Number>) -> List<Found> {
   text = lower_used_numbers(lines.split(written).join("\n"), used)
   mentions = find_mentions(text, used)
   plain_ranges = find_plain_ranges(mentions)

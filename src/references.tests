@@ -60,11 +60,12 @@ test "measurements, figures and tables aren't references" {
 }
 
 test "a reference has the line that it starts on" {
-  expect find("4.1\n\né 4.2 through\n4.3 and 4.4").map(each => each.line) == [1, 3, 4]
+  expect find("4.1\n\né 4.2 through\n4.3 and 4.4", Set()).map(each => each.line) == [1, 3, 4]
 }
 
 test "any reference is found among any words" (reference: Reference, before: Text, after: Text) {
-  expect find("{before}. See {reference}; and {after}").any(each => each.reference == reference)
+  expect find("{before}. See {reference}; and {after}", Set())
+    .any(each => each.reference == reference)
 }
 
 test "an addition can't make a range of numbers that aren't one" {
@@ -92,7 +93,7 @@ test "a label is one word, after a range's word, on a number with a dot" {
 
 test "a table or a figure never ends a range" {
   last = each("Table 4.4", "Fig. 4.4", "Fig 4.4", "Tables 4.4", "Figure-4.4", "Table **4.4**")
-  expect find("4.2 up to {last}").all(each => each.reference.first == each.reference.last)
+  expect find("4.2 up to {last}", Set()).all(each => each.reference.first == each.reference.last)
 }
 
 test "marks may take in a label, a cue or a title" {
@@ -140,7 +141,7 @@ test "parentheses after a number may be an aside, or the marks of the next one" 
 }
 
 test "a reference in parentheses has its own line" {
-  expect find("4.2 (see\n4.1)\nthrough 4.4").map(each => each.line) == [1, 2]
+  expect find("4.2 (see\n4.1)\nthrough 4.4", Set()).map(each => each.line) == [1, 2]
 }
 
 // Odd phrases, made of all that a range can be made of.
@@ -152,7 +153,7 @@ const scraps: List<Text> = [
 test "a plain range is found among any additions, unless it's half in parentheses" (picks: [u8]) {
   text = picks.map(pick => scraps[pick % scraps.size]).join("")
   mentions = find_mentions(text, Set())
-  all_found = find(text)
+  all_found = find(text, Set())
   for at, range in find_plain_ranges(mentions) {
     reference = range else continue
     lead = mentions[at + 1].lead
@@ -169,7 +170,7 @@ test "a section that's named as one isn't the short end of a range" {
 
 test "each bullet has its own line, however the lines end" (ends: [LineEnd]) {
   text = ends.map(end => "- 4.2{end.written}").join("")
-  expect find(text).map(each => each.line) == List.filled_by(ends.size, at => at + 1)
+  expect find(text, Set()).map(each => each.line) == List.filled_by(ends.size, at => at + 1)
 }
 
 test "a range can be written with a figure dash, or with TeX's em dash" {
