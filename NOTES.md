@@ -1,19 +1,12 @@
 # Notes
 
 ## Open questions
-- **Should any word count as a label?** It does, so "Use 4.2 to verify 4.4" is a range, and so is
-  "See 4.2. To meet 4.4". Its ends aren't also checked alone, so a move from 4.2.1 to 4.3.1 isn't
-  reported for it. A list of labels would make fewer false ranges, but could miss a true one.
-- **Does a reference in parentheses start the range, or the number before them?** The number before,
-  as in "4.2 (see 4.1) through 4.4" and "4.2 (4.1) through 4.4". But the one inside starts it if
-  it's alone there and apart from that number ("4.1 and (4.2) through 4.4"), if the last number is
-  written the same way ("4.1 (4.2) through (4.4)"), or if the range would run backward over other
-  words ("Per 5.1, test the loads (see 4.2) through 4.4").
-- **Should more wordings be read?** Each of these can let a change pass, but reading it takes
-  another guess. "4.2 to 6" and "between 4.2 and 6" are only 4.2, and "4 to 4.4" is only 4.4.
-  "4.2 Type 1 loads through 4.4" is two single numbers. "sections 3 (Loads) and 4" is only 3.
-- **Is a number at the start of a line a reference, if the line before ends in "Table"?** It is,
-  since that may be a heading such as "Load table". So a "Table 4.2" that wraps may be reported.
+- **Does "4.2b through 4.2.3" run from item b of 4.2?** It doesn't. As it's written, 4.2b is the
+  higher end, and would fall below the lower, so this is 4.2.3 through 4.2b. A change to 4.2.1 isn't
+  reported for it, though it is for "4.2 through 4.2.3".
+- **Should a bullet also end a title?** It doesn't, so "- Meet 4.2" and then "- Route the wires
+  through 4.4" is a range, by its "through". Ending it there would miss a range whose title has a
+  list in it.
 
 ## Rules that must always hold
 1. A paragraph that hasn't moved keeps its number.
@@ -71,7 +64,7 @@
   used isn't reported for that.
 - A number with a dot is a reference, unless it follows a word such as Table or Figure on the same
   line, or has a common unit after it, as in 2.5 mm. So another document's own 4.2 is taken for one
-  too.
+  too, and so is a "Table 4.2" that wraps after "Table".
 - A unit may be joined on, as in 2.5mm, unless the document has used that number, letters and all.
 - 4.2A means 4.2a if that number is used. Otherwise it means 4.2.
 - Only one letter, at the very end of a number, can be an item. So 4.2bc is read as it's written
@@ -81,12 +74,19 @@
 - A run of items may stand at either end of a range, so "4.2(1)-(3) to 4.4" is 4.2 through 4.4.
 - A number with no dot needs a word before it, such as section, paragraph, see or §, or has to be
   one end of a range whose other end has such a word. With "through" or "thru", a dot in the other
-  end will do, as in 4.2 through 6.
+  end will do, as in 4.2 through 6. So "4.2 to 6" and "between 4.2 and 6" are only 4.2, "4 to 4.4"
+  is only 4.4, and "sections 3 (Loads) and 4" is only 3.
 - A range is written with through, thru, to, a dash, or between … and. 4.2-7 means 4.2 through 4.7,
   but §4.2-§7 runs to section 7, and letters can't be shortened. A backward range of dotted numbers
   is turned around.
 - A title with no number, full stop or semicolon may come before "through". Any other title, or one
-  before the other forms, has to be in parentheses.
+  before the other forms, has to be in parentheses. So "4.2 Type 1 loads through 4.4" is two single
+  numbers.
+- The number before parentheses starts a range, as in "4.2 (see 4.1) through 4.4" and "4.2 (4.1)
+  through 4.4". But the one inside starts it if it's alone there and apart from that number ("4.1
+  and (4.2) through 4.4"), if the last number is written the same way ("4.1 (4.2) through (4.4)"),
+  or if the range would run backward over other words ("Per 5.1, test the loads (see 4.2) through
+  4.4").
 - A dash after a soft line break or a page break starts a line too, so it's a bullet. That holds in
   a paragraph's words as well as in a citing file.
 - Additions count only in a range. Outside one, `see **4**` is no reference, and `Table **4.4**` is.

@@ -54,7 +54,8 @@ its job. NOTES.md says how numbers are chosen, and which wordings count as refer
 
 ## How ranges may be worded
 A range is written with through, thru, to, a dash, or between … and. It may have any of these
-additions, alone or together, and still counts as one reference, printed as `4.2 through 4.4`.
+additions, alone or together, and still counts as one reference, printed as `4.2 through 4.4`. A run
+of items, such as `4.2(1)-(3)`, is no range, and is described below.
 
 | Addition | Example |
 |-|-|
@@ -66,6 +67,9 @@ additions, alone or together, and still counts as one reference, printed as `4.2
 
 **A range in any other wording, such as "4.2a through c", is checked only as the single numbers
 that it spells out, so a change inside it isn't reported.**
+
+Any word may be a label. **So "Use 4.2 to verify 4.4" is taken for a range, and a move within it,
+such as from 4.2.1 to 4.3.1, isn't reported.**
 
 A dash that starts a line, indented or not, is always a bullet. **So a range that wraps before its
 dash is two single numbers.**
@@ -120,14 +124,15 @@ outline and the findings before they're turned into text.
 - **Which of the siblings that crossed count as moved.** That the choice retires the fewest numbers,
   and the rule for ties, are compared with a search of every choice, on up to ten paragraphs.
 - **Which number is invented,** such as 4.2a and not 4.2b, and the warning about renumbering.
-- **Finding references in text.** Ranges are drawn with any mix of additions, and each has to be
-  read as its plain wording is, and be found under a heading or beside another range. A drawn
-  bulleted list has to have just the references that its lines have, and a drawn run of numbered
-  items has to be read as its paragraph is.
+- **Finding references in text, and the paragraph that an item belongs to.** Ranges are drawn with
+  any mix of additions, and each has to be read as its plain wording is, and be found under a
+  heading or beside another range. A drawn bulleted list has to have just the references that its
+  lines have, and a drawn run of numbered items has to be read as its paragraph is.
 - **That every reference that's found is checked and printed, and the exit code.** Generated runs of
   revisions go through the command, and a slow model predicts the whole report. Their paragraphs
   cite each other, and a citing file has every range over up to 20 numbers, including retired ones
-  and some that were never used, such as lettered items. Another is in capitals.
+  and some that were never used, such as lettered items. Another is in capitals. Drawn words have to
+  get the same findings in a paragraph as in a citing file.
 - **Speed.** A script revises 100,000 paragraphs with as many ranges, which takes about a second.
   Each reference also takes time for every changed paragraph that it covers, so 20,000 references
   to a section in which 20,000 paragraphs moved take a few seconds.
