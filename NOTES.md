@@ -1,12 +1,11 @@
 # Notes
 
 ## Open questions
-- **Does "4.2b through 4.2.3" run from item b of 4.2?** It doesn't. As it's written, 4.2b is the
-  higher end, and would fall below the lower, so this is 4.2.3 through 4.2b. A change to 4.2.1 isn't
-  reported for it, though it is for "4.2 through 4.2.3".
-- **Should a bullet also end a title?** It doesn't, so "- Meet 4.2" and then "- Route the wires
-  through 4.4" is a range, by its "through". Ending it there would miss a range whose title has a
-  list in it.
+- **Is a letter a reference without the word "Appendix"?** Only if it follows another appendix's
+  number in a list or a range, as in "A.1 through C". So "see A" and "Section A-A" are none, but
+  "4.2 through C" is only 4.2 and "A through C.1" is only C.1, and a change inside them isn't reported.
+- **Is "3.0-5" short for 3.0 through 3.5?** It is, as 4.2-7 is for 4.2 through 4.7. If it meant
+  sections 3 through 5, a change in section 4 isn't reported.
 
 ## Rules that must always hold
 1. A paragraph that hasn't moved keeps its number.
@@ -21,6 +20,10 @@
 8. A reference to an item of a paragraph gets the same findings as one to that paragraph, in the
    outline or a citing file, within the limits that README.md gives.
 9. A bullet never joins two references into a range.
+10. These rules hold for whole documents too, appendices included.
+11. A document comes back byte for byte, apart from its paragraphs' numbers, its `retired` lines, its
+    final blank lines and the end of its last line.
+12. A saved document, given as both versions, comes back unchanged.
 
 ## Other rules
 ### Outlines
@@ -32,7 +35,7 @@
 - After a soft line break or a page break, any kind of space parts the words, and a paragraph number
   is any that could start a line. So a paragraph that breaks just before "5 samples" is refused too.
 - A revised paragraph is matched to an approved one by its number, and never by its words.
-- Lettered appendices (A.1), and a 4.0 that heads 4.1, are refused for now.
+- Lettered appendices (A.1), and a 4.0 that heads 4.1, are refused without `--document`.
 - Each part of a number is digits with no leading zero, and then any suffix of `a` to `z` and `_`
   that ends in a letter. A full stop after the number is dropped.
 - A line that's neither a paragraph nor a `retired` line is refused, and so is an approved outline
@@ -43,6 +46,25 @@
   was renumbered by mistake, and the exit code is 1. Words that approved paragraphs share are
   exempt.
 - `--out` can't name an input.
+
+### Whole documents
+- Any kind of space indents a line or ends its first word. A byte order mark stays, and does neither.
+- A number that's kept stays as the revision spells it, 3 or 3.0, without any plus signs.
+- Only a section has a ".0" form. 3.1.0 and A.0 are paragraphs of their own, and 3.0b is item b of
+  section 3 unless it's used.
+- An appendix's letter may be followed by punctuation, as in "Appendix A: Loads". A line that starts
+  "Appendix A.1" or "Appendix 3" is text.
+- An appendix's name with more than one small letter counts only if the approved document has used
+  the name without its last letter, as it has for any that the command invents. So "Appendix
+  Overview", "Fig.3" and "retired Boeing" are text.
+- `+A` makes appendix A a section, `++A` puts it at level two, and `APPENDIX +3` makes section 3 an
+  appendix. Each has then moved. `APPENDIX ++` is refused.
+- A `retired` line may be indented, and is refused if anything follows its number, as in "retired 5
+  aircraft". It doesn't end the paragraph that it's in.
+- On any line, even of the title page, a soft break is refused before what would start a paragraph or
+  a `retired` line. So it may come before "retired aircraft".
+- An added line end matches the first one that's kept. But if the blank line before the `retired`
+  lines would then merge with the line above, as LF does after CR, it ends as that line does.
 
 ### Numbers
 - A paragraph has moved if it has another parent, if its parent moved, or if it's out of order
@@ -96,3 +118,10 @@
   or version is a label.
 - The last number of a range may also start one, so "Apply 4.1 to 4.2 through 4.4" has two ranges,
   and "Apply 4.2 through 4.4 to 5.1 through 5.3" has three.
+- A bullet doesn't end a title, so "- Meet 4.2" and then "- Route the wires through 4.4" is a range.
+- An item that's written first in a range always means its paragraph, so "4.2b through 4.2.3" is 4.2
+  through 4.2.3.
+- An appendix that was never used may still be one end of a range whose other end is in one that was,
+  as in "appendices A through F". Otherwise its letter is a plain word, so X.1.2 is 1.2.
+- "Appendix" is no cue for digits, so "Appendix 4" is no reference, and "Appendix A, 3 times" is only A.
+- AA and AA.1 mean Aa and Aa.1 if Aa is used.
