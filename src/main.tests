@@ -590,3 +590,28 @@ test "a paragraph in capitals is reviewed when the one that it cites is deleted"
     }
   })
 }
+
+test "a range that starts at a lettered item starts at its paragraph" with scenarios {
+  with_tool(() => {
+    later = "4 Structure\n  4.2 Loads\n    4.2.2 Landing\n    4.2.3 Taxi\n"
+    earlier = later.replace("Loads\n", "Loads\n    4.2.1 Gust\n") + "    4.2.4 Towing\n"
+    order: List<Text> = ["Test per 4.2b through 4.2.3.", "Meet 4.0 and Appendix A."]
+    expect review(earlier, later, order) == CommandResult {
+      exit_code: 1,
+      stdout: """
+        {later}
+        retired 4.2.1
+        retired 4.2.4
+
+        Paragraphs:
+          deleted 4.2.1
+          deleted 4.2.4
+
+        References: 2 checked, 1 to review
+          order:1: 4.2 through 4.2.3
+            lost 4.2.1 (deleted)
+
+        """,
+    }
+  })
+}

@@ -56,6 +56,7 @@ const units: List<Text> = [
 // Something that's spelled like a paragraph number.
 data Mention {
   number: Number,
+  item_of: Number?,  // its paragraph, if it's a lettered item
   line: Int,
   start: Size,
   end: Size,
@@ -124,6 +125,12 @@ fn lower_used_numbers(text: Str, used: Set<Number>) -> Text {
   respelled + text[end..]
 }
 
+// If there was never a 4.2b, that's item b of 4.2.
+fn item_of(cited: Number, used: Set<Number>) -> Number? {
+  shorter = try cited.without_last_letter()
+  if used.has(shorter) and not used.has(cited) { shorter } else { none }
+}
+
 fn find_mentions(text: Str, used: Set<Number>) -> List<Mention> {
   line_index = scan.LineIndex(text)
   var mentions = List<Mention>(), gap_start = 0, end = 0
@@ -148,6 +155,7 @@ fn find_mentions(text: Str, used: Set<Number>) -> List<Mention> {
       and not is_cued
       and not used.has(found)
     mentions.push(Mention {
+      item_of: item_of(found, used),
       number: found,
       line: line_index.line_at(start),
       start,
@@ -198,9 +206,12 @@ fn link_between(left: Mention, right: Mention) -> Link? {
 
 fn range_between(left: Mention, right: Mention, link: Link) -> Reference? {
   if left.is_something_else or right.is_something_else { return none }
+
+  // An item that's written first means its paragraph, before the ends are put in order.
+  first = left.item_of else left.number
   if right.is_dotted() and (left.is_reference() or link == :through) {
-    if right.number < left.number { return Reference { first: right.number, last: left.number } }
-    return Reference { first: left.number, last: right.number }
+    if right.number < first { return Reference { first: right.number, last: first } }
+    return Reference { first, last: right.number }
   }
 
   // 4.2-7 is short for 4.2 through 4.7, but §4.2-§7 isn't.
@@ -212,7 +223,7 @@ fn range_between(left: Mention, right: Mention, link: Link) -> Reference? {
   }
 
   is_range = is_short or left.is_cued or right.is_cued or (link == :through and left.is_dotted())
-  if is_range and left.number <= last { Reference { first: left.number, last } } else { none }
+  if is_range and first <= last { Reference { first, last } } else { none }
 }
 
 // For each mention, the range that it starts in plain wording, which ends at the next mention.
@@ -223,16 +234,10 @@ fn find_plain_ranges(mentions: [Mention]) -> List<Reference?> {
   })
 }
 
-// If there was never a 4.2b, that's item b of 4.2.
-fn paragraph_of(cited: Number, used: Set<Number>) -> Number {
-  shorter = cited.without_last_letter() else return cited
-  if used.has(shorter) and not used.has(cited) { shorter } else { cited }
-}
-
 // In "4.2a through 4.2d", 4.2d stays even if it's an item, since 4.2 comes before 4.2a.
 fn Reference.without_items(self, used: Set<Number>) -> Reference {
-  first = paragraph_of(@first, used)
-  last = paragraph_of(@last, used)
+  first = item_of(@first, used) else @first
+  last = item_of(@last, used) else @last
   Reference { first, last: if last < first { @last } else { last } }
 }
 

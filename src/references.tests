@@ -221,7 +221,15 @@ test "only a number's last letter can be an item, and only of a paragraph that w
     == "4.2, 4.2a, 4.2a, 4, 4.2 through 4.4"
   expect found("4.2bc, 4.2_a, 4.2b.1, 4.3b", used) == "4.2bc, 4.2_a, 4.2b.1, 4.3b"
   expect found("4.4c through 4.2b; 4.2c through 4.2b", used) == "4.2 through 4.4, 4.2"
-  expect found("4.2b through 4.2.1; 4.2ab to 4.2c", used) == "4.2.1 through 4.2b, 4.2a through 4.2c"
+  expect found("4.2.1 through 4.2b; 4.2ab to 4.2c", used) == "4.2.1 through 4.2b, 4.2a through 4.2c"
+}
+
+test "an item that's written first in a range is read as its paragraph is" {
+  used = Set.of(["4", "4a", "4.2", "4.2a", "4.2.1", "4.4"].map(text => n(text)))
+  (item, paragraph) = each(("4.2c", "4.2"), ("4.2ab", "4.2a"), ("§4c", "§4"))
+  link = each(" through ", "-", " (Type 1) up to ")
+  last = each("4.1", "4.2", "4.2.1", "4.2a", "4.2a.1", "4.2b", "4.2d", "4.4", "2a", "4a", "5")
+  expect found("{item}{link}{last}", used) == found("{paragraph}{link}{last}", used)
 }
 
 test "a capital or a unit is never read as a lettered item" {
