@@ -34,8 +34,36 @@ pub type Draft { pub readonly entries: List<Entry>, pub readonly retirements: Li
 
 pub data Mistake { line: Int, message: Text }
 
-// An entry that the next line may be indented under.
-data Open { indent: Text, entry: Size }
+// A paragraph whose parent is still to be found. A section's depth is 0.
+pub data Row { line: Int, depth: Size, label: Number?, words: Text }
+
+pub fn Draft.new(take rows: List<Row>, take retirements: List<Retirement>) -> Draft {
+  // `open` has the entries that the next row may be under.
+  var entries = List<Entry>(), open = List<Size>()
+  for row in take rows {
+    invariant every j in 0..open.size {
+      every i in 0..j { open[i] < open[j] }
+    }
+
+    invariant every each in open {
+      each < entries.size and every later in each + 1..entries.size {
+        entries[later].parent is some(above) and above >= each
+      }
+    }
+
+    Row { line, depth, label, words } = take row
+    if depth > open.size {
+      fail Mistake { line, message: "this paragraph skips a level" }
+    }
+
+    open.truncate(depth)
+    parent = open.last()
+    open.push(entries.size)
+    entries.push(Entry { line, parent, label, words })
+  }
+
+  Draft { entries, retirements }
+}
 
 // A number may be written with a full stop, as in "4. Structure".
 fn parse_number(word: Str) -> Number? { number.parse(word.trim_suffix(".")) }
@@ -60,37 +88,24 @@ fn check_no_line_is_hidden(paragraph: Str, line: Int) {
   }
 }
 
-// Closes the entries that a line with this indent isn't under, and returns its parent.
-fn find_parent(edit open: List<Open>, indent: Str, line: Int) -> Size? {
-  claim open.is_prefix_of(old open)
-  claim if succeeds { result == open.last()?.entry }
-
-  is_deeper =
-    open.last() is some(above) and indent.starts_with(above.indent) and indent != above.indent
+// `open` has the indents of the last paragraph and those that it's under, and then of this one.
+fn find_depth(edit open: List<Text>, indent: Str, line: Int) -> Size {
+  is_deeper = open.last() is some(above) and indent.starts_with(above) and indent != above
   if not is_deeper and not (open.is_empty() and indent.is_empty()) {
-    sibling = open.find_where(each => each.indent == indent)
+    sibling = open.find_where(each => each == indent)
       else fail Mistake { line, message: "the indentation matches no paragraph above this one" }
 
     open.truncate(sibling)
   }
 
-  open.last()?.entry
+  open.push(indent)
+  open.size - 1
 }
 
 pub fn parse(text: Str) -> Draft {
-  var entries = List<Entry>(), retirements = List<Retirement>()
-  var open = List<Open>(), labels = Set<Number>()
+  var rows = List<Row>(), retirements = List<Retirement>()
+  var open = List<Text>(), labels = Set<Number>()
   for index, whole_line in lines.split(text) {
-    invariant every j in 0..open.size {
-      every i in 0..j { open[i].entry < open[j].entry }
-    }
-
-    invariant every each in open {
-      each.entry < entries.size and every later in each.entry + 1..entries.size {
-        entries[later].parent is some(above) and above >= each.entry
-      }
-    }
-
     line = index + 1
     if whole_line.is_blank() { continue }
 
@@ -110,10 +125,8 @@ pub fn parse(text: Str) -> Draft {
 
     margin = whole_line[..whole_line.size - whole_line.trim_start().size]
     indent = margin.replace(page_break, "")
-    parent = find_parent(edit open, indent, line)
-    open.push(Open { indent, entry: entries.size })
-    entries.push(Entry { line, parent, label, words })
+    rows.push(Row { line, depth: find_depth(edit open, indent, line), label, words })
   }
 
-  Draft { entries, retirements }
+  Draft(rows, retirements)
 }
