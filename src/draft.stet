@@ -75,16 +75,18 @@ fn read_number(word: Str, line: Int) -> Number {
   }
 }
 
+pub fn hidden_line(word: Str, line: Int) -> Mistake {
+  Mistake {
+    line,
+    message: "{word} follows a soft line break or a page break; use a line end or a space",
+  }
+}
+
 // What follows a soft break looks like a line of its own, but would only be more of these words.
 fn check_no_line_is_hidden(paragraph: Str, line: Int) {
   for piece in unicode.split_where(unicode.trim(paragraph), lines.is_soft_break)[1..] {
     word = unicode.split_prefix_where(unicode.trim(piece), c => not c.is_space()).0
-    if word is "+" | "retired" or parse_number(word) is not none {
-      fail Mistake {
-        line,
-        message: "{word} follows a soft line break or a page break; use a line end or a space",
-      }
-    }
+    if word is "+" | "retired" or parse_number(word) is not none { fail hidden_line(word, line) }
   }
 }
 

@@ -51,6 +51,11 @@ pub fn Number.without_last_letter(self) -> Number? {
   Number { parts: @stem() + [shorter] }
 }
 
+// In a whole document, 3.0 means section 3.
+pub fn Number.without_section_zero(self) -> Number {
+  if @parts.size == 2 and @last() == Part { whole: 0 } { Number { parts: @stem() } } else { self }
+}
+
 pub spec fn are_sorted(parts: [Part]) -> Bool {
   every j, later in parts {
     every i in 0..j { parts[i] <= later }
