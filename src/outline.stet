@@ -49,7 +49,7 @@ fn approved_number(entry: Entry, earlier: [Paragraph]) -> Number {
 
 pub fn parse(text: Str) -> Outline { as_approved(draft.parse(text)) }
 
-fn as_approved(written: Draft) -> Outline {
+pub fn as_approved(written: Draft) -> Outline {
   // No number that the file lists is forgotten, whether it's a paragraph's or retired.
   claim if succeeds { result.paragraphs.size == written.entries.size }
   claim if succeeds {
@@ -92,6 +92,9 @@ pub fn Outline.text(self) -> Text {
   }
 
   if not @paragraphs.is_empty() and not @retired.is_empty() { text.add("\n") }
-  for retired in @retired.keys().sorted() { text.add("retired {retired}\n") }
-  text
+  text + @retired_lines("\n")
+}
+
+pub fn Outline.retired_lines(self, line_end: Str) -> Text {
+  @retired.keys().sorted().map(retired => "retired {retired}{line_end}").join("")
 }

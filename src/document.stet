@@ -1,0 +1,132 @@
+// Reads a whole document, and writes it back with its new numbers.
+import unicode
+import ./draft { Draft, Mistake, Retirement, Row }
+import ./lines { Line }
+import ./number { Number }
+import ./outline { Outline }
+import ./starts { Marker }
+
+const byte_order_mark = "\u{feff}"
+
+// The title page, or all of a paragraph that follows its number.
+pub data Passage {
+  line: Int,
+  written: Text = "",  // byte for byte, without the `retired` lines
+  plain: Text = "",    // with LF after each line, and a blank line for each `retired` one
+}
+
+fn Passage.add(edit self, content: Str, end: Str) {
+  @written.add("{content}{end}")
+  @plain.add("{content}\n")
+}
+
+data Paragraph {
+  lead: Text,  // what's before its marker, on the same line
+  marker: Marker,
+  spelling: Text,  // its label as it's written, such as 3.0
+  passage: Passage,
+}
+
+pub type Document { title_page: Passage, paragraphs: List<Paragraph>, line_end: Text }
+
+fn split_mark(text: Str) -> (Str, Str) {
+  rest = text.trim_prefix(byte_order_mark)
+  (text[..text.size - rest.size], rest)
+}
+
+fn first_end(all_lines: [Line]) -> Text? {
+  end = (try all_lines.first()).end
+  if end.is_empty() { none } else { end }
+}
+
+fn Paragraph.new(first: Line, line: Int, marker: Marker) -> Paragraph {
+  var passage = Passage { line }
+  passage.add(first.content[marker.end..], first.end)
+  spelling = first.content[marker.start..marker.end].trim_start_chars("+")
+  Paragraph { lead: first.content[..marker.start], marker, spelling, passage }
+}
+
+// The words are the same however the paragraph is spaced or wrapped.
+fn Paragraph.row(self) -> Row {
+  words = unicode.words(@passage.plain.trim_prefix(".")).join(" ")
+  Row { line: @passage.line, depth: @marker.depth, label: @marker.label, words }
+}
+
+pub fn parse(text: Str) -> (Draft, Document) {
+  (mark, rest) = split_mark(text)
+  all_lines = lines.split_exactly(rest)
+  var title_page = Passage { line: 1, written: mark }, paragraphs = List<Paragraph>()
+  var retirements = List<Retirement>(), line_of = Map<Number, Int>()
+  for index, each in all_lines {
+    line = index + 1
+    edit above = if paragraphs.is_empty() {
+      title_page
+    } else {
+      paragraphs[paragraphs.size - 1].passage
+    }
+
+    match starts.read(each.content, line) {
+      :text => above.add(each.content, each.end)
+      :retirement(retired) => {
+        retirements.push(Retirement { line, number: retired })
+        above.plain.add("\n")
+      }
+      :paragraph(marker) => {
+        if marker.label is some(label) and line_of.get_or_insert(label, line) != line {
+          fail Mistake {
+            line,
+            message: "{label} is on two paragraphs, at line {line_of[label]} and line {line}",
+          }
+        }
+
+        paragraphs.push(Paragraph(each, line, marker))
+      }
+    }
+  }
+
+  written = Draft(paragraphs.map(paragraph => paragraph.row()), retirements)
+  (written, Document { title_page, paragraphs, line_end: first_end(all_lines) else "\n" })
+}
+
+// A new number is written as this document writes its first section's.
+fn Document.spell(self, fresh: Number) -> Text {
+  has_zero = @paragraphs.first() is some(first) and first.spelling.ends_with(".0")
+  if has_zero and fresh.stem().is_empty() { "{fresh}.0" } else { "{fresh}" }
+}
+
+// CR and then LF would be read as one line end, and a saved document would gain a line.
+fn blank_line_after(last_end: Str, end: Str) -> Text {
+  if lines.split_exactly("{last_end}{end}")[0].end == last_end { end } else { last_end }
+}
+
+// Drops the body's final blank lines, ends its last line, and lists the retired numbers. Its lines
+// are found again, as the next run will find them now that the `retired` lines are gone.
+fn Document.finish(self, body: Str, numbered: Outline) -> Text {
+  (mark, rest) = split_mark(body)
+  var kept = lines.split_exactly(rest), text: Text = mark
+  while kept.last() is some(line) and line.content.is_blank() { _ = kept.pop() }
+  for line in kept { text.add("{line.content}{line.end}") }
+
+  end = first_end(kept) else @line_end
+  if kept.last() is some(last) {
+    if last.end.is_empty() { text.add(end) }
+    if not numbered.retired.is_empty() {
+      text.add(if last.end.is_empty() { end } else { blank_line_after(last.end, end) })
+    }
+  }
+
+  text + numbered.retired_lines(end)
+}
+
+// `numbered` has a number for each of this document's paragraphs.
+pub fn Document.text(self, numbered: Outline, approved: Document) -> Text {
+  var body = copy @title_page.written
+  for at, paragraph in @paragraphs {
+    now = numbered.paragraphs[at].number
+    body.add(paragraph.lead)
+    body.add(if paragraph.marker.label == now { paragraph.spelling } else { approved.spell(now) })
+    body.add(paragraph.passage.written)
+  }
+
+  @finish(body, numbered)
+}
