@@ -1,6 +1,6 @@
 // Writes documents whose ranges have any mix of the allowed additions, and expects each range to
 // be read as its plain wording is.
-import ./references
+import ./references { empty_outline }
 
 // The ways to write a range with nothing added. `cue` stands before the last number.
 table Plain | intro: Str | first: Str | title: Str | link: Str | cue: Str | last: Str
@@ -111,7 +111,7 @@ fn Wording.reading(self) -> Text {
 }
 
 fn found(text: Str) -> Text {
-  references.find(text, Set()).map(each => "{each.reference}").join(", ")
+  references.find(text, empty_outline).map(each => "{each.reference}").join(", ")
 }
 
 test "each plain wording is read as its row says" {
@@ -142,7 +142,7 @@ test "a number with a cue of its own is read as it's written, unless it's an ite
   // Marks count only in a range, and none runs backward to 1.
   marks = if last == "1" { Marks.bare } else { wording.last_marks }
   text = "Per {wording.lead_up()}{cue}{marks.open}{last}{marks.close}."
-  ends = references.find(text, Set())
+  ends = references.find(text, empty_outline)
     .flat_map(each => ["{each.reference.first}", "{each.reference.last}"])
   is_item = wording.has_joined_aside() and marks.open.has('(') and last == "7"
   expect (text, ends.has(last)) == (text, not is_item)
@@ -161,7 +161,7 @@ test "a range is still found when a neighbor is linked to either end" (wording: 
     and wording.stop != :outside_marks
   reading = if is_aside { "3.1 through 4.2" } else { wording.plain.reading }
   range = reading.split_text(", ").last() else panic("a reading is never empty")
-  expect (text, references.find(text, Set()).any(each => "{each.reference}" == range))
+  expect (text, references.find(text, empty_outline).any(each => "{each.reference}" == range))
     == (text, true)
 }
 

@@ -8,6 +8,9 @@ const blanks = ascii_set(" \t")
 // Text that's exported from a paged document has a form feed before each page's first line.
 const page_break = "\u{c}"
 
+// What the approved and revised files hold.
+pub type Form = outline | document
+
 // One paragraph, as it's written.
 pub data Entry {
   line: Int,

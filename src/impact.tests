@@ -8,7 +8,8 @@ fn impact(approved_lines: Str, revised_lines: Str, cited: Str) -> Text {
   revised = draft.parse(revised_lines.replace(",", "\n"))
   origins = revised.entries.map(entry => entry.label)
   changes = Changes(approved, numbering.revise(approved, revised), origins)
-  found = changes.impact_on(references.find("see {cited}", Set())[0].reference) else return "same"
+  found = changes.impact_on(references.find("see {cited}", references.empty_outline)[0].reference)
+    else return "same"
   marks = found.gained.map(place => "+{place.number}")
     + found.lost.map(place => "-{place.number}")
     + found.outlived.map(end => "!{end}")

@@ -111,7 +111,8 @@ fn run(options: Options) -> Bool {
     fail Failure { message: "strverscmp doesn't sort {e.earlier} before {e.later}" }
   }
 
-  var findings = Report(Changes(approved, numbered, revised.entries.map(entry => entry.label)))
+  var findings =
+    Report(Changes(approved, numbered, revised.entries.map(entry => entry.label)), :outline)
   for mixup in mixups.find(approved, revised.entries) { findings.warn_of(mixup, numbered) }
   findings.check_outline(numbered)
   for file in options.citing { findings.check_document("{file}", read(file)) }

@@ -51,9 +51,9 @@ pub fn Number.without_last_letter(self) -> Number? {
   Number { parts: @stem() + [shorter] }
 }
 
-// In a whole document, 3.0 means section 3.
-pub fn Number.without_section_zero(self) -> Number {
-  if @parts.size == 2 and @last() == Part { whole: 0 } { Number { parts: @stem() } } else { self }
+// 3.0 becomes 3, which is what it means in a whole document. Returns none for 3.1.0 and 3.0a.
+pub fn Number.without_section_zero(self) -> Number? {
+  if @parts.size == 2 and @last() == Part { whole: 0 } { Number { parts: @stem() } } else { none }
 }
 
 pub spec fn are_sorted(parts: [Part]) -> Bool {

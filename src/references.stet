@@ -4,6 +4,7 @@ part additions
 
 import scan
 import unicode
+import ./draft { Form }
 import ./lines
 import ./number { Number }
 
@@ -17,6 +18,9 @@ Reference is Shown {
 }
 
 pub data Found { line: Int, reference: Reference }
+
+// What references point into. `used` has every number that one of its paragraphs has or once had.
+pub data Target { form: Form, used: Set<Number> }
 
 const digits = ascii_set_where(c => c is '0'..='9')
 const part_bytes = ascii_set_where(c => c is '0'..='9' | 'a'..='z' | '_')
@@ -56,7 +60,7 @@ const units: List<Text> = [
 // Something that's spelled like a paragraph number.
 data Mention {
   number: Number,
-  item_of: Number?,  // its paragraph, if it's a lettered item
+  stands_for: Number?,  // its paragraph, if that has another number
   line: Int,
   start: Size,
   end: Size,
@@ -125,13 +129,19 @@ fn lower_used_numbers(text: Str, used: Set<Number>) -> Text {
   respelled + text[end..]
 }
 
-// If there was never a 4.2b, that's item b of 4.2.
-fn item_of(cited: Number, used: Set<Number>) -> Number? {
-  shorter = try cited.without_last_letter()
-  if used.has(shorter) and not used.has(cited) { shorter } else { none }
+// Returns the paragraph that a number stands for, if that has another. If there was never a 4.2b,
+// that's item b of 4.2. In a whole document, 3.0 is section 3, and so 3.0b may be an item of 3.
+fn Target.paragraph_of(self, cited: Number) -> Number? {
+  shorter = cited.without_last_letter() else return @section_of(cited)
+  paragraph = @section_of(shorter) else shorter
+  if @used.has(paragraph) and not @used.has(cited) { paragraph } else { none }
 }
 
-fn find_mentions(text: Str, used: Set<Number>) -> List<Mention> {
+fn Target.section_of(self, cited: Number) -> Number? {
+  if @form == :document { cited.without_section_zero() } else { none }
+}
+
+fn find_mentions(text: Str, target: Target) -> List<Mention> {
   line_index = scan.LineIndex(text)
   var mentions = List<Mention>(), gap_start = 0, end = 0
   while text[end..].find_in(digits) is some(offset) {
@@ -153,9 +163,9 @@ fn find_mentions(text: Str, used: Set<Number>) -> List<Mention> {
     has_joined_unit = suffix_start < end
       and starts_with_unit(text[suffix_start..])
       and not is_cued
-      and not used.has(found)
+      and not target.used.has(found)
     mentions.push(Mention {
-      item_of: item_of(found, used),
+      stands_for: target.paragraph_of(found),
       number: found,
       line: line_index.line_at(start),
       start,
@@ -208,7 +218,7 @@ fn range_between(left: Mention, right: Mention, link: Link) -> Reference? {
   if left.is_something_else or right.is_something_else { return none }
 
   // An item that's written first means its paragraph, before the ends are put in order.
-  first = left.item_of else left.number
+  first = left.stands_for else left.number
   if right.is_dotted() and (left.is_reference() or link == :through) {
     if right.number < first { return Reference { first: right.number, last: first } }
     return Reference { first, last: right.number }
@@ -235,19 +245,17 @@ fn find_plain_ranges(mentions: [Mention]) -> List<Reference?> {
 }
 
 // In "4.2a through 4.2d", 4.2d stays even if it's an item, since 4.2 comes before 4.2a.
-fn Reference.without_items(self, used: Set<Number>) -> Reference {
-  first = item_of(@first, used) else @first
-  last = item_of(@last, used) else @last
+fn Reference.without_items(self, target: Target) -> Reference {
+  first = target.paragraph_of(@first) else @first
+  last = target.paragraph_of(@last) else @last
   Reference { first, last: if last < first { @last } else { last } }
 }
 
-// `used` has every number that a paragraph of the cited document has or once had.
-//
 // Plain ranges are found first, so that a looser reading can't take a number from one. In
 // "Apply 4.1 to 4.2 through 4.4", 4.2 ends one range and still starts another.
-pub fn find(written: Str, used: Set<Number>) -> List<Found> {
-  text = lower_used_numbers(lines.split(written).join("\n"), used)
-  mentions = find_mentions(text, used)
+pub fn find(written: Str, target: Target) -> List<Found> {
+  text = lower_used_numbers(lines.split(written).join("\n"), target.used)
+  mentions = find_mentions(text, target)
   plain_ranges = find_plain_ranges(mentions)
   var reader = Reader(text, mentions), found = List<Found>()
   for at, left in mentions {
@@ -281,5 +289,5 @@ pub fn find(written: Str, used: Set<Number>) -> List<Found> {
     }
   }
 
-  found.map(each => Found { ..each, reference: each.reference.without_items(used) })
+  found.map(each => Found { ..each, reference: each.reference.without_items(target) })
 }

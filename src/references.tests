@@ -1,8 +1,10 @@
 import ./draft { LineEnd }
 import ./number { n }
 
-fn found(text: Str, used: Set<Number> = Set()) -> Text {
-  find(text, used).map(each => "{each.reference}").join(", ")
+pub const empty_outline = Target { form: :outline, used: Set() }
+
+fn found(text: Str, used: Set<Number> = Set(), form: Form = :outline) -> Text {
+  find(text, Target { form, used }).map(each => "{each.reference}").join(", ")
 }
 
 test "a number with a dot is a reference wherever it stands" {
@@ -60,11 +62,12 @@ test "measurements, figures and tables aren't references" {
 }
 
 test "a reference has the line that it starts on" {
-  expect find("4.1\n\né 4.2 through\n4.3 and 4.4", Set()).map(each => each.line) == [1, 3, 4]
+  expect find("4.1\n\né 4.2 through\n4.3 and 4.4", empty_outline).map(each => each.line)
+    == [1, 3, 4]
 }
 
 test "any reference is found among any words" (reference: Reference, before: Text, after: Text) {
-  expect find("{before}. See {reference}; and {after}", Set())
+  expect find("{before}. See {reference}; and {after}", empty_outline)
     .any(each => each.reference == reference)
 }
 
@@ -93,7 +96,8 @@ test "a label is one word, after a range's word, on a number with a dot" {
 
 test "a table or a figure never ends a range" {
   last = each("Table 4.4", "Fig. 4.4", "Fig 4.4", "Tables 4.4", "Figure-4.4", "Table **4.4**")
-  expect find("4.2 up to {last}", Set()).all(each => each.reference.first == each.reference.last)
+  expect find("4.2 up to {last}", empty_outline)
+    .all(each => each.reference.first == each.reference.last)
 }
 
 test "marks may take in a label, a cue or a title" {
@@ -141,7 +145,7 @@ test "parentheses after a number may be an aside, or the marks of the next one" 
 }
 
 test "a reference in parentheses has its own line" {
-  expect find("4.2 (see\n4.1)\nthrough 4.4", Set()).map(each => each.line) == [1, 2]
+  expect find("4.2 (see\n4.1)\nthrough 4.4", empty_outline).map(each => each.line) == [1, 2]
 }
 
 // Odd phrases, made of all that a range can be made of.
@@ -152,8 +156,8 @@ const scraps: List<Text> = [
 
 test "a plain range is found among any additions, unless it's half in parentheses" (picks: [u8]) {
   text = picks.map(pick => scraps[pick % scraps.size]).join("")
-  mentions = find_mentions(text, Set())
-  all_found = find(text, Set())
+  mentions = find_mentions(text, empty_outline)
+  all_found = find(text, empty_outline)
   for at, range in find_plain_ranges(mentions) {
     reference = range else continue
     lead = mentions[at + 1].lead
@@ -170,7 +174,7 @@ test "a section that's named as one isn't the short end of a range" {
 
 test "each bullet has its own line, however the lines end" (ends: [LineEnd]) {
   text = ends.map(end => "- 4.2{end.written}").join("")
-  expect find(text, Set()).map(each => each.line) == List.filled_by(ends.size, at => at + 1)
+  expect find(text, empty_outline).map(each => each.line) == List.filled_by(ends.size, at => at + 1)
 }
 
 test "a range can be written with a figure dash, or with TeX's em dash" {
@@ -250,4 +254,13 @@ test "a cue carries on past a run of items, but not to more items" {
   expect found("paragraphs 4.2(1)-(3) and (5)-(7)") == "4.2"
   expect found("paragraphs 4.2(1)-(3), (5) through (7)") == "4.2"
   expect found("step 4(1) through (7)") == ""
+}
+
+test "in a whole document, 3.0 is section 3" {
+  used = Set.of([n("3"), n("3.0a"), n("3.2")])
+  expect found("3.0, 9.0, 3.0a, 3.1.0, 3.0 mm, Table 3.0", used, :document) == "3, 9, 3.0a, 3.1.0"
+  expect found("3.0b, 3.0B, 3.0(1)-(3), 3.0b to 3.0c", used, :document) == "3, 3, 3, 3"
+  expect found("3.0 to 4.0; 4.0-3.0", used, :document) == "3 through 4, 3 through 4"
+  expect found(each("3.0 thru 3.2", "3.2 to 3.0", "3.0-2"), used, :document) == "3 through 3.2"
+  expect found("3.0, 3.0b", used, :outline) == "3.0, 3.0b"
 }

@@ -1,22 +1,23 @@
 // Checks references against a revision, and words what was found.
+import ./draft { Form }
 import ./impact { Changes, Place }
 import ./mixups { Mixup }
 import ./number { Number }
 import ./outline { Outline }
-import ./references { Reference }
+import ./references { Reference, Target }
 
 pub type Report {
   changes: Changes,
-  used: Set<Number>,
+  target: Target,
   checked: Int = 0,
   findings: List<Text> = [],
   warnings: List<Text> = [],
 }
 
-pub fn Report.new(take changes: Changes) -> Report {
+pub fn Report.new(take changes: Changes, form: Form) -> Report {
   var used = copy changes.retired
   for place in changes.revised.places { used.add(place.number) }
-  Report { changes, used }
+  Report { changes, target: Target { form, used } }
 }
 
 fn how_it_came(place: Place) -> Text {
@@ -51,7 +52,7 @@ fn Report.check(edit self, source: Str, reference: Reference) {
 // Checks the references that the outline's paragraphs make to each other.
 pub fn Report.check_outline(edit self, numbered: Outline) {
   for paragraph in numbered.paragraphs {
-    for found in references.find(paragraph.words, @used) {
+    for found in references.find(paragraph.words, @target) {
       @check("paragraph {paragraph.number}", found.reference)
     }
   }
@@ -59,7 +60,7 @@ pub fn Report.check_outline(edit self, numbered: Outline) {
 
 // Checks the references in another document.
 pub fn Report.check_document(edit self, name: Str, text: Str) {
-  for found in references.find(text, @used) { @check("{name}:{found.line}", found.reference) }
+  for found in references.find(text, @target) { @check("{name}:{found.line}", found.reference) }
 }
 
 pub fn Report.warn_of(edit self, mixup: Mixup, numbered: Outline) {

@@ -23,7 +23,10 @@ fn split_word(text: Str) -> (Str, Str) {
   (word.trim_suffix("."), unicode.trim(rest))
 }
 
-fn parse_number(word: Str) -> Number? { number.parse(word)?.without_section_zero() }
+fn parse_number(word: Str) -> Number? {
+  written = try number.parse(word)
+  written.without_section_zero() else written
+}
 
 fn parse_marker(word: Str, start: Size) -> Marker? {
   (pluses, end) = (word.skip(0, "+"), start + word.size)
