@@ -27,7 +27,12 @@ data Paragraph {
   passage: Passage,
 }
 
-pub type Document { title_page: Passage, paragraphs: List<Paragraph>, line_end: Text }
+pub type Document {
+  title_page: Passage,
+  paragraphs: List<Paragraph>,
+  line_end: Text,          // its first
+  has_section_zero: Bool,  // the first approved section is written as 3.0
+}
 
 fn split_mark(text: Str) -> (Str, Str) {
   rest = text.trim_prefix(byte_order_mark)
@@ -52,7 +57,8 @@ fn Paragraph.row(self) -> Row {
   Row { line: @passage.line, depth: @marker.depth, label: @marker.label, words }
 }
 
-pub fn parse(text: Str) -> (Draft, Document) {
+// `approved` is none if this is the approved document itself.
+pub fn parse(text: Str, approved: Document?) -> (Draft, Document) {
   (mark, rest) = split_mark(text)
   all_lines = lines.split_exactly(rest)
   var title_page = Passage { line: 1, written: mark }, paragraphs = List<Paragraph>()
@@ -85,13 +91,19 @@ pub fn parse(text: Str) -> (Draft, Document) {
   }
 
   written = Draft(paragraphs.map(paragraph => paragraph.row()), retirements)
-  (written, Document { title_page, paragraphs, line_end: first_end(all_lines) else "\n" })
+  line_end = first_end(all_lines) else "\n"
+  has_section_zero = approved?.has_section_zero
+    else (paragraphs.first() is some(first) and first.spelling.ends_with(".0"))
+  (written, Document { title_page, paragraphs, line_end, has_section_zero })
 }
 
-// A new number is written as this document writes its first section's.
+pub fn Document.each_passage(self, visit: fn(Passage)) {
+  visit(@title_page)
+  for paragraph in @paragraphs { visit(paragraph.passage) }
+}
+
 fn Document.spell(self, fresh: Number) -> Text {
-  has_zero = @paragraphs.first() is some(first) and first.spelling.ends_with(".0")
-  if has_zero and fresh.stem().is_empty() { "{fresh}.0" } else { "{fresh}" }
+  if @has_section_zero and fresh.stem().is_empty() { "{fresh}.0" } else { "{fresh}" }
 }
 
 // CR and then LF would be read as one line end, and a saved document would gain a line.
@@ -119,12 +131,12 @@ fn Document.finish(self, body: Str, numbered: Outline) -> Text {
 }
 
 // `numbered` has a number for each of this document's paragraphs.
-pub fn Document.text(self, numbered: Outline, approved: Document) -> Text {
+pub fn Document.text(self, numbered: Outline) -> Text {
   var body = copy @title_page.written
   for at, paragraph in @paragraphs {
     now = numbered.paragraphs[at].number
     body.add(paragraph.lead)
-    body.add(if paragraph.marker.label == now { paragraph.spelling } else { approved.spell(now) })
+    body.add(if paragraph.marker.label == now { paragraph.spelling } else { @spell(now) })
     body.add(paragraph.passage.written)
   }
 

@@ -2,20 +2,21 @@ import ./draft { LineEnd }
 import ./numbering
 
 fn saved(approved_text: Str, revised_text: Str) -> Text {
-  (earlier, approved) = parse(approved_text)
-  (later, revised) = parse(revised_text)
-  revised.text(numbering.revise(outline.as_approved(earlier), later), approved)
+  (earlier, approved) = parse(approved_text, none)
+  (later, revised) = parse(revised_text, approved)
+  revised.text(numbering.revise(outline.as_approved(earlier), later))
 }
 
 test "a paragraph has the words of all its lines, however they're spaced" {
   text = "Title\n3.0. Limit\u{a0} loads\r\n\r\n  of 1.5\nretired 4\nretired aircraft\n++.\n"
-  expect parse(text).0.entries.map(entry => "{entry.line}: {entry.words}")
+  expect parse(text, none).0.entries.map(entry => "{entry.line}: {entry.words}")
     == ["2: Limit loads of 1.5 retired aircraft", "7: "]
 }
 
 test "a skipped level is refused" {
   expect parse(
-    each("Title\n3.1 a", "3 a\n3.1.1 b", "3.0 a\n3.0.1 b", "+ a\n+++3.4 b")
+    each("Title\n3.1 a", "3 a\n3.1.1 b", "3.0 a\n3.0.1 b", "+ a\n+++3.4 b"),
+    none,
   ) fails Mistake { line: 2, .. }
 }
 

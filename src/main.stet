@@ -1,4 +1,4 @@
-// freeze APPROVED REVISED [CITING...] [--out FILE]
+// freeze APPROVED REVISED [CITING...] [--document] [--out FILE]
 //
 // Numbers a revised outline without disturbing the approved numbers, and reports the references
 // whose meaning has changed. As diff does, it exits with 1 if anything needs review, and with 2 if
@@ -6,7 +6,8 @@
 import cli
 import io
 import system
-import ./draft
+import ./document { Document }
+import ./draft { Draft, Form }
 import ./impact { Changes }
 import ./mixups
 import ./numbering
@@ -15,12 +16,12 @@ import ./report { Report }
 import ./strverscmp
 
 // The outline that's printed or saved is the one that `revise` returned.
-claim before write_results(_, written, _) {
+claim before write_results(_, written, _, _) {
   last numbering.revise returned numbered and identical(numbered, written)
 }
 
 // No outline is printed or saved until glibc has confirmed the order of all its numbers.
-claim before write_results(_, written, _) {
+claim before write_results(_, written, _, _) {
   last strverscmp.confirm_order(numbers) returned _
     and numbers == written.paragraphs.map(paragraph => paragraph.number)
 }
@@ -35,8 +36,8 @@ claim before Changes.new(earlier, later, origins) {
 }
 
 // A document that had paragraphs is never printed or saved with none.
-claim before write_results(_, written, _) {
-  last outline.parse returned approved
+claim before write_results(_, written, _, _) {
+  last outline.as_approved returned approved
     and (approved.paragraphs.is_empty() or not written.paragraphs.is_empty())
 }
 
@@ -49,6 +50,7 @@ data Options {
   approved: cli.File,      // the numbered outline that other documents cite
   revised: cli.File,       // an edited copy of it, with + before each new paragraph
   citing: List<cli.File>,  // text files that cite the document, whose references are checked too
+  document: Bool,          // APPROVED and REVISED are whole documents, and not outlines
   out: cli.File?,          // save the numbered outline here, and print only the report
 }
 
@@ -83,22 +85,39 @@ fn check_inputs_are_safe(options: Options) {
   }
 }
 
-fn write_results(out: Path?, numbered: Outline, findings: Report) {
+// Returns the paragraphs, and for a whole document, how it's written.
+fn parse(text: Str, form: Form, approved: Document?) -> (Draft, Document?) {
+  match form {
+    :outline => (draft.parse(text), none)
+    :document => document.parse(text, approved)
+  }
+}
+
+fn write_results(out: Path?, numbered: Outline, whole: Document?, findings: Report) {
+  text = if whole is some(revised) { revised.text(numbered) } else { numbered.text() }
   if out is not none {
-    io.save_or_print(out, add => add(numbered.text()))
+    io.save_or_print(out, add => add(text))
     io.write_stdout(findings.text())
   } else {
-    io.write_stdout("{numbered.text()}\n{findings.text()}")
+    io.write_stdout("{text}\n{findings.text()}")
   }
 }
 
 // Returns true if anything in the report needs review.
 fn run(options: Options) -> Bool {
   check_inputs_are_safe(options)
+  form: Form = if options.document { :document } else { :outline }
   approved_text = read(options.approved)
   revised_text = read(options.revised)
-  approved = outline.parse(approved_text) catch e { fail failure_in(options.approved, e) }
-  revised = draft.parse(revised_text) catch e { fail failure_in(options.revised, e) }
+  (approved_draft, approved_document) = parse(approved_text, form, none) catch e {
+    fail failure_in(options.approved, e)
+  }
+
+  approved = outline.as_approved(approved_draft) catch e { fail failure_in(options.approved, e) }
+  (revised, revised_document) = parse(revised_text, form, approved_document) catch e {
+    fail failure_in(options.revised, e)
+  }
+
   if revised.entries.is_empty() and not approved.paragraphs.is_empty() {
     fail Failure {
       message: "{options.revised}: it has no paragraphs, which would retire every approved number",
@@ -112,12 +131,17 @@ fn run(options: Options) -> Bool {
   }
 
   var findings =
-    Report(Changes(approved, numbered, revised.entries.map(entry => entry.label)), :outline)
+    Report(Changes(approved, numbered, revised.entries.map(entry => entry.label)), form)
   for mixup in mixups.find(approved, revised.entries) { findings.warn_of(mixup, numbered) }
-  findings.check_outline(numbered)
-  for file in options.citing { findings.check_document("{file}", read(file)) }
+  if revised_document is some(whole) {
+    findings.check_revised("{options.revised}", whole)
+  } else {
+    findings.check_outline(numbered)
+  }
 
-  write_results(options.out?.path(), numbered, findings) catch e {
+  for file in options.citing { findings.check_citing("{file}", read(file)) }
+
+  write_results(options.out?.path(), numbered, revised_document, findings) catch e {
     fail Failure { message: "the output is incomplete: {e.unquoted()}" }
   }
 

@@ -1,4 +1,5 @@
 // Checks references against a revision, and words what was found.
+import ./document { Document }
 import ./draft { Form }
 import ./impact { Changes, Place }
 import ./mixups { Mixup }
@@ -58,8 +59,18 @@ pub fn Report.check_outline(edit self, numbered: Outline) {
   }
 }
 
+// Checks the references in the whole document. Each passage is searched by itself, so that no range
+// runs into the next paragraph.
+pub fn Report.check_revised(edit self, name: Str, revised: Document) {
+  revised.each_passage(passage => {
+    for found in references.find(passage.plain, @target) {
+      @check("{name}:{passage.line + found.line - 1}", found.reference)
+    }
+  })
+}
+
 // Checks the references in another document.
-pub fn Report.check_document(edit self, name: Str, text: Str) {
+pub fn Report.check_citing(edit self, name: Str, text: Str) {
   for found in references.find(text, @target) { @check("{name}:{found.line}", found.reference) }
 }
 

@@ -8,7 +8,7 @@ fn report_on(approved_text: Str, revised_text: Str, citing: Str) -> Text {
   var report =
     Report(Changes(approved, numbered, revised.entries.map(entry => entry.label)), :outline)
   report.check_outline(numbered)
-  report.check_document("plan", citing)
+  report.check_citing("plan", citing)
   report.text()
 }
 

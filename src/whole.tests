@@ -1,0 +1,209 @@
+// These tests run the real main on whole documents.
+import server/scenarios { CommandResult, read_file, run_command, write_file }
+import ./main { with_tool }
+
+fn revise(approved: Str, revised: Str, more_args: Str = "") -> CommandResult {
+  write_file("approved.txt", approved)
+  write_file("revised.txt", revised)
+  run_command("approved.txt revised.txt --document {more_args}".trim())
+}
+
+const flap = """
+  Flap Actuator Requirements
+     Suppliers should start at 3.4.
+
+  3.0 REQUIREMENTS
+  3.1 Materials
+  Parts shall not be taken from
+  retired aircraft.
+
+  3.2  Limit loads
+  The actuator shall withstand:
+    a. Gust.
+    b. Landing.
+
+  3.3 Ultimate loads
+  3.4 Finish
+  Anodize all faces.
+
+  4.0 VERIFICATION
+  4.1 Static test
+  Verify the loads of 3.2 through
+   3.3 by test.
+
+  """
+
+test "a whole document is revised, saved and revised again" with scenarios {
+  with_tool(() => {
+    second = flap
+      .replace("3.3 Ultimate", "++ Fatigue loads\nUse the gust case of 3.2(a).\n\n3.3 Ultimate")
+      .replace("3.4 Finish\nAnodize all faces.\n", "")
+    write_file("order.txt", "Meet section 3.0.\nTest per 4.0.\n")
+    expect revise(flap, second, "order.txt --out next.txt") == CommandResult {
+      exit_code: 1,
+      stdout: """
+        Paragraphs:
+          deleted 3.4
+          added 3.2a
+
+        References: 5 checked, 3 to review
+          revised.txt:2: 3.4
+            lost 3.4 (deleted)
+            outlived 3.4 (deleted)
+          revised.txt:21: 3.2 through 3.3
+            gained 3.2a (added)
+          order.txt:1: 3
+            gained 3.2a (added)
+            lost 3.4 (deleted)
+
+        """,
+    }
+
+    expect read_file("next.txt") == "{second.replace("++", "3.2a")}\nretired 3.4\n"
+
+    third = second
+      .replace("++", "3.2a")
+      .replace("at 3.4", "at 3.1")
+      .replace("3.1 Materials", "++ General\n3.1 Materials")
+      .replace("\n4.0", "++ Marking\n\n+ SAFETY\n++ Jamming\nNo single fault shall jam it.\n\n4.0")
+    write_file("revised.txt", "{third}\n\n")
+    expect run_command("next.txt revised.txt --document") == CommandResult {
+      stdout: """
+        Flap Actuator Requirements
+           Suppliers should start at 3.1.
+
+        3.0 REQUIREMENTS
+        3.0a General
+        3.1 Materials
+        Parts shall not be taken from
+        retired aircraft.
+
+        3.2  Limit loads
+        The actuator shall withstand:
+          a. Gust.
+          b. Landing.
+
+        3.2a Fatigue loads
+        Use the gust case of 3.2(a).
+
+        3.3 Ultimate loads
+        3.5 Marking
+
+        3a.0 SAFETY
+        3a.1 Jamming
+        No single fault shall jam it.
+
+        4.0 VERIFICATION
+        4.1 Static test
+        Verify the loads of 3.2 through
+         3.3 by test.
+
+        retired 3.4
+
+        Paragraphs:
+          added 3.0a
+          added 3.5
+          added 3a
+          added 3a.1
+
+        References: 3 checked, 0 to review
+
+        """,
+    }
+  })
+}
+
+test "plus signs move a paragraph to their level, and the rest of its line stays" with scenarios {
+  with_tool(() => {
+    approved = """
+      3. REQUIREMENTS
+      3.1. Materials
+      3.2.\tLoads
+      3.2.1. Gust
+      3.2.2. Landing
+      Use the sink rate \u{20}
+          of the airframe.
+      \u{c}3.3. Finish
+      4. VERIFICATION
+      4.1. Test per 3.2 with fluid flowing through
+      4.2. Inspect per 3.1.
+      """
+    moved = approved
+      .replace("\u{c}3.3. Finish\n", "")
+      .replace("Materials\n", "Materials\n\u{c}+++3.3. Finish\n")
+      .replace("3.2.2", "++3.2.2")
+    expect revise(approved, "{moved}\n+. NOTES") == CommandResult {
+      exit_code: 1,
+      stdout: """
+        3. REQUIREMENTS
+        3.1. Materials
+        \u{c}3.1.1. Finish
+        3.2.\tLoads
+        3.2.1. Gust
+        3.4. Landing
+        Use the sink rate \u{20}
+            of the airframe.
+        4. VERIFICATION
+        4.1. Test per 3.2 with fluid flowing through
+        4.2. Inspect per 3.1.
+        5. NOTES
+
+        retired 3.2.2
+        retired 3.3
+
+        Paragraphs:
+          moved 3.2.2 to 3.4
+          moved 3.3 to 3.1.1
+          added 5
+
+        References: 2 checked, 2 to review
+          revised.txt:10: 3.2
+            lost 3.2.2 (moved to 3.4)
+          revised.txt:11: 3.1
+            gained 3.1.1 (moved from 3.3)
+
+        """,
+    }
+  })
+}
+
+test "a document that looks renumbered needs review, however it's wrapped" with scenarios {
+  with_tool(() => {
+    top = "3.0 REQUIREMENTS\n3.1 Parts shall be made\nof steel.\n"
+    revised = "{top}3.2 Parts shall be marked.\n++ Parts shall be\n   painted white.\n"
+    expect revise("{top}3.2 Parts shall be painted\nwhite.\n", revised) == CommandResult {
+      exit_code: 1,
+      stdout: """
+        {revised.replace("++", "3.3")}
+        Paragraphs:
+          added 3.3
+
+        Was the revision renumbered by mistake?
+          3.3 has the words of the approved 3.2
+
+        References: 0 checked, 0 to review
+
+        """,
+    }
+  })
+}
+
+test "a reference has its own line of the revised file, and a range may wrap" with scenarios {
+  with_tool(() => {
+    revised = "retired 2\rSee\r\n1 Per 1.1 to\u{85}retired 2\n 1.2, and\n\n§2\n1.1\n++\n1.2 to 1.1"
+    expect revise("1\n1.1\n1.2\nretired 2", revised, "--out next.txt") == CommandResult {
+      exit_code: 1,
+      stdout: """
+        Paragraphs:
+          added 1.1a
+
+        References: 3 checked, 2 to review
+          revised.txt:3: 1.1 through 1.2
+            gained 1.1a (added)
+          revised.txt:7: 2
+            outlived 2 (retired in an earlier revision)
+
+        """,
+    }
+  })
+}
