@@ -79,10 +79,7 @@ pub fn parse(text: Str, approved: Document?) -> (Draft, Document) {
       }
       :paragraph(marker) => {
         if marker.label is some(label) and line_of.get_or_insert(label, line) != line {
-          fail Mistake {
-            line,
-            message: "{label} is on two paragraphs, at line {line_of[label]} and line {line}",
-          }
+          fail Mistake { line, message: "{label} is on two paragraphs", other_line: line_of[label] }
         }
 
         paragraphs.push(Paragraph(each, line, marker))

@@ -4,7 +4,7 @@ import ./numbering
 fn saved(approved_text: Str, revised_text: Str) -> Text {
   (earlier, approved) = parse(approved_text, none)
   (later, revised) = parse(revised_text, approved)
-  revised.text(numbering.revise(outline.as_approved(earlier), later))
+  revised.text(numbering.revise(outline.as_approved(earlier, :document), later))
 }
 
 test "a paragraph has the words of all its lines, however they're spaced" {

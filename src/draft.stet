@@ -8,8 +8,11 @@ const blanks = ascii_set(" \t")
 // Text that's exported from a paged document has a form feed before each page's first line.
 const page_break = "\u{c}"
 
-// What the approved and revised files hold.
-pub type Form = outline | document
+// What the approved and revised files hold, and what a subparagraph is said to be there.
+pub table Form | nested: Str {
+  outline      | "indented"
+  document     | "nested"
+}
 
 // One paragraph, as it's written.
 pub data Entry {
@@ -35,7 +38,19 @@ pub spec fn is_nested(entries: [Entry]) -> Bool {
 pub type Draft { pub readonly entries: List<Entry>, pub readonly retirements: List<Retirement> }
   claim is_nested(@entries)
 
-pub data Mistake { line: Int, message: Text }
+pub data Mistake {
+  line: Int,
+  message: Text,
+  is_about_paragraph: Bool = true,  // about its number or its level
+  other_line: Int? = none,          // an earlier paragraph, which may be the one that's at fault
+}
+
+// In a whole document, what looks like a paragraph may only be a wrapped line.
+pub fn Mistake.explain(self, form: Form) -> Text {
+  if form == :outline or not @is_about_paragraph { return @message }
+  other = @other_line else return "{@message}; indent the line if it's text"
+  "{@message}; indent line {other} or line {@line} if it's text"
+}
 
 // A paragraph whose parent is still to be found. A section's depth is 0.
 pub data Row { line: Int, depth: Size, label: Number?, words: Text }
@@ -56,7 +71,11 @@ pub fn Draft.new(take rows: List<Row>, take retirements: List<Retirement>) -> Dr
 
     Row { line, depth, label, words } = take row
     if depth > open.size {
-      fail Mistake { line, message: "this paragraph skips a level" }
+      fail Mistake {
+        line,
+        message: "this paragraph skips a level",
+        other_line: entries.last()?.line,
+      }
     }
 
     open.truncate(depth)
@@ -82,6 +101,7 @@ pub fn hidden_line(word: Str, line: Int) -> Mistake {
   Mistake {
     line,
     message: "{word} follows a soft line break or a page break; use a line end or a space",
+    is_about_paragraph: false,
   }
 }
 

@@ -38,7 +38,7 @@ test "a line that isn't a paragraph is refused, and not dropped" {
 }
 
 test "a number can't be on two paragraphs" {
-  expect parse("1 a\n2 b\n1 c") fails Mistake { line: 3, message: "1 is on two paragraphs" }
+  expect parse("1 a\n2 b\n1 c") fails Mistake { line: 3, message: "1 is on two paragraphs", .. }
 }
 
 test "any text is read or refused" (lines: List<Text>) {

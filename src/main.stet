@@ -60,8 +60,8 @@ Options is cli.Cli {
 
 type Failure { message: Text }
 
-fn failure_in(file: cli.File, mistake: draft.Mistake) -> Failure {
-  Failure { message: "{file}:{mistake.line}: {mistake.message}" }
+fn failure_in(file: cli.File, mistake: draft.Mistake, form: Form) -> Failure {
+  Failure { message: "{file}:{mistake.line}: {mistake.explain(form)}" }
 }
 
 fn read(file: cli.File) -> Text {
@@ -110,12 +110,15 @@ fn run(options: Options) -> Bool {
   approved_text = read(options.approved)
   revised_text = read(options.revised)
   (approved_draft, approved_document) = parse(approved_text, form, none) catch e {
-    fail failure_in(options.approved, e)
+    fail failure_in(options.approved, e, form)
   }
 
-  approved = outline.as_approved(approved_draft) catch e { fail failure_in(options.approved, e) }
+  approved = outline.as_approved(approved_draft, form) catch e {
+    fail failure_in(options.approved, e, form)
+  }
+
   (revised, revised_document) = parse(revised_text, form, approved_document) catch e {
-    fail failure_in(options.revised, e)
+    fail failure_in(options.revised, e, form)
   }
 
   if revised.entries.is_empty() and not approved.paragraphs.is_empty() {
@@ -124,7 +127,9 @@ fn run(options: Options) -> Bool {
     }
   }
 
-  numbered = numbering.revise(approved, revised) catch e { fail failure_in(options.revised, e) }
+  numbered = numbering.revise(approved, revised) catch e {
+    fail failure_in(options.revised, e, form)
+  }
 
   strverscmp.confirm_order(numbered.numbers()) catch e {
     fail Failure { message: "strverscmp doesn't sort {e.earlier} before {e.later}" }

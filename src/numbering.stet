@@ -41,6 +41,7 @@ fn check_numbers_are_known(approved: Outline, revised: Draft) {
     fail Mistake {
       line: retirement.line,
       message: "{retirement.number} isn't retired in the approved outline; to retire a number, delete its paragraph",
+      is_about_paragraph: false,
     }
   }
 }

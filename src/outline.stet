@@ -1,5 +1,5 @@
 // A numbered outline: what the command is given as approved, and what it writes.
-import ./draft { Draft, Entry, Mistake }
+import ./draft { Draft, Entry, Form, Mistake }
 import ./number { Number }
 
 pub data Paragraph { number: Number, words: Text }
@@ -33,23 +33,22 @@ pub fn Outline.new(take paragraphs: List<Paragraph>, take retired: Set<Number>) 
   Outline { paragraphs, retired }
 }
 
-fn approved_number(entry: Entry, earlier: [Paragraph]) -> Number {
+fn approved_number(entry: Entry, entries: [Entry], earlier: [Paragraph], form: Form) -> Number {
   line = entry.line
   label = entry.label else fail Mistake { line, message: "an approved paragraph needs a number" }
   stem = if entry.parent is some(parent) { earlier[parent].number.parts[..] } else { [] }
   if label.stem() == stem { return label }
 
   if label.stem().is_empty() {
-    fail Mistake { line, message: "{label} shouldn't be indented" }
+    fail Mistake { line, message: "{label} shouldn't be {form.nested}" }
   }
 
   heading = Number { parts: label.stem() }
-  fail Mistake { line, message: "{label} should be indented under {heading}" }
+  other_line = entry.parent.map(parent => entries[parent].line)
+  fail Mistake { line, message: "{label} should be {form.nested} under {heading}", other_line }
 }
 
-pub fn parse(text: Str) -> Outline { as_approved(draft.parse(text)) }
-
-pub fn as_approved(written: Draft) -> Outline {
+pub fn as_approved(written: Draft, form: Form) -> Outline {
   // No number that the file lists is forgotten, whether it's a paragraph's or retired.
   claim if succeeds { result.paragraphs.size == written.entries.size }
   claim if succeeds {
@@ -63,7 +62,10 @@ pub fn as_approved(written: Draft) -> Outline {
   entries = written.entries
   var paragraphs = List<Paragraph>()
   for entry in entries {
-    paragraphs.push(Paragraph { number: approved_number(entry, paragraphs), words: entry.words })
+    paragraphs.push(Paragraph {
+      number: approved_number(entry, entries, paragraphs, form),
+      words: entry.words,
+    })
   }
 
   Outline(paragraphs, Set.of(written.retirements.map(each => each.number))) catch flaw {
@@ -71,6 +73,7 @@ pub fn as_approved(written: Draft) -> Outline {
       :out_of_order(at) => Mistake {
         line: entries[at].line,
         message: "{paragraphs[at].number} should come before {paragraphs[at - 1].number}",
+        other_line: entries[at - 1].line,
       }
       :retired(at) => Mistake {
         line: entries[at].line,

@@ -2,6 +2,8 @@ import unicode
 import ./lines { is_soft_break, split }
 import ./number { Part }
 
+pub fn parse(text: Str) -> Outline { as_approved(draft.parse(text), :outline) }
+
 fn refusal(text: Str) -> Text {
   _ = parse(text) catch mistake { return "{mistake.line}: {mistake.message}" }
   "accepted"

@@ -58,6 +58,7 @@ pub fn read(content: Str, line: Int) -> Start {
     fail Mistake {
       line,
       message: "a retired line ends at its number; wrap the line elsewhere if it's text",
+      is_about_paragraph: false,
     }
   }
 
@@ -67,5 +68,6 @@ pub fn read(content: Str, line: Int) -> Start {
   fail Mistake {
     line,
     message: "a new paragraph can't be indented; wrap the line elsewhere if it's text",
+    is_about_paragraph: false,
   }
 }

@@ -1,6 +1,6 @@
 // These tests run the real main on whole documents.
 import server/scenarios { CommandResult, read_file, run_command, write_file }
-import ./main { with_tool }
+import ./main { no_paragraphs, refused, with_tool }
 
 fn revise(approved: Str, revised: Str, more_args: Str = "") -> CommandResult {
   write_file("approved.txt", approved)
@@ -206,4 +206,61 @@ test "a reference has its own line of the revised file, and a range may wrap" wi
         """,
     }
   })
+}
+
+const loads = "3.0 REQUIREMENTS\n3.1 Limit loads\n3.2 Ultimate loads\n"
+
+fn expect_refusal(approved: Str, revised: Str, message: Str) {
+  with_tool(() => {
+    write_file("next.txt", "an earlier attempt")
+    expect revise(approved, revised) == refused(message)
+    expect revise(approved, revised, "--out next.txt") == refused(message)
+    expect read_file("next.txt") == "an earlier attempt"
+  })
+}
+
+const indent_it = "indent the line if it's text"
+
+test "a revised line that's refused as a paragraph may be text to indent" with scenarios {
+  (wrapped, message) = each(
+    (
+      "Multiply the limit loads by\n1.5 unless otherwise specified.\n",
+      "5: 1.5 isn't in the approved outline; write + for a new paragraph; {indent_it}",
+    ),
+    ("2 times", "4: 2 is retired; write + for a new paragraph; {indent_it}"),
+    ("3 times", "4: 3 is on two paragraphs; indent line 1 or line 4 if it's text"),
+    ("5 V\n+++ a", "5: this paragraph skips a level; indent line 4 or line 5 if it's text"),
+  )
+  expect_refusal("{loads}retired 2", "{loads}{wrapped}", "revised.txt:{message}")
+}
+
+test "so may an approved line" with scenarios {
+  (wrapped, message) = each(
+    ("+ or -", "4: an approved paragraph needs a number; {indent_it}"),
+    ("++5", "4: 5 shouldn't be nested; {indent_it}"),
+    ("5 V\nretired 5", "4: 5 is also listed as retired; {indent_it}"),
+    ("2 V", "4: 2 should come before 3.2; indent line 3 or line 4 if it's text"),
+    ("5 V\n3.3 a", "5: 3.3 should be nested under 3; indent line 4 or line 5 if it's text"),
+  )
+  expect_refusal("{loads}{wrapped}", loads, "approved.txt:{message}")
+}
+
+test "no refusal says to indent a line if that wouldn't help" with scenarios {
+  (line, message) = each(
+    (
+      "  ++ Fatigue loads",
+      "a new paragraph can't be indented; wrap the line elsewhere if it's text",
+    ),
+    ("retired 5 jets", "a retired line ends at its number; wrap the line elsewhere if it's text"),
+    ("a\u{b}++ b", "++ follows a soft line break or a page break; use a line end or a space"),
+    (
+      "retired 5",
+      "5 isn't retired in the approved outline; to retire a number, delete its paragraph",
+    ),
+  )
+  expect_refusal(loads, loads.replace("3.2", "{line}\n3.2"), "revised.txt:3: {message}")
+}
+
+test "a revision that's only a title page is refused" with scenarios {
+  expect_refusal(loads, "Flap Actuator\n 3.0 REQUIREMENTS\n", "revised.txt: {no_paragraphs}")
 }
