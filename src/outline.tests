@@ -1,6 +1,6 @@
 import unicode
 import ./lines { is_soft_break, split }
-import ./number { Part }
+import ./number { Part, writable }
 
 pub fn parse(text: Str) -> Outline { as_approved(draft.parse(text), :outline) }
 
@@ -21,6 +21,11 @@ test "an outline is written as it's read" {
 test "indentation and retired numbers are tidied" {
   expect parse("retired 1.10\n1. a\nretired 1.9\n\t1.1\tb\nretired 1.9").text()
     == "1 a\n  1.1 b\n\nretired 1.9\nretired 1.10\n"
+}
+
+test "an outline has no appendices, and no 4.0 that heads 4.1" {
+  expect refusal(each("A Loads", "APPENDIX A", "A.1 Gust", "retired A", "4.0 a\n  4.1 b"))
+    .starts_with("1: ")
 }
 
 test "an approved outline has to be numbered soundly" {
@@ -53,7 +58,7 @@ fn outline_of(lines: [Line], retired: [Number]) -> Outline {
   var paragraphs = List<Paragraph>(), path = List<Part>(), used = Set<Number>()
   for line in lines {
     path.truncate(max(path.size - line.outdent % 3, 0))
-    path.push(line.part)
+    path.push(Part { ..line.part, is_letter: false })
     words = line.picks.map(pick => scraps[pick % scraps.size]).join("") + line.more_words
     if used.add(Number { parts: path }) {
       paragraphs.push(Paragraph { number: Number { parts: path }, words: as_one_line(words) })
@@ -73,7 +78,7 @@ test "any outline reads back with its words and its retired numbers" (
   lines: [Line],
   retired: [Number],
 ) {
-  expect_to_read_back(outline_of(lines, retired))
+  expect_to_read_back(outline_of(lines, retired.map(drawn => writable(drawn, false))))
 }
 
 test "an outline reads back when it's deep, with long paragraphs and many retired numbers" {

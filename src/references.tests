@@ -1,5 +1,5 @@
 import ./draft { LineEnd }
-import ./number { n }
+import ./number { n, writable }
 
 pub const empty_outline = Target { form: :outline, used: Set() }
 
@@ -66,7 +66,9 @@ test "a reference has the line that it starts on" {
     == [1, 3, 4]
 }
 
-test "any reference is found among any words" (reference: Reference, before: Text, after: Text) {
+test "any reference is found among any words" (drawn: Reference, before: Text, after: Text) {
+  ends = [writable(drawn.first, false), writable(drawn.last, false)].sorted()
+  reference = Reference { first: ends[0], last: ends[1] }
   expect find("{before}. See {reference}; and {after}", empty_outline)
     .any(each => each.reference == reference)
 }

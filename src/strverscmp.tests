@@ -13,9 +13,10 @@ test "glibc orders any two numbers as we do" (stem: List<Part>, left: Number, ri
 
 test "glibc orders close neighbors as we do" {
   var numbers = List<Number>()
-  for whole in ["0", "1", "2", "9", "10", "19", "20", "100", "101"] {
+  wholes = [0, 1, 2, 9, 10, 19, 20, 100, 101].map(whole => "4.{whole}")
+  for whole in wholes + ["0", "9", "100", "A", "B", "Z"] {
     for rest in ["", ".0a", ".1", ".10", "_a", "a", "a.1", "a_a", "aa", "z"] {
-      numbers.push(n("4.{whole}{rest}"))
+      numbers.push(n("{whole}{rest}"))
     }
   }
 
