@@ -24,15 +24,27 @@ fn longer_suffix(low: Suffix, high: Suffix) -> Suffix {
 // Returns a part that sorts after `low` and before `high`, where none stands for no limit. Only
 // the end of a list gets a whole number. A whole number that's missing from the middle of one may
 // have been retired before anyone kept a record.
-pub fn part_between(low: Part?, high: Part?) -> Part? {
+pub fn part_between(low: Part?, high: Part?, is_letter: Bool) -> Part? {
   require if low is some(a) and high is some(b) { a < b }
+  require low?.is_letter != (not is_letter), high?.is_letter != (not is_letter)
+  claim if result is some(part) { part.is_letter == is_letter }
   claim if result is some(part) and low is some(a) { a < part }
   claim if result is some(part) and high is some(b) { part < b }
 
-  // There's always room, except before a paragraph that's numbered 0.
-  claim (result is none) == (high is some(b) and b.whole == 0 and b.suffix.is_empty())
+  // There's always room, except before 0 or A, and for a last appendix after Z.
+  claim (result is none)
+    == if high is some(b) {
+      b.whole == 0 and b.suffix.is_empty()
+    } else {
+      is_letter and low?.whole == 25
+    }
 
-  start = low else Part { whole: 0 }
+  if is_letter and high is none {
+    whole = (low?.whole else -1) + 1
+    return if whole < number.letter_count { Part { is_letter, whole } } else { none }
+  }
+
+  start = low else Part { is_letter, whole: 0 }
   if high is none and start.whole < Int.max_value() { return Part { whole: start.whole + 1 } }
 
   next = Part { ..start, suffix: next_suffix(start.suffix) }

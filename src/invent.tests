@@ -1,8 +1,12 @@
 import ./number { n }
 
 // An empty text stands for none.
-fn between(low: Str, high: Str) -> Text {
-  found = part_between(number.parse(low)?.last(), number.parse(high)?.last()) else return ""
+fn part(text: Str) -> Part? {
+  if text == "" { none } else { n(text).last() }
+}
+
+fn between(low: Str, high: Str, is_letter: Bool = false) -> Text {
+  found = part_between(part(low), part(high), is_letter) else return ""
   "{found}"
 }
 
@@ -31,10 +35,23 @@ test "there's room between earlier insertions" {
 
 test "nothing sorts before 0" { expect between("", "0") == "" }
 
+test "a last appendix gets the next letter, and any other a suffix" {
+  expect between("", "", is_letter: true) == "A"
+  expect between("Ba", "", is_letter: true) == "C"
+  expect between("Y", "", is_letter: true) == "Z"
+  expect between("A", "C", is_letter: true) == "Aa"
+}
+
+test "there's no letter before A or after Z" {
+  (low, high) = each(("", "A"), ("Z", ""), ("Za", ""))
+  expect between(low, high, is_letter: true) == ""
+}
+
 test "a gap can be split again and again" (goes_left: List<Bool>) {
-  var low = n("2").last(), high = n("3").last()
+  (first, last) = each(("2", "3"), ("A", "B"))
+  var low = n(first).last(), high = n(last).last()
   for is_left in goes_left {
-    middle = part_between(low, high) else panic("no room")
+    middle = part_between(low, high, low.is_letter) else panic("no room")
     expect low < middle < high
     if is_left { high = middle } else { low = middle }
   }

@@ -119,7 +119,7 @@ fn UsedParts.invent(self, stem: [Part], previous: Part?, limit: Part?) -> Number
       and if previous is some(part) { part < fresh.last() }
   }
 
-  part = try invent.part_between(later(previous, @last_before(stem, limit)), limit)
+  part = try invent.part_between(later(previous, @last_before(stem, limit)), limit, false)
   Number { parts: stem + [part] }
 }
 
