@@ -2,7 +2,7 @@
 import unicode
 import ./draft { Draft, Mistake, Retirement, Row }
 import ./lines { Line }
-import ./number { Number }
+import ./number { Number, Part }
 import ./outline { Outline }
 import ./starts { Marker }
 
@@ -32,6 +32,7 @@ pub type Document {
   paragraphs: List<Paragraph>,
   line_end: Text,          // its first
   has_section_zero: Bool,  // the first approved section is written as 3.0
+  names: Set<Part>,        // those of the approved appendices, and of retired ones
 }
 
 fn split_mark(text: Str) -> (Str, Str) {
@@ -54,13 +55,20 @@ fn Paragraph.new(first: Line, line: Int, marker: Marker) -> Paragraph {
 // The words are the same however the paragraph is spaced or wrapped.
 fn Paragraph.row(self) -> Row {
   words = unicode.words(@passage.plain.trim_prefix(".")).join(" ")
-  Row { line: @passage.line, depth: @marker.depth, label: @marker.label, words }
+  Row {
+    line: @passage.line,
+    depth: @marker.depth,
+    label: @marker.label,
+    words,
+    is_appendix: @marker.is_appendix,
+  }
 }
 
 // `approved` is none if this is the approved document itself.
 pub fn parse(text: Str, approved: Document?) -> (Draft, Document) {
   (mark, rest) = split_mark(text)
   all_lines = lines.split_exactly(rest)
+  names = approved?.names else starts.find_names(all_lines)
   var title_page = Passage { line: 1, written: mark }, paragraphs = List<Paragraph>()
   var retirements = List<Retirement>(), line_of = Map<Number, Int>()
   for index, each in all_lines {
@@ -71,7 +79,7 @@ pub fn parse(text: Str, approved: Document?) -> (Draft, Document) {
       paragraphs[paragraphs.size - 1].passage
     }
 
-    match starts.read(each.content, line) {
+    match starts.read(each.content, line, names) {
       :text => above.add(each.content, each.end)
       :retirement(retired) => {
         retirements.push(Retirement { line, number: retired })
@@ -91,7 +99,7 @@ pub fn parse(text: Str, approved: Document?) -> (Draft, Document) {
   line_end = first_end(all_lines) else "\n"
   has_section_zero = approved?.has_section_zero
     else (paragraphs.first() is some(first) and first.spelling.ends_with(".0"))
-  (written, Document { title_page, paragraphs, line_end, has_section_zero })
+  (written, Document { title_page, paragraphs, line_end, has_section_zero, names })
 }
 
 pub fn Document.each_passage(self, visit: fn(Passage)) {
@@ -100,7 +108,8 @@ pub fn Document.each_passage(self, visit: fn(Passage)) {
 }
 
 fn Document.spell(self, fresh: Number) -> Text {
-  if @has_section_zero and fresh.stem().is_empty() { "{fresh}.0" } else { "{fresh}" }
+  is_section = fresh.stem().is_empty() and not fresh.is_lettered()
+  if @has_section_zero and is_section { "{fresh}.0" } else { "{fresh}" }
 }
 
 // CR and then LF would be read as one line end, and a saved document would gain a line.

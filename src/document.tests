@@ -75,3 +75,57 @@ test "a saved document, given as both versions, comes back unchanged" (picks: [(
 
   expect saved(first, first) == first
 }
+
+// These documents have commas between their lines, and # for "Appendix ".
+fn lettered(approved: Str, revised: Str) -> Text {
+  texts = [approved, revised].map(text => text.replace(",", "\n").replace("#", "Appendix "))
+  text = saved(texts[0], texts[1]) catch mistake { return "{mistake.line}: {mistake.message}" }
+  text.replace("\n\n", "\n").trim_end().replace("\n", ",").replace("Appendix ", "#")
+}
+
+test "sections and appendices are separate lists" {
+  expect lettered("1.0,#A,#B", "1.0,+,#A,++,#+,++,#B,#+") == "1.0,2.0,#A,A.1,#Aa,Aa.1,#B,#C"
+  expect lettered("1", "1,#+,#+") == "1,#A,#B"
+  expect lettered("#A,A.0", "+,#A,A.0") == "1,#A,A.0"
+  expect lettered("1,retired C.1", "1,+,#+") == "1,2,#D,retired C.1"
+  expect lettered("#A,#B", "#+,#B") == "#Aa,#B,retired A"
+}
+
+test "paragraphs move into and out of appendices" {
+  expect lettered("1,1.1,#A,A.1", "1,A.1,#A,1.1") == "1,1.2,#A,A.2,retired 1.1,retired A.1"
+  expect lettered("#A,#B", "#B,#A") == "#B,#C,retired A"
+  expect lettered("1.0,#A,A.1", "1.0,+A,A.1") == "1.0,2.0,2.1,retired A,retired A.1"
+  expect lettered("1,#A", "1,++A") == "1,1.1,retired A"
+  expect lettered("1.0,2.0,2.1", "1.0,#+2.0,2.1") == "1.0,#A,A.1,retired 2,retired 2.1"
+}
+
+test "an appendix needs a letter, and no section follows it" {
+  expect lettered("1,#A", "1,#+,#A") == "2: no appendix can come before A"
+  expect lettered("#Y", "#Y,#+,#+") == "3: there's no letter after Z for this appendix"
+  expect lettered("1,retired Z", "1,#+") == "2: there's no letter after Z for this appendix"
+  expect lettered("1,#A,A.1", "#A,A.1,{each("1", "+")}") == "3: a section can't follow an appendix"
+  expect lettered("#A,1", "1") == "2: a section can't follow an appendix"
+  expect lettered(each("+A", "#+1"), "+")
+    == "1: an approved appendix is written as Appendix and its letter"
+}
+
+test "a word that starts with a capital is no appendix" {
+  text = "#A,#Applicability,#Form,#Forms,Fig.3 shows,Para.1.2,retired Boeing"
+  expect lettered(text, text) == text
+  expect lettered(text, "{text},#+") == "{text},#B"
+}
+
+test "any name that's invented reads back, even once its neighbors are gone" (steps: [(u8, u8?)]) {
+  var text = "#A,#B"
+  for (gap, deleted) in steps {
+    var headings = text.split(',').filter(line => line.starts_with("#"))
+    headings.insert(1 + gap % (headings.size - 1), "#+")
+    if deleted is some(at) { _ = headings.remove(at % (headings.size - 1)) }
+    next = lettered(text, headings.join(","))
+    expect next.count("#") == headings.size
+    expect parse(next.replace(",", "\n").replace("#", "Appendix "), none).0.entries.size
+      == headings.size
+    expect lettered(next, next) == next
+    text = next
+  }
+}

@@ -20,6 +20,7 @@ pub data Entry {
   parent: Size?,   // the index of the entry that it's indented under
   label: Number?,  // none for a new paragraph, which is written with +
   words: Text,
+  is_appendix: Bool = false,  // it's an appendix's heading
 }
 
 pub data Retirement { line: Int, number: Number }
@@ -35,8 +36,18 @@ pub spec fn is_nested(entries: [Entry]) -> Bool {
   }
 }
 
+// No section comes after an appendix.
+pub spec fn has_appendices_last(entries: [Entry]) -> Bool {
+  every j, later in entries {
+    every i in 0..j {
+      if entries[i].is_appendix and entries[i].parent == later.parent { later.is_appendix }
+    }
+  }
+}
+
 pub type Draft { pub readonly entries: List<Entry>, pub readonly retirements: List<Retirement> }
   claim is_nested(@entries)
+  claim has_appendices_last(@entries)
 
 pub data Mistake {
   line: Int,
@@ -53,7 +64,8 @@ pub fn Mistake.explain(self, form: Form) -> Text {
 }
 
 // A paragraph whose parent is still to be found. A section's depth is 0.
-pub data Row { line: Int, depth: Size, label: Number?, words: Text }
+pub data Row { line: Int, depth: Size, label: Number?, words: Text, is_appendix: Bool = false }
+  where depth == 0 or not is_appendix
 
 pub fn Draft.new(take rows: List<Row>, take retirements: List<Retirement>) -> Draft {
   // `open` has the entries that the next row may be under.
@@ -69,7 +81,7 @@ pub fn Draft.new(take rows: List<Row>, take retirements: List<Retirement>) -> Dr
       }
     }
 
-    Row { line, depth, label, words } = take row
+    Row { line, depth, label, words, is_appendix } = take row
     if depth > open.size {
       fail Mistake {
         line,
@@ -78,10 +90,18 @@ pub fn Draft.new(take rows: List<Row>, take retirements: List<Retirement>) -> Dr
       }
     }
 
+    if depth == 0 and not is_appendix and open.first() is some(top) and entries[top].is_appendix {
+      fail Mistake {
+        line,
+        message: "a section can't follow an appendix",
+        other_line: entries[top].line,
+      }
+    }
+
     open.truncate(depth)
     parent = open.last()
     open.push(entries.size)
-    entries.push(Entry { line, parent, label, words })
+    entries.push(Entry { line, parent, label, words, is_appendix })
   }
 
   Draft { entries, retirements }

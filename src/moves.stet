@@ -2,9 +2,11 @@
 import ./draft { Entry }
 import ./runs { Candidate, total_weight }
 
-// The entry has a number, and it's still under the paragraph that this number belongs under.
+// The entry has a number, and it's still under the paragraph that this number belongs under. It
+// hasn't become an appendix, or stopped being one.
 pub spec fn is_under_old_parent(entries: [Entry], entry: Entry) -> Bool {
   label = entry.label else return false
+  if label.last().is_letter != entry.is_appendix { return false }
   parent = entry.parent else return label.stem().is_empty()
   entries.get(parent) is some(above)
     and above.label is some(heading)
@@ -138,6 +140,7 @@ fn find_unmoved_among_siblings(entries: [Entry]) -> List<Bool> {
     weight =
       1 + keep_heaviest_run(children[at], edit is_unmoved, proof_only(entries), proof_only(at))
     candidate = Candidate { entry: at, part: label.last(), weight }
+    if candidate.part.is_letter != entry.is_appendix { continue }
     if entry.parent is some(parent) {
       if entries[parent].label is some(above) and above.parts == label.stem() {
         children[parent].push(candidate)

@@ -108,19 +108,44 @@ fn UsedParts.last_before(self, stem: [Part], limit: Part?) -> Part? {
   siblings.get(number.count_below(siblings, high) - 1)
 }
 
+const appendix_a = Part { is_letter: true, whole: 0 }
+
 // Returns a number that was never used, and that's between its siblings `previous` and `limit`.
-fn UsedParts.invent(self, stem: [Part], previous: Part?, limit: Part?) -> Number? {
+fn UsedParts.invent(
+  self,
+  stem: [Part],
+  previous: Part?,
+  limit: Part?,
+  is_appendix: Bool,
+) -> Number? {
   proved require if previous is some(part) { is_below(part, limit) }
-  claim (result is none) == (limit == Part { whole: 0 })
+  proved require if is_appendix { limit?.is_letter != false } else { previous?.is_letter != true }
+  claim if not is_appendix { (result is none) == (limit == Part { whole: 0 }) }
+  claim if is_appendix and limit is not none { (result is none) == (limit == appendix_a) }
   claim if result is some(fresh) {
     fresh.stem() == stem
+      and fresh.last().is_letter == is_appendix
       and is_below(fresh.last(), limit)
       and not @has(fresh)
       and if previous is some(part) { part < fresh.last() }
   }
 
-  part = try invent.part_between(later(previous, @last_before(stem, limit)), limit, false)
+  // Sections and appendices are separate lists, so neither is the other's neighbor.
+  high = of_kind(limit, is_appendix)
+  last_used = @last_before(stem, if is_appendix { high } else { high else appendix_a })
+  low = of_kind(later(previous, last_used), is_appendix)
+  part = try invent.part_between(low, high, is_appendix)
   Number { parts: stem + [part] }
+}
+
+fn of_kind(part: Part?, is_letter: Bool) -> Part? {
+  if part?.is_letter == is_letter { part } else { none }
+}
+
+table lack_of_room(is_appendix: Bool, is_last: Bool) -> Str {
+  false | _     => "no number sorts before one that ends in 0"
+  true  | false => "no appendix can come before A"
+  true  | true  => "there's no letter after Z for this appendix"
 }
 
 // The limit is the lowest last part of the unmoved paragraphs under this parent, from `start` on.
@@ -251,8 +276,11 @@ fn assign_numbers(approved: Outline, entries: [Entry], is_unmoved: [Bool]) -> Li
       label
     } else {
       stem = if entry.parent is some(parent) { numbers[parent].parts[..] } else { [] }
-      used.invent(stem, latest_under.get(entry.parent), limits[at])
-        else fail Mistake { line: entry.line, message: "no number sorts before one that ends in 0" }
+      used.invent(stem, latest_under.get(entry.parent), limits[at], entry.is_appendix)
+        else fail Mistake {
+          line: entry.line,
+          message: lack_of_room(entry.is_appendix, limits[at] is none),
+        }
     }
 
     latest_under[entry.parent] = assigned.last()

@@ -1,12 +1,12 @@
 // Decides what a line of a whole document is, by how it starts.
 import unicode
 import ./draft { Mistake }
-import ./lines
-import ./number { Number }
+import ./lines { Line }
+import ./number { Number, Part }
 
-// What starts a paragraph, such as 3.4, ++ or +++3.4, and where in its line that is. A full stop
-// after it isn't part of it.
-pub data Marker { start: Size, end: Size, depth: Size, label: Number? }
+// What starts a paragraph, such as 3.4, ++, +++3.4 or the A of "Appendix A", and where in its line
+// that is. A full stop after it isn't part of it.
+pub data Marker { start: Size, end: Size, depth: Size, label: Number?, is_appendix: Bool = false }
 
 pub type Start = paragraph(Marker) | retirement(Number) | text
 
@@ -24,7 +24,7 @@ fn split_word(text: Str) -> (Str, Str) {
 }
 
 fn parse_number(word: Str) -> Number? {
-  written = try number.parse(word)
+  written = number.parse(word) else return number.parse_lettered(word)
   written.without_section_zero() else written
 }
 
@@ -36,6 +36,28 @@ fn parse_marker(word: Str, start: Size) -> Marker? {
   Marker { start, end, depth: if pluses > 0 { pluses - 1 } else { label.stem().size }, label }
 }
 
+fn is_word_char(c: Char) -> Bool { unicode.is_letter(c) or c.is_digit() or c is '+' | '_' }
+
+// Reads what follows "Appendix". Any punctuation may end it, as in "Appendix A: Loads".
+fn parse_heading(content: Str, at: Size) -> Marker? {
+  start = at + unicode.split_prefix_where(content[at..], c => c.is_space()).0.size
+  var end = start
+  loop {
+    end += unicode.split_prefix_where(content[end..], is_word_char).0.size
+    if not (content.get(end) == '.' and content.get(end + 1) is some('0'..='9')) { break }
+    end += 1
+  }
+
+  marker = try parse_marker(content[start..end], start)
+  if content[start] == '+' or marker.is_letter() {
+    Marker { ..marker, is_appendix: true }
+  } else {
+    none
+  }
+}
+
+fn Marker.is_letter(self) -> Bool { @label is some(label) and label.last().is_letter }
+
 // What the line would be if it started at `at`.
 fn read_at(content: Str, at: Size) -> Start {
   (word, rest) = split_word(content[at..])
@@ -43,17 +65,60 @@ fn read_at(content: Str, at: Size) -> Start {
     return :retirement(retired)
   }
 
-  if parse_marker(word, at) is some(marker) { :paragraph(marker) } else { :text }
+  if word is "Appendix" | "APPENDIX" and parse_heading(content, at + word.size) is some(heading) {
+    return :paragraph(heading)
+  }
+
+  // A letter by itself is only a word, as in "A bolt".
+  marker = parse_marker(word, at) else return :text
+  if marker.is_letter() and not word.starts_with("+") { :text } else { :paragraph(marker) }
 }
 
-pub fn read(content: Str, line: Int) -> Start {
+// The appendix that the line's number is in.
+fn Start.appendix(self) -> Part? {
+  written = match self {
+    :paragraph(marker) => try marker.label
+    :retirement(retired) => retired
+    :text => return none
+  }
+
+  if written.is_lettered() { written.parts[0] } else { none }
+}
+
+// A word such as Overview is spelled like an inserted appendix. But a long name is only invented by
+// adding to a shorter one that was used, as Aab adds to Aa.
+fn is_name(word: Part, names: Set<Part>) -> Bool {
+  if word.suffix.is_empty() { return true }
+  shorter = word.suffix[..word.suffix.size - 1].trim_end_chars("_")
+  shorter.is_empty() or names.has(Part { ..word, suffix: shorter })
+}
+
+// Returns the names of the appendices that a document has, or lists as retired.
+pub fn find_names(all_lines: [Line]) -> Set<Part> {
+  words =
+    all_lines.filter_map(line => read_at(unicode.trim_where(line.content, is_margin), 0).appendix())
+  var names = Set<Part>()
+  for word in words.sorted() {
+    if is_name(word, names) { names.add(word) }
+  }
+
+  names
+}
+
+fn Start.is_text(self, names: Set<Part>) -> Bool {
+  self is :text or (@appendix() is some(word) and not is_name(word, names))
+}
+
+// `names` are those of the approved document's appendices.
+pub fn read(content: Str, line: Int, names: Set<Part>) -> Start {
   (margin, words) = unicode.split_prefix_where(content, is_margin)
   for piece in unicode.split_where(words, lines.is_soft_break)[1..] {
     hidden = unicode.trim(piece)
-    if read_at(hidden, 0) is not :text { fail draft.hidden_line(split_word(hidden).0, line) }
+    if not read_at(hidden, 0).is_text(names) { fail draft.hidden_line(split_word(hidden).0, line) }
   }
 
   start = read_at(content, margin.size)
+  if start.is_text(names) { return :text }
   if start is :retirement(_) and unicode.words(words).size > 2 {
     fail Mistake {
       line,
@@ -63,8 +128,15 @@ pub fn read(content: Str, line: Int) -> Start {
   }
 
   :paragraph(marker) = start else return start
-  if margin.chars.all(has_no_width) { return start }
-  if marker.label is not none { return :text }
+  if margin.chars.all(has_no_width) {
+    if marker.is_appendix and marker.depth > 0 {
+      fail Mistake { line, message: "an appendix is at level one, so it takes one plus sign" }
+    }
+
+    return start
+  }
+
+  if marker.label is not none or marker.is_appendix { return :text }
   fail Mistake {
     line,
     message: "a new paragraph can't be indented; wrap the line elsewhere if it's text",

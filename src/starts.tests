@@ -1,10 +1,11 @@
 // A paragraph is shown as its marker, its level and its label.
 fn reading(content: Str) -> Text {
-  start = read(content, 1) catch _ { return "refused" }
+  start = read(content, 1, Set()) catch _ { return "refused" }
   match start {
     :paragraph(marker) => {
       label = if marker.label is some(approved) { "{approved}" } else { "new" }
-      "{content[marker.start..marker.end]} {marker.depth + 1} {label}"
+      level = if marker.is_appendix { "appendix" } else { "{marker.depth + 1}" }
+      "{content[marker.start..marker.end]} {level} {label}"
     }
     :retirement(retired) => "retired {retired}"
     :text => "text"
@@ -49,6 +50,27 @@ test "a retired line has one number, and is text if it has none" {
 
 test "no paragraph or retired line hides after a soft break" {
   before = each("3.1 Loads\u{b}", "Title\u{c}", "  text\u{2028}  ", "\u{b}")
-  expect reading("{before}{each("3.2 Gust", "++", "+++3.4", "retired 3.4")}") == "refused"
+  expect reading("{before}{each("3.2 Gust", "++", "+++3.4", "Appendix B", "retired 3.4")}")
+    == "refused"
   expect reading("{before}{each("loads", "retired aircraft")}") == reading(before)
+}
+
+test "an appendix's heading may go on with any punctuation" {
+  before = each("Appendix ", "APPENDIX ", "\u{c}APPENDIX\t\u{a0}")
+  after = each("", ".", " Loads", ": Loads", "—Loads", ". 1")
+  expect reading("{before}A{after}") == "A appendix A"
+  expect reading("{before}A_a{after}") == "A_a appendix A_a"
+  expect reading("{before}+{after}") == "+ appendix new"
+  expect reading("{before}+3.4{after}") == "+3.4 appendix 3.4"
+  expect reading("{before}++{after}") == "refused"
+}
+
+test "a letter starts a paragraph only with a dot, plus signs or the word Appendix" {
+  expect reading("A.1.1. Gust") == "A.1.1 3 A.1.1"
+  expect reading("A.0 General") == "A.0 2 A.0"
+  expect reading("++A Loads") == "++A 2 A"
+  expect reading("retired A") == "retired A"
+  expect reading(each("A bolt", "A. Gust", " A.1", " Appendix A", " Appendix +", "appendix A"))
+    == "text"
+  expect reading("Appendix{each("", " 3", " A.1 lists", " A1", " AND", " Aé", ". A")}") == "text"
 }
