@@ -32,9 +32,9 @@ fn strip_opening_marks(text: Str) -> Str {
 }
 
 // Returns what's before the marks and cues that the text ends with, and whether there was a cue.
-fn strip_marks_and_cues(text: Str) -> (Str, Bool) {
+fn strip_marks_and_cues(text: Str, known_cues: [Text]) -> (Str, Bool) {
   var lead = strip_opening_marks(text), has_cue = false
-  while strip_last_word(lead, cues) is some(rest) {
+  while strip_last_word(lead, known_cues) is some(rest) {
     lead = strip_opening_marks(rest)
     has_cue = true
   }
@@ -51,7 +51,7 @@ fn is_other_series(word: Str) -> Bool {
 fn strip_label(lead: Str) -> Str? {
   (before, label) = unicode.split_suffix_where(lead.trim_suffix("."), is_word_char)
   is_word = not unicode.split_prefix_where(label, unicode.is_letter).0.is_empty()
-  if is_word and not is_other_series(label) { strip_marks_and_cues(before).0 } else { none }
+  if is_word and not is_other_series(label) { strip_marks_and_cues(before, cues).0 } else { none }
 }
 
 // Returns the range's word that the text ends with, and what's before it.
@@ -68,7 +68,7 @@ fn split_word(lead: Str) -> (Str, Link)? {
 
 // Returns the word or dash that leads to a last number, and what's before it.
 fn split_link(gap: Str, right: Mention) -> (Str, Link)? {
-  lead = strip_marks_and_cues(gap).0
+  lead = strip_marks_and_cues(gap, cues_for(right.number)).0
   is_apart = not (gap.bytes.last() is some(c) and letters.has(c))
   unlabeled = if right.is_dotted() and is_apart { strip_label(lead) } else { none }
 
@@ -146,7 +146,7 @@ fn Reader.gap_before(self, at: Int) -> Str {
 // Returns the mention as it would be read with no marks around it.
 fn Reader.unmarked(self, at: Int, gap: Str, follows_cue: Bool) -> Mention {
   mention = @mentions[at]
-  (lead, has_cue) = strip_marks_and_cues(gap)
+  (lead, has_cue) = strip_marks_and_cues(gap, cues_for(mention.number))
   after = @original[skip_closing_marks(@text, mention.end)..]
   Mention {
     ..mention,
@@ -168,6 +168,7 @@ fn Reader.visit(edit self, at: Int) -> Mention? {
   // In "paragraphs 4.2(1)-(3) and (5)-(7)", 5 is one more item, and gets no cue.
   follows_cue = at > 0
     and @notes[at - 1].passes_on_cue
+    and @mentions[at - 1].can_share_cue(mention.number)
     and not (@notes[at - 1].is_last_item and @looks_like_item(at))
   var gap = @gap_before(at)
   if follows_cue == (at > 0 and @mentions[at - 1].is_cued) and not gap.chars.any(is_mark) {

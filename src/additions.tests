@@ -1,5 +1,6 @@
 // Writes documents whose ranges have any mix of the allowed additions, and expects each range to
 // be read as its plain wording is.
+import ./number { n }
 import ./references { empty_outline }
 
 // The ways to write a range with nothing added. `cue` stands before the last number.
@@ -57,6 +58,7 @@ table Label  | written: Str {
   joined     | "SRD-"
   hyphenated | "sub-item "
   with_digit | "L2-"
+  initial    | "R-"
   accented   | "Précis "
 }
 
@@ -254,4 +256,28 @@ test "items are read as their paragraph is, whatever is around them" (items: Ite
   after = each(".", " through 7.1", " to 7.1", "-7.1(2)", " (see 4.1) thru 8", " and 7.1")
   text = "{before}{paragraph}{items.written()}{after}"
   expect (text, found(text)) == (text, found("{before}{paragraph}{after}"))
+}
+
+// Rewrites a text so that sections 1, 4 and 6 are appendices A, B and C.
+fn in_letters(text: Str) -> Text {
+  if text.strip_prefix("1,") is some(rest) { return "A,{in_letters(rest)}" }
+  text
+    .replace("see 1,", "see appendices A,")
+    .replace("sections", "appendices")
+    .replace("4.4", "B.#")
+    .replace("4", "B")
+    .replace("#", "4")
+    .replace("6", "C")
+}
+
+test "a range in the appendices is read as one in the sections is" (wordings: List<Wording>) {
+  target = references.Target { form: :document, used: Set.of([n("A"), n("B"), n("C")]) }
+  for wording in wordings {
+    // These have a first number with no dot or cue, or a last one that's no section.
+    if wording.plain is :cued | :to_whole | :short { continue }
+
+    sentence = in_letters("Test per {wording.written()}.")
+    reading = references.find(sentence, target).map(each => "{each.reference}").join(", ")
+    expect (sentence, reading) == (sentence, in_letters(wording.reading() + wording.aside.reading))
+  }
 }

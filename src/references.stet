@@ -1,6 +1,6 @@
 // Finds the references in a text, such as "4.2" and "sections 4 through 6". Where a number could be
 // a reference or something else, it's taken as one, since a missed reference costs more.
-part additions
+part additions, appendices
 
 import scan
 import unicode
@@ -58,6 +58,9 @@ const units: List<Text> = [
 ]
 
 // Something that's spelled like a paragraph number.
+data Spelling { number: Number, start: Size, end: Size }
+
+// A spelling, and what the words around it say.
 data Mention {
   number: Number,
   stands_for: Number?,  // its paragraph, if that has another number
@@ -80,7 +83,7 @@ fn strip_last_word(text: Str, words: [Text]) -> Str? {
     if word.bytes.last() != text.bytes.last() { continue }  // This is only for speed.
     rest = text.strip_suffix(word) else continue
     if letters.has(word[0]) and rest.bytes.last() is some(c) and letters.has(c) { continue }
-    return unicode.trim(rest)
+    return unicode.split_suffix_where(rest, c => c.is_space()).0
   }
 
   none
@@ -141,23 +144,37 @@ fn Target.section_of(self, cited: Number) -> Number? {
   if @form == :document { cited.without_section_zero() } else { none }
 }
 
-fn find_mentions(text: Str, target: Target) -> List<Mention> {
-  line_index = scan.LineIndex(text)
-  var mentions = List<Mention>(), gap_start = 0, end = 0
+fn find_spellings(text: Str, target: Target) -> List<Spelling> {
+  var numerals = List<Spelling>(), end = 0
   while text[end..].find_in(digits) is some(offset) {
     start = end + offset
     end = end_of_number(text, start)
     found = number.parse(text[start..end]) else continue
+    numerals.push(Spelling { number: found, start, end })
+  }
+
+  if target.form == :document { with_lettered(numerals, text, target) } else { numerals }
+}
+
+fn find_mentions(text: Str, target: Target) -> List<Mention> {
+  line_index = scan.LineIndex(text)
+  spellings = find_spellings(text, target)
+  var mentions = List<Mention>(), gap_start = 0
+  for spelling in take spellings {
+    Spelling { number: found, start, end } = take spelling
     gap = unicode.lower(text[gap_start..start])
     gap_start = end
 
     var lead = unicode.trim(gap), has_cue = false
-    while strip_last_word(lead, cues) is some(rest) {
+    while strip_last_word(lead, cues_for(found)) is some(rest) {
       lead = rest
       has_cue = true
     }
 
-    continues_list = mentions.last() is some(last) and last.is_cued and list_separators.has(lead)
+    continues_list = mentions.last() is some(last)
+      and last.is_cued
+      and last.can_share_cue(found)
+      and list_separators.has(lead)
     is_cued = has_cue or continues_list
     suffix_start = end - found.last().suffix.size
     has_joined_unit = suffix_start < end
@@ -184,6 +201,11 @@ fn find_mentions(text: Str, target: Target) -> List<Mention> {
 }
 
 fn Mention.is_dotted(self) -> Bool { @number.parts.size > 1 }
+
+// The 3 of "Appendix A, 3 times" is no appendix.
+fn Mention.can_share_cue(self, next: Number) -> Bool {
+  not @number.last().is_letter or next.is_lettered()
+}
 
 fn Mention.is_reference(self) -> Bool { not @is_something_else and (@is_cued or @is_dotted()) }
 
@@ -225,7 +247,8 @@ fn range_between(left: Mention, right: Mention, link: Link) -> Reference? {
   }
 
   // 4.2-7 is short for 4.2 through 4.7, but §4.2-§7 isn't.
-  is_short = link == :dash and left.is_dotted() and not right.has_own_cue
+  is_short =
+    link == :dash and left.is_dotted() and not right.has_own_cue and not right.number.is_lettered()
   last = if is_short {
     Number { parts: left.number.stem() + right.number.parts }
   } else {
@@ -280,7 +303,8 @@ pub fn find(written: Str, target: Target) -> List<Found> {
     }
 
     ends_range = reader.has_ended_range(at) or (at > 0 and plain_ranges[at - 1] is not none)
-    is_reference = left.is_reference() or reader.notes[at].has_cited_items
+    is_reference = (left.is_reference() or reader.notes[at].has_cited_items)
+      and (not left.number.is_lettered() or target.has_appendix_of(left.number))
     if found.size == count_before and is_reference and not ends_range {
       found.push(Found {
         line: left.line,
