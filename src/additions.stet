@@ -286,6 +286,9 @@ fn Reader.continues_word(self, at: Int) -> Bool { @gap_before(at).chars.all(is_w
 fn Reader.end_near(self, range: Unfinished, at: Int) -> (Span, Str)? {
   if @end_at(range, at) is some(ending) { return ending }
 
+  // An appendix's letter is no part of a label, or of a title.
+  if @mentions[at].number.is_lettered() { return none }
+
   // Only a word's first digits look for its end, or a long word would take quadratic time.
   if @mentions[at].is_dotted() or @continues_word(at) { return none }
   var last = at + 1

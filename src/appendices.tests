@@ -23,6 +23,7 @@ test "Appendix A is a reference as section 4 is" {
   expect found("appendices A, Aa, and B and/or C") == "A, Aa, B, C"
   expect found("appendices **A**-**Aa**, **B** to **C**") == "A through Aa, B through C"
   expect found("A.1 thru C; section 4 to Appendix B") == "A.1 through C, 4 through B"
+  expect found("4.2 and Appendix A through B.1") == "4.2, A through B.1"
 }
 
 test "any other letter is only a word" {
@@ -48,4 +49,17 @@ test "an appendix that was never used is no reference, but may be one end of a r
 
 test "an outline has no appendices to cite" {
   expect found("Appendix A, A.1, A.1.2", :outline) == "1.2"
+}
+
+// # is section 7 or appendix B, and @ is its number.
+const scraps: List<Text> = [
+  "4.2", "#", "@.1", "@.3", "Loads", "\n", "through", "to", "up", "and", "including", "-", ".", ",",
+  "see", "between", "item", "Table", "**", "(", ")", "(@.1)", "**#**", "@.1(a)", "#.",
+]
+
+test "any phrase about an appendix is read as the same phrase about a section" (picks: [u8]) {
+  text = picks.map(pick => scraps[pick % scraps.size]).join(" ")
+  as_section = found(text.replace("#", "section 7").replace("@", "7"))
+  expect (text, found(text.replace("#", "Appendix B").replace("@", "B")))
+    == (text, as_section.replace("7", "B"))
 }

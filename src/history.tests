@@ -1,7 +1,9 @@
 // Takes a document through generated revisions, and checks all that the command saves and prints
 // against a slow model. The model knows paragraphs by their names and numbers as text, and asks
 // glibc for every order.
+import unicode
 import server/scenarios { CommandResult, read_file, run_command, write_file }
+import ./draft { LineEnd }
 import ./main { no_paragraphs, refused, with_tool }
 import ./strverscmp { Glibc }
 
@@ -12,6 +14,7 @@ type Edit =
   | delete(at: u8)
   | move(source: u8, target: u8, count: Depth)
   | indent(at: u8, depth: Depth)
+  | letter(at: u8)
   | cite(at: u8, first: u8, last: u8)
   | approve(first_cited: u8, last_cited: u8)
 
@@ -21,16 +24,60 @@ fn Citation.written(self) -> Text {
   if @first == @last { @first } else { "{@first} through {@last}" }
 }
 
-fn citing_text(citations: [Citation]) -> Text {
-  citations.map(citation => "See {citation.written()}.\n").join("")
+fn is_lettered(number: Str) -> Bool { number[0].is_letter() }
+
+// How a whole document is written.
+data Style { line_end: LineEnd, has_zeros: Bool, has_stops: Bool, has_page_breaks: Bool }
+
+fn spelled(number: Str, style: Style?) -> Text {
+  if number.has('.') { return number }
+  if is_lettered(number) { return "Appendix {number}" }
+  if style?.has_zeros == true { "{number}.0" } else { number }
+}
+
+fn Citation.spelled(self, style: Style?) -> Text {
+  Citation { first: spelled(@first, style), last: spelled(@last, style) }.written()
+}
+
+fn citing_text(citations: [Citation], style: Style?) -> Text {
+  citations.map(citation => "See {citation.spelled(style)}.\n").join("")
 }
 
 // A paragraph keeps its citations as they were written, through all later revisions.
-data Row { name: Text, depth: Int, number: Text, citations: List<Citation> = [] }
+data Row {
+  name: Text,
+  depth: Int,
+  number: Text,
+  citations: List<Citation> = [],
+  is_appendix: Bool = false,
+}
 
 fn Row.line(self, indent: Str) -> Text {
   cited = @citations.map(citation => "; see {citation.written()}").join("")
   "{indent.repeat(@depth)}{@number} {@name}{cited}\n"
+}
+
+// The number has plus signs if it's new, or doesn't give the level.
+fn Row.marker(self, style: Style) -> Text {
+  label = if @number == "+" { "" } else { spelled(@number, style) }
+  is_at_level = @number.count(".") == @depth and label.starts_with("Appendix") == @is_appendix
+  pluses = if label != "" and is_at_level { "" } else { "+".repeat(@depth + 1) }
+  "{if @is_appendix { "APPENDIX " } else { "" }}{pluses}{label.trim_prefix("Appendix ")}"
+}
+
+// Each citation has a line of its own. The last word mustn't lead to the next paragraph's number.
+fn Row.lines(self, style: Style) -> List<Text> {
+  page_break = if style.has_page_breaks { "\u{c}" } else { "" }
+  heading = "{page_break}{@marker(style)}{if style.has_stops { "." } else { "" }}\t{@name} "
+  cited = @citations.map(citation => "  (a) see {citation.spelled(style)},")
+  [heading] + cited + ["", "retired aircraft may go through"]
+}
+
+const title_page: List<Text> = ["\u{feff}A specification ", " 5 January", ""]
+
+fn Style.text(self, rows: [Row], footer: [Text]) -> Text {
+  lines = title_page + rows.flat_map(row => row.lines(self)) + footer
+  lines.map(line => "{line}{@line_end.written}").join("")
 }
 
 data History {
@@ -40,6 +87,7 @@ data History {
   ranks: Map<Text, Int> = Map(),    // where glibc sorts each number that can be cited
   inserted: Int = 0,
   max_ends: Int,
+  style: Style?,  // none for an outline
 }
 
 fn History.apply(edit self, step: Edit) {
@@ -58,6 +106,10 @@ fn History.apply(edit self, step: Edit) {
       @rows = @rows[..at] + block + @rows[at..]
     }
     :indent(at, depth) => if size > 0 { @rows[at % size].depth = depth }
+    :letter(at) => if size > 0 and @style is not none {
+      @rows[at % size].is_appendix = not @rows[at % size].is_appendix
+      @rows[at % size].depth = 0
+    }
     :cite(at, first, last) => if size > 0 {
       @rows[at % size].citations.push(@citation(first, last))
     }
@@ -70,6 +122,22 @@ fn History.apply(edit self, step: Edit) {
   for edit row in @rows {
     row.depth = min(row.depth, deepest)
     deepest = row.depth + 1
+  }
+
+  @settle_appendices()
+}
+
+// Keeps the revision one that has to be accepted: no section follows an appendix, none comes before
+// A, and the letters can't run out.
+fn History.settle_appendices(edit self) {
+  for edit row in @rows { row.is_appendix = row.is_appendix and row.depth == 0 }
+  start = @rows.find_where(row => row.is_appendix and row.number == "A")
+    else @rows.find_where(row => row.is_appendix)
+    else @rows.size
+  letters_used = @owners.count((number, _) => number.size == 1 and is_lettered(number))
+  has_room = letters_used + @rows[start..].count(row => row.depth == 0) <= 26
+  for at, edit row in @rows {
+    row.is_appendix = has_room and at >= start and row.depth == 0
   }
 }
 
@@ -109,7 +177,14 @@ fn History.all_citations(self, start: u8) -> List<Citation> {
     @in_order((numbers[start % numbers.size..] + numbers).first_items(min(numbers.size, @max_ends)))
   var citations = List<Citation>()
   for at, first in ends {
-    for last in ends[at..] { citations.push(Citation { first, last }) }
+    for last in ends[at..] {
+      citations.push(Citation { first, last })
+
+      // What may be an item is also written first.
+      if first.has('.') and last.has('.') and guessed.has(last) {
+        citations.push(Citation { first: last, last: first })
+      }
+    }
   }
 
   citations
@@ -131,6 +206,7 @@ fn is_undisturbed(before: [Row], after: [Row], at: Int) -> Bool {
   was_at = position(before, after[at].name) else return false
   above = parent_name(after, at)
   if parent_name(before, was_at) != above { return false }
+  if before[was_at].is_appendix != after[at].is_appendix { return false }
   for other_at, other in after {
     other_was_at = position(before, other.name) else continue
     is_sibling =
@@ -158,6 +234,7 @@ fn History.paragraph_of(self, cited: Str) -> Text {
 
 fn History.meaning(self, citation: Citation) -> Citation {
   (first, last) = (@paragraph_of(citation.first), @paragraph_of(citation.last))
+  if @ranks[citation.last] < @ranks[first] { return Citation { first: last, last: first } }
   Citation { first, last: if @ranks[last] < @ranks[first] { citation.last } else { last } }
 }
 
@@ -224,8 +301,14 @@ fn History.expected_paragraphs(self) -> Text {
 // The plan is a citing file with one citation on each line, and the drawing is another.
 fn History.expected_result(self, plan: [Citation], drawing: [Citation]) -> CommandResult {
   var cited = List<(Text, Citation)>(), findings = List<Text>()
+  var line = title_page.size + 1
   for row in @rows {
-    for citation in row.citations { cited.push(("paragraph {row.number}", citation)) }
+    if @style is some(style) {
+      for at, citation in row.citations { cited.push(("revised:{line + at + 1}", citation)) }
+      line += row.lines(style).size
+    } else {
+      for citation in row.citations { cited.push(("paragraph {row.number}", citation)) }
+    }
   }
 
   for at, citation in plan { cited.push(("plan:{at + 1}", citation)) }
@@ -245,6 +328,13 @@ fn History.expected_result(self, plan: [Citation], drawing: [Citation]) -> Comma
 
 fn History.expected_outline(self) -> Text {
   gone = @in_order(@owners.keys().filter(used => not @rows.any(row => row.number == used)))
+  if @style is some(style) {
+    return style.text(
+      @rows,
+      if gone.is_empty() { [] } else { [""] + gone.map(used => "retired {used}") },
+    )
+  }
+
   paragraphs = @rows.map(row => row.line("  ")).join("")
   gap = if @rows.is_empty() or gone.is_empty() { "" } else { "\n" }
   "{paragraphs}{gap}{gone.map(used => "retired {used}\n").join("")}"
@@ -255,6 +345,7 @@ fn History.expect_sound_numbers(edit self) {
     if at > 0 { expect is_before(@rows[at - 1].number, row.number) }
     expect @owners.get_or_insert(row.number, row.name) == row.name
     expect row.number.count(".") == row.depth
+    if row.depth == 0 { expect is_lettered(row.number) == row.is_appendix }
     if parent(@rows, at) is some(above) { expect row.number.starts_with("{@rows[above].number}.") }
 
     old_row = @approved.first_where(each => each.name == row.name)
@@ -262,14 +353,20 @@ fn History.expect_sound_numbers(edit self) {
   }
 }
 
+fn History.revised_text(self) -> Text {
+  style = @style else return @rows.map(row => row.line("\t")).join("")
+  style.text(@rows, ["", " "])
+}
+
 // The model takes the numbers from the saved outline, and predicts everything else.
 fn History.approve(edit self, plan: [Citation]) {
   // The drawing is in capitals, and cites only numbers that have been given out.
   drawing = plan.filter(citation => @owners.has(citation.first) and @owners.has(citation.last))
-  write_file("plan", citing_text(plan))
-  write_file("drawing", citing_text(drawing).upper_ascii())
-  write_file("revised", @rows.map(row => row.line("\t")).join(""))
-  outcome = run_command("approved revised plan drawing --out numbered")
+  write_file("plan", citing_text(plan, @style))
+  write_file("drawing", citing_text(drawing, @style).upper_ascii())
+  write_file("revised", @revised_text())
+  option = if @style is none { "" } else { " --document" }
+  outcome = run_command("approved revised plan drawing --out numbered{option}")
   if @rows.is_empty() and not @approved.is_empty() {
     expect outcome == refused("revised: {no_paragraphs}")
     expect read_file("numbered") == read_file("approved")
@@ -279,8 +376,13 @@ fn History.approve(edit self, plan: [Citation]) {
   expect outcome.stderr == ""
 
   numbered = read_file("numbered") else panic("nothing was saved")
-  lines = numbered.lines()
-  for at, edit row in @rows { row.number = lines[at].trim().cut(' ').0 }
+  words = unicode.words(numbered)
+  for edit row in @rows {
+    name_at = words.find_where(word => word.trim_suffix(";") == row.name) else panic("it was lost")
+    written = words[name_at - 1]
+    row.number = if @style is none { written } else { written.trim_suffix(".").trim_suffix(".0") }
+  }
+
   @expect_sound_numbers()
   @rank_numbers()
   expect numbered == @expected_outline()
@@ -288,14 +390,30 @@ fn History.approve(edit self, plan: [Citation]) {
 
   write_file("approved", numbered)
   @approved = @rows
+
+  // With no approved section left, nothing says that a new one ends in ".0".
+  if @rows.first()?.is_appendix == true and edit @style is some(style) { style.has_zeros = false }
 }
 
-fn run_history(steps: [Edit], max_ends: Int) {
+fn run_history(steps: [Edit], max_ends: Int, style: Style? = none) {
   with_tool(() => {
     write_file("approved", "")
-    var history = History { max_ends }
+    var history = History { max_ends, style }
+    history.apply(:insert(0, 0))
+
+    // Only an approved section can show that the document's sections end in ".0".
+    if style is some(written) {
+      history.rows[0].number = "1"
+      history.owners["1"] = history.rows[0].name
+      history.approved = history.rows
+      write_file("approved", written.text(history.rows, []))
+    }
+
     history.rank_numbers()
-    for at, depth in [0, 1, 1, 2, 2, 1, 0, 1, 1, 0] { history.apply(:insert(u8(at), depth)) }
+    for at, depth in [1, 1, 2, 2, 1, 0, 1, 1, 0] { history.apply(:insert(u8(at + 1), depth)) }
+
+    // In a whole document, 2 and 3 are appendices A and B.
+    history.apply(:letter(6))
     history.approve([])
 
     // 1.2.1 cites 1.1 through 1.3, 2.2 cites 1.2, 3 cites 1.2.2 through 2.1, and 2.1 cites 1.2b.
@@ -328,4 +446,24 @@ test "the rules hold through many revisions of one spot" with scenarios {
 
 test "the rules hold after a revision that deletes everything" with scenarios {
   run_history(List.filled(10, Edit.delete(0)) + [:approve(0, 0), :insert(0, 0)], max_ends: 4)
+}
+
+test "the rules hold through any revisions of a whole document" (steps: List<Edit>, style: Style)
+    with scenarios {
+  run_history(steps, max_ends: 20, style: style)
+}
+
+test "the rules hold through many insertions between two appendices" with scenarios {
+  var steps = List<Edit>()
+  for round in 0..30 {
+    steps.extend([
+      :insert(9, 0),
+      :insert(u8(9 + round % 3), 0),
+      :approve(1, u8(round)),
+      :delete(10),
+    ])
+  }
+
+  style = Style { line_end: :cr_lf, has_zeros: true, has_stops: false, has_page_breaks: false }
+  run_history(steps, max_ends: 4, style: style)
 }

@@ -118,14 +118,15 @@ fn end_of_number(text: Str, start: Size) -> Size {
 }
 
 // In a text that's all capitals, 4.2A is 4.2a. But if there was never a 4.2a, it's item A of 4.2.
-fn lower_used_numbers(text: Str, used: Set<Number>) -> Text {
+fn lower_used_numbers(text: Str, target: Target) -> Text {
   lowered = text.lower_ascii()
   var respelled = "", end = 0
   while text[end..].find_in(digits) is some(offset) {
     start = end + offset
     respelled.add(text[end..start])
     end = end_of_number(lowered, start)
-    is_used = number.parse(lowered[start..end]) is some(found) and used.has(found)
+    is_used = number.parse(lowered[start..end]) is some(found)
+      and target.used.has(target.section_of(found) else found)
     respelled.add(if is_used { lowered[start..end] } else { text[start..end] })
   }
 
@@ -135,9 +136,11 @@ fn lower_used_numbers(text: Str, used: Set<Number>) -> Text {
 // Returns the paragraph that a number stands for, if that has another. If there was never a 4.2b,
 // that's item b of 4.2. In a whole document, 3.0 is section 3, and so 3.0b may be an item of 3.
 fn Target.paragraph_of(self, cited: Number) -> Number? {
-  shorter = cited.without_last_letter() else return @section_of(cited)
+  section = @section_of(cited)
+  item = section else cited
+  shorter = item.without_last_letter() else return section
   paragraph = @section_of(shorter) else shorter
-  if @used.has(paragraph) and not @used.has(cited) { paragraph } else { none }
+  if @used.has(paragraph) and not @used.has(item) { paragraph } else { section }
 }
 
 fn Target.section_of(self, cited: Number) -> Number? {
@@ -271,13 +274,13 @@ fn find_plain_ranges(mentions: [Mention]) -> List<Reference?> {
 fn Reference.without_items(self, target: Target) -> Reference {
   first = target.paragraph_of(@first) else @first
   last = target.paragraph_of(@last) else @last
-  Reference { first, last: if last < first { @last } else { last } }
+  Reference { first, last: if last < first { target.section_of(@last) else @last } else { last } }
 }
 
 // Plain ranges are found first, so that a looser reading can't take a number from one. In
 // "Apply 4.1 to 4.2 through 4.4", 4.2 ends one range and still starts another.
 pub fn find(written: Str, target: Target) -> List<Found> {
-  text = lower_used_numbers(lines.split(written).join("\n"), target.used)
+  text = lower_used_numbers(lines.split(written).join("\n"), target)
   mentions = find_mentions(text, target)
   plain_ranges = find_plain_ranges(mentions)
   var reader = Reader(text, mentions), found = List<Found>()

@@ -266,3 +266,9 @@ test "in a whole document, 3.0 is section 3" {
   expect found(each("3.0 thru 3.2", "3.2 to 3.0", "3.0-2"), used, :document) == "3 through 3.2"
   expect found("3.0, 3.0b", used, :outline) == "3.0, 3.0b"
 }
+
+test "in a whole document, a section's letters are read the same with .0 after them" {
+  used = Set.of([n("3"), n("3a")])
+  text = "SEE 3A# THRU 4#; see 3b#; see 3a# to 3d#".replace("#", each("", ".0"))
+  expect found(text, used, :document) == "3a through 4, 3, 3a through 3d"
+}

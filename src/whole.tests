@@ -264,3 +264,92 @@ test "no refusal says to indent a line if that wouldn't help" with scenarios {
 test "a revision that's only a title page is refused" with scenarios {
   expect_refusal(loads, "Flap Actuator\n 3.0 REQUIREMENTS\n", "revised.txt: {no_paragraphs}")
 }
+
+test "appendices are numbered and cited, in the document and in a citing file" with scenarios {
+  with_tool(() => {
+    approved = """
+      1.0 SCOPE
+      1.1 Use the cases of A.1 through A.2.
+      1.2 Rig drawings
+
+      APPENDIX A
+      LOAD CASES
+      A.1 Gust
+      A.2 Landing
+
+      Appendix B Rigs
+      B.1 Static rig
+
+      APPENDIX C Forms
+      C.1 Test log
+
+      """
+    revised = approved
+      .replace("1.2 Rig drawings", "+ NOTES")
+      .replace("A.2 Landing", "++ Taxi\nA.2 Landing")
+      .replace("Appendix B", "APPENDIX + Spectra\n++ Flight spectrum\n\nAppendix B")
+      .replace("\nAPPENDIX C Forms\nC.1 Test log", "1.2 Rig drawings\n\nAppendix + Terms")
+    order = """
+      Log it per Appendix C.
+      Meet appendices A through B.
+      Build per B.1 and Table C.1.
+      Draw per Para.1.2.
+
+      """
+    write_file("order.txt", order)
+    expect revise(approved, revised, "order.txt") == CommandResult {
+      exit_code: 1,
+      stdout: """
+        1.0 SCOPE
+        1.1 Use the cases of A.1 through A.2.
+        2.0 NOTES
+
+        APPENDIX A
+        LOAD CASES
+        A.1 Gust
+        A.1a Taxi
+        A.2 Landing
+
+        APPENDIX Aa Spectra
+        Aa.1 Flight spectrum
+
+        Appendix B Rigs
+        B.1 Static rig
+        B.2 Rig drawings
+
+        Appendix D Terms
+
+        retired 1.2
+        retired C
+        retired C.1
+
+        Paragraphs:
+          moved 1.2 to B.2
+          deleted C
+          deleted C.1
+          added 2
+          added A.1a
+          added Aa
+          added Aa.1
+          added D
+
+        References: 5 checked, 4 to review
+          revised.txt:2: A.1 through A.2
+            gained A.1a (added)
+          order.txt:1: C
+            lost C (deleted)
+            lost C.1 (deleted)
+            outlived C (deleted)
+          order.txt:2: A through B
+            gained A.1a (added)
+            gained Aa (added)
+            gained Aa.1 (added)
+            gained B.2 (moved from 1.2)
+          order.txt:4: 1.2
+            lost 1.2 (moved to B.2)
+            outlived 1.2 (moved to B.2)
+
+        """,
+    }
+  })
+}
