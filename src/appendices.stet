@@ -26,12 +26,17 @@ fn is_alphanumeric(c: Char) -> Bool { unicode.is_letter(c) or c.is_digit() }
 // A number, and the index of the first one in its list or range.
 data Candidate { spelling: Spelling, list: Size, is_used: Bool }
 
+// Visits each of a text's capitals in order.
 type Letters {
   original: Str,
   text: Text,  // in lower case
   target: read Target,
   opened_at: Map<Size, Size>,  // for each closing parenthesis
   found: List<Candidate> = [],
+
+  // Where the last title that led back to no number ends. Reading it again for each "through X"
+  // would take quadratic time.
+  dead_end: Size = 0,
 }
 
 // As with 4.2A, the later capitals of AA.1 or A.1A are small letters only if that number is used.
@@ -52,28 +57,37 @@ fn Letters.spelling_at(self, start: Size) -> Spelling? {
   if is_name { Spelling { number: cited, start, end } } else { none }
 }
 
-// Returns the number that a range's word, a dash or a list's separator leads from to `start`.
-fn Letters.leader_of(self, start: Size) -> read Candidate? {
-  var lead = strip_marks_and_cues(@text[..start], lettered_cues).0, may_have_title = false
-  if split_word(lead) is some((before, link)) {
-    lead = before
-    may_have_title = link == :through
-  } else {
-    lead = (try strip_last_word(lead, list_separators)).trim_suffix("and/").trim_suffix(",")
-  }
-
-  // Go back past marks, asides and any title.
-  var end = lead.size
+// Goes back from `link_at` past marks, asides and any title, and returns the list of the number
+// that it reaches.
+fn Letters.list_before(self, link_at: Size, may_have_title: Bool) -> Size? {
+  var end = link_at
   loop {
     leader = try @found.get(@found.partition_point(each => each.spelling.start < end) - 1)
     gap_start = min(skip_closing(@text, leader.spelling.end).0, end)
-    (unread, _) = unicode.split_suffix_where(@text[gap_start..end], c => {
+    start = if gap_start < @dead_end <= end { @dead_end } else { gap_start }
+    (unread, _) = unicode.split_suffix_where(@text[start..end], c => {
       c is not ')' | '.' | ';' | '0'..='9' and (may_have_title or c.is_space() or is_mark(c))
     })
 
-    if unread.is_empty() { return leader }
-    end = try @opened_at.get(gap_start + unread.size - 1)
+    if unread.is_empty() {
+      return if start == gap_start { leader.list } else { none }
+    }
+
+    end = try @opened_at.get(start + unread.size - 1)
   }
+}
+
+// Returns the list that a range's word, a dash or a separator carries on to `start`.
+fn Letters.list_at(edit self, start: Size) -> Size? {
+  lead = strip_marks_and_cues(@text[..start], lettered_cues).0
+  if split_word(lead) is some((before, link)) {
+    list = @list_before(before.size, may_have_title: link == :through)
+    if list is none and link == :through { @dead_end = before.size }
+    return list
+  }
+
+  before = (try strip_last_word(lead, list_separators)).trim_suffix("and/").trim_suffix(",")
+  @list_before(before.size, may_have_title: false)
 }
 
 // In "A.1 through R-A.3", R is a label unless it's an appendix.
@@ -93,7 +107,7 @@ fn Letters.visit(edit self, start: Size) {
   is_used = @target.has_appendix_of(spelling.number)
   if is_dotted and is_used { @drop_label(start) }
   has_cue = strip_last_word(strip_opening_marks(@text[..start]), appendix_cues) is not none
-  list = @leader_of(start)?.list
+  list = @list_at(start)
   if list is not none or has_cue or (is_dotted and is_used) {
     @found.push(Candidate { spelling, list: list else @found.size, is_used })
   }

@@ -54,3 +54,40 @@ code=0
 timeout 60 "$PROGRAM" approved revised order --out numbered > report || code=$?
 [ "$code" = 1 ]
 grep -qx 'References: 200001 checked, 110002 to review' report
+
+# A whole document has as many paragraphs, half of them in an appendix, and each has a wrapped range.
+awk 'BEGIN {
+  ORS = "\r\n"
+  print "A specification"
+  for (half = 0; half < 2; half++) {
+    top = half ? "A" : "1"
+    print half ? "APPENDIX A" : "1.0 REQUIREMENTS"
+    for (n = 1; n <= 50000; n++) print top "." n " Item, per " top "." n " through\r\n " top "." n + 1 "\r\n"
+  }
+}' > approved
+awk '/^[1A]\.[0-9]*5 / { print "++ New\r" } !/^A\.50000 / { print }' approved > revised
+code=0
+timeout 60 "$PROGRAM" approved revised --document --out numbered > report || code=$?
+[ "$code" = 1 ]
+grep -qx 'References: 100000 checked, 10001 to review' report
+grep -q '^A.49994a New' numbered
+code=0
+timeout 60 "$PROGRAM" numbered numbered --document --out again > report || code=$?
+[ "$code" = 1 ]
+cmp numbered again
+
+# Its title page has as many ranges of appendices, and then long runs of letters and of blank lines.
+awk 'BEGIN {
+  for (n = 1; n <= 100000; n++) print "Per appendices **A** (Type 1) up to and including **B**."
+  for (n = 1; n <= 100000; n++) printf "A_"
+  for (n = 1; n <= 100000; n++) printf "(X) - "
+  printf "; Appendix X"
+  for (n = 1; n <= 100000; n++) printf ", Y"
+  printf "; "
+  for (n = 1; n <= 100000; n++) printf "through X "
+  for (n = 1; n <= 100000; n++) print "\r"
+  print "Appendix A\nAppendix B"
+}' > approved
+timeout 60 "$PROGRAM" approved approved --document --out numbered > report
+grep -qx 'References: 100000 checked, 0 to review' report
+cmp approved numbered
