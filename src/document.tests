@@ -109,6 +109,18 @@ test "an appendix needs a letter, and no section follows it" {
     == "1: an approved appendix is written as Appendix and its letter"
 }
 
+test "last appendices are refused only once the letters run out" (used: u8, added: u8) {
+  (used_count, added_count) = (Int(used) % 27, Int(added) % 28)
+  retired = if used_count == 0 { "" } else { ",retired {Char('A' + u8(used_count - 1))}" }
+  outcome = lettered("1{retired}", "1{",#+".repeat(added_count)}")
+  if used_count + added_count > 26 {
+    expect outcome == "{28 - used_count}: there's no letter after Z for this appendix"
+  } else {
+    headings = List.filled_by(added_count, at => ",#{Char('A' + u8(used_count + at))}")
+    expect outcome == "1{headings.join("")}{retired}"
+  }
+}
+
 test "a word that starts with a capital is no appendix" {
   text = "#A,#Applicability,#Form,#Forms,Fig.3 shows,Para.1.2,retired Boeing"
   expect lettered(text, text) == text

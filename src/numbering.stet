@@ -219,12 +219,21 @@ spec fn was_used(approved: Outline, number: Number) -> Bool {
   approved.retired.has(number) or is_approved(approved, number)
 }
 
-// A paragraph whose number ends in a plain 0 has a sibling before it.
-spec fn has_sibling_before_zero(entries: [Entry]) -> Bool {
+// A paragraph whose number ends in a plain 0 has a sibling before it, or appendix A has another
+// appendix before it.
+spec fn has_sibling_before_lowest(entries: [Entry]) -> Bool {
   any j, entry in entries {
-    entry.label is some(label)
-      and label.last() == Part { whole: 0 }
-      and any i in 0..j { entries[i].parent == entry.parent }
+    entry.label is some(label) and any i in 0..j {
+      entries[i].parent == entry.parent
+        and label.last() == Part { is_letter: entries[i].is_appendix, whole: 0 }
+    }
+  }
+}
+
+// No appendix from this one on has stayed in its place, so each needs a letter of its own.
+spec fn needs_letter(entries: [Entry], is_unmoved: [Bool], at: Size) -> Bool {
+  at < entries.size == is_unmoved.size and entries[at].is_appendix and every j in at..entries.size {
+    if entries[j].parent == entries[at].parent { not is_unmoved[j] }
   }
 }
 
@@ -232,11 +241,20 @@ spec fn has_sibling_before_zero(entries: [Entry]) -> Bool {
 // sibling. So it can't get a retired number, and it needs no search for a free one.
 fn assign_numbers(approved: Outline, entries: [Entry], is_unmoved: [Bool]) -> List<Number> {
   proved require draft.is_nested(entries),
+    draft.has_appendices_last(entries),
     moves.keeps_order(entries, is_unmoved),
     moves.keeps_parents(entries, is_unmoved)
-  claim if fails { has_sibling_before_zero(entries) }
+  claim if fails {
+    has_sibling_before_lowest(entries)
+      or any at in 0..entries.size { needs_letter(entries, is_unmoved, at) }
+  }
+
   claim if succeeds { result.size == entries.size }
   claim if succeeds { follow_nesting(entries, result) }
+  claim if succeeds {
+    every at, number in result { number.last().is_letter == entries[at].is_appendix }
+  }
+
   claim if succeeds {
     every j, number in result {
       every i in 0..j { result[i] < number }
@@ -256,6 +274,11 @@ fn assign_numbers(approved: Outline, entries: [Entry], is_unmoved: [Bool]) -> Li
     invariant numbers.size == at
     invariant follow_nesting(entries, numbers)
     invariant rise_among_siblings(entries, numbers)
+    invariant every i, number in numbers { number.last().is_letter == entries[i].is_appendix }
+    invariant every j in at..entries.size {
+      if latest_under.get(entries[j].parent)?.is_letter == true { entries[j].is_appendix }
+    }
+
     invariant every i, number in numbers {
       if is_unmoved[i] { entries[i].label == number } else { not used.has(number) }
     }
@@ -309,12 +332,13 @@ spec fn have_crossed(entries: [Entry], one: Int, other: Int) -> Bool {
 }
 
 // Nobody could say that this paragraph has moved: it has crossed no sibling, and it's under its old
-// parent, of which the same is true.
+// parent, of which the same is true. Nor has it become an appendix, or stopped being one.
 spec fn is_undisturbed(entries: [Entry], at: Size) -> Bool {
   decreases at
 
   entry = entries.get(at) else return false
   label = entry.label else return false
+  if label.last().is_letter != entry.is_appendix { return false }
   if any other in 0..entries.size { have_crossed(entries, at, other) } { return false }
   parent = entry.parent else return label.parts.size == 1
   parent < at
@@ -376,9 +400,17 @@ fn retire_the_rest(approved: Outline, entries: [Entry], numbers: [Number]) -> Se
 
 // Returns an outline with one paragraph for each of the revised entries.
 pub fn revise(approved: Outline, revised: Draft) -> Outline {
-  // A revision is refused only for an unknown number, or for putting something before a 0.
+  // A revision is refused only for an unknown number, for putting something before a 0 or appendix
+  // A, or if its last appendices are new or moved, which may take a letter after Z.
   claim if fails {
-    not has_only_known_numbers(approved, revised) or has_sibling_before_zero(revised.entries)
+    entries = revised.entries
+    not has_only_known_numbers(approved, revised)
+      or has_sibling_before_lowest(entries)
+      or any at, entry in entries {
+        entry.is_appendix and every j in at..entries.size {
+          if entries[j].parent == entry.parent { not is_undisturbed(entries, j) }
+        }
+      }
   }
 
   claim if succeeds { has_only_known_numbers(approved, revised) }
@@ -420,6 +452,13 @@ pub fn revise(approved: Outline, revised: Draft) -> Outline {
     }
   }
 
+  // Each appendix is numbered with a letter, and no other paragraph is.
+  claim if succeeds {
+    every at, entry in revised.entries {
+      result.paragraphs[at].number.last().is_letter == entry.is_appendix
+    }
+  }
+
   // What's retired stays retired.
   claim if succeeds {
     every retired in approved.retired { result.retired.has(retired) }
@@ -450,6 +489,12 @@ pub fn revise(approved: Outline, revised: Draft) -> Outline {
 
   check_numbers_are_known(approved, revised)
   is_unmoved = moves.find_unmoved(revised.entries)
+  prove every at in 0..revised.entries.size {
+    if is_undisturbed(revised.entries, at) { is_unmoved[at] }
+  } by {
+    undisturbed_is_kept(revised.entries, is_unmoved, at)
+  }
+
   numbers = assign_numbers(approved, revised.entries, is_unmoved)
   proof only_moved_are_renumbered(revised.entries, is_unmoved, numbers)
 
