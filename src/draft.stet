@@ -75,6 +75,7 @@ pub fn Draft.new(take rows: List<Row>, take retirements: List<Retirement>) -> Dr
       every i in 0..j { open[i] < open[j] }
     }
 
+    // All that follows an open entry is under it.
     invariant every each in open {
       each < entries.size and every later in each + 1..entries.size {
         entries[later].parent is some(above) and above >= each
