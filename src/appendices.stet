@@ -86,6 +86,11 @@ fn Letters.list_at(edit self, start: Size) -> Size? {
     return list
   }
 
+  // A bullet often starts with the word "A".
+  if strip_last_word(lead, dashes) is some(above) and starts_with_line_break(lead[above.size..]) {
+    return none
+  }
+
   before = (try strip_last_word(lead, list_separators)).trim_suffix("and/").trim_suffix(",")
   @list_before(before.size, may_have_title: false)
 }

@@ -33,6 +33,7 @@ test "any other letter is only a word" {
   expect found("A.1 Response to A-frames through A.3") == "A.1 through A.3"
   expect found("Per A.1, meet B-4.2 through B-4.4") == "A.1, 4.2 through 4.4"
   expect found("ROUTE PER 4.2 THROUGH A GROMMET") == "4.2"
+  expect found("- The forms of Appendix C\n- A test log") == "C"
 }
 
 test "Appendix is no cue for digits" {
