@@ -3,27 +3,24 @@
 ## Open questions
 - **Is a letter a reference without the word "Appendix"?** Only if it follows another appendix's
   number in a list or a range, as in "A.1 through C". So "see A" and "Section A-A" are none, but
-  "4.2 through C" is only 4.2 and "A through C.1" is only C.1, and a change inside them isn't reported.
+  "4.2 through C" is only 4.2 and "A through C.1" is only C.1, and a change inside them isn't
+  reported.
 - **Is "3.0-5" short for 3.0 through 3.5?** It is, as 4.2-7 is for 4.2 through 4.7. If it meant
   sections 3 through 5, a change in section 4 isn't reported.
 
 ## Rules that must always hold
-1. A paragraph that hasn't moved keeps its number.
-2. A number is never given to another paragraph, however many revisions ago it was retired.
-3. Numbers sort in exactly the document's reading order, by glibc's strverscmp.
-4. Every reference that gained, lost or outlived a paragraph is reported, and no other is.
-5. The numbered outline has the revised paragraphs, with their words, order and nesting unchanged.
-6. A range with any of the additions that README.md lists gets the same findings as the plain range.
-   A run of items, such as "4.2(1)-(3)", is no range.
-7. An addition or a range nearby never hides a plain range, unless one of its ends is in another's
-   parentheses.
-8. A reference to an item of a paragraph gets the same findings as one to that paragraph, in the
-   outline or a citing file, within the limits that README.md gives.
-9. A bullet never joins two references into a range.
-10. These rules hold for whole documents too, appendices included.
-11. A document comes back byte for byte, apart from its paragraphs' numbers, its `retired` lines, its
-    final blank lines and the end of its last line.
-12. A saved document, given as both versions, comes back unchanged.
+1. A paragraph that hasn't moved keeps its number. 2. A number is never given to another paragraph,
+however many revisions ago it was retired. 3. Numbers sort in exactly the document's reading order,
+by glibc's strverscmp. 4. Every reference that gained, lost or outlived a paragraph is reported, and
+no other is. 5. The numbered outline has the revised paragraphs, with their words, order and nesting
+unchanged. 6. A range with any of the additions that README.md lists gets the same findings as the
+plain range. A run of items, such as "4.2(1)-(3)", is no range. 7. An addition or a range nearby
+never hides a plain range, unless one of its ends is in another's parentheses. 8. A reference to an
+item of a paragraph gets the same findings as one to that paragraph, in the outline or a citing
+file, within the limits that README.md gives. 9. A bullet never joins two references into a range.
+10. These rules hold for whole documents too, appendices included. 11. A document comes back byte
+for byte, apart from its paragraphs' numbers, its `retired` lines, its final blank lines and the end
+of its last line. 12. A saved document, given as both versions, comes back unchanged.
 
 ## Other rules
 ### Outlines
@@ -48,7 +45,8 @@
 - `--out` can't name an input.
 
 ### Whole documents
-- Any kind of space indents a line or ends its first word. A byte order mark stays, and does neither.
+- Any kind of space indents a line or ends its first word. A byte order mark stays, and does
+  neither.
 - A number that's kept stays as the revision spells it, 3 or 3.0, without any plus signs.
 - Only a section has a ".0" form. 3.1.0 and A.0 are paragraphs of their own, and 3.0b is item b of
   section 3 unless it's used.
@@ -61,8 +59,8 @@
   appendix. Each has then moved. `APPENDIX ++` is refused.
 - A `retired` line may be indented, and is refused if anything follows its number, as in "retired 5
   aircraft". It doesn't end the paragraph that it's in.
-- On any line, even of the title page, a soft break is refused before what would start a paragraph or
-  a `retired` line. So it may come before "retired aircraft".
+- On any line, even of the title page, a soft break is refused before what would start a paragraph
+  or a `retired` line. So it may come before "retired aircraft".
 - An added line end matches the first one that's kept. But if the blank line before the `retired`
   lines would then merge with the line above, as LF does after CR, it ends as that line does.
 
@@ -121,7 +119,8 @@
 - A bullet doesn't end a title, so "- Meet 4.2" and then "- Route the wires through 4.4" is a range.
 - An item that's written first in a range always means its paragraph, so "4.2b through 4.2.3" is 4.2
   through 4.2.3.
-- An appendix that was never used may still be one end of a range whose other end is in one that was,
-  as in "appendices A through F". Otherwise its letter is a plain word, so X.1.2 is 1.2.
-- "Appendix" is no cue for digits, so "Appendix 4" is no reference, and "Appendix A, 3 times" is only A.
+- An appendix that was never used may still end a range that starts in one that was, as in
+  "appendices A through F". Otherwise its letter is a plain word, so X.1.2 is 1.2.
+- "Appendix" is no cue for digits, so "Appendix 4" is no reference, and "Appendix A, 3 times" is
+  only A.
 - AA and AA.1 mean Aa and Aa.1 if Aa is used.

@@ -9,7 +9,7 @@ Build it on Linux with glibc and a C compiler. The program needs the rest of out
 
 ## Using it
 
-    freeze APPROVED REVISED [CITING...] [--out FILE]
+    freeze APPROVED REVISED [CITING...] [--document] [--out FILE]
 
 An outline has one paragraph on each line, indented under its parent. To revise one, edit a copy:
 reword, move, indent or delete lines, **leaving each with its approved number,** and start each new
@@ -52,6 +52,40 @@ output, and leaves any `--out` file as it was.
 The exit code is 0 if nothing needs review, 1 if something does, and 2 if the command couldn't do
 its job. NOTES.md says how numbers are chosen, and which wordings count as references.
 
+## Whole documents
+With `--document`, APPROVED and REVISED are whole documents. A paragraph starts at each unindented
+line that begins in one of these ways. A page break isn't indentation. Every other line belongs to
+the paragraph above, or to the title page, unless it's `retired` and then a number.
+
+| The line starts | The paragraph is |
+|-|-|
+| `3.1`, `A.1` | The approved one, at the level that its count of parts gives |
+| `3`, `3.0` | The approved section 3 |
+| `++` | New, at the level that the count of plus signs gives |
+| `+++3.4` | The approved 3.4, now at level three |
+| `Appendix A`, `APPENDIX A` | The approved appendix A |
+| `Appendix +`, `APPENDIX +` | A new appendix |
+
+**A wrapped line that starts with a number, or with "Appendix A", is taken for a paragraph unless
+you indent it.** That's usually refused, but not if the number could be a paragraph's there. A
+skipped level is refused too, and so is an indented line whose first word is only plus signs.
+
+The document comes back byte for byte, with each paragraph's number in place of its plus signs or
+old number. Its `retired` lines and final blank lines are dropped, its last line is ended, and the
+retired numbers follow. Added line ends match its first.
+
+3.0 means section 3 in references too, and the report and the `retired` lines say 3. A section's new
+number gets ".0" if the first approved section has it.
+
+Appendices are a list of their own. A new last one gets the letter after the highest ever used, and
+one that's inserted after A is Aa. One that needs a letter before A or after Z is refused, and so is
+a section after an appendix. Where A is used, "A.1", "Appendix A" and "appendices A through C" are
+references, in citing files too. **A letter by itself needs the word "Appendix", or has to follow
+another appendix's number, so write "4.2 through Appendix C" and not "4.2 through C".**
+
+References are checked on the title page and throughout each paragraph, and are reported by their
+line in REVISED. A range may wrap, but never into the next paragraph.
+
 ## How ranges may be worded
 A range is written with through, thru, to, a dash, or between … and. It may have any of these
 additions, alone or together, and still counts as one reference, printed as `4.2 through 4.4`. A run
@@ -79,30 +113,33 @@ A reference to an item is checked and printed as one to its paragraph. A number 
 version has it, or it's retired. One that isn't used, but is without its last letter, is an item: so
 4.2b is 4.2, and 4.2ab is 4.2a. **Once 4.2b is used, it always means that paragraph.**
 
-That goes for both ends of a range, so "4.2b through 4.2c" is just 4.2. But the higher end stays as
-it's written if it would fall below the lower, as in "4.2a through 4.2d" where 4.2a is used.
+That goes for both ends of a range, so "4.2b through 4.2c" is just 4.2, and "4.2b through 4.2.3" is
+4.2 through 4.2.3. But an item that's written last, and is the higher end, stays as it's written if
+it would fall below the lower, as in "4.2a through 4.2d" where 4.2a is used.
 
 "4.2(1)-(3)" and "4.2(1) through (7)" are each one reference to 4.2. That's wherever parentheses are
 joined to the first number, and the other end is a number with no dot, alone in parentheses.
 "4.2(1) to 4.4(3)" is a range.
 
 ## What's proved
-The proofs start from the two outlines once their lines have been read, and end at the numbered
-outline and the findings before they're turned into text.
+The proofs start from the two outlines or documents once their lines have been read, and end at the
+numbered paragraphs and the findings before they're turned into text.
 
 - **A paragraph that hasn't moved keeps its number.** That's any paragraph that has crossed none of
   its old siblings and is still under its old parent, of which the same is true. Any other loses its
   number only if it has another parent, if its parent lost its number, or if it crossed a sibling
-  that kept its own.
+  that kept its own. Becoming an appendix, or ceasing to be one, counts as having another parent.
 - **A retired number is never reused.** No paragraph gets a number that the approved outline lists
   as retired, or another paragraph's approved one. Every approved number is kept or retired, what's
   retired stays retired, and nothing else is retired.
 - **The numbers rise in reading order,** by the program's own comparison of them.
 - The paragraphs keep their words, their order and their nesting: each one's number is its parent's
-  with one more part.
-- The numbering always ends, and never stops on an internal error, given enough memory. It refuses
-  a revision only if that has a number that no approved paragraph has, adds a `retired` line, or
-  puts a sibling before a paragraph whose number ends in a plain 0, such as 4.0.
+  with one more part. A number ends in an appendix's letter just when its paragraph is an appendix.
+- The numbering always ends, and never stops on an internal error, given enough memory. It refuses a
+  revision only if that has a number that no approved paragraph has, adds a `retired` line, puts a
+  sibling before a paragraph whose number ends in a plain 0, such as 4.1.0, puts an appendix before
+  A, or ends with an appendix that's new or has moved. That the last of these is refused only when
+  the letters run out is tested.
 - The outline that's handed over to be printed or saved is the one that the numbering returned. It
   has at least one paragraph if the approved outline has.
 - Given a reference, the paragraphs that it gained and lost and the numbers that it outlived are
@@ -113,13 +150,16 @@ outline and the findings before they're turned into text.
 - glibc's strverscmp confirms the order. It's proved that no outline is printed or saved until glibc
   has put each of its numbers before the next. That glibc always agrees with the program's own
   comparison is only tested. If it didn't, the run would be refused.
-- An approved outline is refused unless its numbers rise, match its indentation and aren't retired.
+- An approved outline or document is refused unless its numbers rise, match its nesting and aren't
+  retired.
 
 ## What's only tested
 - **Reading and writing outlines,** including how indentation gives each paragraph its parent, and
   the `retired` lines that carry old numbers from one revision to the next. Generated outlines have
   to read back as they were written, whatever their line ends and page breaks. One that hides a
   paragraph after a soft break has to be refused.
+- **Reading and writing whole documents:** which lines start paragraphs, that the rest comes back
+  byte for byte, and that a saved document comes back unchanged, even with mixed line ends.
 - **That `--out` never replaces an input,** and saves all of the outline or none of it.
 - **Which of the siblings that crossed count as moved.** That the choice retires the fewest numbers,
   and the rule for ties, are compared with a search of every choice, on up to ten paragraphs.
@@ -127,12 +167,15 @@ outline and the findings before they're turned into text.
 - **Finding references in text, and the paragraph that an item belongs to.** Ranges are drawn with
   any mix of additions, and each has to be read as its plain wording is, and be found under a
   heading or beside another range. A drawn bulleted list has to have just the references that its
-  lines have, and a drawn run of numbered items has to be read as its paragraph is.
+  lines have, and a drawn run of numbered items has to be read as its paragraph is. A drawn phrase
+  about an appendix has to be read as the same phrase about a section is.
 - **That every reference that's found is checked and printed, and the exit code.** Generated runs of
   revisions go through the command, and a slow model predicts the whole report. Their paragraphs
   cite each other, and a citing file has every range over up to 20 numbers, including retired ones
   and some that were never used, such as lettered items. Another is in capitals. Drawn words have to
-  get the same findings in a paragraph as in a citing file.
-- **Speed.** A script revises 100,000 paragraphs with as many ranges, which takes about a second.
-  Each reference also takes time for every changed paragraph that it covers, so 20,000 references
-  to a section in which 20,000 paragraphs moved take a few seconds.
+  get the same findings in a paragraph as in a citing file. The same runs are made of whole
+  documents with appendices, where the model also predicts every saved byte but the new numbers.
+- **Speed.** A script revises 100,000 paragraphs with as many ranges, as an outline and as a whole
+  document, and each takes about a second. Each reference also takes time for every changed
+  paragraph that it covers, so 20,000 references to a section in which 20,000 paragraphs moved take
+  a few seconds.

@@ -1,8 +1,8 @@
 // freeze APPROVED REVISED [CITING...] [--document] [--out FILE]
 //
-// Numbers a revised outline without disturbing the approved numbers, and reports the references
-// whose meaning has changed. As diff does, it exits with 1 if anything needs review, and with 2 if
-// it couldn't do its job.
+// Numbers a revised outline or document without disturbing the approved numbers, and reports the
+// references whose meaning has changed. As diff does, it exits with 1 if anything needs review, and
+// with 2 if it couldn't do its job.
 import cli
 import io
 import system
