@@ -131,9 +131,8 @@ fn History.apply(edit self, step: Edit) {
 // A, and the letters can't run out.
 fn History.settle_appendices(edit self) {
   for edit row in @rows { row.is_appendix = row.is_appendix and row.depth == 0 }
-  start = @rows.find_where(row => row.is_appendix and row.number == "A")
-    else @rows.find_where(row => row.is_appendix)
-    else @rows.size
+  first = @rows.find_where(row => row.is_appendix) else @rows.size
+  start = first + (@rows[first..].find_where(row => row.depth == 0 and row.number == "A") else 0)
   letters_used = @owners.count((number, _) => number.size == 1 and is_lettered(number))
   has_room = letters_used + @rows[start..].count(row => row.depth == 0) <= 26
   for at, edit row in @rows {
