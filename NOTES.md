@@ -1,12 +1,10 @@
 # Notes
 
 ## Open questions
-- **Is a letter a reference without the word "Appendix"?** Only if it follows another appendix's
-  number in a list or a range, as in "A.1 through C". So "see A" and "Section A-A" are none, but
-  "4.2 through C" is only 4.2 and "A through C.1" is only C.1, and a change inside them isn't
-  reported.
-- **Is "3.0-5" short for 3.0 through 3.5?** It is, as 4.2-7 is for 4.2 through 4.7. If it meant
-  sections 3 through 5, a change in section 4 isn't reported.
+- **Does strverscmp have to sort the numbers as they're spelled?** It's taken to, since that's rule
+  3, and it puts capitals before `_` and small letters. So an insertion between 4.2 and 4.2A is
+  refused, as is a revision that keeps both 4.2a and 4.2B, and with `--capitals` what follows 4.2a is
+  4.2aA. If the order could ignore case, none would be refused, and those would be 4.2_A and 4.2B.
 
 ## Rules that must always hold
 1. A paragraph that hasn't moved keeps its number. 2. A number is never given to another paragraph,
@@ -20,7 +18,10 @@ item of a paragraph gets the same findings as one to that paragraph, in the outl
 file, within the limits that README.md gives. 9. A bullet never joins two references into a range.
 10. These rules hold for whole documents too, appendices included. 11. A document comes back byte
 for byte, apart from its paragraphs' numbers, its `retired` lines, its final blank lines and the end
-of its last line. 12. A saved document, given as both versions, comes back unchanged.
+of its last line. 12. A saved document, given as both versions, comes back unchanged. 13. No kept or
+retired number has its letters respelled. 14. Whatever is saved can be the next revision's APPROVED,
+with or without `--capitals`. 15. Without that option, files with no capital after a part's digits,
+in a paragraph's number or a `retired` line, get the answers that they did before capitals were read.
 
 ## Other rules
 ### Outlines
@@ -33,8 +34,8 @@ of its last line. 12. A saved document, given as both versions, comes back uncha
   is any that could start a line. So a paragraph that breaks just before "5 samples" is refused too.
 - A revised paragraph is matched to an approved one by its number, and never by its words.
 - Lettered appendices (A.1), and a 4.0 that heads 4.1, are refused without `--document`.
-- Each part of a number is digits with no leading zero, and then any suffix of `a` to `z` and `_`
-  that ends in a letter. A full stop after the number is dropped.
+- Each part of a number is digits with no leading zero, and then any suffix of `a` to `z`, `A` to
+  `Z` and `_` that ends in a letter. A full stop after the number is dropped.
 - A line that's neither a paragraph nor a `retired` line is refused, and so is an approved outline
   whose indentation or order disagrees with its numbers.
 - A revision is refused if it repeats a number, or has one that's retired or was never approved. It
@@ -74,6 +75,18 @@ of its last line. 12. A saved document, given as both versions, comes back uncha
   so that's refused.
 - An insertion follows any retired numbers in its gap, so what replaces 4.3 is 4.3a.
 - Only the end of a list gets a whole number. One that's missing from the middle is never given out.
+
+### Capitals
+- Case is ignored in the approved order, in what has moved, in what a range covers, and in the order
+  of the `retired` lines. So an approved 4.2B can't come before 4.2a.
+- If APPROVED lists a retired number twice, its first spelling is kept.
+- The letter that ends a new number is always in the case that was asked for. Those before it in
+  that part are too, unless strverscmp needs the other case.
+- A retired number's case doesn't matter to a new one, so with `--capitals` 4.2B replaces 4.2a. But
+  an insertion still has to follow it, so nothing can replace a 4.2 that's just before 4.2A.
+- Without `--capitals`, nothing can go between 4.2 and 4.2B if 4.2A was never used.
+- A refusal about a line's own number spells it as that line does. The report spells a number that
+  was never used in small letters, as in "4.2A through 4.2d".
 
 ### References
 - The references that are checked are those in the revised outline and the CITING files. Each is
