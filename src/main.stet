@@ -132,7 +132,13 @@ fn run(options: Options) -> Bool {
   }
 
   strverscmp.confirm_order(numbered.numbers()) catch e {
-    fail Failure { message: "strverscmp doesn't sort {e.earlier} before {e.later}" }
+    mistake = draft.Mistake {
+      line: revised.entries[e.at].line,
+      message: "strverscmp doesn't sort {e.earlier} before {e.later}",
+      other_line: revised.entries[e.at - 1].line,
+    }
+
+    fail failure_in(options.revised, mistake, form)
   }
 
   var findings =

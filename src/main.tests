@@ -94,7 +94,7 @@ test "a mistake is reported with its file and line" with scenarios {
 test "nothing is printed if glibc disagrees with the order" with scenarios {
   Glibc.strverscmp.answer_next(1)
   with_tool(() => {
-    expect run_command("a b") == refused("strverscmp doesn't sort 4 before 4.2")
+    expect run_command("a b") == refused("b:2: strverscmp doesn't sort 4 before 4.2")
   })
 }
 

@@ -7,7 +7,8 @@ pub port Glibc {
     require not left.has(0), not right.has(0)
 }
 
-pub data Disagreement { earlier: Number, later: Number }
+// `at` is the later number's index.
+pub data Disagreement { at: Size, earlier: Number, later: Number }
 
 spec fn was_confirmed(earlier: Number, later: Number) -> Bool {
   any Glibc.strverscmp(left, right) returned order {
@@ -23,7 +24,7 @@ pub fn confirm_order(numbers: [Number]) {
 
   for at in 1..numbers.size {
     if Glibc.strverscmp("{numbers[at - 1]}", "{numbers[at]}") >= 0 {
-      fail Disagreement { earlier: numbers[at - 1], later: numbers[at] }
+      fail Disagreement { at, earlier: numbers[at - 1], later: numbers[at] }
     }
   }
 }
