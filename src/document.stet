@@ -59,6 +59,7 @@ fn Paragraph.row(self) -> Row {
     line: @passage.line,
     depth: @marker.depth,
     label: @marker.label,
+    spelling: if @marker.label is some(label) { starts.spelling_in(@spelling, label) } else { "" },
     words,
     is_appendix: @marker.is_appendix,
   }
@@ -81,8 +82,8 @@ pub fn parse(text: Str, approved: Document?) -> (Draft, Document) {
 
     match starts.read(each.content, line, names) {
       :text => above.add(each.content, each.end)
-      :retirement(retired) => {
-        retirements.push(Retirement { line, number: retired })
+      :retirement(retired, spelling) => {
+        retirements.push(Retirement { line, number: retired, spelling })
         above.plain.add("\n")
       }
       :paragraph(marker) => {
@@ -107,9 +108,10 @@ pub fn Document.each_passage(self, visit: fn(Passage)) {
   for paragraph in @paragraphs { visit(paragraph.passage) }
 }
 
-fn Document.spell(self, fresh: Number) -> Text {
-  is_section = fresh.stem().is_empty() and not fresh.is_lettered()
-  if @has_section_zero and is_section { "{fresh}.0" } else { "{fresh}" }
+// Whether ".0" follows the paragraph's number. One that's kept has it if the revision does.
+fn Document.needs_zero(self, paragraph: Paragraph, now: Number) -> Bool {
+  if not now.stem().is_empty() or now.is_lettered() { return false }
+  if paragraph.marker.label == now { paragraph.spelling.ends_with(".0") } else { @has_section_zero }
 }
 
 // CR and then LF would be read as one line end, and a saved document would gain a line.
@@ -142,7 +144,8 @@ pub fn Document.text(self, numbered: Outline) -> Text {
   for at, paragraph in @paragraphs {
     now = numbered.paragraphs[at].number
     body.add(paragraph.lead)
-    body.add(if paragraph.marker.label == now { paragraph.spelling } else { @spell(now) })
+    body.add(numbered.spellings.spell(now))
+    if @needs_zero(paragraph, now) { body.add(".0") }
     body.add(paragraph.passage.written)
   }
 

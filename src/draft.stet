@@ -17,13 +17,14 @@ pub table Form | nested: Str {
 // One paragraph, as it's written.
 pub data Entry {
   line: Int,
-  parent: Size?,   // the index of the entry that it's indented under
-  label: Number?,  // none for a new paragraph, which is written with +
+  parent: Size?,        // the index of the entry that it's indented under
+  label: Number?,       // none for a new paragraph, which is written with +
+  spelling: Text = "",  // the label, with its letters as they're written
   words: Text,
   is_appendix: Bool = false,  // it's an appendix's heading
 }
 
-pub data Retirement { line: Int, number: Number }
+pub data Retirement { line: Int, number: Number, spelling: Text }
 
 // Each entry comes after its parent, with only that parent's descendants in between.
 pub spec fn is_nested(entries: [Entry]) -> Bool {
@@ -64,8 +65,14 @@ pub fn Mistake.explain(self, form: Form) -> Text {
 }
 
 // A paragraph whose parent is still to be found. A section's depth is 0.
-pub data Row { line: Int, depth: Size, label: Number?, words: Text, is_appendix: Bool = false }
-  where depth == 0 or not is_appendix
+pub data Row {
+  line: Int,
+  depth: Size,
+  label: Number?,
+  spelling: Text,
+  words: Text,
+  is_appendix: Bool = false,
+} where depth == 0 or not is_appendix
 
 pub fn Draft.new(take rows: List<Row>, take retirements: List<Retirement>) -> Draft {
   // `open` has the entries that the next row may be under.
@@ -82,7 +89,7 @@ pub fn Draft.new(take rows: List<Row>, take retirements: List<Retirement>) -> Dr
       }
     }
 
-    Row { line, depth, label, words, is_appendix } = take row
+    Row { line, depth, label, spelling, words, is_appendix } = take row
     if depth > open.size {
       fail Mistake {
         line,
@@ -102,7 +109,7 @@ pub fn Draft.new(take rows: List<Row>, take retirements: List<Retirement>) -> Dr
     open.truncate(depth)
     parent = open.last()
     open.push(entries.size)
-    entries.push(Entry { line, parent, label, words, is_appendix })
+    entries.push(Entry { line, parent, label, spelling, words, is_appendix })
   }
 
   Draft { entries, retirements }
@@ -159,19 +166,21 @@ pub fn parse(text: Str) -> Draft {
     first_word = content[..content.find_in(blanks) else content.size]
     words = content[first_word.size..].trim_start()
     if first_word == "retired" {
-      retirements.push(Retirement { line, number: read_number(words, line) })
+      retired = read_number(words, line)
+      retirements.push(Retirement { line, number: retired, spelling: words.trim_suffix(".") })
       continue
     }
 
     check_no_line_is_hidden(content, line)
     label = if first_word == "+" { none } else { read_number(first_word, line) }
+    spelling = if label is none { "" } else { first_word.trim_suffix(".") }
     if label is some(written) and not labels.add(written) {
-      fail Mistake { line, message: "{written} is on two paragraphs" }
+      fail Mistake { line, message: "{spelling} is on two paragraphs" }
     }
 
     margin = whole_line[..whole_line.size - whole_line.trim_start().size]
     indent = margin.replace(page_break, "")
-    rows.push(Row { line, depth: find_depth(edit open, indent, line), label, words })
+    rows.push(Row { line, depth: find_depth(edit open, indent, line), label, spelling, words })
   }
 
   Draft(rows, retirements)

@@ -5,11 +5,11 @@ fn parents(text: Str) -> List<Int> { parse(text).entries.map(entry => entry.pare
 test "a line has a number or a plus, and then its words" {
   draft = parse("\u{feff}4. Structure\r\n\r\n  +\tLoads,  in kN \r\n  4.2\r\nretired 4.1\r\n")
   expect draft.entries == [
-    Entry { line: 1, parent: none, label: n("4"), words: "Structure" },
+    Entry { line: 1, parent: none, label: n("4"), spelling: "4", words: "Structure" },
     Entry { line: 3, parent: 0, label: none, words: "Loads,  in kN" },
-    Entry { line: 4, parent: 0, label: n("4.2"), words: "" },
+    Entry { line: 4, parent: 0, label: n("4.2"), spelling: "4.2", words: "" },
   ]
-  expect draft.retirements == [Retirement { line: 5, number: n("4.1") }]
+  expect draft.retirements == [Retirement { line: 5, number: n("4.1"), spelling: "4.1" }]
 }
 
 test "any deeper indentation is one level down" {
@@ -85,6 +85,7 @@ table Gap      | written: Str     | has_break: Bool {
 table Word   | written: Str | starts_line: Bool {
   plus       | "+"          | true
   number     | "4.2a"       | true
+  inserted   | "4.2A"       | true
   section    | "5."         | true
   whole      | "5"          | true
   retired    | "retired"    | true

@@ -20,9 +20,11 @@ claim before write_results(_, written, _, _) {
   last numbering.revise returned numbered and identical(numbered, written)
 }
 
-// No outline is printed or saved until glibc has confirmed the order of all its numbers.
+// No outline is printed or saved until glibc has confirmed the order of all its numbers, as
+// they're spelled.
 claim before write_results(_, written, _, _) {
-  last strverscmp.confirm_order(numbers) returned _
+  last strverscmp.confirm_order(numbers, spellings) returned _
+    and identical(spellings, written.spellings)
     and numbers == written.paragraphs.map(paragraph => paragraph.number)
 }
 
@@ -131,7 +133,7 @@ fn run(options: Options) -> Bool {
     fail failure_in(options.revised, e, form)
   }
 
-  strverscmp.confirm_order(numbered.numbers()) catch e {
+  strverscmp.confirm_order(numbered.numbers(), numbered.spellings) catch e {
     mistake = draft.Mistake {
       line: revised.entries[e.at].line,
       message: "strverscmp doesn't sort {e.earlier} before {e.later}",
@@ -141,8 +143,8 @@ fn run(options: Options) -> Bool {
     fail failure_in(options.revised, mistake, form)
   }
 
-  var findings =
-    Report(Changes(approved, numbered, revised.entries.map(entry => entry.label)), form)
+  changes = Changes(approved, numbered, revised.entries.map(entry => entry.label))
+  var findings = Report(changes, numbered.spellings, form)
   for mixup in mixups.find(approved, revised.entries) { findings.warn_of(mixup, numbered) }
   if revised_document is some(whole) {
     findings.check_revised("{options.revised}", whole)

@@ -31,12 +31,12 @@ Number is Shown {
   fn text(self) -> Text { @parts.map(part => "{part}").join(".") }
 }
 
-// Leading zeros are refused, since strverscmp reads them as a fraction.
+// Leading zeros are refused, since strverscmp reads them as a fraction. 2A is read as 2a.
 fn parse_part(text: [u8]) -> Part? {
   letters_at = text.skip(0, digits)
   if letters_at > 1 and text[0] == '0' { return none }
   whole = try text[..letters_at].parse_digits(10)
-  Part { whole: try Int.of(whole), suffix: try Suffix.of(copy text[letters_at..]) }
+  Part { whole: try Int.of(whole), suffix: try Suffix.of(text[letters_at..].lower_ascii()) }
 }
 
 pub fn parse(text: Str) -> Number? {

@@ -20,13 +20,18 @@ test "an appendix has one capital, and only at the start of its number" {
   expect parse_lettered(each("", "a", "AA", "A1", "A.", "A.B", "4.A", "A_", "A.01", "É")) is none
 }
 
-test "a number has one spelling" {
+test "a number has one spelling in small letters" {
   text = each("4", "4.2", "4.2a", "4.0a.10", "4.2_a", "4.2a__zb", "0", "9223372036854775807")
   expect "{n(text)}" == text
 }
 
+test "capitals after a part's digits make the same number" {
+  expect n(each("4.2A_B.1C", "4.2a_B.1c")) == n("4.2a_b.1c")
+  expect n("Aa.1A") == n("Aa.1a")
+}
+
 test "anything else isn't a number" {
-  text = each("", ".", "4.", ".4", "4..2", "04", "4.02", "a", "4.a", "4.2A", "4.2a1", "4.2_", "+4")
+  text = each("", ".", "4.", ".4", "4..2", "04", "4.02", "a", "4.a", "4.A", "4.2a1", "4.2_", "+4")
   expect parse(text) is none
   expect parse("9223372036854775808") is none
 }

@@ -6,6 +6,7 @@ import ./invent
 import ./moves
 import ./number { Number, Part }
 import ./outline { Outline, Paragraph }
+import ./spelling { Spellings }
 
 spec fn is_approved(approved: Outline, number: Number) -> Bool {
   any was in approved.paragraphs { was.number == number }
@@ -33,14 +34,17 @@ fn check_numbers_are_known(approved: Outline, revised: Draft) {
       "isn't in the approved outline"
     }
 
-    fail Mistake { line: entry.line, message: "{label} {reason}; write + for a new paragraph" }
+    fail Mistake {
+      line: entry.line,
+      message: "{entry.spelling} {reason}; write + for a new paragraph",
+    }
   }
 
   for retirement in revised.retirements {
     if approved.retired.has(retirement.number) { continue }
     fail Mistake {
       line: retirement.line,
-      message: "{retirement.number} isn't retired in the approved outline; to retire a number, delete its paragraph",
+      message: "{retirement.spelling} isn't retired in the approved outline; to retire a number, delete its paragraph",
       is_about_paragraph: false,
     }
   }
@@ -239,7 +243,12 @@ spec fn needs_letter(entries: [Entry], is_unmoved: [Bool], at: Size) -> Bool {
 
 // A new or moved paragraph is numbered after everything that was ever used before its next unmoved
 // sibling. So it can't get a retired number, and it needs no search for a free one.
-fn assign_numbers(approved: Outline, entries: [Entry], is_unmoved: [Bool]) -> List<Number> {
+fn assign_numbers(
+  approved: Outline,
+  entries: [Entry],
+  is_unmoved: [Bool],
+  edit spellings: Spellings,
+) -> List<Number> {
   proved require draft.is_nested(entries),
     draft.has_appendices_last(entries),
     moves.keeps_order(entries, is_unmoved),
@@ -299,11 +308,15 @@ fn assign_numbers(approved: Outline, entries: [Entry], is_unmoved: [Bool]) -> Li
       label
     } else {
       stem = if entry.parent is some(parent) { numbers[parent].parts[..] } else { [] }
-      used.invent(stem, latest_under.get(entry.parent), limits[at], entry.is_appendix)
+      fresh = used.invent(stem, latest_under.get(entry.parent), limits[at], entry.is_appendix)
         else fail Mistake {
           line: entry.line,
           message: lack_of_room(entry.is_appendix, limits[at] is none),
         }
+
+      lead = if entry.parent is some(parent) { "{spellings.spell(numbers[parent])}." } else { "" }
+      spellings.add(fresh, "{lead}{fresh.last()}")
+      fresh
     }
 
     latest_under[entry.parent] = assigned.last()
@@ -495,7 +508,8 @@ pub fn revise(approved: Outline, revised: Draft) -> Outline {
     undisturbed_is_kept(revised.entries, is_unmoved, at)
   }
 
-  numbers = assign_numbers(approved, revised.entries, is_unmoved)
+  var spellings = copy approved.spellings
+  numbers = assign_numbers(approved, revised.entries, is_unmoved, edit spellings)
   proof only_moved_are_renumbered(revised.entries, is_unmoved, numbers)
 
   paragraphs = List.filled_by(numbers.size, at => Paragraph {
@@ -504,7 +518,7 @@ pub fn revise(approved: Outline, revised: Draft) -> Outline {
   })
 
   retired = retire_the_rest(approved, revised.entries, numbers)
-  Outline(paragraphs, retired) catch _ {
+  Outline(paragraphs, retired, spellings) catch _ {
     panic("an invented number is out of order or was used before")
   }
 }

@@ -1,10 +1,15 @@
 // A numbered outline: what the command is given as approved, and what it writes.
 import ./draft { Draft, Entry, Form, Mistake }
 import ./number { Number }
+import ./spelling { Spellings }
 
 pub data Paragraph { number: Number, words: Text }
 
-pub type Outline { pub readonly paragraphs: List<Paragraph>, pub readonly retired: Set<Number> }
+pub type Outline {
+  pub readonly paragraphs: List<Paragraph>,
+  pub readonly retired: Set<Number>,
+  pub readonly spellings: Spellings,
+}
   // The numbers sort in reading order, and so no two paragraphs share one.
   claim every j, later in @paragraphs {
     every i in 0..j { @paragraphs[i].number < later.number }
@@ -15,14 +20,20 @@ pub type Outline { pub readonly paragraphs: List<Paragraph>, pub readonly retire
 // Why the paragraph at this index can't be in an outline.
 pub type Flaw = out_of_order(Size) | retired(Size)
 
-pub fn Outline.new(take paragraphs: List<Paragraph>, take retired: Set<Number>) -> Outline {
+pub fn Outline.new(
+  take paragraphs: List<Paragraph>,
+  take retired: Set<Number>,
+  take spellings: Spellings,
+) -> Outline {
   claim succeeds
     == ((every at in 1..(old paragraphs).size {
       (old paragraphs)[at - 1].number < (old paragraphs)[at].number
     }) and every paragraph in old paragraphs { not (old retired).has(paragraph.number) })
 
   claim if succeeds {
-    result.paragraphs == old paragraphs and identical(result.retired, old retired)
+    result.paragraphs == old paragraphs
+      and identical(result.retired, old retired)
+      and identical(result.spellings, old spellings)
   }
 
   for at, paragraph in paragraphs {
@@ -30,7 +41,7 @@ pub fn Outline.new(take paragraphs: List<Paragraph>, take retired: Set<Number>) 
     if retired.has(paragraph.number) { fail Flaw.retired(at) }
   }
 
-  Outline { paragraphs, retired }
+  Outline { paragraphs, retired, spellings }
 }
 
 fn approved_number(entry: Entry, entries: [Entry], earlier: [Paragraph], form: Form) -> Number {
@@ -44,12 +55,16 @@ fn approved_number(entry: Entry, entries: [Entry], earlier: [Paragraph], form: F
   if label.stem() == stem { return label }
 
   if label.stem().is_empty() {
-    fail Mistake { line, message: "{label} shouldn't be {form.nested}" }
+    fail Mistake { line, message: "{entry.spelling} shouldn't be {form.nested}" }
   }
 
-  heading = Number { parts: label.stem() }
+  heading = entry.spelling.cut_last('.').0
   other_line = entry.parent.map(parent => entries[parent].line)
-  fail Mistake { line, message: "{label} should be {form.nested} under {heading}", other_line }
+  fail Mistake {
+    line,
+    message: "{entry.spelling} should be {form.nested} under {heading}",
+    other_line,
+  }
 }
 
 pub fn as_approved(written: Draft, form: Form) -> Outline {
@@ -64,24 +79,27 @@ pub fn as_approved(written: Draft, form: Form) -> Outline {
   }
 
   entries = written.entries
-  var paragraphs = List<Paragraph>()
+  var paragraphs = List<Paragraph>(), retired = Set<Number>(), spellings = Spellings()
   for entry in entries {
-    paragraphs.push(Paragraph {
-      number: approved_number(entry, entries, paragraphs, form),
-      words: entry.words,
-    })
+    label = approved_number(entry, entries, paragraphs, form)
+    spellings.add(label, entry.spelling)
+    paragraphs.push(Paragraph { number: label, words: entry.words })
   }
 
-  Outline(paragraphs, Set.of(written.retirements.map(each => each.number))) catch flaw {
+  for each in written.retirements {
+    if retired.add(each.number) { spellings.add(each.number, each.spelling) }
+  }
+
+  Outline(paragraphs, retired, spellings) catch flaw {
     fail match flaw {
       :out_of_order(at) => Mistake {
         line: entries[at].line,
-        message: "{paragraphs[at].number} should come before {paragraphs[at - 1].number}",
+        message: "{entries[at].spelling} should come before {entries[at - 1].spelling}",
         other_line: entries[at - 1].line,
       }
       :retired(at) => Mistake {
         line: entries[at].line,
-        message: "{paragraphs[at].number} is also listed as retired",
+        message: "{entries[at].spelling} is also listed as retired",
       }
     }
   }
@@ -94,7 +112,7 @@ pub fn Outline.text(self) -> Text {
   var text = ""
   for paragraph in @paragraphs {
     text.add("  ".repeat(paragraph.number.stem().size))
-    text.add("{paragraph.number} {paragraph.words}".trim_end())
+    text.add("{@spellings.spell(paragraph.number)} {paragraph.words}".trim_end())
     text.add("\n")
   }
 
@@ -103,5 +121,5 @@ pub fn Outline.text(self) -> Text {
 }
 
 pub fn Outline.retired_lines(self, line_end: Str) -> Text {
-  @retired.keys().sorted().map(retired => "retired {retired}{line_end}").join("")
+  @retired.keys().sorted().map(each => "retired {@spellings.spell(each)}{line_end}").join("")
 }

@@ -1,6 +1,7 @@
 import unicode
 import ./lines { is_soft_break, split }
 import ./number { Part, writable }
+import ./spelling { Spellings }
 
 pub fn parse(text: Str) -> Outline { as_approved(draft.parse(text), :outline) }
 
@@ -65,7 +66,11 @@ fn outline_of(lines: [Line], retired: [Number]) -> Outline {
     }
   }
 
-  Outline(paragraphs.sorted_by(each => copy each.number), Set.of(retired).difference(used))
+  Outline(
+    paragraphs.sorted_by(each => copy each.number),
+    Set.of(retired).difference(used),
+    Spellings(),
+  )
 }
 
 fn expect_to_read_back(outline: Outline) {

@@ -7,14 +7,18 @@ import unicode
 import ./draft { Form }
 import ./lines
 import ./number { Number }
+import ./spelling { Spellings }
 
 // A reference to one paragraph has it as both its first and its last.
 pub data Reference { first: Number, last: Number } where first <= last
 
+pub fn Reference.spelled(self, spellings: Spellings) -> Text {
+  first = spellings.spell(@first)
+  if @first == @last { first } else { "{first} through {spellings.spell(@last)}" }
+}
+
 Reference is Shown {
-  fn text(self) -> Text {
-    if @first == @last { "{@first}" } else { "{@first} through {@last}" }
-  }
+  fn text(self) -> Text { @spelled(Spellings()) }
 }
 
 pub data Found { line: Int, reference: Reference }

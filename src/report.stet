@@ -6,47 +6,54 @@ import ./mixups { Mixup }
 import ./number { Number }
 import ./outline { Outline }
 import ./references { Reference, Target }
+import ./spelling { Spellings }
 
 pub type Report {
   changes: Changes,
+  spellings: Spellings,  // those of the saved file
   target: Target,
   checked: Int = 0,
   findings: List<Text> = [],
   warnings: List<Text> = [],
 }
 
-pub fn Report.new(take changes: Changes, form: Form) -> Report {
+pub fn Report.new(take changes: Changes, take spellings: Spellings, form: Form) -> Report {
   var used = copy changes.retired
   for place in changes.revised.places { used.add(place.number) }
-  Report { changes, target: Target { form, used } }
+  Report { changes, spellings, target: Target { form, used } }
 }
 
-fn how_it_came(place: Place) -> Text {
-  if place.other is some(was) { "moved from {was}" } else { "added" }
+fn Report.spell(self, cited: Number) -> Text { @spellings.spell(cited) }
+
+fn Report.how_it_came(self, place: Place) -> Text {
+  if place.other is some(was) { "moved from {@spell(was)}" } else { "added" }
 }
 
-fn how_it_went(place: Place) -> Text {
-  if place.other is some(now) { "moved to {now}" } else { "deleted" }
+fn Report.how_it_went(self, place: Place) -> Text {
+  if place.other is some(now) { "moved to {@spell(now)}" } else { "deleted" }
 }
 
 fn Report.how_it_retired(self, retired: Number) -> Text {
   place = @changes.approved.change_of(retired) else return "retired in an earlier revision"
-  how_it_went(place)
+  @how_it_went(place)
 }
 
 fn Report.check(edit self, source: Str, reference: Reference) {
   @checked += 1
   found = @changes.impact_on(reference) else return
-  var finding = "  {source}: {reference}\n"
+  var finding = "  {source}: {reference.spelled(@spellings)}\n"
   for place in found.gained {
-    finding.add("    gained {place.number} ({how_it_came(place)})\n")
+    finding.add("    gained {@spell(place.number)} ({@how_it_came(place)})\n")
   }
 
   for place in found.lost {
-    finding.add("    lost {place.number} ({how_it_went(place)})\n")
+    finding.add("    lost {@spell(place.number)} ({@how_it_went(place)})\n")
   }
 
-  for end in found.outlived { finding.add("    outlived {end} ({@how_it_retired(end)})\n") }
+  for end in found.outlived {
+    finding.add("    outlived {@spell(end)} ({@how_it_retired(end)})\n")
+  }
+
   @findings.push(finding)
 }
 
@@ -76,7 +83,7 @@ pub fn Report.check_citing(edit self, name: Str, text: Str) {
 
 pub fn Report.warn_of(edit self, mixup: Mixup, numbered: Outline) {
   now = numbered.paragraphs[mixup.entry].number
-  @warnings.push("  {now} has the words of the approved {mixup.owner}\n")
+  @warnings.push("  {@spell(now)} has the words of the approved {@spell(mixup.owner)}\n")
 }
 
 pub fn Report.needs_review(self) -> Bool { not @findings.is_empty() or not @warnings.is_empty() }
@@ -86,15 +93,15 @@ fn Report.paragraph_lines(self) -> Text {
   for place in @changes.approved.changed {
     lines.add(
       if place.other is some(now) {
-        "  moved {place.number} to {now}\n"
+        "  moved {@spell(place.number)} to {@spell(now)}\n"
       } else {
-        "  deleted {place.number}\n"
+        "  deleted {@spell(place.number)}\n"
       }
     )
   }
 
   for place in @changes.revised.changed {
-    if place.other is none { lines.add("  added {place.number}\n") }
+    if place.other is none { lines.add("  added {@spell(place.number)}\n") }
   }
 
   lines

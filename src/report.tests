@@ -5,8 +5,8 @@ fn report_on(approved_text: Str, revised_text: Str, citing: Str) -> Text {
   approved = outline.parse(approved_text)
   revised = draft.parse(revised_text)
   numbered = numbering.revise(approved, revised)
-  var report =
-    Report(Changes(approved, numbered, revised.entries.map(entry => entry.label)), :outline)
+  changes = Changes(approved, numbered, revised.entries.map(entry => entry.label))
+  var report = Report(changes, numbered.spellings, :outline)
   report.check_outline(numbered)
   report.check_citing("plan", citing)
   report.text()

@@ -8,7 +8,7 @@ import ./number { Number, Part }
 // that is. A full stop after it isn't part of it.
 pub data Marker { start: Size, end: Size, depth: Size, label: Number?, is_appendix: Bool = false }
 
-pub type Start = paragraph(Marker) | retirement(Number) | text
+pub type Start = paragraph(Marker) | retirement(Number, spelling: Text) | text
 
 // A page break or a byte order mark.
 fn has_no_width(c: Char) -> Bool { c is '\u{c}' | '\u{feff}' }
@@ -26,6 +26,11 @@ fn split_word(text: Str) -> (Str, Str) {
 fn parse_number(word: Str) -> Number? {
   written = number.parse(word) else return number.parse_lettered(word)
   written.without_section_zero() else written
+}
+
+// The spelling of a number that `parse_number` read from this word, so that 3A.0 gives 3A.
+pub fn spelling_in(word: Str, parsed: Number) -> Text {
+  if parsed.stem().is_empty() { word.trim_suffix(".0") } else { word }
 }
 
 fn parse_marker(word: Str, start: Size) -> Marker? {
@@ -62,7 +67,7 @@ fn Marker.is_letter(self) -> Bool { @label is some(label) and label.last().is_le
 fn read_at(content: Str, at: Size) -> Start {
   (word, rest) = split_word(content[at..])
   if word == "retired" and parse_number(split_word(rest).0) is some(retired) {
-    return :retirement(retired)
+    return :retirement(retired, spelling_in(split_word(rest).0, retired))
   }
 
   if word is "Appendix" | "APPENDIX" and parse_heading(content, at + word.size) is some(heading) {
@@ -78,7 +83,7 @@ fn read_at(content: Str, at: Size) -> Start {
 fn Start.appendix(self) -> Part? {
   written = match self {
     :paragraph(marker) => try marker.label
-    :retirement(retired) => retired
+    :retirement(retired, _) => retired
     :text => return none
   }
 
@@ -119,7 +124,7 @@ pub fn read(content: Str, line: Int, names: Set<Part>) -> Start {
 
   start = read_at(content, margin.size)
   if start.is_text(names) { return :text }
-  if start is :retirement(_) and unicode.words(words).size > 2 {
+  if start is :retirement(_, _) and unicode.words(words).size > 2 {
     fail Mistake {
       line,
       message: "a retired line ends at its number; wrap the line elsewhere if it's text",

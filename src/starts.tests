@@ -7,7 +7,7 @@ fn reading(content: Str) -> Text {
       level = if marker.is_appendix { "appendix" } else { "{marker.depth + 1}" }
       "{content[marker.start..marker.end]} {level} {label}"
     }
-    :retirement(retired) => "retired {retired}"
+    :retirement(retired, _) => "retired {retired}"
     :text => "text"
   }
 }
@@ -31,6 +31,15 @@ test "3.0 is section 3, but no other number loses its zero" {
   expect reading("3.0a General") == "3.0a 2 3.0a"
   expect reading("3.1.0 General") == "3.1.0 3 3.1.0"
   expect reading("retired 3.0") == "retired 3"
+}
+
+test "capitals after a part's digits are read as small letters" {
+  expect reading("28V bus") == "28V 1 28v"
+  expect reading("++3A.0 SAFETY") == "++3A.0 2 3a"
+  expect reading("Aa.1B Gust") == "Aa.1B 2 Aa.1b"
+  expect reading("retired 3.1A") == "retired 3.1a"
+  expect reading(each(" 28V bus", "AA.1 Gust", "APPENDIX AA", "retired AA")) == "text"
+  expect reading("Title\u{b}3.1A Gust") == "refused"
 }
 
 test "any other line is text" {

@@ -1,5 +1,6 @@
 // These tests call the real C code.
 import ./number { Part, n }
+import ./spelling { Spellings }
 
 fn expect_same_order(left: Number, right: Number) {
   order = Glibc.strverscmp("{left}", "{right}")
@@ -26,8 +27,9 @@ test "glibc orders close neighbors as we do" {
 }
 
 test "only a rising list is confirmed" {
-  confirm_order([])
-  confirm_order([n("4.2"), n("4.2a"), n("4.10")])
-  expect confirm_order([n("4"), n("4.10"), n("4.9")]) fails Disagreement { .. }
-  expect confirm_order([n("4.2"), n("4.2")]) fails Disagreement { .. }
+  small = Spellings()
+  confirm_order([], small)
+  confirm_order([n("4.2"), n("4.2a"), n("4.10")], small)
+  expect confirm_order([n("4"), n("4.10"), n("4.9")], small) fails Disagreement { .. }
+  expect confirm_order([n("4.2"), n("4.2")], small) fails Disagreement { .. }
 }

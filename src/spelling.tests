@@ -1,0 +1,186 @@
+// These tests run the real main on numbers that have capitals.
+import server/scenarios { CommandResult, read_file, run_command, write_file }
+import ./main { refused, with_tool }
+
+// These files have commas between their lines. Returns what's saved, or else why it's refused.
+fn saved(approved: Str, revised: Str, options: Str = "") -> Text {
+  write_file("a", approved.replace(",", "\n"))
+  write_file("b", revised.replace(",", "\n"))
+  write_file("c", "untouched")
+  outcome = run_command("a b --out c {options}".trim())
+  text = read_file("c") else panic("it was removed")
+  if outcome.exit_code == 2 {
+    expect outcome.stdout == "" and text == "untouched"
+    return outcome.stderr.trim_prefix("freeze: ").trim()
+  }
+
+  text.replace("\n\n", "\n").trim_end().replace("\n", ",").replace("  ", " ")
+}
+
+test "a kept or retired number is spelled as it was approved" with scenarios {
+  with_tool(() => {
+    write_file(
+      "approved.txt",
+      """
+        4 Structure
+          4.1 Materials
+          4.2 Limit loads
+          4.2A Fatigue loads
+          4.3 Ultimate loads
+          4.4 Margins
+
+        retired 4.3A
+
+        """,
+    )
+    write_file(
+      "revised.txt",
+      """
+        4 Structure
+          4.1 Materials
+          + Finishes
+          4.2 Limit loads
+          4.2a Fatigue loads
+          4.3 Ultimate loads
+          4.4 Margins
+
+        retired 4.3a
+
+        """,
+    )
+    write_file("order.txt", "Inspect per 4.3a.\n")
+    expect run_command("approved.txt revised.txt order.txt") == CommandResult {
+      exit_code: 1,
+      stdout: """
+        4 Structure
+          4.1 Materials
+          4.1a Finishes
+          4.2 Limit loads
+          4.2A Fatigue loads
+          4.3 Ultimate loads
+          4.4 Margins
+
+        retired 4.3A
+
+        Paragraphs:
+          added 4.1a
+
+        References: 1 checked, 1 to review
+          order.txt:1: 4.3A
+            outlived 4.3A (retired in an earlier revision)
+
+        """,
+    }
+  })
+}
+
+test "a document's heading may have a capital" with scenarios {
+  with_tool(() => {
+    write_file(
+      "approved.txt",
+      """
+        3.0 REQUIREMENTS
+        3.1 Flow
+        3.1A Shock
+        The pump shall survive a drop.
+        3.2 Noise
+
+        """,
+    )
+    write_file("revised.txt", "3.0 REQUIREMENTS\n3.1 Flow\n3.2 Noise\n")
+    write_file("order.txt", "Drop it per 3.1A.\n")
+    expect run_command("approved.txt revised.txt order.txt --document") == CommandResult {
+      exit_code: 1,
+      stdout: """
+        3.0 REQUIREMENTS
+        3.1 Flow
+        3.2 Noise
+
+        retired 3.1A
+
+        Paragraphs:
+          deleted 3.1A
+
+        References: 1 checked, 1 to review
+          order.txt:1: 3.1A
+            lost 3.1A (deleted)
+            outlived 3.1A (deleted)
+
+        """,
+    }
+  })
+}
+
+test "a wrapped line that starts 28V needs indenting" with scenarios {
+  with_tool(() => {
+    write_file("approved.txt", "3.0 REQUIREMENTS\n3.1 Power\n")
+    write_file(
+      "revised.txt",
+      """
+        3.0 REQUIREMENTS
+        3.1 Power
+        The pump shall run from the
+        28V bus.
+
+        """,
+    )
+    expect run_command("approved.txt revised.txt --document") == refused(
+      "revised.txt:4: 28V isn't in the approved outline; write + for a new paragraph; indent the line if it's text"
+    )
+  })
+}
+
+test "a kept section has the approved letters, and the revision's zero" with scenarios {
+  with_tool(() => {
+    expect saved("3A,3b.0,3b.1A.,retired 2A.0.", "3a.0,+3B,3B.1a.", "--document")
+      == "3A.0,3b,3b.1A.,retired 2A"
+  })
+}
+
+test "a new number starts with its parent's, spelled the same way" with scenarios {
+  with_tool(() => {
+    expect saved("4A, 4A.1,5, 5.1B", "4a, +,  +, 4a.1, 5.1b,5")
+      == "4A, 4A.0a,  4A.0a.1, 4A.1, 4A.2,5,retired 5.1B"
+    expect saved("4A, 4a.1", "4a, +, 4A.1,  +") == "4A, 4A.0a, 4a.1,  4a.1.1"
+  })
+}
+
+test "a number is the same in either case" with scenarios {
+  with_tool(() => {
+    expect saved("4A,retired 4a", "4A") == "a:1: 4A is also listed as retired"
+    expect saved("4B,4a", "4a") == "a:2: 4a should come before 4B"
+    expect saved("4,retired 4a", "4A") == "b:1: 4A is retired; write + for a new paragraph"
+    expect saved("retired 4a,retired 4A,retired 4B.,retired 4b", "") == "retired 4a,retired 4B"
+  })
+}
+
+test "kept numbers have to sort as they're spelled" with scenarios {
+  with_tool(() => {
+    expect saved("4a,4B", "4a,4b") == "b:2: strverscmp doesn't sort 4a before 4B"
+    expect saved("4a,4B", "4b") == "4B,retired 4a"
+  })
+}
+
+test "every line of the report spells a used number as the saved file does" with scenarios {
+  with_tool(() => {
+    write_file("a", "1A\n 1A.1B\n2C\n3D Loads\n4E\n")
+    write_file("b", "1a\n2c\n 1a.1b\n4e Loads\n")
+    write_file("plan", "1a.1b\nsee 2c through 2f\n")
+    expect run_command("a b plan --out c").stdout == """
+      Paragraphs:
+        moved 1A.1B to 2C.1
+        deleted 3D
+
+      Was the revision renumbered by mistake?
+        4E has the words of the approved 3D
+
+      References: 2 checked, 2 to review
+        plan:1: 1A.1B
+          lost 1A.1B (moved to 2C.1)
+          outlived 1A.1B (moved to 2C.1)
+        plan:2: 2C through 2f
+          gained 2C.1 (moved from 1A.1B)
+
+      """
+  })
+}
