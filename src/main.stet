@@ -1,4 +1,4 @@
-// freeze APPROVED REVISED [CITING...] [--document] [--out FILE]
+// freeze APPROVED REVISED [CITING...] [--document] [--capitals] [--out FILE]
 //
 // Numbers a revised outline or document without disturbing the approved numbers, and reports the
 // references whose meaning has changed. As diff does, it exits with 1 if anything needs review, and
@@ -13,6 +13,7 @@ import ./mixups
 import ./numbering
 import ./outline { Outline }
 import ./report { Report }
+import ./spelling { Case }
 import ./strverscmp
 
 // The outline that's printed or saved is the one that `revise` returned.
@@ -31,7 +32,7 @@ claim before write_results(_, written, _, _) {
 // References are expanded in the outline that `revise` was given and the one that it returned, and
 // each paragraph is traced by the number that the revision left on it.
 claim before Changes.new(earlier, later, origins) {
-  last numbering.revise(approved, revised) returned numbered
+  last numbering.revise(approved, revised, _) returned numbered
     and identical(earlier, approved)
     and identical(later, numbered)
     and origins == revised.entries.map(entry => entry.label)
@@ -53,6 +54,7 @@ data Options {
   revised: cli.File,       // an edited copy of it, with + before each new paragraph
   citing: List<cli.File>,  // text files that cite the document, whose references are checked too
   document: Bool,          // APPROVED and REVISED are whole documents, and not outlines
+  capitals: Bool,          // letter insertions as 4.2A, and not as 4.2a
   out: cli.File?,          // save the numbered outline here, and print only the report
 }
 
@@ -129,7 +131,8 @@ fn run(options: Options) -> Bool {
     }
   }
 
-  numbered = numbering.revise(approved, revised) catch e {
+  case: Case = if options.capitals { :capitals } else { :small }
+  numbered = numbering.revise(approved, revised, case) catch e {
     fail failure_in(options.revised, e, form)
   }
 

@@ -6,7 +6,7 @@ import ./invent
 import ./moves
 import ./number { Number, Part }
 import ./outline { Outline, Paragraph }
-import ./spelling { Spellings }
+import ./spelling { Case, Spellings }
 
 spec fn is_approved(approved: Outline, number: Number) -> Bool {
   any was in approved.paragraphs { was.number == number }
@@ -247,6 +247,7 @@ fn assign_numbers(
   approved: Outline,
   entries: [Entry],
   is_unmoved: [Bool],
+  case: Case,
   edit spellings: Spellings,
 ) -> List<Number> {
   proved require draft.is_nested(entries),
@@ -315,7 +316,16 @@ fn assign_numbers(
         }
 
       lead = if entry.parent is some(parent) { "{spellings.spell(numbers[parent])}." } else { "" }
-      spellings.add(fresh, "{lead}{fresh.last()}")
+
+      // An inserted appendix is Aa in either case, since AA reads as the one after Z.
+      part = "{fresh.last()}"
+      written = if entry.is_appendix {
+        part
+      } else {
+        part.bytes.map(c => case.apply(c)).utf8_lossy()
+      }
+
+      spellings.add(fresh, lead + written)
       fresh
     }
 
@@ -412,7 +422,7 @@ fn retire_the_rest(approved: Outline, entries: [Entry], numbers: [Number]) -> Se
 }
 
 // Returns an outline with one paragraph for each of the revised entries.
-pub fn revise(approved: Outline, revised: Draft) -> Outline {
+pub fn revise(approved: Outline, revised: Draft, case: Case = :small) -> Outline {
   // A revision is refused only for an unknown number, for putting something before a 0 or appendix
   // A, or if its last appendices are new or moved, which may take a letter after Z.
   claim if fails {
@@ -509,7 +519,7 @@ pub fn revise(approved: Outline, revised: Draft) -> Outline {
   }
 
   var spellings = copy approved.spellings
-  numbers = assign_numbers(approved, revised.entries, is_unmoved, edit spellings)
+  numbers = assign_numbers(approved, revised.entries, is_unmoved, case, edit spellings)
   proof only_moved_are_renumbered(revised.entries, is_unmoved, numbers)
 
   paragraphs = List.filled_by(numbers.size, at => Paragraph {

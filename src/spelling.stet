@@ -1,6 +1,16 @@
 // How numbers are spelled. 4.2A and 4.2a are the same Number, so their case is kept apart from it.
 import ./number { Number }
 
+// The case of the letters that are invented.
+pub type Case = small | capitals
+
+pub fn Case.apply(self, letter: u8) -> u8 {
+  match self {
+    :small => letter.lower_ascii()
+    :capitals => letter.upper_ascii()
+  }
+}
+
 // Any number that isn't listed has small letters.
 pub type Spellings { pub readonly with_capitals: Map<Number, Text> }
 

@@ -184,3 +184,249 @@ test "every line of the report spells a used number as the saved file does" with
       """
   })
 }
+
+test "insertions get capitals, which the next revision reads" with scenarios {
+  with_tool(() => {
+    write_file(
+      "approved.txt",
+      """
+        4 Structure
+          4.1 Materials
+          4.2 Limit loads
+          4.3 Ultimate loads
+
+        """,
+    )
+    write_file(
+      "revised.txt",
+      """
+        4 Structure
+          + General
+          4.1 Materials
+          4.2 Limit loads
+          + Fatigue loads
+          + Gust loads
+            + Vertical gusts
+          4.3 Ultimate loads
+          + Margins
+
+        """,
+    )
+    write_file("order.txt", "Test per 4.2 through 4.3.\n")
+    expect run_command("approved.txt revised.txt order.txt --capitals --out rev-b.txt")
+      == CommandResult {
+        exit_code: 1,
+        stdout: """
+          Paragraphs:
+            added 4.0A
+            added 4.2A
+            added 4.2B
+            added 4.2B.1
+            added 4.4
+
+          References: 1 checked, 1 to review
+            order.txt:1: 4.2 through 4.3
+              gained 4.2A (added)
+              gained 4.2B (added)
+              gained 4.2B.1 (added)
+
+          """,
+      }
+
+    write_file(
+      "draft-c.txt",
+      """
+        4 Structure
+          4.1 Materials
+          4.2 Limit loads
+          4.2A Fatigue loads
+          + Sonic loads
+          4.2B Gust loads
+            4.2B.1 Vertical gusts
+          4.3 Ultimate loads
+          4.4 Margins for 4.2a through 4.2b
+
+        """,
+    )
+    write_file("plan.txt", "Read 4.0a first.\nThen meet 4.2B.1.\n")
+    expect run_command("rev-b.txt draft-c.txt plan.txt --capitals") == CommandResult {
+      exit_code: 1,
+      stdout: """
+        4 Structure
+          4.1 Materials
+          4.2 Limit loads
+          4.2A Fatigue loads
+          4.2AA Sonic loads
+          4.2B Gust loads
+            4.2B.1 Vertical gusts
+          4.3 Ultimate loads
+          4.4 Margins for 4.2a through 4.2b
+
+        retired 4.0A
+
+        Paragraphs:
+          deleted 4.0A
+          added 4.2AA
+
+        References: 3 checked, 2 to review
+          paragraph 4.4: 4.2A through 4.2B
+            gained 4.2AA (added)
+          plan.txt:1: 4.0A
+            lost 4.0A (deleted)
+            outlived 4.0A (deleted)
+
+        """,
+    }
+  })
+}
+
+test "a document may have both styles" with scenarios {
+  with_tool(() => {
+    write_file(
+      "approved.txt",
+      """
+        4 Structure
+          4.1 Materials
+          4.1a Finishes
+            4.1a.1 Primer
+            4.1a.2 Topcoat
+          4.2 Limit loads
+          4.3 Ultimate loads
+        5 Verification
+          5.1 Gust loads
+
+        retired 4.1b
+
+        """,
+    )
+    write_file(
+      "revised.txt",
+      """
+        4 Structure
+          4.1 Materials
+          4.1A Finishes
+            4.1a.1 Primer
+            + Sealant
+            4.1A.2 Topcoat
+          4.2 Limit loads
+          5.1 Gust loads
+          4.3 Ultimate loads
+        5 Verification
+
+        """,
+    )
+    expect run_command("approved.txt revised.txt --capitals") == CommandResult {
+      stdout: """
+        4 Structure
+          4.1 Materials
+          4.1a Finishes
+            4.1a.1 Primer
+            4.1a.1A Sealant
+            4.1a.2 Topcoat
+          4.2 Limit loads
+          4.2A Gust loads
+          4.3 Ultimate loads
+        5 Verification
+
+        retired 4.1b
+        retired 5.1
+
+        Paragraphs:
+          moved 5.1 to 4.2A
+          added 4.1a.1A
+
+        References: 0 checked, 0 to review
+
+        """,
+    }
+  })
+}
+
+test "a whole document gets capitals, but not in an appendix's name" with scenarios {
+  with_tool(() => {
+    write_file(
+      "approved.txt",
+      """
+        PUMP SPECIFICATION
+
+        3.0 REQUIREMENTS
+        3.1 Flow
+        4.0 VERIFICATION
+        Run the cases of A.1 through A.2.
+        APPENDIX A Cases
+        A.1 Cold
+        A.2 Hot
+        APPENDIX B Forms
+
+        """,
+    )
+    write_file(
+      "revised.txt",
+      """
+        PUMP SPECIFICATION
+
+        3.0 REQUIREMENTS
+        3.1 Flow
+        + SAFETY
+        ++ Guards
+        4.0 VERIFICATION
+        Run the cases of A.1 through A.2.
+        APPENDIX A Cases
+        A.1 Cold
+        ++ Ambient
+        A.2 Hot
+        APPENDIX + Fixtures
+        APPENDIX B Forms
+
+        """,
+    )
+    expect run_command("approved.txt revised.txt --document --capitals") == CommandResult {
+      exit_code: 1,
+      stdout: """
+        PUMP SPECIFICATION
+
+        3.0 REQUIREMENTS
+        3.1 Flow
+        3A.0 SAFETY
+        3A.1 Guards
+        4.0 VERIFICATION
+        Run the cases of A.1 through A.2.
+        APPENDIX A Cases
+        A.1 Cold
+        A.1A Ambient
+        A.2 Hot
+        APPENDIX Aa Fixtures
+        APPENDIX B Forms
+
+        Paragraphs:
+          added 3A
+          added 3A.1
+          added A.1A
+          added Aa
+
+        References: 1 checked, 1 to review
+          revised.txt:8: A.1 through A.2
+            gained A.1A (added)
+
+        """,
+    }
+  })
+}
+
+test "4.2A and 4.2a can't be on two paragraphs" with scenarios {
+  with_tool(() => {
+    write_file("approved.txt", "4 Structure\n  4.2 Limit loads\n  4.2A Fatigue loads\n")
+    write_file(
+      "revised.txt",
+      """
+        4 Structure
+          4.2 Limit loads
+          4.2A Fatigue loads
+          4.2a Gust loads
+
+        """,
+    )
+    expect run_command("approved.txt revised.txt --capitals")
+      == refused("revised.txt:4: 4.2a is on two paragraphs")
+  })
+}
