@@ -6,7 +6,7 @@ import ./invent
 import ./moves
 import ./number { Number, Part }
 import ./outline { Outline, Paragraph }
-import ./spelling { Case, Spellings }
+import ./spelling { Case, Gap, Spellings }
 
 spec fn is_approved(approved: Outline, number: Number) -> Bool {
   any was in approved.paragraphs { was.number == number }
@@ -140,6 +140,38 @@ fn UsedParts.invent(
   low = of_kind(later(previous, last_used), is_appendix)
   part = try invent.part_between(low, high, is_appendix)
   Number { parts: stem + [part] }
+}
+
+// Spells the usual number, or else a longer one that's just below it. So in capitals, 4.2a is
+// followed by 4.2aA, since strverscmp sorts 4.2B before it.
+fn UsedParts.fit(
+  self,
+  usual: Number,
+  previous: Part?,
+  gap: Gap,
+  entry: Entry,
+  asked: Case,
+) -> (Number, Text) {
+  // An inserted appendix is Aa in either case, since AA reads as the one after Z.
+  case: Case = if entry.is_appendix { :small } else { asked }
+  first = gap.spell(usual.last(), case)
+  if not first.is_too_low and not first.is_too_high { return (usual, first.written) }
+
+  longer = @invent(usual.stem(), previous, usual.last(), entry.is_appendix) else usual
+  second = gap.spell(longer.last(), case)
+  if second.is_too_high and gap.below is some(next) {
+    fail Mistake {
+      line: entry.line,
+      message: "there's no room before {next}, since strverscmp sorts {first.written} after it",
+    }
+  }
+
+  (longer, second.written)
+}
+
+// The approved spelling of the number with this stem and last part, if it has capitals.
+fn capitals_of(approved: Outline, stem: [Part], last: Part?) -> Text? {
+  approved.spellings.with_capitals.get(Number { parts: stem + [try last] })
 }
 
 fn of_kind(part: Part?, is_letter: Bool) -> Part? {
@@ -309,23 +341,20 @@ fn assign_numbers(
       label
     } else {
       stem = if entry.parent is some(parent) { numbers[parent].parts[..] } else { [] }
-      fresh = used.invent(stem, latest_under.get(entry.parent), limits[at], entry.is_appendix)
-        else fail Mistake {
-          line: entry.line,
-          message: lack_of_room(entry.is_appendix, limits[at] is none),
-        }
-
-      lead = if entry.parent is some(parent) { "{spellings.spell(numbers[parent])}." } else { "" }
-
-      // An inserted appendix is Aa in either case, since AA reads as the one after Z.
-      part = "{fresh.last()}"
-      written = if entry.is_appendix {
-        part
-      } else {
-        part.bytes.map(c => case.apply(c)).utf8_lossy()
+      previous = copy latest_under.get(entry.parent)
+      usual = used.invent(stem, previous, limits[at], entry.is_appendix) else fail Mistake {
+        line: entry.line,
+        message: lack_of_room(entry.is_appendix, limits[at] is none),
       }
 
-      spellings.add(fresh, lead + written)
+      gap = Gap {
+        stem: if entry.parent is some(parent) { "{spellings.spell(numbers[parent])}." } else { "" },
+        above: if numbers.last() is some(above) { spellings.spell(above) } else { "" },
+        below: capitals_of(approved, stem, limits[at]),
+      }
+
+      (fresh, written) = used.fit(usual, previous, gap, entry, case)
+      spellings.add(fresh, written)
       fresh
     }
 

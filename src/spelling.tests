@@ -430,3 +430,58 @@ test "4.2A and 4.2a can't be on two paragraphs" with scenarios {
       == refused("revised.txt:4: 4.2a is on two paragraphs")
   })
 }
+
+test "capitals go on past Z" with scenarios {
+  with_tool(() => {
+    expect saved("2Y,3", "2Y,+,+,+,3", "--capitals") == "2Y,2Z,2ZA,2ZB,3"
+  })
+}
+
+test "a capital after a small letter is added to it, so that it sorts after it" with scenarios {
+  with_tool(() => {
+    expect saved("2a, 2a.1,3", "2a, 2a.1,+, +,+,3", "--capitals") == "2a, 2a.1,2aA, 2aA.1,2aB,3"
+    expect saved("2a,2b", "2a,+,2b", "--capitals") == "2a,2aA,2b"
+    expect saved("2,2a", "2,+,+,2a", "--capitals") == "2,2_A,2_B,2a"
+    expect saved("2a,3,retired 2b", "2a,+,3", "--capitals") == "2a,2bA,3,retired 2b"
+    expect saved("2A, 2a.1,3", "2A, 2a.1,+,3", "--capitals") == "2A, 2a.1,2aA,3"
+  })
+}
+
+test "a small letter is added to a capital only to sort before another" with scenarios {
+  with_tool(() => {
+    expect saved("2A,20A", "2A,+,20A") == "2A,2b,20A"
+    expect saved("2A,2B", "2A,+,+,2B") == "2A,2Aa,2Ab,2B"
+    expect saved("2A,2C", "2A,+,2C") == "2A,2Aa,2C"
+    expect saved("2,2B,retired 2a", "2,+,2B") == "2,2Aa,2B,retired 2a"
+  })
+}
+
+test "a retired number is passed over, whatever its case" with scenarios {
+  with_tool(() => {
+    expect saved("2,2a,3", "2,+,3", "--capitals") == "2,2B,3,retired 2a"
+    expect saved("2,2A,3", "2,+,3") == "2,2b,3,retired 2A"
+  })
+}
+
+test "an insertion is refused where strverscmp leaves no room" with scenarios {
+  with_tool(() => {
+    (option, a) = each(("", "a"), ("--capitals", "A"))
+    (approved, revised, line, start) = each(
+      ("2,2A", "2,+,+,2a", 2, "2"),
+      ("2A,2AA", "2A, +,+, +,2AA", 3, "2A"),
+      ("4, 4.0A", "4, +, 4.0A", 2, "4.0"),
+      ("1,2,2A", "1,+,2A", 2, "2"),
+      ("1, 1.1,2,2A", "1,2,1.1,2A", 3, "2"),
+    )
+    expect saved(approved, revised, option)
+      == "b:{line}: there's no room before {start}A, since strverscmp sorts {start}_{a} after it"
+  })
+}
+
+test "only a capital can go before a B whose A was never used" with scenarios {
+  with_tool(() => {
+    expect saved("2,2B", "2,+,2B", "--capitals") == "2,2A,2B"
+    expect saved("2,2B", "2,+,2B")
+      == "b:2: there's no room before 2B, since strverscmp sorts 2a after it"
+  })
+}
