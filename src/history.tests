@@ -1,6 +1,6 @@
 // Takes a document through generated revisions, and checks all that the command saves and prints
-// against a slow model. The model knows paragraphs by their names and numbers as text, and asks
-// glibc for every order.
+// against a slow model. The model knows paragraphs by their names and numbers as text in small
+// letters, and asks glibc for every order.
 import unicode
 import server/scenarios { CommandResult, read_file, run_command, write_file }
 import ./draft { LineEnd }
@@ -16,6 +16,7 @@ type Edit =
   | indent(at: u8, depth: Depth)
   | letter(at: u8)
   | cite(at: u8, first: u8, last: u8)
+  | toggle_capitals
   | approve(first_cited: u8, last_cited: u8)
 
 data Citation { first: Text, last: Text }
@@ -25,6 +26,21 @@ fn Citation.written(self) -> Text {
 }
 
 fn is_lettered(number: Str) -> Bool { number[0].is_letter() }
+
+// Gives the letters after each part's digits one case.
+fn in_case(number: Str, is_capital: Bool) -> Text {
+  number.split('.')
+    .map(part => {
+      if is_lettered(part) {
+        "{part}"
+      } else if is_capital {
+        part.upper_ascii()
+      } else {
+        part.lower_ascii()
+      }
+    })
+    .join(".")
+}
 
 // How a whole document is written.
 data Style { line_end: LineEnd, has_zeros: Bool, has_stops: Bool, has_page_breaks: Bool }
@@ -83,8 +99,11 @@ fn Style.text(self, rows: [Row], footer: [Text]) -> Text {
 data History {
   approved: List<Row> = [],
   rows: List<Row> = [],
-  owners: Map<Text, Text> = Map(),  // who had each number that was ever given out
-  ranks: Map<Text, Int> = Map(),    // where glibc sorts each number that can be cited
+  owners: Map<Text, Text> = Map(),     // who had each number that was ever given out
+  ranks: Map<Text, Int> = Map(),       // where glibc sorts each number that can be cited
+  spellings: Map<Text, Text> = Map(),  // how each number was first saved
+  has_option: Bool = false,            // the command is given --capitals
+  has_both_styles: Bool = false,       // that has changed since a letter was invented
   inserted: Int = 0,
   max_ends: Int,
   style: Style?,  // none for an outline
@@ -113,11 +132,19 @@ fn History.apply(edit self, step: Edit) {
     :cite(at, first, last) => if size > 0 {
       @rows[at % size].citations.push(@citation(first, last))
     }
+    :toggle_capitals => {
+      @has_option = not @has_option
+      @has_both_styles = @owners.any((number, _) => in_case(number, true) != number)
+    }
     :approve(first_cited, last_cited) => {
       @approve([@citation(first_cited, last_cited)] + @all_citations(first_cited))
     }
   }
 
+  @settle()
+}
+
+fn History.settle(edit self) {
   var deepest = 0
   for edit row in @rows {
     row.depth = min(row.depth, deepest)
@@ -245,8 +272,11 @@ fn History.expand(self, rows: [Row], citation: Citation) -> List<Row> {
   })
 }
 
+// A number that was never used has no spelling of its own.
+fn History.as_saved(self, number: Str) -> Text { @spellings.get(number) else number }
+
 fn History.fate(self, name: Str) -> Text {
-  if number_in(@rows, name) is some(now) { "moved to {now}" } else { "deleted" }
+  if number_in(@rows, name) is some(now) { "moved to {@as_saved(now)}" } else { "deleted" }
 }
 
 // What the report should have under a citation.
@@ -256,13 +286,18 @@ fn History.expected_findings(self, citation: Citation) -> Text {
   var lines = ""
   for row in after {
     if position(before, row.name) is not none { continue }
-    how = if number_in(@approved, row.name) is some(was) { "moved from {was}" } else { "added" }
-    lines.add("    gained {row.number} ({how})\n")
+    how = if number_in(@approved, row.name) is some(was) {
+      "moved from {@as_saved(was)}"
+    } else {
+      "added"
+    }
+
+    lines.add("    gained {@as_saved(row.number)} ({how})\n")
   }
 
   for row in before {
     if position(after, row.name) is none {
-      lines.add("    lost {row.number} ({@fate(row.name)})\n")
+      lines.add("    lost {@as_saved(row.number)} ({@fate(row.name)})\n")
     }
   }
 
@@ -275,7 +310,7 @@ fn History.expected_findings(self, citation: Citation) -> Text {
       "retired in an earlier revision"
     }
 
-    lines.add("    outlived {end} ({how})\n")
+    lines.add("    outlived {@as_saved(end)} ({how})\n")
   }
 
   lines
@@ -285,13 +320,15 @@ fn History.expected_paragraphs(self) -> Text {
   var lines = ""
   for row in @approved {
     match number_in(@rows, row.name) {
-      some(now) => if now != row.number { lines.add("  moved {row.number} to {now}\n") }
-      none => lines.add("  deleted {row.number}\n")
+      some(now) => if now != row.number {
+        lines.add("  moved {@as_saved(row.number)} to {@as_saved(now)}\n")
+      }
+      none => lines.add("  deleted {@as_saved(row.number)}\n")
     }
   }
 
   for row in @rows {
-    if position(@approved, row.name) is none { lines.add("  added {row.number}\n") }
+    if position(@approved, row.name) is none { lines.add("  added {@as_saved(row.number)}\n") }
   }
 
   if lines == "" { "Paragraphs: no number changed\n" } else { "Paragraphs:\n{lines}" }
@@ -306,7 +343,7 @@ fn History.expected_result(self, plan: [Citation], drawing: [Citation]) -> Comma
       for at, citation in row.citations { cited.push(("revised:{line + at + 1}", citation)) }
       line += row.lines(style).size
     } else {
-      for citation in row.citations { cited.push(("paragraph {row.number}", citation)) }
+      for citation in row.citations { cited.push(("paragraph {@as_saved(row.number)}", citation)) }
     }
   }
 
@@ -315,7 +352,8 @@ fn History.expected_result(self, plan: [Citation], drawing: [Citation]) -> Comma
   for (source, written) in cited {
     citation = @meaning(written)
     lines = @expected_findings(citation)
-    if lines != "" { findings.push("  {source}: {citation.written()}\n{lines}") }
+    shown = Citation { first: @as_saved(citation.first), last: @as_saved(citation.last) }
+    if lines != "" { findings.push("  {source}: {shown.written()}\n{lines}") }
   }
 
   references = "References: {cited.size} checked, {findings.size} to review\n{findings.join("")}"
@@ -327,14 +365,16 @@ fn History.expected_result(self, plan: [Citation], drawing: [Citation]) -> Comma
 
 fn History.expected_outline(self) -> Text {
   gone = @in_order(@owners.keys().filter(used => not @rows.any(row => row.number == used)))
+    .map(used => @as_saved(used))
+  rows = @rows.map(row => Row { ..row, number: @as_saved(row.number) })
   if @style is some(style) {
     return style.text(
-      @rows,
+      rows,
       if gone.is_empty() { [] } else { [""] + gone.map(used => "retired {used}") },
     )
   }
 
-  paragraphs = @rows.map(row => row.line("  ")).join("")
+  paragraphs = rows.map(row => row.line("  ")).join("")
   gap = if @rows.is_empty() or gone.is_empty() { "" } else { "\n" }
   "{paragraphs}{gap}{gone.map(used => "retired {used}\n").join("")}"
 }
@@ -352,9 +392,56 @@ fn History.expect_sound_numbers(edit self) {
   }
 }
 
+// Only a document with both styles can need letters of the other case in a new number's last part.
+fn History.expect_asked_case(self, invented: Str) {
+  part = invented.split('.').last() else panic("a number has a part")
+  asked = in_case(part, @has_option)
+  expect part.last_bytes(1) == asked.last_bytes(1)
+  if not @has_both_styles { expect part == asked }
+  if is_lettered(part) { expect part[1..] == part[1..].lower_ascii() }
+}
+
+fn History.expect_sound_spellings(self) {
+  written = @rows.map(row => @as_saved(row.number))
+  for at, number in written {
+    if at > 0 { expect is_before(written[at - 1], number) }
+    if parent(@rows, at) is some(above) { expect number.starts_with("{written[above]}.") }
+  }
+}
+
+// Every other number is in capitals, however it was approved.
 fn History.revised_text(self) -> Text {
-  style = @style else return @rows.map(row => row.line("\t")).join("")
-  style.text(@rows, ["", " "])
+  var rows = copy @rows
+  for at, edit row in rows { row.number = in_case(row.number, at % 2 == 0) }
+  style = @style else return rows.map(row => row.line("\t")).join("")
+  style.text(rows, ["", " "])
+}
+
+fn History.line_of(self, at: Int) -> Int {
+  style = @style else return at + 1
+  title_page.size + 1 + @rows[..at].sum(row => row.lines(style).size)
+}
+
+// Nothing sorts between 4.2 and 4.2A or 4.2_A, or before 4.0A.
+fn History.has_no_room_before(self, number: Str) -> Bool {
+  shorter = number[..number.size - 1].trim_end_chars("_")
+  @as_saved(number).ends_with("A") and (@owners.has(shorter) or ".{shorter}".ends_with(".0"))
+}
+
+// Returns the row that was refused for lack of room, if it may need a number where there's none.
+fn History.crowded_row(self, outcome: CommandResult) -> Int? {
+  (place, some(reason)) = outcome.stderr.cut_text(": there's no room before ") else return none
+  next = try @rows.find_where(row => reason.starts_with("{@as_saved(row.number)},"))
+  if not @has_no_room_before(@rows[next].number) { return none }
+  for at in 0..next {
+    if place == "freeze: revised:{@line_of(at)}"
+        and parent(@rows, at) == parent(@rows, next)
+        and not is_undisturbed(@approved, @rows, at) {
+      return at
+    }
+  }
+
+  none
 }
 
 // The model takes the numbers from the saved outline, and predicts everything else.
@@ -365,10 +452,21 @@ fn History.approve(edit self, plan: [Citation]) {
   write_file("drawing", citing_text(drawing, @style).upper_ascii())
   write_file("revised", @revised_text())
   option = if @style is none { "" } else { " --document" }
-  outcome = run_command("approved revised plan drawing --out numbered{option}")
+  capitals = if @has_option { " --capitals" } else { "" }
+  outcome = run_command("approved revised plan drawing --out numbered{option}{capitals}")
   if @rows.is_empty() and not @approved.is_empty() {
     expect outcome == refused("revised: {no_paragraphs}")
     expect read_file("numbered") == read_file("approved")
+    return
+  }
+
+  // The writer gives up on that paragraph, and tries again.
+  if @crowded_row(outcome) is some(at) {
+    expect outcome.exit_code == 2 and outcome.stdout == ""
+    expect read_file("numbered") == read_file("approved")
+    _ = @rows.remove(at)
+    @settle()
+    @approve(plan)
     return
   }
 
@@ -376,13 +474,21 @@ fn History.approve(edit self, plan: [Citation]) {
 
   numbered = read_file("numbered") else panic("nothing was saved")
   words = unicode.words(numbered)
-  for edit row in @rows {
-    name_at = words.find_where(word => word.trim_suffix(";") == row.name) else panic("it was lost")
-    written = words[name_at - 1]
-    row.number = if @style is none { written } else { written.trim_suffix(".").trim_suffix(".0") }
+  for at in 0..@rows.size {
+    name_at =
+      words.find_where(word => word.trim_suffix(";") == @rows[at].name) else panic("it was lost")
+    word = words[name_at - 1]
+    written = if @style is none { word } else { word.trim_suffix(".").trim_suffix(".0") }
+    number = in_case(written, false)
+    @rows[at].number = number
+    if not @spellings.has(number) {
+      @expect_asked_case(written)
+      @spellings[number] = written
+    }
   }
 
   @expect_sound_numbers()
+  @expect_sound_spellings()
   @rank_numbers()
   expect numbered == @expected_outline()
   expect outcome == @expected_result(plan, drawing)
@@ -464,5 +570,25 @@ test "the rules hold through many insertions between two appendices" with scenar
   }
 
   style = Style { line_end: :cr_lf, has_zeros: true, has_stops: false, has_page_breaks: false }
+  run_history(steps, max_ends: 4, style: style)
+}
+
+// Edits that are drawn from the whole outline seldom meet in one gap.
+type NearbyEdit = insert(Depth) | delete(Depth) | approve | approve_and_toggle
+
+test "the rules hold through revisions of one spot in either case" (
+  nearby: [NearbyEdit],
+  style: Style?,
+) with scenarios {
+  var steps = List<Edit>()
+  for step in nearby {
+    match step {
+      :insert(offset) => steps.push(:insert(u8(2 + offset), 1))
+      :delete(offset) => steps.push(:delete(u8(2 + offset)))
+      :approve => steps.push(:approve(1, 7))
+      :approve_and_toggle => steps.extend([:approve(1, 7), :toggle_capitals])
+    }
+  }
+
   run_history(steps, max_ends: 4, style: style)
 }

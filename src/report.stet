@@ -61,7 +61,7 @@ fn Report.check(edit self, source: Str, reference: Reference) {
 pub fn Report.check_outline(edit self, numbered: Outline) {
   for paragraph in numbered.paragraphs {
     for found in references.find(paragraph.words, @target) {
-      @check("paragraph {paragraph.number}", found.reference)
+      @check("paragraph {@spell(paragraph.number)}", found.reference)
     }
   }
 }

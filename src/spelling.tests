@@ -164,21 +164,22 @@ test "kept numbers have to sort as they're spelled" with scenarios {
 test "every line of the report spells a used number as the saved file does" with scenarios {
   with_tool(() => {
     write_file("a", "1A\n 1A.1B\n2C\n3D Loads\n4E\n")
-    write_file("b", "1a\n2c\n 1a.1b\n4e Loads\n")
-    write_file("plan", "1a.1b\nsee 2c through 2f\n")
+    write_file("b", "1a\n2c\n 1a.1b\n4e Loads\n + Per 1a.1b\n")
+    write_file("plan", "see 2c through 2f\n")
     expect run_command("a b plan --out c").stdout == """
       Paragraphs:
         moved 1A.1B to 2C.1
         deleted 3D
+        added 4E.1
 
       Was the revision renumbered by mistake?
         4E has the words of the approved 3D
 
       References: 2 checked, 2 to review
-        plan:1: 1A.1B
+        paragraph 4E.1: 1A.1B
           lost 1A.1B (moved to 2C.1)
           outlived 1A.1B (moved to 2C.1)
-        plan:2: 2C through 2f
+        plan:1: 2C through 2f
           gained 2C.1 (moved from 1A.1B)
 
       """
