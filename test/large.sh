@@ -29,6 +29,19 @@ timeout 60 "$PROGRAM" numbered numbered --out again > report || code=$?
 cmp numbered again
 grep -qx 'References: 100000 checked, 1 to review' report
 
+# In capitals, a new paragraph follows every one. Then one in small letters follows each of those.
+awk '{ print } NR > 1 { print "  + New" }' approved > doubled
+code=0
+timeout 60 "$PROGRAM" approved doubled --capitals --out numbered > report || code=$?
+[ "$code" = 1 ]
+grep -qx '    gained 1.99999A (added)' report
+awk '{ print tolower($0) } /A New/ { print "  + Newer" }' numbered > tripled
+code=0
+timeout 60 "$PROGRAM" numbered tripled --out again > report || code=$?
+[ "$code" = 1 ]
+[ "$(grep -c 'A new$' again)" = 99999 ]
+[ "$(grep -c 'b Newer$' again)" = 99999 ]
+
 # A citing document has as many ranges with additions, a word with as many digits, and then
 # parentheses that stand in a row, nest deeply or never close.
 awk 'BEGIN {
