@@ -347,15 +347,24 @@ fn assign_numbers(
         message: lack_of_room(entry.is_appendix, limits[at] is none),
       }
 
-      gap = Gap {
-        stem: if entry.parent is some(parent) { "{spellings.spell(numbers[parent])}." } else { "" },
-        above: if numbers.last() is some(above) { spellings.spell(above) } else { "" },
-        below: capitals_of(approved, stem, limits[at]),
-      }
+      // Small letters alone always sort as their numbers do.
+      if case == :small and approved.spellings.with_capitals.is_empty() {
+        usual
+      } else {
+        gap = Gap {
+          stem: if entry.parent is some(parent) {
+            "{spellings.spell(numbers[parent])}."
+          } else {
+            ""
+          },
+          above: if numbers.last() is some(above) { spellings.spell(above) } else { "" },
+          below: capitals_of(approved, stem, limits[at]),
+        }
 
-      (fresh, written) = used.fit(usual, previous, gap, entry, case)
-      spellings.add(fresh, written)
-      fresh
+        (fresh, written) = used.fit(usual, previous, gap, entry, case)
+        spellings.add(fresh, written)
+        fresh
+      }
     }
 
     latest_under[entry.parent] = assigned.last()

@@ -28,7 +28,8 @@ pub fn Spellings.add(edit self, number: Number, written: Str) {
 }
 
 pub fn Spellings.spell(self, number: Number) -> Text {
-  if @with_capitals.get(number) is some(written) { written } else { "{number}" }
+  if @with_capitals.is_empty() { return number.text() }  // This is only for speed.
+  if @with_capitals.get(number) is some(written) { written } else { number.text() }
 }
 
 // The spellings around a new number. strverscmp sorts capitals before `_`, and `_` before small

@@ -23,8 +23,10 @@ pub fn confirm_order(numbers: [Number], spellings: Spellings) {
     every at in 1..numbers.size { was_confirmed(numbers[at - 1], numbers[at], spellings) }
   }
 
+  var earlier = spellings.spell(numbers.first() else return)
   for at in 1..numbers.size {
-    (earlier, later) = (spellings.spell(numbers[at - 1]), spellings.spell(numbers[at]))
+    later = spellings.spell(numbers[at])
     if Glibc.strverscmp(earlier, later) >= 0 { fail Disagreement { at, earlier, later } }
+    earlier = later
   }
 }
