@@ -152,6 +152,18 @@ fn UsedParts.fit(
   entry: Entry,
   asked: Case,
 ) -> (Number, Text) {
+  proved require if previous is some(part) { part < usual.last() }
+  proved require usual.last().is_letter == entry.is_appendix, not @has(usual)
+  claim if fails { gap.below is not none }
+  claim if succeeds {
+    fresh = result.0
+    fresh.stem() == usual.stem()
+      and fresh.last().is_letter == entry.is_appendix
+      and fresh.last() <= usual.last()
+      and not @has(fresh)
+      and if previous is some(part) { part < fresh.last() }
+  }
+
   // An inserted appendix is Aa in either case, since AA reads as the one after Z.
   case: Case = if entry.is_appendix { :small } else { asked }
   first = gap.spell(usual.last(), case)
@@ -273,6 +285,23 @@ spec fn needs_letter(entries: [Entry], is_unmoved: [Bool], at: Size) -> Bool {
   }
 }
 
+// A later sibling's number has capitals in the approved outline.
+spec fn is_before_capitals(approved: Outline, entries: [Entry], at: Size) -> Bool {
+  any j in at + 1..entries.size {
+    entries[j].parent == entries[at].parent
+      and entries[j].label is some(label)
+      and approved.spellings.with_capitals.has(label)
+  }
+}
+
+spec fn keeps_spellings(approved: Outline, spellings: Spellings) -> Bool {
+  every used: Number {
+    if was_used(approved, used) {
+      spellings.with_capitals.get(used) == approved.spellings.with_capitals.get(used)
+    }
+  }
+}
+
 // A new or moved paragraph is numbered after everything that was ever used before its next unmoved
 // sibling. So it can't get a retired number, and it needs no search for a free one.
 fn assign_numbers(
@@ -285,10 +314,19 @@ fn assign_numbers(
   proved require draft.is_nested(entries),
     draft.has_appendices_last(entries),
     moves.keeps_order(entries, is_unmoved),
-    moves.keeps_parents(entries, is_unmoved)
+    moves.keeps_parents(entries, is_unmoved),
+    identical(spellings, approved.spellings)
   claim if fails {
     has_sibling_before_lowest(entries)
       or any at in 0..entries.size { needs_letter(entries, is_unmoved, at) }
+      or any at in 0..entries.size {
+        not is_unmoved[at] and is_before_capitals(approved, entries, at)
+      }
+  }
+
+  claim keeps_spellings(approved, spellings)
+  claim if case == :small and approved.spellings.with_capitals.is_empty() {
+    spellings.with_capitals.is_empty()
   }
 
   claim if succeeds { result.size == entries.size }
@@ -314,6 +352,7 @@ fn assign_numbers(
   var numbers = List<Number>(), latest_under = Map<Size?, Part>()
   for at, entry in entries {
     invariant numbers.size == at
+    invariant keeps_spellings(approved, spellings)
     invariant follow_nesting(entries, numbers)
     invariant rise_among_siblings(entries, numbers)
     invariant every i, number in numbers { number.last().is_letter == entries[i].is_appendix }
@@ -462,11 +501,15 @@ fn retire_the_rest(approved: Outline, entries: [Entry], numbers: [Number]) -> Se
 // Returns an outline with one paragraph for each of the revised entries.
 pub fn revise(approved: Outline, revised: Draft, case: Case = :small) -> Outline {
   // A revision is refused only for an unknown number, for putting something before a 0 or appendix
-  // A, or if its last appendices are new or moved, which may take a letter after Z.
+  // A, if its last appendices are new or moved, which may take a letter after Z, or for putting
+  // something before a number with capitals, where there may be no room.
   claim if fails {
     entries = revised.entries
     not has_only_known_numbers(approved, revised)
       or has_sibling_before_lowest(entries)
+      or (any at in 0..entries.size {
+        not is_undisturbed(entries, at) and is_before_capitals(approved, entries, at)
+      })
       or any at, entry in entries {
         entry.is_appendix and every j in at..entries.size {
           if entries[j].parent == entry.parent { not is_undisturbed(entries, j) }
@@ -537,6 +580,14 @@ pub fn revise(approved: Outline, revised: Draft, case: Case = :small) -> Outline
         entry.label == was.number and result.paragraphs[at].number == was.number
       }
     }
+  }
+
+  // No kept or retired number is respelled.
+  claim if succeeds { keeps_spellings(approved, result.spellings) }
+
+  // No capitals come into a document that has none, unless they're asked for.
+  claim if succeeds and case == :small and approved.spellings.with_capitals.is_empty() {
+    result.spellings.with_capitals.is_empty()
   }
 
   // An old citation never leads to a different paragraph.

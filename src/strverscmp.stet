@@ -25,6 +25,8 @@ pub fn confirm_order(numbers: [Number], spellings: Spellings) {
 
   var earlier = spellings.spell(numbers.first() else return)
   for at in 1..numbers.size {
+    invariant earlier == spellings.spell(numbers[at - 1])
+
     later = spellings.spell(numbers[at])
     if Glibc.strverscmp(earlier, later) >= 0 { fail Disagreement { at, earlier, later } }
     earlier = later
