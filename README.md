@@ -9,7 +9,7 @@ Build it on Linux with glibc and a C compiler. The program needs the rest of out
 
 ## Using it
 
-    freeze APPROVED REVISED [CITING...] [--document] [--out FILE]
+    freeze APPROVED REVISED [CITING...] [--document] [--capitals] [--out FILE]
 
 An outline has one paragraph on each line, indented under its parent. To revise one, edit a copy:
 reword, move, indent or delete lines, **leaving each with its approved number,** and start each new
@@ -52,6 +52,21 @@ output, and leaves any `--out` file as it was.
 The exit code is 0 if nothing needs review, 1 if something does, and 2 if the command couldn't do
 its job. NOTES.md says how numbers are chosen, and which wordings count as references.
 
+## Capitals
+With `--capitals`, invented letters are capitals: 4.2A, 4.2B, and 4.2AA between those. Likewise
+4.0A, 3A.0 and A.1A. An inserted appendix is still Aa, since AA reads as the one after Z.
+
+With or without the option, 4.2A and 4.2a are the same number. One that's kept or retired stays as
+APPROVED spells it, and a new one starts with its parent's, spelled the same way. The report spells
+each used number as the saved file does.
+
+The saved numbers still have to sort by strverscmp, which puts capitals before `_` and small letters:
+- **Nothing fits between 4.2 and 4.2A, between 4.2A and 4.2AA, or before 4.0A, so a paragraph that's
+  inserted or moved there is refused.**
+- With the option, what follows a 4.2a is 4.2aA, and not 4.2B. Without it, what goes between 4.2A
+  and 4.2B is 4.2Aa.
+- A revision that keeps both an approved 4.2a and an approved 4.2B is refused.
+
 ## Whole documents
 With `--document`, APPROVED and REVISED are whole documents. A paragraph starts at each unindented
 line that begins in one of these ways. A page break isn't indentation. Every other line belongs to
@@ -67,15 +82,17 @@ the paragraph above, or to the title page, unless it's `retired` and then a numb
 | `Appendix +`, `APPENDIX +` | A new appendix |
 
 **A wrapped line that starts with a number, or with "Appendix A", is taken for a paragraph unless
-you indent it.** That's usually refused, but not if the number could be a paragraph's there. A
-skipped level is refused too, and so is an indented line whose first word is only plus signs.
+you indent it. That includes one that starts "28V" or "28v".** It's usually refused, but not if the
+number could be a paragraph's there. A skipped level is refused too, and so is an indented line
+whose first word is only plus signs.
 
 The document comes back byte for byte, with each paragraph's number in place of its plus signs or
 old number. Its `retired` lines and final blank lines are dropped, its last line is ended, and the
 retired numbers follow. Added line ends match its first.
 
 3.0 means section 3 in references too, and the report and the `retired` lines say 3. A section's new
-number gets ".0" if the first approved section has it.
+number gets ".0" if the first approved section has it. **"3.0-5" is 3 through 3.5, and not sections
+3 through 5, so a change in section 4 isn't reported for it.**
 
 Appendices are a list of their own. A new last one gets the letter after the highest ever used, and
 one that's inserted after A is Aa. One that needs a letter before A or after Z is refused, and so is
@@ -133,13 +150,17 @@ numbered paragraphs and the findings before they're turned into text.
   as retired, or another paragraph's approved one. Every approved number is kept or retired, what's
   retired stays retired, and nothing else is retired.
 - **The numbers rise in reading order,** by the program's own comparison of them.
+- **No kept or retired number has its letters respelled** by the numbering. Nor does it give any
+  number capitals without `--capitals`, if the approved outline has none. Reading the spellings and
+  writing them out are only tested.
 - The paragraphs keep their words, their order and their nesting: each one's number is its parent's
   with one more part. A number ends in an appendix's letter just when its paragraph is an appendix.
 - The numbering always ends, and never stops on an internal error, given enough memory. It refuses a
   revision only if that has a number that no approved paragraph has, adds a `retired` line, puts a
   sibling before a paragraph whose number ends in a plain 0, such as 4.1.0, puts an appendix before
-  A, or ends with an appendix that's new or has moved. That the last of these is refused only when
-  the letters run out is tested.
+  A, ends with an appendix that's new or has moved, or has a new or moved paragraph before a sibling
+  whose number has capitals. That the last two are refused only when the letters run out, or there's
+  no room, is tested.
 - The outline that's handed over to be printed or saved is the one that the numbering returned. It
   has at least one paragraph if the approved outline has.
 - Given a reference, the paragraphs that it gained and lost and the numbers that it outlived are
@@ -148,8 +169,9 @@ numbered paragraphs and the findings before they're turned into text.
 
 ## What's checked on every run
 - glibc's strverscmp confirms the order. It's proved that no outline is printed or saved until glibc
-  has put each of its numbers before the next. That glibc always agrees with the program's own
-  comparison is only tested. If it didn't, the run would be refused.
+  has put each of its numbers, as they're spelled, before the next. If it doesn't, the run is
+  refused. That it always agrees with the program's own comparison of small letters, and accepts the
+  spellings that the program invents, is only tested.
 - An approved outline or document is refused unless its numbers rise, match its nesting and aren't
   retired.
 
@@ -164,6 +186,8 @@ numbered paragraphs and the findings before they're turned into text.
 - **Which of the siblings that crossed count as moved.** That the choice retires the fewest numbers,
   and the rule for ties, are compared with a search of every choice, on up to ten paragraphs.
 - **Which number is invented,** such as 4.2a and not 4.2b, and the warning about renumbering.
+- **The case of invented letters, and that whatever is saved can be the next APPROVED.** The
+  generated runs below turn `--capitals` on and off, and their revisions respell the numbers.
 - **Finding references in text, and the paragraph that an item belongs to.** Ranges are drawn with
   any mix of additions, and each has to be read as its plain wording is, and be found under a
   heading or beside another range. A drawn bulleted list has to have just the references that its
