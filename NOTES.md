@@ -85,6 +85,8 @@ in a paragraph's number or a `retired` line, get the answers that they did befor
 - A retired number's case doesn't matter to a new one, so with `--capitals` 4.2B replaces 4.2a. But
   an insertion still has to follow it, so nothing can replace a 4.2 that's just before 4.2A.
 - Without `--capitals`, nothing can go between 4.2 and 4.2B if 4.2A was never used.
+- An approved subparagraph may spell its parent's letters another way, as 4a.1 under 4A, and keeps
+  them. A new sibling after that one is refused, since 4A.2 sorts before it.
 - A refusal about a line's own number spells it as that line does. The report spells a number that
   was never used in small letters, as in "4.2A through 4.2d".
 

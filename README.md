@@ -171,7 +171,7 @@ numbered paragraphs and the findings before they're turned into text.
 - glibc's strverscmp confirms the order. It's proved that no outline is printed or saved until glibc
   has put each of its numbers, as they're spelled, before the next. If it doesn't, the run is
   refused. That it always agrees with the program's own comparison of small letters, and accepts the
-  spellings that the program invents, is only tested.
+  spellings that are invented in a document that the program saved, is only tested.
 - An approved outline or document is refused unless its numbers rise, match its nesting and aren't
   retired.
 

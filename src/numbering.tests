@@ -1,3 +1,5 @@
+import ./strverscmp
+
 // These outlines have commas between their lines, and no words.
 fn revised(approved: Str, lines: Str) -> Text {
   before = outline.parse(approved.replace(",", "\n"))
@@ -44,4 +46,25 @@ test "a revision can only use the approved numbers" {
 test "nothing can go before a paragraph that's numbered 0" {
   expect revised("0,1", "0,+,1") == "0,0a,1"
   expect revised("0,1", "+,0,1") == "1: no number sorts before one that ends in 0"
+}
+
+test "insertions between any two short spellings sort by glibc, or are refused before a capital" {
+  lasts: List<Text> = ["a", "b", "z", "A", "B", "Z"]
+  starts: List<Text> = ["2", "2_", "2a", "2b", "2A", "2B"]
+  var labels = starts.flat_map(start => lasts.map(last => "{start}{last}"))
+  labels.push("2")
+  case = each(Case.all)
+  for low in labels {
+    for high in labels {
+      if low >= high or low.lower_ascii() >= high.lower_ascii() { continue }
+      approved = outline.parse("{low}\n{high}")
+      numbered = revise(approved, draft.parse("{low}\n+\n+\n{high}"), case) catch mistake {
+        expect high != high.lower_ascii()
+        expect mistake.message.starts_with("there's no room before {high},")
+        continue
+      }
+
+      strverscmp.confirm_order(numbered.numbers(), numbered.spellings)
+    }
+  }
 }

@@ -157,6 +157,7 @@ test "a number is the same in either case" with scenarios {
 test "kept numbers have to sort as they're spelled" with scenarios {
   with_tool(() => {
     expect saved("4a,4B", "4a,4b") == "b:2: strverscmp doesn't sort 4a before 4B"
+    expect saved("4A, 4a.1", "4A, 4a.1, +") == "b:3: strverscmp doesn't sort 4a.1 before 4A.2"
     expect saved("4a,4B", "4b") == "4B,retired 4a"
   })
 }
