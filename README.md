@@ -139,41 +139,44 @@ joined to the first number, and the other end is a number with no dot, alone in 
 "4.2(1) to 4.4(3)" is a range.
 
 ## What's proved
-The proofs start from the two outlines or documents once their lines have been read, and end at the
-numbered paragraphs and the findings before they're turned into text.
+The proofs start once the lines of both versions have been read, and end before the numbered
+paragraphs and the findings are turned into text. **So they don't show that every heading or
+reference is recognized.** A revised paragraph is known by the approved number that's left on it.
 
-- **A paragraph that hasn't moved keeps its number.** That's any paragraph that has crossed none of
-  its old siblings and is still under its old parent, of which the same is true. Any other loses its
-  number only if it has another parent, if its parent lost its number, or if it crossed a sibling
-  that kept its own. Becoming an appendix, or ceasing to be one, counts as having another parent.
-- **A retired number is never reused.** No paragraph gets a number that the approved outline lists
-  as retired, or another paragraph's approved one. Every approved number is kept or retired, what's
-  retired stays retired, and nothing else is retired.
-- **The numbers rise in reading order,** by the program's own comparison of them.
-- **No kept or retired number has its letters respelled** by the numbering. Nor does it give any
-  number capitals without `--capitals`, if the approved outline has none. Reading the spellings and
-  writing them out are only tested.
+- **A paragraph that hasn't moved keeps its number.** It's sure to if neither it nor any paragraph
+  that it's under has changed parent, or changed order with a sibling. Becoming an appendix, or
+  ceasing to be one, counts as changing parent.
+- **No paragraph loses its number without a cause:** it changed parent, its parent lost its number,
+  or it changed order with a sibling that kept its own. Which of two such siblings keeps its number
+  is only tested.
+- **A retired number is never reused.** No paragraph gets a number that APPROVED lists as retired,
+  or another paragraph's approved one. Every approved number is kept or retired, what's retired
+  stays retired, and nothing else is retired.
+- **The numbers rise in reading order,** by the program's own comparison, which ignores case.
+- **The numbering respells no kept or retired number.** Without `--capitals`, it brings no capitals
+  into numbers if APPROVED's have none.
 - The paragraphs keep their words, their order and their nesting: each one's number is its parent's
-  with one more part. A number ends in an appendix's letter just when its paragraph is an appendix.
-- The numbering always ends, and never stops on an internal error, given enough memory. It refuses a
-  revision only if that has a number that no approved paragraph has, adds a `retired` line, puts a
-  sibling before a paragraph whose number ends in a plain 0, such as 4.1.0, puts an appendix before
-  A, ends with an appendix that's new or has moved, or has a new or moved paragraph before a sibling
-  whose number has capitals. That the last two are refused only when the letters run out, or there's
-  no room, is tested.
-- The outline that's handed over to be printed or saved is the one that the numbering returned. It
-  has at least one paragraph if the approved outline has.
-- Given a reference, the paragraphs that it gained and lost and the numbers that it outlived are
-  worked out exactly. The two versions are the outline that the numbering was given and the one that
-  it returned, and each paragraph is traced by the number that the revision left on it.
+  with one more part. Appendices are numbered with a letter, and sections aren't.
+- The outline that goes to be printed or saved is the one that was numbered. It has at least one
+  paragraph if APPROVED has.
+- **Once a reference has been read, its findings are exact:** the paragraphs that it gained and
+  lost, and the numbers that it outlived. Which paragraphs its words name is only tested.
+- The numbering always ends, and never stops on an internal error, given enough memory.
+- The numbering may refuse a revision only for these causes. Reading the files, and the checks in
+  the next section, can refuse it for others.
+  - It has a number that no approved paragraph has, or adds a `retired` line.
+  - It puts a sibling before a number that ends in a plain 0, such as 4.1.0, or an appendix before A.
+  - Its last appendix is new or has moved. It's only tested that this is accepted until Z is used.
+  - A new or moved paragraph comes before a sibling whose number has capitals. It's only tested that
+    this is accepted outside the gaps listed under Capitals, here and in NOTES.md. A gap stays closed
+    when a number is retired, so nothing can go between 4.1 and 4.2A once 4.2 is deleted.
 
 ## What's checked on every run
-- glibc's strverscmp confirms the order. It's proved that no outline is printed or saved until glibc
-  has put each of its numbers, as they're spelled, before the next. If it doesn't, the run is
-  refused. That it always agrees with the program's own comparison of small letters, and accepts the
-  spellings that are invented in a document that the program saved, is only tested.
-- An approved outline or document is refused unless its numbers rise, match its nesting and aren't
-  retired.
+- glibc's strverscmp confirms the order, or the run is refused. It's proved that nothing is printed
+  or saved until glibc has put each number, with its capitals, before the next. A section's ".0" is
+  added after that check. It's only tested that glibc accepts the numbers that the program invents
+  in a document that it saved. Numbers that were written by hand in mixed styles may be refused.
+- APPROVED is refused unless its numbers rise, match its nesting and aren't retired.
 
 ## What's only tested
 - **Reading and writing outlines,** including how indentation gives each paragraph its parent, and
@@ -196,9 +199,10 @@ numbered paragraphs and the findings before they're turned into text.
 - **That every reference that's found is checked and printed, and the exit code.** Generated runs of
   revisions go through the command, and a slow model predicts the whole report. Their paragraphs
   cite each other, and a citing file has every range over up to 20 numbers, including retired ones
-  and some that were never used, such as lettered items. Another is in capitals. Drawn words have to
-  get the same findings in a paragraph as in a citing file. The same runs are made of whole
-  documents with appendices, where the model also predicts every saved byte but the new numbers.
+  and some that were never used, such as lettered items. Another is in capitals, but cites only
+  used numbers. Drawn words have to get the same findings in a paragraph as in a citing file. The
+  same runs are made of whole documents with appendices, where the model also predicts every saved
+  byte but the new numbers.
 - **Speed.** A script revises 100,000 paragraphs with as many ranges, as an outline and as a whole
   document, and each takes about a second. Each reference also takes time for every changed
   paragraph that it covers, so 20,000 references to a section in which 20,000 paragraphs moved take
