@@ -1,15 +1,13 @@
 # Notes
 
 ## Open questions
-- **Does strverscmp have to sort the numbers as they're spelled?** It's taken to, since that's rule
-  3, and it puts capitals before `_` and small letters. So an insertion between 4.2 and 4.2A is
-  refused, as is a revision that keeps both 4.2a and 4.2B, and with `--capitals` what follows 4.2a is
-  4.2aA. If the order could ignore case, none would be refused, and those would be 4.2_A and 4.2B.
+None.
 
 ## Rules that must always hold
 1. A paragraph that hasn't moved keeps its number. 2. A number is never given to another paragraph,
 however many revisions ago it was retired. 3. Numbers sort in exactly the document's reading order,
-by glibc's strverscmp. 4. Every reference that gained, lost or outlived a paragraph is reported, and
+by glibc's strverscmp, as they're spelled.
+4. Every reference that gained, lost or outlived a paragraph is reported, and
 no other is. 5. The numbered outline has the revised paragraphs, with their words, order and nesting
 unchanged. 6. A range with any of the additions that README.md lists gets the same findings as the
 plain range. A run of items, such as "4.2(1)-(3)", is no range. 7. An addition or a range nearby
