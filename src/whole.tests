@@ -353,3 +353,13 @@ test "appendices are numbered and cited, in the document and in a citing file" w
     }
   })
 }
+
+test "an approved line can't start a paragraph with plus signs" with scenarios {
+  line = each("+28 VDC and -28 VDC.", "++3.2 Loads", "Appendix +A", "\u{c}+4.0. Tests")
+  text = "3.0 POWER\n3.1 The bus shall supply\n{line}\n"
+  expect_refusal(
+    text,
+    text,
+    "approved.txt:3: an approved paragraph can't have plus signs; {indent_it}",
+  )
+}
