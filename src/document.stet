@@ -87,6 +87,10 @@ pub fn parse(text: Str, approved: Document?) -> (Draft, Document) {
         above.plain.add("\n")
       }
       :paragraph(marker) => {
+        if approved is none and each.content[marker.start] == '+' {
+          fail Mistake { line, message: "an approved paragraph can't have plus signs" }
+        }
+
         if marker.label is some(label) and line_of.get_or_insert(label, line) != line {
           fail Mistake { line, message: "{label} is on two paragraphs", other_line: line_of[label] }
         }

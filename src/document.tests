@@ -7,17 +7,18 @@ fn saved(approved_text: Str, revised_text: Str) -> Text {
   revised.text(numbering.revise(outline.as_approved(earlier, :document), later))
 }
 
+fn as_revision(text: Str) -> Draft { parse(text, parse("", none).1).0 }
+
 test "a paragraph has the words of all its lines, however they're spaced" {
   text = "Title\n3.0. Limit\u{a0} loads\r\n\r\n  of 1.5\nretired 4\nretired aircraft\n++.\n"
-  expect parse(text, none).0.entries.map(entry => "{entry.line}: {entry.words}")
+  expect as_revision(text).entries.map(entry => "{entry.line}: {entry.words}")
     == ["2: Limit loads of 1.5 retired aircraft", "7: "]
 }
 
 test "a skipped level is refused" {
-  expect parse(
-    each("Title\n3.1 a", "3 a\n3.1.1 b", "3.0 a\n3.0.1 b", "+ a\n+++3.4 b"),
-    none,
-  ) fails Mistake { line: 2, .. }
+  text = each("Title\n3.1 a", "3 a\n3.1.1 b", "3.0 a\n3.0.1 b")
+  expect parse(text, none) fails Mistake { line: 2, .. }
+  expect as_revision(each(text, "+ a\n+++3.4 b")) fails Mistake { line: 2, .. }
 }
 
 test "a section's new number is written as the first approved one is, and an old one stays" {
@@ -105,8 +106,7 @@ test "an appendix needs a letter, and no section follows it" {
   expect lettered("1,retired Z", "1,#+") == "2: there's no letter after Z for this appendix"
   expect lettered("1,#A,A.1", "#A,A.1,{each("1", "+")}") == "3: a section can't follow an appendix"
   expect lettered("#A,1", "1") == "2: a section can't follow an appendix"
-  expect lettered(each("+A", "#+1"), "+")
-    == "1: an approved appendix is written as Appendix and its letter"
+  expect lettered(each("+A", "#+1"), "+") == "1: an approved paragraph can't have plus signs"
 }
 
 test "last appendices are refused only once the letters run out" (used: u8, added: u8) {

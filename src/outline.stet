@@ -47,10 +47,6 @@ pub fn Outline.new(
 fn approved_number(entry: Entry, entries: [Entry], earlier: [Paragraph], form: Form) -> Number {
   line = entry.line
   label = entry.label else fail Mistake { line, message: "an approved paragraph needs a number" }
-  if label.last().is_letter != entry.is_appendix {
-    fail Mistake { line, message: "an approved appendix is written as Appendix and its letter" }
-  }
-
   stem = if entry.parent is some(parent) { earlier[parent].number.parts[..] } else { [] }
   if label.stem() == stem { return label }
 

@@ -236,8 +236,8 @@ test "a revised line that's refused as a paragraph may be text to indent" with s
 
 test "so may an approved line" with scenarios {
   (wrapped, message) = each(
-    ("+ or -", "4: an approved paragraph needs a number; {indent_it}"),
-    ("++5", "4: 5 shouldn't be nested; {indent_it}"),
+    ("+ or -", "4: an approved paragraph can't have plus signs; {indent_it}"),
+    ("++5", "4: an approved paragraph can't have plus signs; {indent_it}"),
     ("5 V\nretired 5", "4: 5 is also listed as retired; {indent_it}"),
     ("2 V", "4: 2 should come before 3.2; indent line 3 or line 4 if it's text"),
     ("5 V\n3.3 a", "5: 3.3 should be nested under 3; indent line 4 or line 5 if it's text"),
