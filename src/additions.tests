@@ -79,9 +79,9 @@ data Wording {
 fn Plain.has_word(self) -> Bool { @link.trim().lower_ascii() is "through" | "thru" | "to" }
 
 // The range up to the end of its word or dash. An addition is left out where it isn't allowed.
-fn Wording.lead_up(self) -> Text {
+fn Wording.lead_up(self, first: Str? = none) -> Text {
   plain = @plain
-  var text = "{plain.intro}{@first_marks.open}{plain.first}"
+  var text = "{plain.intro}{@first_marks.open}{first else plain.first}"
   if @stop == :inside_marks and plain.title == "" { text.add(".") }
   text.add(@first_marks.close)
   if @stop == :outside_marks and plain.title == "" { text.add(".") }
@@ -92,11 +92,13 @@ fn Wording.lead_up(self) -> Text {
   text
 }
 
-fn Wording.written(self) -> Text {
-  var text = @lead_up() + @plain.cue
-  if @plain.has_word() and @plain.last.has('.') { text.add(@label.written) }
-  "{text}{@last_marks.open}{@plain.last}{@last_marks.close}"
+fn Wording.with_ends(self, first: Str, last: Str) -> Text {
+  var text = @lead_up(first) + @plain.cue
+  if @plain.has_word() and last.has('.') { text.add(@label.written) }
+  "{text}{@last_marks.open}{last}{@last_marks.close}"
 }
+
+fn Wording.written(self) -> Text { @with_ends(@plain.first, @plain.last) }
 
 fn Wording.has_joined_aside(self) -> Bool {
   @aside.written.starts_with("(") and (@plain.title == "" or not @follows_title)
@@ -279,5 +281,36 @@ test "a range in the appendices is read as one in the sections is" (wordings: Li
     sentence = in_letters("Test per {wording.written()}.")
     reading = references.find(sentence, target).map(each => "{each.reference}").join(", ")
     expect (sentence, reading) == (sentence, in_letters(wording.reading() + wording.aside.reading))
+  }
+}
+
+// Each bit says whether the next small letter stays small.
+fn in_mixed_case(cited: Str, bits: u8) -> Text {
+  var text = "", rest = bits
+  for byte in cited.bytes {
+    text.push_char(Char(if rest % 2 == 1 { byte } else { byte.upper_ascii() }))
+    if byte is 'a'..='z' { rest /= 2 }
+  }
+
+  text
+}
+
+test "a used number, or an item of one, is read the same in any case" (
+  drawn: Wording,
+  bits: (u8, u8),
+) {
+  used = "3 3a 3a.1 4.1 4.2 4.2a 4.2a.1 4.9 A A.1 A.1a A.9".words().map(text => n(text))
+  target = references.Target { form: :document, used: Set.of(used) }
+  ends = "3b 3ab 3a.0b 3a.1b 4.1b 4.2a 4.2ab 4.2a.1c 4.2d A.1ab".words().list()
+  var ranges = ends.flat_map(first => ends.map(last => (drawn, first, last)))
+  for (first, last) in [("4.1b", "2a"), ("4.1", "2ab"), ("4.2a", "2d"), ("A.1ab", "9b")] {
+    ranges.push((Wording { ..drawn, plain: :short }, first, last))
+  }
+
+  for (wording, first, last) in ranges {
+    small = wording.with_ends(first, last)
+    mixed = wording.with_ends(in_mixed_case(first, bits.0), in_mixed_case(last, bits.1))
+    expect (mixed, references.find("See {mixed} and 7.", target))
+      == (mixed, references.find("See {small} and 7.", target))
   }
 }

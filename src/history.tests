@@ -446,8 +446,11 @@ fn History.crowded_row(self, outcome: CommandResult) -> Int? {
 
 // The model takes the numbers from the saved outline, and predicts everything else.
 fn History.approve(edit self, plan: [Citation]) {
-  // The drawing is in capitals, and cites only numbers that have been given out.
-  drawing = plan.filter(citation => @owners.has(citation.first) and @owners.has(citation.last))
+  // The drawing is in capitals, and cites only numbers that have been given out, and their items.
+  drawing = plan.filter(citation => {
+    @owners.has(@paragraph_of(citation.first)) and @owners.has(@paragraph_of(citation.last))
+  })
+
   write_file("plan", citing_text(plan, @style))
   write_file("drawing", citing_text(drawing, @style).upper_ascii())
   write_file("revised", @revised_text())
