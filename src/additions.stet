@@ -123,15 +123,17 @@ type Reader {
   original: Str,
   text: Text,  // in lower case
   mentions: [Mention],
+  target: read Target,
   notes: List<Notes>,
   parentheses: Map<Size, Size>,
 }
 
-fn Reader.new(text: Str, mentions: [Mention]) -> Reader {
+fn Reader.new(text: Str, mentions: [Mention], target: Target) -> Reader {
   Reader {
     original: text,
     text: text.lower_ascii(),
     mentions,
+    target,
     notes: List.filled(mentions.size, Notes {}),
     parentheses: match_parentheses(text),
   }
@@ -251,7 +253,8 @@ fn Reader.link_to(self, range: Unfinished, last: Int) -> (Str, Link)? {
 // Returns the range if it ends at this mention, and the title that comes before its word.
 fn Reader.end_at(self, range: Unfinished, last: Int) -> (Span, Str)? {
   (title, link) = try @link_to(range, last)
-  reference = try range_between(range.first, @unmarked(last, @gap_to(range, last), false), link)
+  reference =
+    try @target.range_between(range.first, @unmarked(last, @gap_to(range, last), false), link)
   (Span { reference, last }, title)
 }
 

@@ -299,7 +299,9 @@ test "a used number, or an item of one, is read the same in any case" (
   drawn: Wording,
   bits: (u8, u8),
 ) {
-  used = "3 3a 3a.1 4.1 4.2 4.2a 4.2a.1 4.9 A A.1 A.1a A.9".words().map(text => n(text))
+  // After a dash, 3b and 3ab are short ends, so each stem has a 3 and a 3a.
+  used = "3a.1 4.1 4.2 4.2a 4.2a.1 A A.1 A.1a A.9".words().map(text => n(text))
+    + ["", "3a.", "4.", "4.2a.", "A."].flat_map(stem => [n("{stem}3"), n("{stem}3a")])
   target = references.Target { form: :document, used: Set.of(used) }
   ends = "3b 3ab 3a.0b 3a.1b 4.1b 4.2a 4.2ab 4.2a.1c 4.2d A.1ab".words().list()
   var ranges = ends.flat_map(first => ends.map(last => (drawn, first, last)))

@@ -39,12 +39,14 @@ type Letters {
   dead_end: Size = 0,
 }
 
-// As with 4.2A, the later capitals of AA.1 or A.1A are small letters only if that number is used.
+// As with 4.2A, the later capitals of AA.1 or A.1Ab are small letters only if that's a used number
+// or an item of one. But AS is a word, and not an item of A.
 fn Letters.spelling_at(self, start: Size) -> Spelling? {
   capital = @original[start..start + 1]
   longest = end_of_number(@text, start)
   if number.parse_lettered(capital + @text[start + 1..longest]) is some(cited)
-      and @target.used.has(cited) {
+      and @target.takes_capitals(cited, @original, longest)
+      and (cited.parts.size > 1 or @target.used.has(cited)) {
     return Spelling { number: cited, start, end: longest }
   }
 

@@ -1,12 +1,12 @@
 // Finds the references in a text, such as "4.2" and "sections 4 through 6". Where a number could be
 // a reference or something else, it's taken as one, since a missed reference costs more.
-part additions, appendices
+part additions, appendices, capitalized
 
 import scan
 import unicode
 import ./draft { Form }
 import ./lines
-import ./number { Number }
+import ./number { Number, Part }
 import ./spelling { Spellings }
 
 // A reference to one paragraph has it as both its first and its last.
@@ -68,6 +68,7 @@ data Spelling { number: Number, start: Size, end: Size }
 data Mention {
   number: Number,
   stands_for: Number?,  // its paragraph, if that has another number
+  short_end: ShortEnd?,
   line: Int,
   start: Size,
   end: Size,
@@ -121,22 +122,6 @@ fn end_of_number(text: Str, start: Size) -> Size {
   end
 }
 
-// In a text that's all capitals, 4.2A is 4.2a. But if there was never a 4.2a, it's item A of 4.2.
-fn lower_used_numbers(text: Str, target: Target) -> Text {
-  lowered = text.lower_ascii()
-  var respelled = "", end = 0
-  while text[end..].find_in(digits) is some(offset) {
-    start = end + offset
-    respelled.add(text[end..start])
-    end = end_of_number(lowered, start)
-    is_used = number.parse(lowered[start..end]) is some(found)
-      and target.used.has(target.section_of(found) else found)
-    respelled.add(if is_used { lowered[start..end] } else { text[start..end] })
-  }
-
-  respelled + text[end..]
-}
-
 // Returns the paragraph that a number stands for, if that has another. If there was never a 4.2b,
 // that's item b of 4.2. In a whole document, 3.0 is section 3, and so 3.0b may be an item of 3.
 fn Target.paragraph_of(self, cited: Number) -> Number? {
@@ -151,7 +136,7 @@ fn Target.section_of(self, cited: Number) -> Number? {
   if @form == :document { cited.without_section_zero() } else { none }
 }
 
-fn find_spellings(text: Str, target: Target) -> List<Spelling> {
+fn find_numerals(text: Str) -> List<Spelling> {
   var numerals = List<Spelling>(), end = 0
   while text[end..].find_in(digits) is some(offset) {
     start = end + offset
@@ -160,16 +145,28 @@ fn find_spellings(text: Str, target: Target) -> List<Spelling> {
     numerals.push(Spelling { number: found, start, end })
   }
 
-  if target.form == :document { with_lettered(numerals, text, target) } else { numerals }
+  numerals
 }
 
-fn find_mentions(text: Str, target: Target) -> List<Mention> {
+fn find_mentions(written: Str, target: Target) -> List<Mention> {
+  text = lower_numbers(written, target)
   line_index = scan.LineIndex(text)
-  spellings = find_spellings(text, target)
+
+  // Whether 1a is used says nothing about the capitals of A.1AB.
+  var spellings = find_numerals(text)
+  if target.form == :document { spellings = with_lettered(spellings, written, target) }
+
   var mentions = List<Mention>(), gap_start = 0
   for spelling in take spellings {
-    Spelling { number: found, start, end } = take spelling
+    Spelling { number: found, start, end: number_end } = take spelling
     gap = unicode.lower(text[gap_start..start])
+    short_end = if found.stem().is_empty() and mentions.last() is some(previous) {
+      find_short_end(previous, gap, written[start..])
+    } else {
+      none
+    }
+
+    end = if short_end is some(short) { start + short.size } else { number_end }
     gap_start = end
 
     var lead = unicode.trim(gap), has_cue = false
@@ -183,14 +180,15 @@ fn find_mentions(text: Str, target: Target) -> List<Mention> {
       and last.can_share_cue(found)
       and list_separators.has(lead)
     is_cued = has_cue or continues_list
-    suffix_start = end - found.last().suffix.size
-    has_joined_unit = suffix_start < end
+    suffix_start = number_end - found.last().suffix.size
+    has_joined_unit = suffix_start < number_end
       and starts_with_unit(text[suffix_start..])
       and not is_cued
       and not target.used.has(found)
     mentions.push(Mention {
       stands_for: target.paragraph_of(found),
       number: found,
+      short_end,
       line: line_index.line_at(start),
       start,
       end,
@@ -243,7 +241,7 @@ fn link_between(left: Mention, right: Mention) -> Link? {
   if dashes.has(lead) { :dash } else { none }
 }
 
-fn range_between(left: Mention, right: Mention, link: Link) -> Reference? {
+fn Target.range_between(self, left: Mention, right: Mention, link: Link) -> Reference? {
   if left.is_something_else or right.is_something_else { return none }
 
   // An item that's written first means its paragraph, before the ends are put in order.
@@ -256,21 +254,16 @@ fn range_between(left: Mention, right: Mention, link: Link) -> Reference? {
   // 4.2-7 is short for 4.2 through 4.7, but §4.2-§7 isn't.
   is_short =
     link == :dash and left.is_dotted() and not right.has_own_cue and not right.number.is_lettered()
-  last = if is_short {
-    Number { parts: left.number.stem() + right.number.parts }
-  } else {
-    right.number
-  }
-
+  last = if is_short { @spell_out(left.number, right) } else { right.number }
   is_range = is_short or left.is_cued or right.is_cued or (link == :through and left.is_dotted())
   if is_range and first <= last { Reference { first, last } } else { none }
 }
 
 // For each mention, the range that it starts in plain wording, which ends at the next mention.
-fn find_plain_ranges(mentions: [Mention]) -> List<Reference?> {
+fn find_plain_ranges(mentions: [Mention], target: Target) -> List<Reference?> {
   List.filled_by(mentions.size, at => {
     right = try mentions.get(at + 1)
-    range_between(mentions[at], right, try link_between(mentions[at], right))
+    target.range_between(mentions[at], right, try link_between(mentions[at], right))
   })
 }
 
@@ -284,10 +277,10 @@ fn Reference.without_items(self, target: Target) -> Reference {
 // Plain ranges are found first, so that a looser reading can't take a number from one. In
 // "Apply 4.1 to 4.2 through 4.4", 4.2 ends one range and still starts another.
 pub fn find(written: Str, target: Target) -> List<Found> {
-  text = lower_used_numbers(lines.split(written).join("\n"), target)
+  text = lines.split(written).join("\n")
   mentions = find_mentions(text, target)
-  plain_ranges = find_plain_ranges(mentions)
-  var reader = Reader(text, mentions), found = List<Found>()
+  plain_ranges = find_plain_ranges(mentions, target)
+  var reader = Reader(text, mentions, target), found = List<Found>()
   for at, left in mentions {
     unmarked = reader.visit(at)
 

@@ -160,7 +160,7 @@ test "a plain range is found among any additions, unless it's half in parenthese
   text = picks.map(pick => scraps[pick % scraps.size]).join("")
   mentions = find_mentions(text, empty_outline)
   all_found = find(text, empty_outline)
-  for at, range in find_plain_ranges(mentions) {
+  for at, range in find_plain_ranges(mentions, empty_outline) {
     reference = range else continue
     lead = mentions[at + 1].lead
     if lead.has('(') or lead.has(')') { continue }
@@ -202,9 +202,17 @@ test "a line that ends in a word such as table hides no reference on the next" {
   expect found("4.1 Load table\n4.2 through 4.4 Not applicable") == "4.1, 4.2 through 4.4"
 }
 
-test "capitals are part of a number only if the document has used it" {
+test "capitals are part of a number only if it's used, or is an item" {
   used = Set.of([n("4.2a"), n("4.2a.1"), n("4.3")])
   expect found("4.2A.1 TO 4.3B, 4.2A, 4.2Approval", used) == "4.2a.1 through 4.3, 4.2a, 4.2"
+  expect found("4.3AB, 4.9B to 5.1, 4.1 to 4.9B", used) == "4.3, 4.9, 5.1, 4.1 through 4.9"
+}
+
+test "the capitals of a short end or in an appendix don't depend on any section's" {
+  used = Set.of(["2", "2a", "4.3a", "A", "A.2"].map(text => n(text)))
+  expect found("4.1-2AB, 4.1-2B, A.2AB, 4.1-3A", used, :document)
+    == "4.1 through 4.2, 4.1 through 4.2, A.2, 4.1 through 4.3a"
+  expect found("Per 4.1, test to MIL-STD-810G through 4.4", used) == "4.1, 4.4"
 }
 
 test "a measurement is no reference when its unit is joined to it" {
@@ -238,8 +246,10 @@ test "an item that's written first in a range is read as its paragraph is" {
   expect found("{item}{link}{last}", used) == found("{paragraph}{link}{last}", used)
 }
 
-test "a capital or a unit is never read as a lettered item" {
-  expect found("4.2AB, 4.2kN, 4.2mm", Set.of([n("4.2"), n("4.2a"), n("4.2m")])) == "4.2"
+test "a capital may be a lettered item, but a unit never is" {
+  used = Set.of(["4.2", "4.2a", "4.2h", "4.2m", "4.2mh", "A", "A.1h"].map(text => n(text)))
+  expect found("4.2AB, 4.2kN, 4.2mm, 4.2Hz, 4.2MHz, A.1Hz, 4.1-2Hz", used, each(Form.all))
+    == "4.2a, 4.1"
 }
 
 test "a run of items needs parentheses on the first number, and a dotless number alone in its own" {
