@@ -363,3 +363,40 @@ test "an approved line can't start a paragraph with plus signs" with scenarios {
     "approved.txt:3: an approved paragraph can't have plus signs; {indent_it}",
   )
 }
+
+const unindent_it = "unindent the line if it's a heading, or wrap it elsewhere"
+
+test "an indented outline is no whole document" with scenarios {
+  revised = "4 Structure\n  4.1 Materials\n"
+  expect_refusal(
+    "{revised}  4.2 Limit loads\n",
+    revised,
+    "approved.txt:2: 4.1 is indented; {unindent_it}",
+  )
+}
+
+test "plus signs need a space before a title" with scenarios {
+  approved = "3.0 REQUIREMENTS\n3.1 Flow\n"
+  expect_refusal(
+    approved,
+    "{approved}++Shock\n",
+    "revised.txt:3: ++Shock needs a space after its plus signs; {indent_it}",
+  )
+}
+
+test "a heading's number can't end with a colon" with scenarios {
+  revised = "3.0 REQUIREMENTS\n3.1 Flow\n"
+  expect_refusal(
+    "{revised}3.2: Vibration\n",
+    revised,
+    "approved.txt:3: 3.2 can't have a colon after it; {indent_it}",
+  )
+}
+
+test "a document needs a paragraph, even if the approved one has none" with scenarios {
+  expect_refusal(
+    each("", "## 4.1\n## 4.2\n"),
+    each("", "## 4.1\n"),
+    "revised.txt: it has no paragraphs",
+  )
+}
