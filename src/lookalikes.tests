@@ -38,3 +38,91 @@ test "a document that's given as both versions is refused, or comes back byte fo
     }
   })
 }
+
+// `place` is a file and a line, such as a:3.
+fn Outcome.is_refusal(self, place: Str, advice: Str) -> Bool {
+  self is :refused(message) and message.starts_with("{place}: ") and message.ends_with(advice)
+}
+
+// Puts a line on the title page or in a paragraph, in either version. It has to be refused with
+// this advice, or else be saved as it is.
+fn expect_line(line: Str, at: u8, advice: Str?) {
+  var lines: List<Text> = ["3.0 Power\n", "3.1 Bus\n", "Appendix A\n"]
+  plain = lines.join("")
+  lines.insert(at % 4, "{line}\n")
+  text = lines.join("")
+  for (file, approved) in [("a", text), ("b", plain)] {
+    outcome = revise(approved, text)
+    if advice is some(words) {
+      expect (line, outcome.is_refusal("{file}:{at % 4 + 1}", words)) == (line, true)
+    } else {
+      expect outcome == :saved(text)
+    }
+  }
+}
+
+test "a heading with a colon, or with no space, is text only if it's indented" (
+  margin: Margin,
+  at: u8,
+) with scenarios {
+  with_tool(() => {
+    advice: Str? = if margin.is_indent { none } else { "; indent the line if it's text" }
+    for word in "3: 4.0: 3.2: 3.1A.1.: A.1: +: +++3.1: ++A: +x ++Shock +++Été ++A320 +LOADS.".words() {
+      expect_line("{margin.written}{word} loads", at, advice)
+    }
+
+    for word in "A: Note: Fig.3: Appendix: 10:30 3.2:: 0.05: : +/- +5% C++x".words() {
+      expect_line("{margin.written}{word} A load", at, none)
+    }
+  })
+}
+
+// The headings of one revision, and how they're saved.
+table Heading | written: Str | saved: Str    | number: Str {
+  title_page  | "Title"      | "Title"       | ""
+  section     | "3.0"        | "3.0"         | "3"
+  kept        | "3.1a"       | "3.1A"        | "3.1a"
+  added       | "++"         | "3.4"         | "3.4"
+  promoted    | "+3.2"       | "4.0"         | "4"
+  appendix    | "Appendix A" | "Appendix A"  | "A"
+  inserted    | "Appendix +" | "Appendix Aa" | "Aa"
+  last        | "Appendix B" | "Appendix B"  | "B"
+}
+
+fn Heading.followed_by(self, line: Str, spell: fn(Heading) -> Str) -> Text {
+  var lines = Heading.all.map(heading => "{spell(heading)}\n")
+  lines.insert(Int(self) + 1, "{line}\n")
+  "{lines.join("")}\nretired 3.3\nretired A.1a\n"
+}
+
+test "an indented line can't start with an unapproved number that's straight under its paragraph"
+    with scenarios {
+  approved = "3.0\n3.1A\n3.2\nAppendix A\nAppendix B\nretired 3.3\nretired A.1a\n"
+  advice = "; unindent the line if it's a heading, or wrap it elsewhere"
+  (heading, template) = (each(Heading.all), each(" # loads", "\u{c}\u{a0}#."))
+  with_tool(() => {
+    for parent in ["3", "3.1a", "3.2", "3.4", "4", "A", "Aa"] {
+      for part in ["0", "1A", "2", "3", "4", "9.1"] {
+        word = "{parent}.{part}"
+        line = template.replace("#", word)
+        is_child = parent == heading.number and not part.has('.') and word is not "3.0" | "4.0"
+        is_refused = is_child and word is not "3.1A" | "3.2" | "3.3" | "A.1A"
+        next = heading.followed_by(line, each => each.saved).replace("\n\n", "\n\nretired 3.2\n")
+        first = revise(approved, heading.followed_by(line, each => each.written))
+        expect if is_refused {
+          first.is_refusal("b:{Int(heading) + 2}", advice)
+        } else {
+          first == :saved(next)
+        }
+
+        // Now 3.4 is approved too.
+        second = revise(next, next)
+        expect if is_refused and word != "3.4" {
+          second.is_refusal("a:{Int(heading) + 2}", advice)
+        } else {
+          second == :saved(next)
+        }
+      }
+    }
+  })
+}

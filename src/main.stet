@@ -44,6 +44,9 @@ claim before write_results(_, written, _, _) {
     and (approved.paragraphs.is_empty() or not written.paragraphs.is_empty())
 }
 
+// Nor is a whole document, in which every heading may have been taken for text.
+claim before write_results(_, written, whole, _) { whole is none or not written.paragraphs.is_empty() }
+
 // There's no other way to save or print one. cli prints only its own messages, such as the help.
 claim never uses files except [files.read, write_results]
 claim never uses Stdout except [write_results, cli.read, cli.report]
