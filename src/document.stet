@@ -107,6 +107,24 @@ pub fn parse(text: Str, approved: Document?) -> (Draft, Document) {
   (written, Document { title_page, paragraphs, line_end, has_section_zero, names })
 }
 
+// Refuses an indented 4.2 in paragraph 4, unless the approved outline has a 4.2 for it to cite.
+// `numbered` has a number for each of this document's paragraphs.
+pub fn Document.check_indented_lines(self, numbered: Outline, approved: Outline) {
+  for at, paragraph in @paragraphs {
+    for offset, content in paragraph.passage.plain.lines() {
+      if offset == 0 { continue }  // That's the rest of the heading.
+      (word, written) = starts.indented_number(content) else continue
+      if written.stem() == numbered.paragraphs[at].number.parts and not approved.has_used(written) {
+        fail Mistake {
+          line: paragraph.passage.line + offset,
+          message: "{word} is indented; unindent the line if it's a heading, or wrap it elsewhere",
+          is_about_paragraph: false,
+        }
+      }
+    }
+  }
+}
+
 pub fn Document.each_passage(self, visit: fn(Passage)) {
   visit(@title_page)
   for paragraph in @paragraphs { visit(paragraph.passage) }

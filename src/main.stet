@@ -45,7 +45,9 @@ claim before write_results(_, written, _, _) {
 }
 
 // Nor is a whole document, in which every heading may have been taken for text.
-claim before write_results(_, written, whole, _) { whole is none or not written.paragraphs.is_empty() }
+claim before write_results(_, written, whole, _) {
+  whole is none or not written.paragraphs.is_empty()
+}
 
 // There's no other way to save or print one. cli prints only its own messages, such as the help.
 claim never uses files except [files.read, write_results]
@@ -115,7 +117,6 @@ fn run(options: Options) -> Bool {
   check_inputs_are_safe(options)
   form: Form = if options.document { :document } else { :outline }
   approved_text = read(options.approved)
-  revised_text = read(options.revised)
   (approved_draft, approved_document) = parse(approved_text, form, none) catch e {
     fail failure_in(options.approved, e, form)
   }
@@ -124,6 +125,13 @@ fn run(options: Options) -> Bool {
     fail failure_in(options.approved, e, form)
   }
 
+  if approved_document is some(whole) {
+    whole.check_indented_lines(approved, approved) catch e {
+      fail failure_in(options.approved, e, form)
+    }
+  }
+
+  revised_text = read(options.revised)
   (revised, revised_document) = parse(revised_text, form, approved_document) catch e {
     fail failure_in(options.revised, e, form)
   }
@@ -132,6 +140,10 @@ fn run(options: Options) -> Bool {
     fail Failure {
       message: "{options.revised}: it has no paragraphs, which would retire every approved number",
     }
+  }
+
+  if revised.entries.is_empty() and form == :document {
+    fail Failure { message: "{options.revised}: it has no paragraphs" }
   }
 
   case: Case = if options.capitals { :capitals } else { :small }
@@ -147,6 +159,12 @@ fn run(options: Options) -> Bool {
     }
 
     fail failure_in(options.revised, mistake, form)
+  }
+
+  if revised_document is some(whole) {
+    whole.check_indented_lines(numbered, approved) catch e {
+      fail failure_in(options.revised, e, form)
+    }
   }
 
   changes = Changes(approved, numbered, revised.entries.map(entry => entry.label))

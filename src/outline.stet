@@ -103,6 +103,14 @@ pub fn as_approved(written: Draft, form: Form) -> Outline {
 
 pub fn Outline.numbers(self) -> List<Number> { @paragraphs.map(paragraph => paragraph.number) }
 
+// Whether a paragraph has the number, or it's retired.
+pub fn Outline.has_used(self, sought: Number) -> Bool {
+  claim result == (@retired.has(sought) or @paragraphs.any(paragraph => paragraph.number == sought))
+
+  at = @paragraphs.partition_point(paragraph => paragraph.number < sought)
+  @retired.has(sought) or @paragraphs.get(at)?.number == sought
+}
+
 // Writes what `parse` reads, so that this revision's output can be the next one's input.
 pub fn Outline.text(self) -> Text {
   var text = ""

@@ -17,6 +17,8 @@ fn is_margin(c: Char) -> Bool {
   has_no_width(c) or (c.is_space() and not lines.is_soft_break(c))
 }
 
+fn is_indent(margin: Str) -> Bool { not margin.chars.all(has_no_width) }
+
 // Returns the first word without any full stop, and the words after it.
 fn split_word(text: Str) -> (Str, Str) {
   (word, rest) = unicode.split_prefix_where(text, c => not c.is_space())
@@ -114,6 +116,27 @@ fn Start.is_text(self, names: Set<Part>) -> Bool {
   self is :text or (@appendix() is some(word) and not is_name(word, names))
 }
 
+// Refuses an unindented line of text that was probably meant as a heading.
+fn check_is_no_heading(words: Str, line: Int, names: Set<Part>) {
+  word = unicode.split_prefix_where(words, c => not c.is_space()).0
+  if word.strip_suffix(":") is some(marker) and not read_at(marker, 0).is_text(names) {
+    fail Mistake { line, message: "{marker} can't have a colon after it" }
+  }
+
+  title = word.trim_start_chars("+")
+  if title != word and not unicode.split_prefix_where(title, unicode.is_letter).0.is_empty() {
+    fail Mistake { line, message: "{word} needs a space after its plus signs" }
+  }
+}
+
+// Returns the first word of an indented line, if that's a number.
+pub fn indented_number(content: Str) -> (Str, Number)? {
+  (margin, words) = unicode.split_prefix_where(content, is_margin)
+  if not is_indent(margin) { return none }
+  word = split_word(words).0
+  (word, try parse_number(word))
+}
+
 // `names` are those of the approved document's appendices.
 pub fn read(content: Str, line: Int, names: Set<Part>) -> Start {
   (margin, words) = unicode.split_prefix_where(content, is_margin)
@@ -123,7 +146,11 @@ pub fn read(content: Str, line: Int, names: Set<Part>) -> Start {
   }
 
   start = read_at(content, margin.size)
-  if start.is_text(names) { return :text }
+  if start.is_text(names) {
+    if not is_indent(margin) { check_is_no_heading(words, line, names) }
+    return :text
+  }
+
   if start is :retirement(_, _) and unicode.words(words).size > 2 {
     fail Mistake {
       line,
@@ -133,7 +160,7 @@ pub fn read(content: Str, line: Int, names: Set<Part>) -> Start {
   }
 
   :paragraph(marker) = start else return start
-  if margin.chars.all(has_no_width) {
+  if not is_indent(margin) {
     if marker.is_appendix and marker.depth > 0 {
       fail Mistake { line, message: "an appendix is at level one, so it takes one plus sign" }
     }

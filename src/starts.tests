@@ -43,8 +43,12 @@ test "capitals after a part's digits are read as small letters" {
 }
 
 test "any other line is text" {
-  expect reading(each("", ".", "3.2, and", "3.2..", "0.05 mm", "+/- 5", "++Fatigue")) == "text"
+  expect reading(each("", ".", "3.2, and", "3.2..", "0.05 mm", "+/- 5", " ++Fatigue")) == "text"
   expect reading("{each(" ", "\t", "\u{a0}", "\u{c} ", " \u{c}")}{each("3.3", "+28")} V") == "text"
+}
+
+test "a heading with a colon, or with no space after its plus signs, is refused" {
+  expect reading(each("++Fatigue", "3.2: Fatigue", "++: Fatigue")) == "refused"
 }
 
 test "indented plus signs are refused" {

@@ -400,3 +400,8 @@ test "a document needs a paragraph, even if the approved one has none" with scen
     "revised.txt: it has no paragraphs",
   )
 }
+
+test "a mistake in the approved document is named before any in the revision" with scenarios {
+  revised = each("", "4\n++Shock", "4\n  ++ Shock", "5", "4\u{0}")
+  expect_refusal("4\n\n  4.1", revised, "approved.txt:3: 4.1 is indented; {unindent_it}")
+}
