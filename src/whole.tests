@@ -405,3 +405,10 @@ test "a mistake in the approved document is named before any in the revision" wi
   revised = each("", "4\n++Shock", "4\n  ++ Shock", "5", "4\u{0}")
   expect_refusal("4\n\n  4.1", revised, "approved.txt:3: 4.1 is indented; {unindent_it}")
 }
+
+const one_number = "a retired line is only the word retired and a number; write one number on each line, or wrap the line elsewhere if it's text"
+
+test "a list of retired numbers is refused" with scenarios {
+  kept = "3.0 REQUIREMENTS\n3.1 Flow\n"
+  expect_refusal("{kept}\nretired 3.2, 3.3\n", "{kept}++ Noise\n", "approved.txt:4: {one_number}")
+}
