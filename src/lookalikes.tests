@@ -1,4 +1,5 @@
 // Draws whole documents whose lines look like headings or `retired` lines, and runs the real main.
+import unicode
 import server/scenarios { read_file, run_command, write_file }
 import ./draft { LineEnd }
 import ./main { with_tool }
@@ -123,6 +124,34 @@ test "an indented line can't start with an unapproved number that's straight und
           second == :saved(next)
         }
       }
+    }
+  })
+}
+
+test "a line that says that a number is retired is never taken for text" (
+  margin: Margin,
+  at: u8,
+  picks: (u8, u8),
+  mark: Char,
+) with scenarios {
+  lead =
+    margin.written + ["retired ", "retired: ", "Retired\t", "RETIRED:", "retired : "][picks.0 % 5]
+  label = ["3.2", "4.0", "3.1A", "A.1", "B", "A_a"][picks.1 % 6]
+  advice = "; write one number on each line, or wrap the line elsewhere if it's text"
+  var endings: List<Text> = ["", ".", ", 3.3", "-3.4", "..3.4", ";", " 3.3", "–C"]
+  if unicode.is_punctuation_or_symbol(mark) { endings.push("{mark}") }
+  with_tool(() => {
+    for ending in endings {
+      line = "{lead}{label}{ending}"
+      if lead.ends_with("retired ") and ending is "" | "." {
+        expect revise("3\n{line}", "3") == :saved("3\n\nretired {label.trim_suffix(".0")}\n")
+      } else {
+        expect_line(line, at, advice)
+      }
+    }
+
+    for words in ["", "aircraft, 3.2", "Boeing,", "A320s", "AIRCRAFT", "a.1", "Fig.3"] {
+      expect_line("{lead}{words}", at, none)
     }
   })
 }
