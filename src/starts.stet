@@ -43,7 +43,9 @@ fn parse_marker(word: Str, start: Size) -> Marker? {
   Marker { start, end, depth: if pluses > 0 { pluses - 1 } else { label.stem().size }, label }
 }
 
-fn is_word_char(c: Char) -> Bool { unicode.is_letter(c) or c.is_digit() or c is '+' | '_' }
+fn is_alphanumeric(c: Char) -> Bool { unicode.is_letter(c) or c.is_digit() }
+
+fn is_word_char(c: Char) -> Bool { is_alphanumeric(c) or c is '+' | '_' }
 
 // Reads what follows "Appendix". Any punctuation may end it, as in "Appendix A: Loads".
 fn parse_heading(content: Str, at: Size) -> Marker? {
@@ -116,6 +118,25 @@ fn Start.is_text(self, names: Set<Part>) -> Bool {
   self is :text or (@appendix() is some(word) and not is_name(word, names))
 }
 
+// Whether the words start as "Retired: 3.2-3.4" does. Any punctuation may end the number, so only
+// its first part matters.
+fn looks_retired(words: Str, names: Set<Part>) -> Bool {
+  (word, after) = unicode.split_prefix_where(words, is_alphanumeric)
+  if not word.equals_no_case_ascii("retired") { return false }
+
+  listed = unicode.trim(unicode.trim(after).trim_prefix(":"))
+  first = parse_number(unicode.split_prefix_where(listed, is_alphanumeric).0) else return false
+  not first.is_lettered() or is_name(first.last(), names)
+}
+
+fn miswritten_retirement(line: Int) -> Mistake {
+  Mistake {
+    line,
+    message: "a retired line is only the word retired and a number; write one number on each line, or wrap the line elsewhere if it's text",
+    is_about_paragraph: false,
+  }
+}
+
 // Refuses an unindented line of text that was probably meant as a heading.
 fn check_is_no_heading(words: Str, line: Int, names: Set<Part>) {
   word = unicode.split_prefix_where(words, c => not c.is_space()).0
@@ -142,21 +163,20 @@ pub fn read(content: Str, line: Int, names: Set<Part>) -> Start {
   (margin, words) = unicode.split_prefix_where(content, is_margin)
   for piece in unicode.split_where(words, lines.is_soft_break)[1..] {
     hidden = unicode.trim(piece)
-    if not read_at(hidden, 0).is_text(names) { fail draft.hidden_line(split_word(hidden).0, line) }
+    if not read_at(hidden, 0).is_text(names) or looks_retired(hidden, names) {
+      fail draft.hidden_line(split_word(hidden).0, line)
+    }
   }
 
   start = read_at(content, margin.size)
   if start.is_text(names) {
+    if looks_retired(words, names) { fail miswritten_retirement(line) }
     if not is_indent(margin) { check_is_no_heading(words, line, names) }
     return :text
   }
 
   if start is :retirement(_, _) and unicode.words(words).size > 2 {
-    fail Mistake {
-      line,
-      message: "a retired line ends at its number; wrap the line elsewhere if it's text",
-      is_about_paragraph: false,
-    }
+    fail miswritten_retirement(line)
   }
 
   :paragraph(marker) = start else return start

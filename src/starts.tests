@@ -57,14 +57,16 @@ test "indented plus signs are refused" {
 
 test "a retired line has one number, and is text if it has none" {
   expect reading(each("retired 3.4", "  retired\t3.4. ")) == "retired 3.4"
-  expect reading(each("retired", "retired aircraft.", "retired A320s", "Retired 3.4")) == "text"
-  expect reading(each("retired 3.4 3.5", "retired 5 aircraft")) == "refused"
+  expect reading(each("retired", "retired aircraft.", "retired A320s")) == "text"
+  expect reading(each("retired 3.4 3.5", "retired 5 aircraft", "Retired 3.4", "retired 3.04"))
+    == "refused"
 }
 
 test "no paragraph or retired line hides after a soft break" {
   before = each("3.1 Loads\u{b}", "Title\u{c}", "  text\u{2028}  ", "\u{b}")
-  expect reading("{before}{each("3.2 Gust", "++", "+++3.4", "Appendix B", "retired 3.4")}")
-    == "refused"
+  expect reading(
+    "{before}{each("3.2 Gust", "++", "+++3.4", "Appendix B", "retired 3.4", "Retired 3,4")}"
+  ) == "refused"
   expect reading("{before}{each("loads", "retired aircraft")}") == reading(before)
 }
 

@@ -251,7 +251,7 @@ test "no refusal says to indent a line if that wouldn't help" with scenarios {
       "  ++ Fatigue loads",
       "a new paragraph can't be indented; wrap the line elsewhere if it's text",
     ),
-    ("retired 5 jets", "a retired line ends at its number; wrap the line elsewhere if it's text"),
+    ("retired 5 jets", one_number),
     ("a\u{b}++ b", "++ follows a soft line break or a page break; use a line end or a space"),
     (
       "retired 5",
