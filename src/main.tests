@@ -615,3 +615,30 @@ test "a range that starts at a lettered item starts at its paragraph" with scena
     }
   })
 }
+
+test "a range in parentheses is reviewed when its marks take in a word" with scenarios {
+  with_tool(() => {
+    later = "4 Structure\n  4.1 Materials\n  4.2 Limit loads\n  4.4 Tests\n"
+    order: List<Text> = [
+      "Meet the loads (**Section 4.2** to **Section 4.4**).",
+      `Run the tests ("Req. 4.2" to "Req. 4.4").`,
+    ]
+    expect review(later.replace("  4.4", "  4.3 Gusts\n  4.4"), later, order) == CommandResult {
+      exit_code: 1,
+      stdout: """
+        {later}
+        retired 4.3
+
+        Paragraphs:
+          deleted 4.3
+
+        References: 2 checked, 2 to review
+          order:1: 4.2 through 4.4
+            lost 4.3 (deleted)
+          order:2: 4.2 through 4.4
+            lost 4.3 (deleted)
+
+        """,
+    }
+  })
+}
