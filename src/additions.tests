@@ -316,3 +316,41 @@ test "a used number, or an item of one, is read the same in any case" (
       == (mixed, references.find("See {small} and 7.", target))
   }
 }
+
+// What's around a whole range, and the references that come before it.
+table Enclosure | open: Str            | close: Str        | reading: Str {
+  absent        | ""                   | "."               | ""
+  round         | "the loads ("        | ")."              | ""
+  joined        | "loads("             | ")"               | ""
+  doubled       | "(("                 | "))"              | ""
+  square        | "["                  | "]"               | ""
+  worded        | "(as in "            | ", if any)"       | ""
+  cited         | "3.1 ("              | ")"               | "3.1, "
+  counted       | "Type 1 ("           | ")"               | ""
+  after_table   | "the shaker table (" | ")"               | ""
+  after_version | "this version ["     | "]"               | ""
+  before_unit   | "("                  | ") seconds later" | ""
+}
+
+test "a range is read the same in parentheses, and when its marks take in a word" (drawn: Wording) {
+  enclosure = each(Enclosure.all)
+  name = each("", "Section ", "Req. ")
+  var wording = copy drawn
+  plain = wording.plain
+  if name == "Req. " {
+    if not plain.has_word() or not plain.first.has('.') or not plain.last.has('.') { return }
+    wording.label = :absent
+  }
+
+  if name != "" {
+    // A short end or an item has no name, and brackets that hold one count only at both ends.
+    if plain == :short or wording.is_run_of_items() { return }
+    if wording.first_marks is :square | :round | :everything {
+      wording.last_marks = wording.first_marks
+    }
+  }
+
+  text = enclosure.open + wording.with_ends(name + plain.first, name + plain.last) + enclosure.close
+  expect "{text}: {found(text)}"
+    == "{text}: {enclosure.reading}{drawn.reading()}{drawn.aside.reading}"
+}
