@@ -16,6 +16,8 @@ fn skip_closing_marks(text: Str, at: Size) -> Size {
   at + unicode.split_prefix_where(text[at..], is_closing_mark).0.size
 }
 
+fn count_closing_marks(text: Str) -> Int { text.chars.filter(is_closing_mark).size }
+
 // Returns where a number's closing marks end, and whether there's a full stop among them.
 fn skip_closing(text: Str, number_end: Size) -> (Size, Bool) {
   at = skip_closing_marks(text, number_end)
@@ -26,6 +28,8 @@ fn skip_closing(text: Str, number_end: Size) -> (Size, Bool) {
 fn has_opening_mark(text: Str) -> Bool {
   unicode.split_suffix_where(text, c => not c.is_space()).1.chars.any(is_opening_mark)
 }
+
+fn count_opening_marks(text: Str) -> Int { text.chars.filter(is_opening_mark).size }
 
 fn strip_opening_marks(text: Str) -> Str {
   unicode.split_suffix_where(text, c => is_opening_mark(c) or c.is_space()).0
@@ -100,7 +104,24 @@ fn match_parentheses(text: Str) -> Map<Size, Size> {
 data Span { reference: Reference, last: Int }
 
 // A range that's been read from its first number as far as `at`.
-data Unfinished { first: read Mention, at: Size, has_stop: Bool, has_title: Bool = false }
+data Unfinished {
+  first: read Mention,
+  at: Size,
+  has_stop: Bool,
+  has_title: Bool = false,
+  bracket: Text?,  // one that opens before a separate word, with that word: "(see" in "(see 4.2"
+  series_depth: Int?,  // how many marks part the first number from a word such as "table"
+  closed: Int = 0,  // how many marks have been closed
+  has_left_bracket: Bool = false,
+}
+
+// In "(**item 4.2** to **item 4.4**)", the asterisks close but the bracket stays open.
+fn Unfinished.close(edit self, marks: Str) {
+  @closed += count_closing_marks(marks)
+  bracket = @bracket else return
+  has_inner_marks = bracket[1..].chars.any(is_opening_mark)
+  if marks.chars.any(c => c is ')' | ']' or not has_inner_marks) { @has_left_bracket = true }
+}
 
 // Where a pair of parentheses opens and closes.
 data Pair { open: Size, close: Size }
@@ -149,7 +170,12 @@ fn Reader.gap_before(self, at: Int) -> Str {
 fn Reader.unmarked(self, at: Int, gap: Str, follows_cue: Bool) -> Mention {
   mention = @mentions[at]
   (lead, has_cue) = strip_marks_and_cues(gap, cues_for(mention.number))
-  after = @original[skip_closing_marks(@text, mention.end)..]
+
+  // The parentheses of "(4.2 up to 4.4) seconds later" aren't the last number's own.
+  end = skip_closing_marks(@text, mention.end)
+  are_own =
+    end == mention.end or count_closing_marks(@text[mention.end..end]) <= count_opening_marks(gap)
+  after = @original[(if are_own { end } else { mention.end })..]
   Mention {
     ..mention,
     lead,
@@ -193,20 +219,49 @@ fn Reader.has_twin(self, at: Int, opening: Str) -> Bool {
   gap.ends_with(opening) and split_link(gap[skip_closing(gap, 0).0..], next) is not none
 }
 
-// Whether the closing marks after a number are its own. Those of "(see 4.2)" aren't.
-fn Reader.is_in_marks(self, at: Int, mention: Mention) -> Bool {
-  gap = @gap_before(at)
+// The word before a number, with any marks that are joined to its start.
+fn last_word(gap: Str) -> Str {
+  unicode.split_suffix_where(strip_opening_marks(gap), c => not c.is_space()).1
+}
 
-  // The 1 of "Table 4.2(1)" belongs to the number before it.
-  if not mention.is_reference() {
-    is_attached = at > 0 and gap[skip_closing(gap, 0).0..].trim_start_chars(" ").starts_with("(")
-    return has_opening_mark(gap) and not is_attached
+// Whether the closing marks after a number may be its own. `closed` is how many are straight after
+// it.
+fn Reader.is_in_marks(self, at: Int, mention: Mention, closed: Int) -> Bool {
+  gap = @gap_before(at)
+  if mention.is_reference() {
+    return has_opening_mark(gap) or has_opening_mark(last_word(gap))
   }
 
-  if has_opening_mark(gap) { return true }
-  (before, label) = unicode.split_suffix_where(strip_opening_marks(gap), c => not c.is_space())
-  has_opening_mark(label)
-    and (label.find_in(ascii_set("([")) is none or @has_twin(at, gap[before.size..]))
+  // The 1 of "Table 4.2(1)" belongs to the number before it, but not that of "4.2 (*1* to §3)".
+  opening = gap[skip_closing(gap, 0).0..].trim_start_chars(" ")
+  is_attached =
+    at > 0 and opening.starts_with("(") and not (0 < closed < count_opening_marks(opening))
+  has_opening_mark(gap) and not is_attached
+}
+
+fn Reader.bracket_before(self, at: Int) -> Text? {
+  gap = @gap_before(at)
+  if has_opening_mark(gap) or @text.get(@mentions[at].end) == '.' { return none }
+  word = last_word(gap)
+  word[(try word.bytes.find_last_where(c => c is '(' | '['))..]
+}
+
+// The closing bracket of "(see 4.2)" counts as a title, unless the last number opens in the same
+// way, as in "(item 4.2) to (item 4.4)".
+fn Reader.is_titled(self, range: Unfinished, last: Int) -> Bool {
+  if range.has_title or not range.has_left_bracket { return range.has_title }
+  has_twin = last < @mentions.size
+    and range.bracket is some(bracket)
+    and last_word(@gap_before(last)).ends_with(bracket)
+  not has_twin
+}
+
+// In "Table (4.2) to (4.4)" the word names the first number, but in "table (4.2 up to 4.4)" it's
+// outside the range. Marks may close after a title, unless they opened in it.
+fn Unfinished.is_of_other_series(self, title: Str) -> Bool {
+  depth = @series_depth else return false
+  (words, marks) = unicode.split_suffix_where(title, is_closing_mark)
+  @closed + (if words.chars.any(is_opening_mark) { 0 } else { marks.char_count() }) >= depth
 }
 
 fn Reader.first_pair(self, start: Size, end: Size) -> Pair? {
@@ -217,9 +272,8 @@ fn Reader.first_pair(self, start: Size, end: Size) -> Pair? {
   none
 }
 
-// Whether parentheses are only the marks of the reference in them, which may then start a range
-// of its own, as in "4.1 and (4.2) through 4.4". In "4.2 (4.1) through 4.4" they're an aside.
-fn Reader.only_marks(self, range: Unfinished, aside: Pair, at: Int) -> Bool {
+// Returns what's before a reference in its parentheses, if nothing but its own aside is after it.
+fn Reader.opening_of(self, range: Unfinished, aside: Pair, at: Int) -> Text? {
   inner = @unmarked(at, @text[range.at..@mentions[at].start], range.first.is_cued)
   text = @text[..aside.close + 1]
   var end = skip_closing(text, inner.end).0
@@ -227,10 +281,14 @@ fn Reader.only_marks(self, range: Unfinished, aside: Pair, at: Int) -> Bool {
     end = skip_closing_marks(text, own_aside.close)
   }
 
-  if not inner.is_reference() or end < text.size { return false }
+  if inner.is_reference() and end == text.size { @text[aside.open..inner.start] } else { none }
+}
 
-  opening = @text[aside.open..inner.start]
-  is_straight_after = range.first.is_reference() and not range.has_stop and not range.has_title
+// Whether parentheses are only the marks of the reference in them, which may then start a range
+// of its own, as in "4.1 and (4.2) through 4.4". In "4.2 (4.1) through 4.4" they're an aside.
+fn Reader.only_marks(self, range: Unfinished, opening: Str, at: Int) -> Bool {
+  is_straight_after =
+    range.first.is_reference() and not range.has_stop and not @is_titled(range, at + 1)
   @has_twin(at, opening) or (not is_straight_after and not opening.chars.any(c => c.is_space()))
 }
 
@@ -242,7 +300,8 @@ fn Reader.gap_to(self, range: Unfinished, last: Int) -> Str {
 fn Reader.link_to(self, range: Unfinished, last: Int) -> (Str, Link)? {
   if @has_ended_range(last) { return none }
   (title, link) = try split_link(@gap_to(range, last), @mentions[last])
-  if range.has_title or not title.is_empty() {
+  if range.is_of_other_series(title) { return none }
+  if @is_titled(range, last) or not title.is_empty() {
     if link != :through or not range.allows_title(title) { return none }
   }
 
@@ -306,8 +365,9 @@ fn Reader.end_near(self, range: Unfinished, at: Int) -> (Span, Str)? {
 
 // Skips each aside in turn, until the text that's left leads to a last number or can't. The "-(3)"
 // of "4.2(1)-(3)" is skipped as one.
-fn Reader.find_end(edit self, at: Int, first: Mention) -> Span? {
-  is_in_marks = @is_in_marks(at, first)
+fn Reader.find_end(edit self, at: Int, first: Mention, series_depth: Int?) -> Span? {
+  closed = count_closing_marks(@text[first.end..skip_closing(@text, first.end).0])
+  is_in_marks = @is_in_marks(at, first, closed)
   is_closed = skip_closing_marks(@text, first.end) > first.end
   (end, has_stop) = if is_closed and not is_in_marks {
     (first.end, false)
@@ -315,11 +375,16 @@ fn Reader.find_end(edit self, at: Int, first: Mention) -> Span? {
     skip_closing(@text, first.end)
   }
 
-  var range = Unfinished { first, at: end, has_stop }, next = at + 1
+  bracket = if is_in_marks { @bracket_before(at) } else { none }
+  var range = Unfinished { first, at: end, has_stop, bracket, series_depth }, next = at + 1
+  range.close(@text[first.end..end])
   may_have_items = @text.get(end) == '('
 
   // A range that ends inside the parentheses, as in "4.2 (through 4.4)", is the second choice.
   var inside: Span? = none
+
+  // How the skipped references opened. "4.1 or (item 4.2) (Type 1) thru (item 4.4)" runs from 4.2.
+  var rivals = List<Text>()
   while @mentions.get(next) is some(right) {
     aside = @first_pair(range.at, right.start)
     holds_right = aside is some(pair) and pair.close > right.start
@@ -332,11 +397,18 @@ fn Reader.find_end(edit self, at: Int, first: Mention) -> Span? {
     } else if (aside is none or holds_right) and @end_near(range, next) is some((span, title)) {
       // "Per 5.1, test the loads (see 4.2) through 4.4" runs from 4.2, and not back from 5.1.
       is_backward = span.reference.first < first.number
-      if is_backward and range.has_title and next > at + 1 and @mentions[next - 1].is_reference() {
+      if is_backward
+          and @is_titled(range, span.last)
+          and next > at + 1
+          and @mentions[next - 1].is_reference() {
         break
       }
 
-      if not title.has('(') { return span }
+      if not title.has('(') {
+        if rivals.any(opening => @gap_before(span.last).ends_with(opening)) { break }
+        return span
+      }
+
       inside = inside else span
     }
 
@@ -348,7 +420,10 @@ fn Reader.find_end(edit self, at: Int, first: Mention) -> Span? {
     }
 
     if holds_right {
-      if not is_last_item and @only_marks(range, pair, next) { break }
+      if not is_last_item and @opening_of(range, pair, next) is some(opening) {
+        if @only_marks(range, opening, next) { break }
+        if opening.chars.any(c => c.is_space()) { rivals.push(opening) }
+      }
 
       next = @mentions.partition_point(mention => mention.start < pair.close)
       if next == @notes.size or @notes[next].skips_to == max_skips_to { break }
@@ -356,6 +431,7 @@ fn Reader.find_end(edit self, at: Int, first: Mention) -> Span? {
     }
 
     range.at = if is_in_marks { skip_closing_marks(@text, pair.close) } else { pair.close + 1 }
+    range.close(@text[pair.close + 1..range.at])
   }
 
   inside
@@ -364,7 +440,15 @@ fn Reader.find_end(edit self, at: Int, first: Mention) -> Span? {
 // Returns the range that starts at the mention that was just visited.
 fn Reader.read_range(edit self, at: Int, first: Mention) -> Span? {
   if @notes[at].is_last_item { return none }
-  span = try @find_end(at, first)
+  span = if first.is_something_else and not @mentions[at].is_something_else {
+    // It's only that if the marks before it are its own, which the search finds out.
+    gap = @gap_before(at)
+    marks = gap[strip_opening_marks(gap).size..]
+    try @find_end(at, @unmarked(at, marks, false), count_opening_marks(marks))
+  } else {
+    try @find_end(at, first, none)
+  }
+
   @notes[span.last].ends_range = true
   @notes[span.last].passes_on_cue = @notes[at].passes_on_cue
   span

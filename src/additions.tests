@@ -351,6 +351,11 @@ test "a range is read the same in parentheses, and when its marks take in a word
   }
 
   text = enclosure.open + wording.with_ends(name + plain.first, name + plain.last) + enclosure.close
-  expect "{text}: {found(text)}"
-    == "{text}: {enclosure.reading}{drawn.reading()}{drawn.aside.reading}"
+
+  // As in "3.1, then (4) (Flow through 9 valves) to §6", an earlier number has its own range here.
+  var reading = drawn.reading()
+  is_skipped = name != "" and wording.first_marks.open.has('(') and wording.stop != :outside_marks
+  if is_skipped and wording.aside == :link_words { reading = reading.replace(", ", " through 9, ") }
+
+  expect "{text}: {found(text)}" == "{text}: {enclosure.reading}{reading}{drawn.aside.reading}"
 }

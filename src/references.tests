@@ -282,3 +282,23 @@ test "in a whole document, a section's letters are read the same with .0 after t
   text = "SEE 3A# THRU 4#; see 3b#; see 3a# to 3d#".replace("#", each("", ".0"))
   expect found(text, used, :document) == "3a through 4, 3, 3a through 3d"
 }
+
+test "marks that close before the range's word don't enclose the range" {
+  text = each(
+    "(**see 4.2**) to 4.4",
+    "(see 4.2 (Type 1)) to 4.4",
+    "(see 4.2) to (item 4.4)",
+    `(pipe 4.2" to 4.4")`,
+    "equation (4.2) to (4.4)",
+    "equation (4.2(1)) to (4.4)",
+    "(Table **4.2** up to **4.4**)",
+    `Table "4.2 Loads" through "4.4 Finish"`,
+    "(**4.2** to **4.4** mm)",
+  )
+  expect found(text) == "4.2, 4.4"
+}
+
+test "a range may run between Markdown links" {
+  expect found("[Section 4.2](#42-loads) to [Section 4.4](#tests)") == "4.2 through 4.4"
+  expect found("[Section 4.2] (4.1) to [Section 4.4]") == "4.2 through 4.4, 4.1"
+}
