@@ -412,3 +412,12 @@ test "a list of retired numbers is refused" with scenarios {
   kept = "3.0 REQUIREMENTS\n3.1 Flow\n"
   expect_refusal("{kept}\nretired 3.2, 3.3\n", "{kept}++ Noise\n", "approved.txt:4: {one_number}")
 }
+
+test "a new appendix can't turn a line of text into a heading" with scenarios {
+  approved = "3.0 R\nAppendix A\nAppendix B\nAppendix Bay drawings are attached.\nAppendix C\n"
+  expect_refusal(
+    approved,
+    approved.replace("Appendix C", "Appendix +\nAppendix C"),
+    "revised.txt:4: with the new appendices, a word here would be an appendix's name; wrap the line elsewhere",
+  )
+}
