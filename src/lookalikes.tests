@@ -155,3 +155,32 @@ test "a line that says that a number is retired is never taken for text" (
     }
   })
 }
+
+const line_forms: List<Text> = [
+  "Appendix +",
+  "Appendix #",
+  " Appendix #",
+  "#.1 shows",
+  " #.1",
+  "#.1:",
+  "retired #",
+  "Retired #,",
+  "++ a\u{b}#.1",
+]
+
+test "whatever is saved can be the next APPROVED, even if its words look like names" (
+  picks: [(u8, u8); 3],
+) with scenarios {
+  names = ["Aa", "Aab", "Abe", "Abet"]
+  added =
+    picks.map(((form, name)) => line_forms[form % line_forms.size].replace("#", names[name % 4]))
+  with_tool(() => {
+    for count in 0..=2 {
+      revised = "Appendix A\n{"Appendix +\n".repeat(count)}{added.join("\n")}\nAppendix B\n"
+      match revise("Appendix A\nAppendix B\n", revised) {
+        :saved(text) => expect revise(text, text) == :saved(text)
+        :refused(message) => expect message.starts_with("b:")
+      }
+    }
+  })
+}
