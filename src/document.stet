@@ -125,6 +125,29 @@ pub fn Document.check_indented_lines(self, numbered: Outline, approved: Outline)
   }
 }
 
+// Refuses a line that the next run would read differently, as it would "Appendix Bay drawings" once
+// there's an appendix Ba. `text` is what this document was read from.
+pub fn Document.check_new_names(self, text: Str, numbered: Outline) {
+  var names = copy @names
+  for paragraph in numbered.paragraphs {
+    if paragraph.number.last().is_letter { names.add(paragraph.number.last()) }
+  }
+
+  if names.size == @names.size { return }
+  for index, each in lines.split_exactly(split_mark(text).1) {
+    line = index + 1
+    now = starts.read(each.content, line, @names)
+    is_same = (starts.read(each.content, line, names) == now) catch _ { false }
+    if not is_same {
+      fail Mistake {
+        line,
+        message: "with the new appendices, a word here would be an appendix's name; wrap the line elsewhere",
+        is_about_paragraph: false,
+      }
+    }
+  }
+}
+
 pub fn Document.each_passage(self, visit: fn(Passage)) {
   visit(@title_page)
   for paragraph in @paragraphs { visit(paragraph.passage) }

@@ -141,3 +141,8 @@ test "any name that's invented reads back, even once its neighbors are gone" (st
     text = next
   }
 }
+
+test "an indented line makes no word a name" {
+  text = "#A, #Ba, Ba.1,#Bay,#B"
+  expect lettered(text, text) == text
+}

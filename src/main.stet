@@ -165,6 +165,10 @@ fn run(options: Options) -> Bool {
     whole.check_indented_lines(numbered, approved) catch e {
       fail failure_in(options.revised, e, form)
     }
+
+    whole.check_new_names(revised_text, numbered) catch e {
+      fail failure_in(options.revised, e, form)
+    }
   }
 
   changes = Changes(approved, numbered, revised.entries.map(entry => entry.label))

@@ -104,8 +104,12 @@ fn is_name(word: Part, names: Set<Part>) -> Bool {
 
 // Returns the names of the appendices that a document has, or lists as retired.
 pub fn find_names(all_lines: [Line]) -> Set<Part> {
-  words =
-    all_lines.filter_map(line => read_at(unicode.trim_where(line.content, is_margin), 0).appendix())
+  words = all_lines.filter_map(line => {
+    margin = unicode.split_prefix_where(line.content, is_margin).0
+    start = read_at(line.content, margin.size)
+    if start is :paragraph(_) and is_indent(margin) { none } else { start.appendix() }
+  })
+
   var names = Set<Part>()
   for word in words.sorted() {
     if is_name(word, names) { names.add(word) }
