@@ -68,6 +68,18 @@ timeout 60 "$PROGRAM" approved revised order --out numbered > report || code=$?
 [ "$code" = 1 ]
 grep -qx 'References: 200001 checked, 110002 to review' report
 
+# Another has as many ranges in parentheses, half with capitals, and then brackets that hold a word.
+awk 'BEGIN {
+  for (n = 1; n <= 50000; n++) print "The table (**Item 1.10B** to **Item 1.11**), (1.10AB-11C)."
+  for (n = 1; n <= 100000; n++) printf "(item 2.1) "
+  for (n = 1; n <= 100000; n++) printf "table (2.1 "
+  for (n = 1; n <= 100000; n++) printf ")"
+}' > order
+code=0
+timeout 60 "$PROGRAM" approved revised order --out numbered > report || code=$?
+[ "$code" = 1 ]
+grep -qx 'References: 400000 checked, 110001 to review' report
+
 # A whole document has as many paragraphs, half of them in an appendix, and each has a wrapped range.
 awk 'BEGIN {
   ORS = "\r\n"
@@ -104,3 +116,13 @@ awk 'BEGIN {
 timeout 60 "$PROGRAM" approved approved --document --out numbered > report
 grep -qx 'References: 100000 checked, 0 to review' report
 cmp approved numbered
+
+# Each of as many indented lines cites a subparagraph, and a new appendix has them all read again.
+awk 'BEGIN {
+  print "1.0 REQUIREMENTS"
+  for (n = 1; n <= 100000; n++) print " 1." n " is below."
+  for (n = 1; n <= 100000; n++) print "1." n " Item"
+}' > approved
+{ cat approved; echo "Appendix +"; } > revised
+timeout 60 "$PROGRAM" approved revised --document --out numbered > report
+grep -qx 'References: 100000 checked, 0 to review' report
