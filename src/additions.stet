@@ -16,7 +16,16 @@ fn skip_closing_marks(text: Str, at: Size) -> Size {
   at + unicode.split_prefix_where(text[at..], is_closing_mark).0.size
 }
 
-fn count_closing_marks(text: Str) -> Int { text.chars.filter(is_closing_mark).size }
+fn count_marks(text: Str, is_counted: fn(Char) -> Bool) -> Int {
+  var count = 0
+  for c in text.chars {
+    if is_counted(c) { count += 1 }
+  }
+
+  count
+}
+
+fn count_closing_marks(text: Str) -> Int { count_marks(text, is_closing_mark) }
 
 // Returns where a number's closing marks end, and whether there's a full stop among them.
 fn skip_closing(text: Str, number_end: Size) -> (Size, Bool) {
@@ -29,7 +38,7 @@ fn has_opening_mark(text: Str) -> Bool {
   unicode.split_suffix_where(text, c => not c.is_space()).1.chars.any(is_opening_mark)
 }
 
-fn count_opening_marks(text: Str) -> Int { text.chars.filter(is_opening_mark).size }
+fn count_opening_marks(text: Str) -> Int { count_marks(text, is_opening_mark) }
 
 fn strip_opening_marks(text: Str) -> Str {
   unicode.split_suffix_where(text, c => is_opening_mark(c) or c.is_space()).0
@@ -109,9 +118,9 @@ data Unfinished {
   at: Size,
   has_stop: Bool,
   has_title: Bool = false,
-  bracket: Text?,  // one that opens before a separate word, with that word: "(see" in "(see 4.2"
+  bracket: Text?,      // the "(see" of "(see 4.2"
   series_depth: Int?,  // how many marks part the first number from a word such as "table"
-  closed: Int = 0,  // how many marks have been closed
+  closed: Int = 0,     // how many marks have been closed
   has_left_bracket: Bool = false,
 }
 
@@ -224,21 +233,24 @@ fn last_word(gap: Str) -> Str {
   unicode.split_suffix_where(strip_opening_marks(gap), c => not c.is_space()).1
 }
 
-// Whether the closing marks after a number may be its own. `closed` is how many are straight after
-// it.
-fn Reader.is_in_marks(self, at: Int, mention: Mention, closed: Int) -> Bool {
+// Whether the closing marks after a number may be its own.
+fn Reader.is_in_marks(self, at: Int, mention: Mention) -> Bool {
   gap = @gap_before(at)
-  if mention.is_reference() {
-    return has_opening_mark(gap) or has_opening_mark(last_word(gap))
+  if not has_opening_mark(gap) {
+    return mention.is_reference() and has_opening_mark(last_word(gap))
   }
+
+  if mention.is_reference() { return true }
 
   // The 1 of "Table 4.2(1)" belongs to the number before it, but not that of "4.2 (*1* to §3)".
   opening = gap[skip_closing(gap, 0).0..].trim_start_chars(" ")
-  is_attached =
-    at > 0 and opening.starts_with("(") and not (0 < closed < count_opening_marks(opening))
-  has_opening_mark(gap) and not is_attached
+  if at == 0 or not opening.starts_with("(") { return true }
+  closed = count_closing_marks(@text[mention.end..skip_closing(@text, mention.end).0])
+  0 < closed < count_opening_marks(opening)
 }
 
+// Returns the innermost bracket that opens before a separate word, with that word. Marks that
+// follow a number's full stop are always skipped.
 fn Reader.bracket_before(self, at: Int) -> Text? {
   gap = @gap_before(at)
   if has_opening_mark(gap) or @text.get(@mentions[at].end) == '.' { return none }
@@ -366,8 +378,7 @@ fn Reader.end_near(self, range: Unfinished, at: Int) -> (Span, Str)? {
 // Skips each aside in turn, until the text that's left leads to a last number or can't. The "-(3)"
 // of "4.2(1)-(3)" is skipped as one.
 fn Reader.find_end(edit self, at: Int, first: Mention, series_depth: Int?) -> Span? {
-  closed = count_closing_marks(@text[first.end..skip_closing(@text, first.end).0])
-  is_in_marks = @is_in_marks(at, first, closed)
+  is_in_marks = @is_in_marks(at, first)
   is_closed = skip_closing_marks(@text, first.end) > first.end
   (end, has_stop) = if is_closed and not is_in_marks {
     (first.end, false)
@@ -441,7 +452,7 @@ fn Reader.find_end(edit self, at: Int, first: Mention, series_depth: Int?) -> Sp
 fn Reader.read_range(edit self, at: Int, first: Mention) -> Span? {
   if @notes[at].is_last_item { return none }
   span = if first.is_something_else and not @mentions[at].is_something_else {
-    // It's only that if the marks before it are its own, which the search finds out.
+    // Marks part it from a word such as "table". The search finds out whether they're its own.
     gap = @gap_before(at)
     marks = gap[strip_opening_marks(gap).size..]
     try @find_end(at, @unmarked(at, marks, false), count_opening_marks(marks))
