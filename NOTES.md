@@ -6,20 +6,21 @@ None.
 ## Rules that must always hold
 1. A paragraph that hasn't moved keeps its number. 2. A number is never given to another paragraph,
 however many revisions ago it was retired. 3. Numbers sort in exactly the document's reading order,
-by glibc's strverscmp, as they're spelled.
-4. Every reference that gained, lost or outlived a paragraph is reported, and
-no other is. 5. The numbered outline has the revised paragraphs, with their words, order and nesting
-unchanged. 6. A range with any of the additions that README.md lists gets the same findings as the
-plain range. A run of items, such as "4.2(1)-(3)", is no range. 7. An addition or a range nearby
-never hides a plain range, unless one of its ends is in another's parentheses. 8. A reference to an
-item of a paragraph gets the same findings as one to that paragraph, in the outline or a citing
-file, within the limits that README.md gives. 9. A bullet never joins two references into a range.
-10. These rules hold for whole documents too, appendices included. 11. A document comes back byte
-for byte, apart from its paragraphs' numbers, its `retired` lines, its final blank lines and the end
-of its last line. 12. A saved document, given as both versions, comes back unchanged. 13. No kept or
-retired number has its letters respelled. 14. Whatever is saved can be the next revision's APPROVED,
-with or without `--capitals`. 15. Without that option, files with no capital after a part's digits,
-in a paragraph's number or a `retired` line, get the answers that they did before capitals were read.
+by glibc's strverscmp, as they're spelled. 4. Every reference that gained, lost or outlived a
+paragraph is reported, and no other is. 5. The numbered outline has the revised paragraphs, with
+their words, order and nesting unchanged. 6. A range with any of the additions that README.md lists
+gets the same findings as the plain range, inside parentheses too. A run of items, such as
+"4.2(1)-(3)", is no range. 7. An addition or a range nearby never hides a plain range, unless one of
+its ends is in another's parentheses. 8. A reference to an item of a paragraph gets the same
+findings as one to that paragraph, in the outline or a citing file, within the limits that README.md
+gives. 9. A bullet never joins two references into a range. 10. These rules hold for whole documents
+too, appendices included. 11. A document comes back byte for byte, apart from its paragraphs'
+numbers, its `retired` lines, its final blank lines and the end of its last line. 12. A saved
+document, given as both versions, comes back unchanged. 13. No kept or retired number has its
+letters respelled. 14. Whatever is saved can be the next revision's APPROVED, with or without
+`--capitals`. 15. A document given as both versions is refused, or comes back as rule 11 says with
+its numbers unchanged too. 16. A number with capitals after its digits is read as its small-letter
+spelling is, wherever that's a used number or an item of one, unless the item's letters are a unit.
 
 ## Other rules
 ### Outlines
@@ -56,10 +57,11 @@ in a paragraph's number or a `retired` line, get the answers that they did befor
   Overview", "Fig.3" and "retired Boeing" are text.
 - `+A` makes appendix A a section, `++A` puts it at level two, and `APPENDIX +3` makes section 3 an
   appendix. Each has then moved. `APPENDIX ++` is refused.
-- A `retired` line may be indented, and is refused if anything follows its number, as in "retired 5
-  aircraft". It doesn't end the paragraph that it's in.
+- A `retired` line may be indented. It doesn't end the paragraph that it's in.
+- For refusing a line that starts "retired", any punctuation ends a number, even a dot. So "retired
+  3.02" and "retired B-52s" are refused too.
 - On any line, even of the title page, a soft break is refused before what would start a paragraph
-  or a `retired` line. So it may come before "retired aircraft".
+  or a `retired` line, even a miswritten one. So it may come before "retired aircraft" or "++Shock".
 - An added line end matches the first one that's kept. But if the blank line before the `retired`
   lines would then merge with the line above, as LF does after CR, it ends as that line does.
 
@@ -99,7 +101,9 @@ in a paragraph's number or a `retired` line, get the answers that they did befor
   line, or has a common unit after it, as in 2.5 mm. So another document's own 4.2 is taken for one
   too, and so is a "Table 4.2" that wraps after "Table".
 - A unit may be joined on, as in 2.5mm, unless the document has used that number, letters and all.
-- 4.2A means 4.2a if that number is used. Otherwise it means 4.2.
+- A number that's neither used nor an item of a used one ends before its first capital. So 4.2AB is
+  4.2 if there was never a 4.2a. The short end of a range goes by the number that it's short for, so
+  4.1-2A ends at 4.2a if that's used.
 - Only one letter, at the very end of a number, can be an item. So 4.2bc is read as it's written
   unless 4.2b is used, and 4.2b.1 and 4.2_a always are.
 - Marks, a full stop or a cue don't keep numbers from being items, so `**4.2**(1) to paragraph (7)`
@@ -125,6 +129,8 @@ in a paragraph's number or a `retired` line, get the answers that they did befor
 - Additions count only in a range. Outside one, `see **4**` is no reference, and `Table **4.4**` is.
 - Marks may take in a label or a cue too, as in `**SRD-4.2**`. Brackets and parentheses with a
   separate word in them count only if both numbers have it, so "(see 4.2) to 4.4" is no range.
+- A word such as Table, or a unit, doesn't reach through marks that enclose a whole range. So "table
+  (4.2 up to 4.4)" is a range, and "equation (4.2) to (4.4)" isn't.
 - A label starts with a letter, and may hold digits and hyphens. No form of table, figure, equation
   or version is a label.
 - The last number of a range may also start one, so "Apply 4.1 to 4.2 through 4.4" has two ranges,

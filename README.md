@@ -46,8 +46,9 @@ next revision's APPROVED. Keep its `retired` lines, which are the only record of
 Either outline is refused if a soft line break (a vertical tab or U+2028) or a page break (a form
 feed) comes after a paragraph's first word, and the next word is `+`, a paragraph number or
 `retired`. Use a line end or a space there. Any other such break stays in the words. A revision with
-no paragraphs is refused too, if the approved outline has some. A refusal prints nothing on standard
-output, and leaves any `--out` file as it was.
+no paragraphs is refused too, if the approved outline has some. A refusal names the file and any
+line at fault, APPROVED's first. It prints nothing on standard output, and leaves any `--out` file
+as it was.
 
 The exit code is 0 if nothing needs review, 1 if something does, and 2 if the command couldn't do
 its job. NOTES.md says how numbers are chosen, and which wordings count as references.
@@ -58,7 +59,8 @@ With `--capitals`, invented letters are capitals: 4.2A, 4.2B, and 4.2AA between 
 
 With or without the option, 4.2A and 4.2a are the same number. One that's kept or retired stays as
 APPROVED spells it, and a new one starts with its parent's, spelled the same way. The report spells
-each used number as the saved file does.
+each used number as the saved file does. A reference to a used number, or to an item of one, may be
+in any case, as in "4.2Ab" and "4.1B to 4.3". A unit, as in 4.3MHz, is never an item.
 
 The saved numbers still have to sort by strverscmp, which puts capitals before `_` and small letters:
 - **Nothing fits between 4.2 and 4.2A, between 4.2A and 4.2AA, or before 4.0A, so a paragraph that's
@@ -70,7 +72,8 @@ The saved numbers still have to sort by strverscmp, which puts capitals before `
 ## Whole documents
 With `--document`, APPROVED and REVISED are whole documents. A paragraph starts at each unindented
 line that begins in one of these ways. A page break isn't indentation. Every other line belongs to
-the paragraph above, or to the title page, unless it's `retired` and then a number.
+the paragraph above, or to the title page, unless it's `retired` and then a number, or is refused as
+below.
 
 | The line starts | The paragraph is |
 |-|-|
@@ -83,8 +86,24 @@ the paragraph above, or to the title page, unless it's `retired` and then a numb
 
 **A wrapped line that starts with a number, or with "Appendix A", is taken for a paragraph unless
 you indent it. That includes one that starts "28V" or "28v".** It's usually refused, but not if the
-number could be a paragraph's there. A skipped level is refused too, and so is an indented line
-whose first word is only plus signs.
+number could be a paragraph's there.
+
+These are refused too, even in a document that the command saved earlier:
+
+| What's refused | Example | What to do |
+|-|-|-|
+| In APPROVED, a line that starts a paragraph with plus signs | `+28 VDC`, `++3.2`, `Appendix +A` | Indent it if it's text |
+| An unindented line that starts with plus signs and a letter, but starts no paragraph | `++Shock` | Add a space, or indent it if it's text |
+| An unindented line whose first word would start a paragraph but for a final colon | `3.2: Vibration` | Drop the colon, or indent it if it's text |
+| An indented line whose first word is the number of a direct subparagraph of the paragraph that it's in, unless APPROVED has that number or lists it as retired. A revision goes by the number that the paragraph would be saved with. The title page is exempt | `4.2` in paragraph 4 | Unindent it if it's a heading, or wrap it elsewhere |
+| An indented line whose first word is only plus signs | `++ Shock` | The same |
+| A line that starts with "retired", in any case and with or without a colon, and then a number, which may end at punctuation. Only the forms `retired 3.2` and `retired 3.2.` are accepted. "retired aircraft" and "retired Boeing" are text | `retired 3.2, 3.3`, `retired A.1;`, `Retired 3.2` | Write `retired` and one number on each line, or wrap it elsewhere |
+| Text that a new appendix would turn into a heading, a `retired` line or one of the above | `Appendix Bay drawings`, when Ba is inserted | Wrap it elsewhere |
+| A skipped level | `3.1.1` straight under 3 | |
+| A revision with no paragraph, even if APPROVED has none | | |
+
+**A heading that's written in any other way, such as `## 4.2` or `APPENDIX II`, is text. It gets no
+number, and deleting it retires nothing.**
 
 The document comes back byte for byte, with each paragraph's number in place of its plus signs or
 old number. Its `retired` lines and final blank lines are dropped, its last line is ended, and the
@@ -105,8 +124,9 @@ line in REVISED. A range may wrap, but never into the next paragraph.
 
 ## How ranges may be worded
 A range is written with through, thru, to, a dash, or between … and. It may have any of these
-additions, alone or together, and still counts as one reference, printed as `4.2 through 4.4`. A run
-of items, such as `4.2(1)-(3)`, is no range, and is described below.
+additions, alone or together, and still counts as one reference, printed as `4.2 through 4.4`. That
+holds inside parentheses too, as in `(**Section 4.2** to **Section 4.4**)`. A run of items, such as
+`4.2(1)-(3)`, is no range, and is described below.
 
 | Addition | Example |
 |-|-|
@@ -158,7 +178,7 @@ reference is recognized.** A revised paragraph is known by the approved number t
 - The paragraphs keep their words, their order and their nesting: each one's number is its parent's
   with one more part. Appendices are numbered with a letter, and sections aren't.
 - The outline that goes to be printed or saved is the one that was numbered. It has at least one
-  paragraph if APPROVED has.
+  paragraph if APPROVED has, and a whole document always does.
 - **Once a reference has been read, its findings are exact:** the paragraphs that it gained and
   lost, and the numbers that it outlived. Which paragraphs its words name is only tested.
 - The numbering always ends, and never stops on an internal error, given enough memory.
@@ -185,6 +205,8 @@ reference is recognized.** A revised paragraph is known by the approved number t
   paragraph after a soft break has to be refused.
 - **Reading and writing whole documents:** which lines start paragraphs, that the rest comes back
   byte for byte, and that a saved document comes back unchanged, even with mixed line ends.
+  Drawn lines that look like headings or `retired` lines have to be refused as listed above, or else
+  be saved as they are.
 - **That `--out` never replaces an input,** and saves all of the outline or none of it.
 - **Which of the siblings that crossed count as moved.** That the choice retires the fewest numbers,
   and the rule for ties, are compared with a search of every choice, on up to ten paragraphs.
@@ -193,16 +215,17 @@ reference is recognized.** A revised paragraph is known by the approved number t
   generated runs below turn `--capitals` on and off, and their revisions respell the numbers.
 - **Finding references in text, and the paragraph that an item belongs to.** Ranges are drawn with
   any mix of additions, and each has to be read as its plain wording is, and be found under a
-  heading or beside another range. A drawn bulleted list has to have just the references that its
+  heading, in parentheses or beside another range. Its ends have to be read the same in any case, if
+  they're used numbers or items. A drawn bulleted list has to have just the references that its
   lines have, and a drawn run of numbered items has to be read as its paragraph is. A drawn phrase
   about an appendix has to be read as the same phrase about a section is.
 - **That every reference that's found is checked and printed, and the exit code.** Generated runs of
   revisions go through the command, and a slow model predicts the whole report. Their paragraphs
   cite each other, and a citing file has every range over up to 20 numbers, including retired ones
   and some that were never used, such as lettered items. Another is in capitals, but cites only
-  used numbers. Drawn words have to get the same findings in a paragraph as in a citing file. The
-  same runs are made of whole documents with appendices, where the model also predicts every saved
-  byte but the new numbers.
+  used numbers and their items. Drawn words have to get the same findings in a paragraph as in a
+  citing file. The same runs are made of whole documents with appendices, where the model also
+  predicts every saved byte but the new numbers.
 - **Speed.** A script revises 100,000 paragraphs with as many ranges, as an outline and as a whole
   document, and each takes about a second. Each reference also takes time for every changed
   paragraph that it covers, so 20,000 references to a section in which 20,000 paragraphs moved take
