@@ -4,23 +4,29 @@
 None.
 
 ## Rules that must always hold
-1. A paragraph that hasn't moved keeps its number. 2. A number is never given to another paragraph,
-however many revisions ago it was retired. 3. Numbers sort in exactly the document's reading order,
-by glibc's strverscmp, as they're spelled. 4. Every reference that gained, lost or outlived a
-paragraph is reported, and no other is. 5. The numbered outline has the revised paragraphs, with
-their words, order and nesting unchanged. 6. A range with any of the additions that README.md lists
-gets the same findings as the plain range, inside parentheses too. A run of items, such as
-"4.2(1)-(3)", is no range. 7. An addition or a range nearby never hides a plain range, unless one of
-its ends is in another's parentheses. 8. A reference to an item of a paragraph gets the same
-findings as one to that paragraph, in the outline or a citing file, within the limits that README.md
-gives. 9. A bullet never joins two references into a range. 10. These rules hold for whole documents
-too, appendices included. 11. A document comes back byte for byte, apart from its paragraphs'
-numbers, its `retired` lines, its final blank lines and the end of its last line. 12. A saved
-document, given as both versions, comes back unchanged. 13. No kept or retired number has its
-letters respelled. 14. Whatever is saved can be the next revision's APPROVED, with or without
-`--capitals`. 15. A document given as both versions is refused, or comes back as rule 11 says with
-its numbers unchanged too. 16. A number with capitals after its digits is read as its small-letter
-spelling is, wherever that's a used number or an item of one, unless the item's letters are a unit.
+These hold for outlines and for whole documents, appendices included.
+
+1. A paragraph that hasn't moved keeps its number.
+2. A number is never given to another paragraph, however many revisions ago it was retired, so long
+   as APPROVED still has its `retired` line.
+3. Numbers sort in exactly the document's reading order, by glibc's strverscmp, as they're spelled.
+4. No kept or retired number has its letters respelled.
+5. The result has the revised paragraphs, with their words, order and nesting unchanged. A whole
+   document that isn't refused comes back byte for byte, apart from its paragraphs' numbers, its
+   `retired` lines, its final blank lines and the end of its last line. If it's given as both
+   versions its numbers stay too, and if the command saved it, nothing changes at all.
+6. Whatever is saved can be the next revision's APPROVED, with or without `--capitals`.
+7. Within the limits that README.md gives, every reference that gained, lost or outlived a paragraph
+   is reported, and no other is.
+8. A range with any of the additions that README.md lists gets the same findings as the plain range,
+   inside parentheses too. A run of items, such as "4.2(1)-(3)", is no range.
+9. An addition or a range nearby never hides a plain range, unless one of its ends is in another's
+   parentheses.
+10. A bullet never joins two references into a range.
+11. A reference to an item of a paragraph gets the same findings as one to that paragraph, in the
+    revision or a citing file, within the limits that README.md gives.
+12. A number with capitals after its digits is read as its small-letter spelling is, wherever that's
+    a used number or an item of one, unless the item's letters are a unit.
 
 ## Other rules
 ### Outlines
@@ -87,8 +93,9 @@ spelling is, wherever that's a used number or an item of one, unless the item's 
 - Without `--capitals`, nothing can go between 4.2 and 4.2B if 4.2A was never used.
 - An approved subparagraph may spell its parent's letters another way, as 4a.1 under 4A, and keeps
   them. A new sibling after that one is refused, since 4A.2 sorts before it.
-- A refusal about a line's own number spells it as that line does. The report spells a number that
-  was never used in small letters, as in "4.2A through 4.2d".
+- A refusal about a line's own number spells its letters as that line does, except that with
+  `--document`, a repeated 3.1A is refused as "3.1a".
+- The report spells a number that was never used in small letters, as in "4.2A through 4.2d".
 
 ### References
 - The references that are checked are those in the revised outline and the CITING files. Each is
