@@ -3,8 +3,9 @@
 // letters, and asks glibc for every order.
 import unicode
 import server/scenarios { CommandResult, read_file, run_command, write_file }
+import ./command { no_paragraphs, refused }
 import ./draft { LineEnd }
-import ./main { no_paragraphs, refused, with_tool }
+import ./main { with_tool }
 import ./strverscmp { Glibc }
 
 type Depth = Int where 0 <= it <= 3

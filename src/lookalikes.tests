@@ -1,22 +1,9 @@
 // Draws whole documents whose lines look like headings or `retired` lines, and runs the real main.
 import unicode
-import server/scenarios { read_file, run_command, write_file }
+import server/scenarios
+import ./command { Outcome, save }
 import ./draft { LineEnd }
 import ./main { with_tool }
-
-type Outcome = saved(Text) | refused(Text)
-
-fn revise(approved: Str, revised: Str) -> Outcome {
-  write_file("a", approved)
-  write_file("b", revised)
-  write_file("c", "untouched")
-  outcome = run_command("a b --document --out c")
-  text = read_file("c") else panic("it was removed")
-  if outcome.exit_code is 0 | 1 { return :saved(text) }
-
-  expect outcome.exit_code == 2 and outcome.stdout == "" and text == "untouched"
-  :refused(outcome.stderr.trim_prefix("freeze: ").trim())
-}
 
 table Margin | written: Str    | is_indent: Bool {
   flush      | ""              | false
@@ -34,13 +21,13 @@ test "a document that's given as both versions is refused, or comes back byte fo
     for lead in ["", "+", "++", "+++", "Appendix ", "APPENDIX\t+"] {
       for label in ["", "28", "4B.0.", "3.2", "3.1.0", "A", "Aa:"] {
         text = "3.0 Power{end.written}3.1 Bus\n{margin.written}{lead}{label}  VDC {end.written}"
-        if revise(text, text) is :saved(again) { expect again == text }
+        if save(text, text, "--document") is :saved(again) { expect again == text }
       }
     }
   })
 }
 
-// `place` is a file and a line, such as a:3.
+// `place` is a file and a line, such as approved.txt:3.
 fn Outcome.is_refusal(self, place: Str, advice: Str) -> Bool {
   self is :refused(message) and message.starts_with("{place}: ") and message.ends_with(advice)
 }
@@ -52,8 +39,8 @@ fn expect_line(line: Str, at: u8, advice: Str?) {
   plain = lines.join("")
   lines.insert(at % 4, "{line}\n")
   text = lines.join("")
-  for (file, approved) in [("a", text), ("b", plain)] {
-    outcome = revise(approved, text)
+  for (file, approved) in [("approved.txt", text), ("revised.txt", plain)] {
+    outcome = save(approved, text, "--document")
     if advice is some(words) {
       expect (line, outcome.is_refusal("{file}:{at % 4 + 1}", words)) == (line, true)
     } else {
@@ -109,17 +96,17 @@ test "an indented line can't start with an unapproved number that's straight und
         is_child = parent == heading.number and not part.has('.') and word is not "3.0" | "4.0"
         is_refused = is_child and word is not "3.1A" | "3.2" | "3.3" | "A.1A"
         next = heading.followed_by(line, each => each.saved).replace("\n\n", "\n\nretired 3.2\n")
-        first = revise(approved, heading.followed_by(line, each => each.written))
+        first = save(approved, heading.followed_by(line, each => each.written), "--document")
         expect if is_refused {
-          first.is_refusal("b:{Int(heading) + 2}", advice)
+          first.is_refusal("revised.txt:{Int(heading) + 2}", advice)
         } else {
           first == :saved(next)
         }
 
         // Now 3.4 is approved too.
-        second = revise(next, next)
+        second = save(next, next, "--document")
         expect if is_refused and word != "3.4" {
-          second.is_refusal("a:{Int(heading) + 2}", advice)
+          second.is_refusal("approved.txt:{Int(heading) + 2}", advice)
         } else {
           second == :saved(next)
         }
@@ -144,7 +131,8 @@ test "a line that says that a number is retired is never taken for text" (
     for ending in endings {
       line = "{lead}{label}{ending}"
       if lead.ends_with("retired ") and ending is "" | "." {
-        expect revise("3\n{line}", "3") == :saved("3\n\nretired {label.trim_suffix(".0")}\n")
+        expect save("3\n{line}", "3", "--document")
+          == :saved("3\n\nretired {label.trim_suffix(".0")}\n")
       } else {
         expect_line(line, at, advice)
       }
@@ -177,9 +165,9 @@ test "whatever is saved can be the next APPROVED, even if its words look like na
   with_tool(() => {
     for count in 0..=2 {
       revised = "Appendix A\n{"Appendix +\n".repeat(count)}{added.join("\n")}\nAppendix B\n"
-      match revise("Appendix A\nAppendix B\n", revised) {
-        :saved(text) => expect revise(text, text) == :saved(text)
-        :refused(message) => expect message.starts_with("b:")
+      match save("Appendix A\nAppendix B\n", revised, "--document") {
+        :saved(text) => expect save(text, text, "--document") == :saved(text)
+        :refused(message) => expect message.starts_with("revised.txt:")
       }
     }
   })

@@ -2,6 +2,7 @@
 import server/scenarios {
   CommandResult, check_all_or_nothing, read_file, run_command, start_command, write_file,
 }
+import ./command { no_paragraphs, refused, revise }
 import ./strverscmp { Glibc }
 
 const approved = """
@@ -39,10 +40,6 @@ const changes = """
 
 pub fn with_tool(scene: fn()) {
   scenarios.run(main, autostart: false, files: [("a", approved), ("b", revised)], scene)
-}
-
-pub fn refused(message: Str) -> CommandResult {
-  CommandResult { exit_code: 2, stderr: "freeze: {message}\n" }
 }
 
 test "the numbered outline is printed" with scenarios {
@@ -174,11 +171,9 @@ const structure = """
 // Checks the lines of a work order against a revision that adds 4.2a.
 fn expect_review(order: [Text], exit_code: u8, references: Str) {
   with_tool(() => {
-    write_file("a", structure)
-    write_file("b", structure.replace("  4.3", "  + Fatigue loads\n  4.3"))
-    write_file("order", "{order.join("\n")}\n")
-    saved = structure.replace("  4.3", "  4.2a Fatigue loads\n  4.3")
-    expect run_command("a b order") == CommandResult {
+    later = structure.replace("  4.3", "  + Fatigue loads\n  4.3")
+    saved = later.replace("+", "4.2a")
+    expect revise(structure, later, order: order) == CommandResult {
       exit_code,
       stdout: "{saved}\nParagraphs:\n  added 4.2a\n\nReferences: {references}",
     }
@@ -188,29 +183,24 @@ fn expect_review(order: [Text], exit_code: u8, references: Str) {
 // The findings for a work order whose first lines each mean 4.2 through 4.4.
 fn gains(count: Size) -> Text {
   List
-    .filled_by(count, at => "  order:{at + 1}: 4.2 through 4.4\n    gained 4.2a (added)\n")
+    .filled_by(count, at => "  order.txt:{at + 1}: 4.2 through 4.4\n    gained 4.2a (added)\n")
     .join("")
 }
 
 test "a range is reviewed with something in parentheses after its first number" with scenarios {
   with_tool(() => {
     without_materials = structure.replace("  4.1 Materials\n", "")
-    write_file("a", structure)
-    write_file("b", without_materials.replace("  4.3", "  + Fatigue loads\n  4.3"))
-    write_file(
-      "order",
-      """
-        Test per 4.2 (Type 1 loads) through 4.4 (Finish).
-        Test per 4.2 (Max. loads) through 4.4.
-        Test per 4.2(1) to 4.4(3).
-        Test per 4.2 (with the alloys of 4.1) through 4.4.
-
-        """,
-    )
+    later = without_materials.replace("  4.3", "  + Fatigue loads\n  4.3")
+    order: List<Text> = [
+      "Test per 4.2 (Type 1 loads) through 4.4 (Finish).",
+      "Test per 4.2 (Max. loads) through 4.4.",
+      "Test per 4.2(1) to 4.4(3).",
+      "Test per 4.2 (with the alloys of 4.1) through 4.4.",
+    ]
     saved = without_materials.replace("  4.3", "  4.2a Fatigue loads\n  4.3")
-    inside = "  order:4: 4.1\n    lost 4.1 (deleted)\n    outlived 4.1 (deleted)\n"
+    inside = "  order.txt:4: 4.1\n    lost 4.1 (deleted)\n    outlived 4.1 (deleted)\n"
     findings = "References: 5 checked, 5 to review\n{gains(4)}{inside}"
-    expect run_command("a b order")
+    expect revise(structure, later, order: order)
       == CommandResult { exit_code: 1, stdout: "{saved}\nretired 4.1\n\n{changes}\n{findings}" }
   })
 }
@@ -222,7 +212,7 @@ test "a range is reviewed with a full stop after its first number" with scenario
     "Test per 4.2.-4.4.",
     "Test per sections 4. through 5.",
   ]
-  sections = "  order:4: 4 through 5\n    gained 4.2a (added)\n"
+  sections = "  order.txt:4: 4 through 5\n    gained 4.2a (added)\n"
   expect_review(order, 1, "4 checked, 4 to review\n{gains(3)}{sections}")
 }
 
@@ -363,14 +353,6 @@ test "a drawing note in capitals is reviewed when its paragraph is deleted" with
   })
 }
 
-// Revises an outline, and checks the lines of a work order against it.
-fn review(earlier: Str, later: Str, order: [Text]) -> CommandResult {
-  write_file("a", earlier)
-  write_file("b", later)
-  write_file("order", order.map(line => "{line}\n").join(""))
-  run_command("a b order")
-}
-
 test "a lettered item is reviewed when its paragraph is deleted" with scenarios {
   with_tool(() => {
     earlier = "{structure}  5.1 Test the gust case of 4.2b.\n"
@@ -381,7 +363,7 @@ test "a lettered item is reviewed when its paragraph is deleted" with scenarios 
       "Inspect per 4.3b.",
       "Drill to 4.2mm.",
     ]
-    expect review(earlier, later, order) == CommandResult {
+    expect revise(earlier, later, order: order) == CommandResult {
       exit_code: 1,
       stdout: """
         {later}
@@ -394,10 +376,10 @@ test "a lettered item is reviewed when its paragraph is deleted" with scenarios 
           paragraph 5.1: 4.2
             lost 4.2 (deleted)
             outlived 4.2 (deleted)
-          order:1: 4.2
+          order.txt:1: 4.2
             lost 4.2 (deleted)
             outlived 4.2 (deleted)
-          order:2: 4.2
+          order.txt:2: 4.2
             lost 4.2 (deleted)
             outlived 4.2 (deleted)
 
@@ -408,7 +390,7 @@ test "a lettered item is reviewed when its paragraph is deleted" with scenarios 
 
 test "a range that ends at a lettered item ends at its paragraph" with scenarios {
   order: List<Text> = ["Test per 4.2b through 4.4.", "Test per 4.1 through 4.2c.", "Test per 4.2a."]
-  single = "  order:3: 4.2a\n    gained 4.2a (added)\n"
+  single = "  order.txt:3: 4.2a\n    gained 4.2a (added)\n"
   expect_review(order, 1, "3 checked, 2 to review\n{gains(1)}{single}")
 }
 
@@ -430,7 +412,7 @@ test "an inserted paragraph has lettered items too" with scenarios {
       "Test per 4.2b.",
       "Test per 4.2d.",
     ]
-    expect review(earlier, later, order) == CommandResult {
+    expect revise(earlier, later, order: order) == CommandResult {
       exit_code: 1,
       stdout: """
         {later}
@@ -440,12 +422,12 @@ test "an inserted paragraph has lettered items too" with scenarios {
           deleted 4.2b
 
         References: 4 checked, 3 to review
-          order:1: 4.2b
+          order.txt:1: 4.2b
             lost 4.2b (deleted)
             outlived 4.2b (deleted)
-          order:2: 4.2a through 4.2d
+          order.txt:2: 4.2a through 4.2d
             lost 4.2b (deleted)
-          order:3: 4.2b
+          order.txt:3: 4.2b
             lost 4.2b (deleted)
             outlived 4.2b (deleted)
 
@@ -480,7 +462,7 @@ fn expect_review_of_move(order: [Text], references: Str) {
   saved = later.replace("+", "4.2a").replace("4.2.2", "4.3.1")
   paragraphs = "Paragraphs:\n  moved 4.2.2 to 4.3.1\n  added 4.2a\n"
   with_tool(() => {
-    expect review(earlier, later, order) == CommandResult {
+    expect revise(earlier, later, order: order) == CommandResult {
       exit_code: 1,
       stdout: "{saved}\nretired 4.2.2\n\n{paragraphs}\nReferences: {references}",
     }
@@ -500,13 +482,13 @@ test "each entry of a bulleted list is reviewed by itself" with scenarios {
   ]
   references = """
     5 checked, 4 to review
-      order:2: 4.2
+      order.txt:2: 4.2
         lost 4.2.2 (moved to 4.3.1)
-      order:5: 4.2
+      order.txt:5: 4.2
         lost 4.2.2 (moved to 4.3.1)
-      order:6: 4.3
+      order.txt:6: 4.3
         gained 4.3.1 (moved from 4.2.2)
-      order:7: 4.2 through 4.4
+      order.txt:7: 4.2 through 4.4
         gained 4.2a (added)
 
     """
@@ -521,11 +503,11 @@ test "a run of numbered items is reviewed as their paragraph" with scenarios {
   ]
   references = """
     3 checked, 3 to review
-      order:1: 4.2
+      order.txt:1: 4.2
         lost 4.2.2 (moved to 4.3.1)
-      order:2: 4.2
+      order.txt:2: 4.2
         lost 4.2.2 (moved to 4.3.1)
-      order:3: 4.2 through 4.4
+      order.txt:3: 4.2 through 4.4
         gained 4.2a (added)
 
     """
@@ -545,8 +527,6 @@ test "a paragraph after a soft line break is refused, in either outline" with sc
     expect read_file("c") == "an earlier attempt"
   })
 }
-
-pub const no_paragraphs = "it has no paragraphs, which would retire every approved number"
 
 test "a revision with no paragraphs is refused" with scenarios {
   with_tool(() => {
@@ -596,7 +576,7 @@ test "a range that starts at a lettered item starts at its paragraph" with scena
     later = "4 Structure\n  4.2 Loads\n    4.2.2 Landing\n    4.2.3 Taxi\n"
     earlier = later.replace("Loads\n", "Loads\n    4.2.1 Gust\n") + "    4.2.4 Towing\n"
     order: List<Text> = ["Test per 4.2b through 4.2.3.", "Meet 4.0 and Appendix A."]
-    expect review(earlier, later, order) == CommandResult {
+    expect revise(earlier, later, order: order) == CommandResult {
       exit_code: 1,
       stdout: """
         {later}
@@ -608,7 +588,7 @@ test "a range that starts at a lettered item starts at its paragraph" with scena
           deleted 4.2.4
 
         References: 2 checked, 1 to review
-          order:1: 4.2 through 4.2.3
+          order.txt:1: 4.2 through 4.2.3
             lost 4.2.1 (deleted)
 
         """,
@@ -623,22 +603,23 @@ test "a range in parentheses is reviewed when its marks take in a word" with sce
       "Meet the loads (**Section 4.2** to **Section 4.4**).",
       `Run the tests ("Req. 4.2" to "Req. 4.4").`,
     ]
-    expect review(later.replace("  4.4", "  4.3 Gusts\n  4.4"), later, order) == CommandResult {
-      exit_code: 1,
-      stdout: """
-        {later}
-        retired 4.3
+    expect revise(later.replace("  4.4", "  4.3 Gusts\n  4.4"), later, order: order)
+      == CommandResult {
+        exit_code: 1,
+        stdout: """
+          {later}
+          retired 4.3
 
-        Paragraphs:
-          deleted 4.3
+          Paragraphs:
+            deleted 4.3
 
-        References: 2 checked, 2 to review
-          order:1: 4.2 through 4.4
-            lost 4.3 (deleted)
-          order:2: 4.2 through 4.4
-            lost 4.3 (deleted)
+          References: 2 checked, 2 to review
+            order.txt:1: 4.2 through 4.4
+              lost 4.3 (deleted)
+            order.txt:2: 4.2 through 4.4
+              lost 4.3 (deleted)
 
-        """,
-    }
+          """,
+      }
   })
 }

@@ -1,20 +1,14 @@
 // These tests run the real main on numbers that have capitals.
-import server/scenarios { CommandResult, read_file, run_command, write_file }
-import ./main { refused, with_tool }
+import server/scenarios { CommandResult, run_command, write_file }
+import ./command { refused, save }
+import ./main { with_tool }
 
 // These files have commas between their lines. Returns what's saved, or else why it's refused.
-fn saved(approved: Str, revised: Str, options: Str = "") -> Text {
-  write_file("a", approved.replace(",", "\n"))
-  write_file("b", revised.replace(",", "\n"))
-  write_file("c", "untouched")
-  outcome = run_command("a b --out c {options}".trim())
-  text = read_file("c") else panic("it was removed")
-  if outcome.exit_code == 2 {
-    expect outcome.stdout == "" and text == "untouched"
-    return outcome.stderr.trim_prefix("freeze: ").trim()
+fn in_brief(approved: Str, revised: Str, options: Str = "") -> Text {
+  match save(approved.replace(",", "\n"), revised.replace(",", "\n"), options) {
+    :saved(text) => text.replace("\n\n", "\n").trim_end().replace("\n", ",").replace("  ", " ")
+    :refused(message) => message
   }
-
-  text.replace("\n\n", "\n").trim_end().replace("\n", ",").replace("  ", " ")
 }
 
 test "a kept or retired number is spelled as it was approved" with scenarios {
@@ -132,33 +126,35 @@ test "a wrapped line that starts 28V needs indenting" with scenarios {
 
 test "a kept section has the approved letters, and the revision's zero" with scenarios {
   with_tool(() => {
-    expect saved("3A,3b.0,3b.1A.,retired 2A.0.", "3a.0,+3B,3B.1a.", "--document")
+    expect in_brief("3A,3b.0,3b.1A.,retired 2A.0.", "3a.0,+3B,3B.1a.", "--document")
       == "3A.0,3b,3b.1A.,retired 2A"
   })
 }
 
 test "a new number starts with its parent's, spelled the same way" with scenarios {
   with_tool(() => {
-    expect saved("4A, 4A.1,5, 5.1B", "4a, +,  +, 4a.1, 5.1b,5")
+    expect in_brief("4A, 4A.1,5, 5.1B", "4a, +,  +, 4a.1, 5.1b,5")
       == "4A, 4A.0a,  4A.0a.1, 4A.1, 4A.2,5,retired 5.1B"
-    expect saved("4A, 4a.1", "4a, +, 4A.1,  +") == "4A, 4A.0a, 4a.1,  4a.1.1"
+    expect in_brief("4A, 4a.1", "4a, +, 4A.1,  +") == "4A, 4A.0a, 4a.1,  4a.1.1"
   })
 }
 
 test "a number is the same in either case" with scenarios {
   with_tool(() => {
-    expect saved("4A,retired 4a", "4A") == "a:1: 4A is also listed as retired"
-    expect saved("4B,4a", "4a") == "a:2: 4a should come before 4B"
-    expect saved("4,retired 4a", "4A") == "b:1: 4A is retired; write + for a new paragraph"
-    expect saved("retired 4a,retired 4A,retired 4B.,retired 4b", "") == "retired 4a,retired 4B"
+    expect in_brief("4A,retired 4a", "4A") == "approved.txt:1: 4A is also listed as retired"
+    expect in_brief("4B,4a", "4a") == "approved.txt:2: 4a should come before 4B"
+    expect in_brief("4,retired 4a", "4A")
+      == "revised.txt:1: 4A is retired; write + for a new paragraph"
+    expect in_brief("retired 4a,retired 4A,retired 4B.,retired 4b", "") == "retired 4a,retired 4B"
   })
 }
 
 test "kept numbers have to sort as they're spelled" with scenarios {
   with_tool(() => {
-    expect saved("4a,4B", "4a,4b") == "b:2: strverscmp doesn't sort 4a before 4B"
-    expect saved("4A, 4a.1", "4A, 4a.1, +") == "b:3: strverscmp doesn't sort 4a.1 before 4A.2"
-    expect saved("4a,4B", "4b") == "4B,retired 4a"
+    expect in_brief("4a,4B", "4a,4b") == "revised.txt:2: strverscmp doesn't sort 4a before 4B"
+    expect in_brief("4A, 4a.1", "4A, 4a.1, +")
+      == "revised.txt:3: strverscmp doesn't sort 4a.1 before 4A.2"
+    expect in_brief("4a,4B", "4b") == "4B,retired 4a"
   })
 }
 
@@ -435,33 +431,33 @@ test "4.2A and 4.2a can't be on two paragraphs" with scenarios {
 
 test "capitals go on past Z" with scenarios {
   with_tool(() => {
-    expect saved("2Y,3", "2Y,+,+,+,3", "--capitals") == "2Y,2Z,2ZA,2ZB,3"
+    expect in_brief("2Y,3", "2Y,+,+,+,3", "--capitals") == "2Y,2Z,2ZA,2ZB,3"
   })
 }
 
 test "a capital after a small letter is added to it, so that it sorts after it" with scenarios {
   with_tool(() => {
-    expect saved("2a, 2a.1,3", "2a, 2a.1,+, +,+,3", "--capitals") == "2a, 2a.1,2aA, 2aA.1,2aB,3"
-    expect saved("2a,2b", "2a,+,2b", "--capitals") == "2a,2aA,2b"
-    expect saved("2,2a", "2,+,+,2a", "--capitals") == "2,2_A,2_B,2a"
-    expect saved("2a,3,retired 2b", "2a,+,3", "--capitals") == "2a,2bA,3,retired 2b"
-    expect saved("2A, 2a.1,3", "2A, 2a.1,+,3", "--capitals") == "2A, 2a.1,2aA,3"
+    expect in_brief("2a, 2a.1,3", "2a, 2a.1,+, +,+,3", "--capitals") == "2a, 2a.1,2aA, 2aA.1,2aB,3"
+    expect in_brief("2a,2b", "2a,+,2b", "--capitals") == "2a,2aA,2b"
+    expect in_brief("2,2a", "2,+,+,2a", "--capitals") == "2,2_A,2_B,2a"
+    expect in_brief("2a,3,retired 2b", "2a,+,3", "--capitals") == "2a,2bA,3,retired 2b"
+    expect in_brief("2A, 2a.1,3", "2A, 2a.1,+,3", "--capitals") == "2A, 2a.1,2aA,3"
   })
 }
 
 test "a small letter is added to a capital only to sort before another" with scenarios {
   with_tool(() => {
-    expect saved("2A,20A", "2A,+,20A") == "2A,2b,20A"
-    expect saved("2A,2B", "2A,+,+,2B") == "2A,2Aa,2Ab,2B"
-    expect saved("2A,2C", "2A,+,2C") == "2A,2Aa,2C"
-    expect saved("2,2B,retired 2a", "2,+,2B") == "2,2Aa,2B,retired 2a"
+    expect in_brief("2A,20A", "2A,+,20A") == "2A,2b,20A"
+    expect in_brief("2A,2B", "2A,+,+,2B") == "2A,2Aa,2Ab,2B"
+    expect in_brief("2A,2C", "2A,+,2C") == "2A,2Aa,2C"
+    expect in_brief("2,2B,retired 2a", "2,+,2B") == "2,2Aa,2B,retired 2a"
   })
 }
 
 test "a retired number is passed over, whatever its case" with scenarios {
   with_tool(() => {
-    expect saved("2,2a,3", "2,+,3", "--capitals") == "2,2B,3,retired 2a"
-    expect saved("2,2A,3", "2,+,3") == "2,2b,3,retired 2A"
+    expect in_brief("2,2a,3", "2,+,3", "--capitals") == "2,2B,3,retired 2a"
+    expect in_brief("2,2A,3", "2,+,3") == "2,2b,3,retired 2A"
   })
 }
 
@@ -475,16 +471,16 @@ test "an insertion is refused where strverscmp leaves no room" with scenarios {
       ("1,2,2A", "1,+,2A", 2, "2"),
       ("1, 1.1,2,2A", "1,2,1.1,2A", 3, "2"),
     )
-    expect saved(approved, revised, option)
-      == "b:{line}: there's no room before {start}A, since strverscmp sorts {start}_{a} after it"
+    expect in_brief(approved, revised, option)
+      == "revised.txt:{line}: there's no room before {start}A, since strverscmp sorts {start}_{a} after it"
   })
 }
 
 test "only a capital can go before a B whose A was never used" with scenarios {
   with_tool(() => {
-    expect saved("2,2B", "2,+,2B", "--capitals") == "2,2A,2B"
-    expect saved("2,2B", "2,+,2B")
-      == "b:2: there's no room before 2B, since strverscmp sorts 2a after it"
+    expect in_brief("2,2B", "2,+,2B", "--capitals") == "2,2A,2B"
+    expect in_brief("2,2B", "2,+,2B")
+      == "revised.txt:2: there's no room before 2B, since strverscmp sorts 2a after it"
   })
 }
 

@@ -1,12 +1,7 @@
 // These tests run the real main on whole documents.
 import server/scenarios { CommandResult, read_file, run_command, write_file }
-import ./main { no_paragraphs, refused, with_tool }
-
-fn revise(approved: Str, revised: Str, more_args: Str = "") -> CommandResult {
-  write_file("approved.txt", approved)
-  write_file("revised.txt", revised)
-  run_command("approved.txt revised.txt --document {more_args}".trim())
-}
+import ./command { no_paragraphs, refused, revise, save }
+import ./main { with_tool }
 
 const flap = """
   Flap Actuator Requirements
@@ -39,7 +34,7 @@ test "a whole document is revised, saved and revised again" with scenarios {
       .replace("3.3 Ultimate", "++ Fatigue loads\nUse the gust case of 3.2(a).\n\n3.3 Ultimate")
       .replace("3.4 Finish\nAnodize all faces.\n", "")
     write_file("order.txt", "Meet section 3.0.\nTest per 4.0.\n")
-    expect revise(flap, second, "order.txt --out next.txt") == CommandResult {
+    expect revise(flap, second, "order.txt --out next.txt --document") == CommandResult {
       exit_code: 1,
       stdout: """
         Paragraphs:
@@ -132,7 +127,7 @@ test "plus signs move a paragraph to their level, and the rest of its line stays
       .replace("\u{c}3.3. Finish\n", "")
       .replace("Materials\n", "Materials\n\u{c}+++3.3. Finish\n")
       .replace("3.2.2", "++3.2.2")
-    expect revise(approved, "{moved}\n+. NOTES") == CommandResult {
+    expect revise(approved, "{moved}\n+. NOTES", "--document") == CommandResult {
       exit_code: 1,
       stdout: """
         3. REQUIREMENTS
@@ -171,27 +166,28 @@ test "a document that looks renumbered needs review, however it's wrapped" with 
   with_tool(() => {
     top = "3.0 REQUIREMENTS\n3.1 Parts shall be made\nof steel.\n"
     revised = "{top}3.2 Parts shall be marked.\n++ Parts shall be\n   painted white.\n"
-    expect revise("{top}3.2 Parts shall be painted\nwhite.\n", revised) == CommandResult {
-      exit_code: 1,
-      stdout: """
-        {revised.replace("++", "3.3")}
-        Paragraphs:
-          added 3.3
+    expect revise("{top}3.2 Parts shall be painted\nwhite.\n", revised, "--document")
+      == CommandResult {
+        exit_code: 1,
+        stdout: """
+          {revised.replace("++", "3.3")}
+          Paragraphs:
+            added 3.3
 
-        Was the revision renumbered by mistake?
-          3.3 has the words of the approved 3.2
+          Was the revision renumbered by mistake?
+            3.3 has the words of the approved 3.2
 
-        References: 0 checked, 0 to review
+          References: 0 checked, 0 to review
 
-        """,
-    }
+          """,
+      }
   })
 }
 
 test "a reference has its own line of the revised file, and a range may wrap" with scenarios {
   with_tool(() => {
     revised = "retired 2\rSee\r\n1 Per 1.1 to\u{85}retired 2\n 1.2, and\n\n§2\n1.1\n++\n1.2 to 1.1"
-    expect revise("1\n1.1\n1.2\nretired 2", revised, "--out next.txt") == CommandResult {
+    expect revise("1\n1.1\n1.2\nretired 2", revised, "--out next.txt --document") == CommandResult {
       exit_code: 1,
       stdout: """
         Paragraphs:
@@ -212,10 +208,8 @@ const loads = "3.0 REQUIREMENTS\n3.1 Limit loads\n3.2 Ultimate loads\n"
 
 fn expect_refusal(approved: Str, revised: Str, message: Str) {
   with_tool(() => {
-    write_file("next.txt", "an earlier attempt")
-    expect revise(approved, revised) == refused(message)
-    expect revise(approved, revised, "--out next.txt") == refused(message)
-    expect read_file("next.txt") == "an earlier attempt"
+    expect revise(approved, revised, "--document") == refused(message)
+    expect save(approved, revised, "--document") == :refused(message)
   })
 }
 
@@ -297,7 +291,7 @@ test "appendices are numbered and cited, in the document and in a citing file" w
 
       """
     write_file("order.txt", order)
-    expect revise(approved, revised, "order.txt") == CommandResult {
+    expect revise(approved, revised, "order.txt --document") == CommandResult {
       exit_code: 1,
       stdout: """
         1.0 SCOPE
