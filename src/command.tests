@@ -1,6 +1,16 @@
 // Helpers for the main_*.tests files, which run the real main on a simulated machine.
 import server/scenarios { CommandResult, read_file, run_command, write_file }
 
+pub const structure = """
+  4 Structure
+    4.1 Materials
+    4.2 Limit loads
+    4.3 Ultimate loads
+    4.4 Finish
+  5 Verification
+
+  """
+
 pub fn refused(message: Str) -> CommandResult {
   CommandResult { exit_code: 2, stderr: "freeze: {message}\n" }
 }

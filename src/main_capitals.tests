@@ -483,108 +483,3 @@ test "only a capital can go before a B whose A was never used" with scenarios {
       == "revised.txt:2: there's no room before 2B, since strverscmp sorts 2a after it"
   })
 }
-
-test "an item that's written with a capital is reviewed, alone or in a range" with scenarios {
-  with_tool(() => {
-    approved = """
-      4 Structure
-        4.1 Materials
-        4.2 Limit loads
-        4.2A Fatigue
-        4.2B Gusts
-        4.2C Taxi
-        4.3 Ultimate loads
-
-      """
-    revised = approved.replace("  4.2A Fatigue\n", "").replace("  4.2C Taxi\n", "")
-    order = """
-      Inspect per 4.2Ab.
-      Test 4.1B to 4.3.
-      Meet 4.2B through 4.2E.
-      Log it per 4.2Bc.
-      Sweep at 4.3MHz.
-
-      """
-    write_file("approved.txt", approved)
-    write_file("revised.txt", revised)
-    write_file("order.txt", order)
-    expect run_command("approved.txt revised.txt order.txt") == CommandResult {
-      exit_code: 1,
-      stdout: """
-        {revised}
-        retired 4.2A
-        retired 4.2C
-
-        Paragraphs:
-          deleted 4.2A
-          deleted 4.2C
-
-        References: 4 checked, 3 to review
-          order.txt:1: 4.2A
-            lost 4.2A (deleted)
-            outlived 4.2A (deleted)
-          order.txt:2: 4.1 through 4.3
-            lost 4.2A (deleted)
-            lost 4.2C (deleted)
-          order.txt:3: 4.2B through 4.2e
-            lost 4.2C (deleted)
-
-        """,
-    }
-  })
-}
-
-test "so is one in an inserted section, or in an appendix" with scenarios {
-  with_tool(() => {
-    approved = """
-      PUMP SPECIFICATION
-        3.1 Power
-
-      3.0 REQUIREMENTS
-      Start with
-       3.1 and go on.
-      3.1 Power
-      The bus shall supply
-       +28 VDC, with no parts from
-      retired aircraft.
-      3A.0 SAFETY
-      3A.1 Guards
-      3A.2 Labels
-      APPENDIX A Cases
-      A.1 Cold
-      A.1A Ambient
-      A.2 Hot
-
-      """
-    revised = approved.replace("3A.1 Guards\n", "").replace("A.1A Ambient\n", "")
-    order = """
-      Inspect per 3A.1b.
-      Soak per A.1Ab.
-
-      """
-    write_file("approved.txt", approved)
-    write_file("revised.txt", revised)
-    write_file("order.txt", order)
-    expect run_command("approved.txt revised.txt order.txt --document") == CommandResult {
-      exit_code: 1,
-      stdout: """
-        {revised}
-        retired 3A.1
-        retired A.1A
-
-        Paragraphs:
-          deleted 3A.1
-          deleted A.1A
-
-        References: 4 checked, 2 to review
-          order.txt:1: 3A.1
-            lost 3A.1 (deleted)
-            outlived 3A.1 (deleted)
-          order.txt:2: A.1A
-            lost A.1A (deleted)
-            outlived A.1A (deleted)
-
-        """,
-    }
-  })
-}

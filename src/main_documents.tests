@@ -228,7 +228,7 @@ test "a revised line that's refused as a paragraph may be text to indent" with s
   expect_refusal("{loads}retired 2", "{loads}{wrapped}", "revised.txt:{message}")
 }
 
-test "so may an approved line" with scenarios {
+test "an approved line that's refused as a paragraph may be text to indent" with scenarios {
   (wrapped, message) = each(
     ("+ or -", "4: an approved paragraph can't have plus signs; {indent_it}"),
     ("++5", "4: an approved paragraph can't have plus signs; {indent_it}"),
