@@ -1,7 +1,7 @@
 // Writes documents whose ranges have any mix of the allowed additions, and expects each range to
 // be read as its plain wording is.
 import ./number { n }
-import ./references { empty_outline }
+import ./references { empty_outline, found }
 
 // The ways to write a range with nothing added. `cue` stands before the last number.
 table Plain | intro: Str | first: Str | title: Str | link: Str | cue: Str | last: Str
@@ -112,10 +112,6 @@ fn Wording.is_run_of_items(self) -> Bool {
 // What's found, apart from any references in the parentheses.
 fn Wording.reading(self) -> Text {
   if @is_run_of_items() { @plain.reading.cut_text(" through ").0 } else { @plain.reading }
-}
-
-fn found(text: Str) -> Text {
-  references.find(text, empty_outline).map(each => "{each.reference}").join(", ")
 }
 
 test "each plain wording is read as its row says" {
@@ -273,13 +269,13 @@ fn in_letters(text: Str) -> Text {
 }
 
 test "a range in the appendices is read as one in the sections is" (wordings: List<Wording>) {
-  target = references.Target { form: :document, used: Set.of([n("A"), n("B"), n("C")]) }
+  used = Set.of([n("A"), n("B"), n("C")])
   for wording in wordings {
     // These have a first number with no dot or cue, or a last one that's no section.
     if wording.plain is :cued | :to_whole | :short { continue }
 
     sentence = in_letters("Test per {wording.written()}.")
-    reading = references.find(sentence, target).map(each => "{each.reference}").join(", ")
+    reading = found(sentence, used, :document)
     expect (sentence, reading) == (sentence, in_letters(wording.reading() + wording.aside.reading))
   }
 }

@@ -3,7 +3,8 @@ import ./number { n, writable }
 
 pub const empty_outline = Target { form: :outline, used: Set() }
 
-fn found(text: Str, used: Set<Number> = Set(), form: Form = :outline) -> Text {
+// The references in a text, with commas between them.
+pub fn found(text: Str, used: Set<Number> = Set(), form: Form = :outline) -> Text {
   find(text, Target { form, used }).map(each => "{each.reference}").join(", ")
 }
 
