@@ -3,7 +3,7 @@
 import server/scenarios {
   CommandResult, check_all_or_nothing, read_file, run_command, start_command, write_file,
 }
-import ./command { no_paragraphs, refused, structure }
+import ./command { no_paragraphs, refused, revise, structure }
 import ./strverscmp { Glibc }
 
 const approved = """
@@ -47,6 +47,111 @@ test "the numbered outline is printed" with scenarios {
   with_tool(() => {
     expect run_command("a b")
       == CommandResult { stdout: "{numbered}\n{changes}\nReferences: 0 checked, 0 to review\n" }
+  })
+}
+
+test "each gap gets a number that sorts there and was never used" with scenarios {
+  with_tool(() => {
+    earlier = """
+      4 Structure
+        4.2 Limit loads
+        4.2a Fatigue
+        4.2b Gusts
+        4.4 Finish
+
+      retired 4.3
+      retired 4.5
+
+      """
+    later = """
+      4 Structure
+        4.2 Limit loads
+        + Taxi
+        4.2a Fatigue
+        + Sonic
+        4.2b Gusts
+        + Crash
+        4.4 Finish
+        + Marking
+
+      """
+    expect revise(earlier, later) == CommandResult {
+      stdout: """
+        4 Structure
+          4.2 Limit loads
+          4.2_a Taxi
+          4.2a Fatigue
+          4.2aa Sonic
+          4.2b Gusts
+          4.3a Crash
+          4.4 Finish
+          4.6 Marking
+
+        retired 4.3
+        retired 4.5
+
+        Paragraphs:
+          added 4.2_a
+          added 4.2aa
+          added 4.3a
+          added 4.6
+
+        References: 0 checked, 0 to review
+
+        """,
+    }
+  })
+}
+
+test "of two siblings that trade places, the one with more subparagraphs stays, or else the first"
+    with scenarios {
+  with_tool(() => {
+    earlier = """
+      4 Structure
+        4.1 Loads
+          4.1.1 Gust
+        4.2 Finish
+      5 Verification
+        5.1 Test
+        5.2 Analysis
+
+      """
+    later = """
+      4 Structure
+        4.2 Finish
+        4.1 Loads
+          4.1.1 Gust
+      5 Verification
+        5.2 Analysis
+        5.1 Test
+
+      """
+    order: List<Text> = ["Meet sections 4 through 5.", "Paint per 4.2."]
+    expect revise(earlier, later, order: order) == CommandResult {
+      exit_code: 1,
+      stdout: """
+        4 Structure
+          4.0a Finish
+          4.1 Loads
+            4.1.1 Gust
+        5 Verification
+          5.2 Analysis
+          5.3 Test
+
+        retired 4.2
+        retired 5.1
+
+        Paragraphs:
+          moved 4.2 to 4.0a
+          moved 5.1 to 5.3
+
+        References: 2 checked, 1 to review
+          order.txt:2: 4.2
+            lost 4.2 (moved to 4.0a)
+            outlived 4.2 (moved to 4.0a)
+
+        """,
+    }
   })
 }
 
@@ -123,6 +228,14 @@ test "an input is never overwritten" with scenarios {
     before = read_file(input)
     expect run_command("a b plan --out ./{input}") == refused("--out would overwrite {input}")
     expect read_file(input) == before
+  })
+}
+
+test "--out can't replace the approved outline with its next version" with scenarios {
+  with_tool(() => {
+    expect revise("4 Structure\n", "4 Structure\n  + Loads\n", "--out approved.txt")
+      == refused("--out would overwrite approved.txt")
+    expect read_file("approved.txt") == "4 Structure\n"
   })
 }
 

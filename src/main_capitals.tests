@@ -1,6 +1,6 @@
 // These tests run the real main on numbers that have capitals.
 import server/scenarios { CommandResult, run_command, write_file }
-import ./command { refused, save }
+import ./command { refused, revise, save }
 import ./main { with_tool }
 
 // These files have commas between their lines. Returns what's saved, or else why it's refused.
@@ -429,6 +429,13 @@ test "4.2A and 4.2a can't be on two paragraphs" with scenarios {
   })
 }
 
+test "a number that a whole document repeats is refused in small letters" with scenarios {
+  with_tool(() => {
+    expect in_brief("3,3.1A", "3,3.1A,3.1A", "--document")
+      == "revised.txt:3: 3.1a is on two paragraphs; indent line 2 or line 3 if it's text"
+  })
+}
+
 test "capitals go on past Z" with scenarios {
   with_tool(() => {
     expect in_brief("2Y,3", "2Y,+,+,+,3", "--capitals") == "2Y,2Z,2ZA,2ZB,3"
@@ -473,6 +480,16 @@ test "an insertion is refused where strverscmp leaves no room" with scenarios {
     )
     expect in_brief(approved, revised, option)
       == "revised.txt:{line}: there's no room before {start}A, since strverscmp sorts {start}_{a} after it"
+  })
+}
+
+test "nothing can be inserted between 4.2 and 4.2A" with scenarios {
+  with_tool(() => {
+    approved = "4 Structure\n  4.2 Limit loads\n  4.2A Fatigue\n"
+    expect revise(approved, approved.replace("  4.2A", "  + Taxi\n  4.2A"), "--capitals")
+      == refused(
+        "revised.txt:3: there's no room before 4.2A, since strverscmp sorts 4.2_A after it"
+      )
   })
 }
 

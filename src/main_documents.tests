@@ -204,6 +204,27 @@ test "a reference has its own line of the revised file, and a range may wrap" wi
   })
 }
 
+test "a retired line moves to the end, and its number is passed over" with scenarios {
+  with_tool(() => {
+    earlier = "PUMP\r\n3.0 POWER\r\nretired 3.2.\r\n3.1 Bus\r\n"
+    later = "PUMP\r\n3.0 POWER\r\nretired 3.2.\r\n3.1 Bus\r\n++ Fuse\r\nIt replaces 3.2."
+    saved = "PUMP\r\n3.0 POWER\r\n3.1 Bus\r\n3.3 Fuse\r\nIt replaces 3.2.\r\n\r\nretired 3.2\r\n"
+    expect revise(earlier, later, "--document") == CommandResult {
+      exit_code: 1,
+      stdout: """
+        {saved}
+        Paragraphs:
+          added 3.3
+
+        References: 1 checked, 1 to review
+          revised.txt:6: 3.2
+            outlived 3.2 (retired in an earlier revision)
+
+        """,
+    }
+  })
+}
+
 const loads = "3.0 REQUIREMENTS\n3.1 Limit loads\n3.2 Ultimate loads\n"
 
 fn expect_refusal(approved: Str, revised: Str, message: Str) {
@@ -369,6 +390,15 @@ test "an indented outline is no whole document" with scenarios {
   )
 }
 
+test "an indented line is checked against the number that its paragraph would get" with scenarios {
+  approved = "3.0 REQUIREMENTS\n3.1 Flow\n3.2 Noise\n"
+  expect_refusal(
+    approved,
+    approved.replace("3.2", "++ Shock\n 3.1a.1 Drop\n3.2"),
+    "revised.txt:4: 3.1a.1 is indented; {unindent_it}",
+  )
+}
+
 test "plus signs need a space before a title" with scenarios {
   approved = "3.0 REQUIREMENTS\n3.1 Flow\n"
   expect_refusal(
@@ -408,10 +438,13 @@ test "a list of retired numbers is refused" with scenarios {
 }
 
 test "a new appendix can't turn a line of text into a heading" with scenarios {
-  approved = "3.0 R\nAppendix A\nAppendix B\nAppendix Bay drawings are attached.\nAppendix C\n"
+  approved = each(
+    "3.0 R\nAppendix A\nAppendix B\nAppendix Bay drawings are attached.\nAppendix C\n",
+    "3.0 REQUIREMENTS\nAppendix A Cases\nAppendix B Rigs\nAppendix Bay drawings are attached.\nAppendix C Forms\n",
+  )
   expect_refusal(
     approved,
-    approved.replace("Appendix C", "Appendix +\nAppendix C"),
+    approved.replace("Appendix C", "Appendix +{each("", " Spares")}\nAppendix C"),
     "revised.txt:4: with the new appendices, a word here would be an appendix's name; wrap the line elsewhere",
   )
 }

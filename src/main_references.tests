@@ -163,6 +163,66 @@ test "a range is reviewed when its first number could also end one" with scenari
   expect_review(order, 1, "8 checked, 4 to review\n{gains(4)}")
 }
 
+test "a range is reviewed beside other numbers and marks, unless it runs between equations"
+    with scenarios {
+  with_tool(() => {
+    earlier = """
+      4 Structure
+        4.1 Materials
+        4.2 Limit loads
+        4.2A Fatigue
+        4.3 Gusts
+        4.4 Tests
+
+      """
+    later = """
+      4 Structure
+        4.1 Materials
+        4.2 Limit loads
+        4.3 Gusts
+        4.4 Tests
+
+      """
+    order: List<Text> = [
+      "Use the shaker table (4.2 up to 4.4).",
+      "Meet [Section 4.2](#loads) to [Section 4.4](#tests).",
+      "Inspect per 4.1-2A.",
+      "Apply 4.1 to 4.2 through 4.4.",
+      "Meet 4.1 and (4.2) through 4.4.",
+      "Solve equation (4.2) to (4.4).",
+    ]
+    expect revise(earlier, later, order: order) == CommandResult {
+      exit_code: 1,
+      stdout: """
+        4 Structure
+          4.1 Materials
+          4.2 Limit loads
+          4.3 Gusts
+          4.4 Tests
+
+        retired 4.2A
+
+        Paragraphs:
+          deleted 4.2A
+
+        References: 9 checked, 5 to review
+          order.txt:1: 4.2 through 4.4
+            lost 4.2A (deleted)
+          order.txt:2: 4.2 through 4.4
+            lost 4.2A (deleted)
+          order.txt:3: 4.1 through 4.2A
+            lost 4.2A (deleted)
+            outlived 4.2A (deleted)
+          order.txt:4: 4.2 through 4.4
+            lost 4.2A (deleted)
+          order.txt:5: 4.2 through 4.4
+            lost 4.2A (deleted)
+
+        """,
+    }
+  })
+}
+
 test "a lettered item is reviewed when its paragraph is deleted" with scenarios {
   with_tool(() => {
     earlier = "{structure}  5.1 Test the gust case of 4.2b.\n"
