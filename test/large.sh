@@ -3,6 +3,19 @@
 # search that had become quadratic.
 set -eu
 
+# Runs the program with the arguments after the expected exit code, and saves its report.
+expect_exit() {
+  expected_code=$1
+  shift
+  code=0
+  timeout 60 "$PROGRAM" "$@" > report || code=$?
+  [ "$code" = "$expected_code" ] || { echo "$*: expected exit code $expected_code, but got $code"; exit 1; }
+}
+
+expect_reported() {
+  grep -qx -- "$1" report || { echo "expected the line '$1' in the report"; exit 1; }
+}
+
 awk 'BEGIN {
   print "1 Requirements"
   for (n = 1; n <= 100000; n++) printf "  1.%d Item, per 1.%d through 1.%d\n", n, n, n + 1
@@ -14,31 +27,23 @@ awk 'NR == 2 { first = $0; next }
   NR > 1 && (NR - 1) % 10 == 0 { print "  + New" }
   END { print first }' approved > revised
 
-code=0
-timeout 60 "$PROGRAM" approved revised --out numbered > report || code=$?
-[ "$code" = 1 ]
-grep -qx 'References: 100000 checked, 10001 to review' report
-grep -qx '  moved 1.1 to 1.100002' report
+expect_exit 1 approved revised --out numbered
+expect_reported 'References: 100000 checked, 10001 to review'
+expect_reported '  moved 1.1 to 1.100002'
 grep -qx '  1.99990a New' numbered
 [ "$(grep -c '^  added ' report)" = 10000 ]
 
 # Revising it again with no edits changes no number.
-code=0
-timeout 60 "$PROGRAM" numbered numbered --out again > report || code=$?
-[ "$code" = 1 ]
+expect_exit 1 numbered numbered --out again
 cmp numbered again
-grep -qx 'References: 100000 checked, 1 to review' report
+expect_reported 'References: 100000 checked, 1 to review'
 
 # In capitals, a new paragraph follows every one. Then one in small letters follows each of those.
 awk '{ print } NR > 1 { print "  + New" }' approved > doubled
-code=0
-timeout 60 "$PROGRAM" approved doubled --capitals --out numbered > report || code=$?
-[ "$code" = 1 ]
-grep -qx '    gained 1.99999A (added)' report
+expect_exit 1 approved doubled --capitals --out numbered
+expect_reported '    gained 1.99999A (added)'
 awk '{ print tolower($0) } /A New/ { print "  + Newer" }' numbered > tripled
-code=0
-timeout 60 "$PROGRAM" numbered tripled --out again > report || code=$?
-[ "$code" = 1 ]
+expect_exit 1 numbered tripled --out again
 [ "$(grep -c 'A new$' again)" = 99999 ]
 [ "$(grep -c 'b Newer$' again)" = 99999 ]
 
@@ -52,10 +57,8 @@ awk 'BEGIN {
   for (n = 1; n <= 100000; n++) printf ")"
   for (n = 1; n <= 100000; n++) printf "1 ("
 }' > order
-code=0
-timeout 60 "$PROGRAM" approved revised order --out numbered > report || code=$?
-[ "$code" = 1 ]
-grep -qx 'References: 200000 checked, 110001 to review' report
+expect_exit 1 approved revised order --out numbered
+expect_reported 'References: 200000 checked, 110001 to review'
 
 # Another has as many runs of items, and then one run that never ends.
 awk 'BEGIN {
@@ -63,10 +66,8 @@ awk 'BEGIN {
   printf "1.1(1)"
   for (n = 1; n <= 100000; n++) printf "-(2)(1)"
 }' > order
-code=0
-timeout 60 "$PROGRAM" approved revised order --out numbered > report || code=$?
-[ "$code" = 1 ]
-grep -qx 'References: 200001 checked, 110002 to review' report
+expect_exit 1 approved revised order --out numbered
+expect_reported 'References: 200001 checked, 110002 to review'
 
 # Another has as many ranges in parentheses, half with capitals, and then brackets that hold a word.
 awk 'BEGIN {
@@ -75,10 +76,8 @@ awk 'BEGIN {
   for (n = 1; n <= 100000; n++) printf "table (2.1 "
   for (n = 1; n <= 100000; n++) printf ")"
 }' > order
-code=0
-timeout 60 "$PROGRAM" approved revised order --out numbered > report || code=$?
-[ "$code" = 1 ]
-grep -qx 'References: 400000 checked, 110001 to review' report
+expect_exit 1 approved revised order --out numbered
+expect_reported 'References: 400000 checked, 110001 to review'
 
 # A whole document has as many paragraphs, half of them in an appendix, and each has a wrapped range.
 awk 'BEGIN {
@@ -91,14 +90,10 @@ awk 'BEGIN {
   }
 }' > approved
 awk '/^[1A]\.[0-9]*5 / { print "++ New\r" } !/^A\.50000 / { print }' approved > revised
-code=0
-timeout 60 "$PROGRAM" approved revised --document --out numbered > report || code=$?
-[ "$code" = 1 ]
-grep -qx 'References: 100000 checked, 10001 to review' report
+expect_exit 1 approved revised --document --out numbered
+expect_reported 'References: 100000 checked, 10001 to review'
 grep -q '^A.49994a New' numbered
-code=0
-timeout 60 "$PROGRAM" numbered numbered --document --out again > report || code=$?
-[ "$code" = 1 ]
+expect_exit 1 numbered numbered --document --out again
 cmp numbered again
 
 # Its title page has as many ranges of appendices, and then long runs of letters and of blank lines.
@@ -113,8 +108,8 @@ awk 'BEGIN {
   for (n = 1; n <= 100000; n++) print "\r"
   print "Appendix A\nAppendix B"
 }' > approved
-timeout 60 "$PROGRAM" approved approved --document --out numbered > report
-grep -qx 'References: 100000 checked, 0 to review' report
+expect_exit 0 approved approved --document --out numbered
+expect_reported 'References: 100000 checked, 0 to review'
 cmp approved numbered
 
 # Each of as many indented lines cites a subparagraph, and a new appendix has them all read again.
@@ -124,5 +119,5 @@ awk 'BEGIN {
   for (n = 1; n <= 100000; n++) print "1." n " Item"
 }' > approved
 { cat approved; echo "Appendix +"; } > revised
-timeout 60 "$PROGRAM" approved revised --document --out numbered > report
-grep -qx 'References: 100000 checked, 0 to review' report
+expect_exit 0 approved revised --document --out numbered
+expect_reported 'References: 100000 checked, 0 to review'
