@@ -157,15 +157,43 @@ const scraps: List<Text> = [
   "see ", "between ", "item ", "Table ", "**", "”", "(", ")",
 ]
 
+// The range that two neighbors make in plain wording. This is a second reading of the words that
+// `scraps` can put between them, so it mustn't share the program's.
+fn plain_range(left: Mention, right: Mention) -> Reference? {
+  if left.is_something_else or right.is_something_else { return none }
+  lead = right.lead
+  is_dotted = left.number.parts.size > 1
+  is_reference = is_dotted or left.is_cued
+  is_through =
+    ends_with_word(lead, "through") and (lead == "through" or (is_reference and not lead.has('.')))
+  is_between = lead == "and" and ends_with_word(left.lead, "between")
+  is_dash = lead is "-" | "--" | "---" and not right.follows_line_break
+  if not (is_through or is_between or is_dash or lead == "to") { return none }
+
+  first = left.number
+  if right.number.parts.size > 1 and (is_reference or is_through) {
+    return Reference { first: min(first, right.number), last: max(first, right.number) }
+  }
+
+  is_short = is_dash and is_dotted and not right.has_own_cue
+  last = if is_short { Number { parts: first.stem() + right.number.parts } } else { right.number }
+  is_range = is_short or left.is_cued or right.is_cued or (is_through and is_dotted)
+  if is_range and first <= last { Reference { first, last } } else { none }
+}
+
+fn ends_with_word(text: Str, word: Str) -> Bool {
+  text.strip_suffix(word) is some(before) and not (before.bytes.last() is some(c) and c.is_letter())
+}
+
 test "a plain range is found among any additions, unless it's half in parentheses" (picks: [u8]) {
   text = picks.map(pick => scraps[pick % scraps.size]).join("")
   mentions = find_mentions(text, empty_outline)
   all_found = find(text, empty_outline)
-  for at, range in find_plain_ranges(mentions, empty_outline) {
-    reference = range else continue
-    lead = mentions[at + 1].lead
-    if lead.has('(') or lead.has(')') { continue }
-    expect all_found.has(Found { line: mentions[at].line, reference })
+  for at in 1..mentions.size {
+    (left, right) = (mentions[at - 1], mentions[at])
+    if right.lead.has('(') or right.lead.has(')') { continue }
+    reference = plain_range(left, right) else continue
+    expect all_found.has(Found { line: left.line, reference })
   }
 }
 
