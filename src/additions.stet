@@ -8,10 +8,6 @@ fn is_closing_mark(c: Char) -> Bool { c is '"' | '\'' | '”' | '’' | '*' | '`
 
 fn is_mark(c: Char) -> Bool { is_opening_mark(c) or is_closing_mark(c) }
 
-fn is_hyphen(c: Char) -> Bool { c is '-' | '‐' | '‑' }
-
-fn is_word_char(c: Char) -> Bool { unicode.is_letter(c) or c.is_digit() or is_hyphen(c) }
-
 fn skip_closing_marks(text: Str, at: Size) -> Size {
   at + unicode.split_prefix_where(text[at..], is_closing_mark).0.size
 }
@@ -53,49 +49,6 @@ fn strip_marks_and_cues(text: Str, known_cues: [Text]) -> (Str, Bool) {
   }
 
   (lead, has_cue)
-}
-
-fn is_other_series(word: Str) -> Bool {
-  name = word[..word.skip(0, letters)].trim_suffix("s")
-  other_series.any(series => series.trim_suffix(".") == name)
-}
-
-// Returns what's before a label such as "item", "req." or "srd-".
-fn strip_label(lead: Str) -> Str? {
-  (before, label) = unicode.split_suffix_where(lead.trim_suffix("."), is_word_char)
-  is_word = not unicode.split_prefix_where(label, unicode.is_letter).0.is_empty()
-  if is_word and not is_other_series(label) { strip_marks_and_cues(before, cues).0 } else { none }
-}
-
-// Returns the range's word that the text ends with, and what's before it.
-fn split_word(lead: Str) -> (Str, Link)? {
-  var rest = lead
-  if strip_last_word(lead, ["including"]) is some(before) {
-    rest = try strip_last_word(before, ["and"])
-  }
-
-  if strip_last_word(rest, ["through", "thru"]) is some(title) { return (title, :through) }
-  title = try strip_last_word(rest, ["to"])
-  (strip_last_word(title, ["up"]) else title, :to)
-}
-
-// Returns the word or dash that leads to a last number, and what's before it.
-fn split_link(gap: Str, right: Mention) -> (Str, Link)? {
-  lead = strip_marks_and_cues(gap, cues_for(right.number)).0
-  is_apart = not (gap.bytes.last() is some(c) and letters.has(c))
-  unlabeled = if right.is_dotted() and is_apart { strip_label(lead) } else { none }
-
-  // Only "through" can follow a title, so the "to" of "through to" is a label.
-  if split_word(lead) is some((title, link)) and (link == :through or title.is_empty()) {
-    return (title, link)
-  }
-
-  if unlabeled is some(rest) and split_word(rest) is some(split) { return split }
-  if strip_last_word(lead, ["and"]) is some(title) { return (title, :between) }
-
-  // A dash that starts a line is a bullet.
-  if starts_with_line_break(gap) { return none }
-  (try strip_last_word(lead, dashes), :dash)
 }
 
 // Maps where each pair of parentheses opens to where it closes.
@@ -225,7 +178,8 @@ fn Reader.visit(edit self, at: Int) -> Mention? {
 fn Reader.has_twin(self, at: Int, opening: Str) -> Bool {
   next = @mentions.get(at + 1) else return false
   gap = @gap_before(at + 1)
-  gap.ends_with(opening) and split_link(gap[skip_closing(gap, 0).0..], next) is not none
+  gap.ends_with(opening)
+    and split_link_with_additions(gap[skip_closing(gap, 0).0..], next) is not none
 }
 
 // The word before a number, with any marks that are joined to its start.
@@ -311,14 +265,15 @@ fn Reader.gap_to(self, range: Unfinished, last: Int) -> Str {
 // Returns the word or dash that leads from the range to this mention, and the title before it.
 fn Reader.link_to(self, range: Unfinished, last: Int) -> (Str, Link)? {
   if @has_ended_range(last) { return none }
-  (title, link) = try split_link(@gap_to(range, last), @mentions[last])
+  (title, link) = try split_link_with_additions(@gap_to(range, last), @mentions[last])
   if range.is_of_other_series(title) { return none }
-  if @is_titled(range, last) or not title.is_empty() {
-    if link != :through or not range.allows_title(title) { return none }
+  is_titled = @is_titled(range, last) or not title.is_empty()
+  if is_titled and range.has_stop { return none }
+  if link.can_follow(range.first, if is_titled { title } else { none }) {
+    (title, link)
+  } else {
+    none
   }
-
-  if link == :between and strip_last_word(range.first.lead, ["between"]) is none { return none }
-  (title, link)
 }
 
 // Returns the range if it ends at this mention, and the title that comes before its word.

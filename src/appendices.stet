@@ -82,19 +82,10 @@ fn Letters.list_before(self, link_at: Size, may_have_title: Bool) -> Size? {
 // Returns the list that a range's word, a dash or a separator carries on to `start`.
 fn Letters.list_at(edit self, start: Size) -> Size? {
   lead = strip_marks_and_cues(@text[..start], lettered_cues).0
-  if split_word(lead) is some((before, link)) {
-    list = @list_before(before.size, may_have_title: link == :through)
-    if list is none and link == :through { @dead_end = before.size }
-    return list
-  }
-
-  // A bullet often starts with the word "A".
-  if strip_last_word(lead, dashes) is some(above) and starts_with_line_break(lead[above.size..]) {
-    return none
-  }
-
-  before = (try strip_last_word(lead, list_separators)).trim_suffix("and/").trim_suffix(",")
-  @list_before(before.size, may_have_title: false)
+  (before, may_have_title) = try split_list_link(lead)
+  list = @list_before(before.size, may_have_title)
+  if list is none and may_have_title { @dead_end = before.size }
+  list
 }
 
 // In "A.1 through R-A.3", R is a label unless it's an appendix.

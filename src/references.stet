@@ -1,6 +1,6 @@
 // Finds the references in a text, such as "4.2" and "sections 4 through 6". Where a number could be
 // a reference or something else, it's taken as one, since a missed reference costs more.
-part additions, appendices, capitalized
+part additions, appendices, capitalized, links
 
 import scan
 import unicode
@@ -37,23 +37,6 @@ const cues: List<Text> = [
   "clause", "clauses", "chapter", "chapters",
 ]
 
-const dashes: List<Text> = list_dashes()
-
-// The longest come first, so that each is stripped whole.
-fn list_dashes() -> List<Text> {
-  var listed: List<Text> = ["---", "--"]
-  bounds = unicode.property_ranges("Dash") else panic("Unicode has this property")
-  for run in bounds.chunks(2) {
-    for code in run[0]..=run[1] { listed.push("{Char(code)}") }
-  }
-
-  listed
-}
-
-// A cue carries on past these, as in "sections 1 to 3, 5 and 7".
-const list_separators: List<Text> =
-  dashes + [",", "and", "or", ", and", ", or", "and/or", "&", "through", "thru", "to"]
-
 const other_series: List<Text> = ["figure", "fig.", "table", "equation", "eq.", "version"]
 
 const units: List<Text> = [
@@ -73,7 +56,6 @@ data Mention {
   start: Size,
   end: Size,
   lead: Text,  // the text since the last mention, in lower case, without any cue at its end
-  follows_line_break: Bool,
   has_own_cue: Bool,
   is_cued: Bool,            // by its own cue, or by that of a list that it's in
   has_joined_unit: Bool,    // what looks like its suffix is a unit, as in 2.5mm
@@ -104,11 +86,6 @@ fn starts_with_unit(text: Str) -> Bool {
 fn names_something_else(gap: Str, lead: Str, after: Str) -> Bool {
   starts_line = gap[strip_opening_marks(gap).size..].has('\n')
   (not starts_line and strip_last_word(lead, other_series) is not none) or starts_with_unit(after)
-}
-
-fn starts_with_line_break(text: Str) -> Bool {
-  spaces = unicode.split_prefix_where(text, c => c.is_space()).0
-  spaces.chars.any(c => c == '\n' or lines.is_soft_break(c))
 }
 
 // Returns where the number that starts here ends. A full stop after it isn't part of it.
@@ -169,7 +146,7 @@ fn find_mentions(written: Str, target: Target) -> List<Mention> {
     end = if short_end is some(short) { start + short.size } else { number_end }
     gap_start = end
 
-    var lead = unicode.trim(gap), has_cue = false
+    var lead = unicode.split_suffix_where(gap, c => c.is_space()).0, has_cue = false
     while strip_last_word(lead, cues_for(found)) is some(rest) {
       lead = rest
       has_cue = true
@@ -178,7 +155,7 @@ fn find_mentions(written: Str, target: Target) -> List<Mention> {
     continues_list = mentions.last() is some(last)
       and last.is_cued
       and last.can_share_cue(found)
-      and list_separators.has(lead)
+      and list_separators.has(unicode.trim(lead))
     is_cued = has_cue or continues_list
     suffix_start = number_end - found.last().suffix.size
     has_joined_unit = suffix_start < number_end
@@ -193,7 +170,6 @@ fn find_mentions(written: Str, target: Target) -> List<Mention> {
       start,
       end,
       lead,
-      follows_line_break: starts_with_line_break(gap),
       has_own_cue: has_cue,
       is_cued,
       has_joined_unit,
@@ -213,33 +189,6 @@ fn Mention.can_share_cue(self, next: Number) -> Bool {
 }
 
 fn Mention.is_reference(self) -> Bool { not @is_something_else and (@is_cued or @is_dotted()) }
-
-fn Mention.can_have_title(self, title: Str) -> Bool {
-  @is_reference() and not title.has('.') and not title.has(';')
-}
-
-type Link = through | to | between | dash
-
-fn link_between(left: Mention, right: Mention) -> Link? {
-  // The first paragraph's title may come between, as in "4.2 Loads through 4.7 Tests".
-  if strip_last_word(right.lead, ["through", "thru"]) is some(title) {
-    return if title.is_empty() or left.can_have_title(title) { :through } else { none }
-  }
-
-  untitled = if right.lead.starts_with("(") and right.lead.cut_last(')') is (_, some(after)) {
-    after
-  } else {
-    right.lead[..]
-  }
-
-  lead = unicode.trim(untitled)
-  if lead == "to" { return :to }
-  if lead == "and" and strip_last_word(left.lead, ["between"]) is not none { return :between }
-
-  // A dash that starts a line is a bullet.
-  if right.follows_line_break or starts_with_line_break(untitled) { return none }
-  if dashes.has(lead) { :dash } else { none }
-}
 
 fn Target.range_between(self, left: Mention, right: Mention, link: Link) -> Reference? {
   if left.is_something_else or right.is_something_else { return none }
@@ -263,7 +212,7 @@ fn Target.range_between(self, left: Mention, right: Mention, link: Link) -> Refe
 fn find_plain_ranges(mentions: [Mention], target: Target) -> List<Reference?> {
   List.filled_by(mentions.size, at => {
     right = try mentions.get(at + 1)
-    target.range_between(mentions[at], right, try link_between(mentions[at], right))
+    target.range_between(mentions[at], right, try plain_link(mentions[at], right))
   })
 }
 
@@ -295,7 +244,9 @@ pub fn find(written: Str, target: Target) -> List<Found> {
 
       // Nor does 9 end one in "4.2 (Flow through 9 valves) through 4.4", where it's in a title.
       inner = mentions[at + 1]
-      if not inner.is_reference() and inner.lead.words().count() > 1 { is_plain = false }
+      if not inner.is_reference() and unicode.trim(inner.lead).words().count() > 1 {
+        is_plain = false
+      }
     }
 
     if is_plain and plain_ranges[at] is some(reference) {

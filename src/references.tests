@@ -161,13 +161,13 @@ const scraps: List<Text> = [
 // `scraps` can put between them, so it mustn't share the program's.
 fn plain_range(left: Mention, right: Mention) -> Reference? {
   if left.is_something_else or right.is_something_else { return none }
-  lead = right.lead
+  lead = right.lead.trim()
   is_dotted = left.number.parts.size > 1
   is_reference = is_dotted or left.is_cued
   is_through =
     ends_with_word(lead, "through") and (lead == "through" or (is_reference and not lead.has('.')))
   is_between = lead == "and" and ends_with_word(left.lead, "between")
-  is_dash = lead is "-" | "--" | "---" and not right.follows_line_break
+  is_dash = lead is "-" | "--" | "---" and not right.lead.cut('-').0.has('\n')
   if not (is_through or is_between or is_dash or lead == "to") { return none }
 
   first = left.number
