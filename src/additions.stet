@@ -2,66 +2,6 @@
 // "**4.2.** (Type 1 loads) up to and including item **4.4**".
 part of references
 
-fn is_opening_mark(c: Char) -> Bool { c is '"' | '\'' | '“' | '‘' | '*' | '`' | '[' | '(' }
-
-fn is_closing_mark(c: Char) -> Bool { c is '"' | '\'' | '”' | '’' | '*' | '`' | ']' | ')' }
-
-fn is_mark(c: Char) -> Bool { is_opening_mark(c) or is_closing_mark(c) }
-
-fn skip_closing_marks(text: Str, at: Size) -> Size {
-  at + unicode.split_prefix_where(text[at..], is_closing_mark).0.size
-}
-
-fn count_marks(text: Str, is_counted: fn(Char) -> Bool) -> Int {
-  var count = 0
-  for c in text.chars {
-    if is_counted(c) { count += 1 }
-  }
-
-  count
-}
-
-fn count_closing_marks(text: Str) -> Int { count_marks(text, is_closing_mark) }
-
-// Returns where a number's closing marks end, and whether there's a full stop among them.
-fn skip_closing(text: Str, number_end: Size) -> (Size, Bool) {
-  at = skip_closing_marks(text, number_end)
-  if text.get(at) == '.' { (skip_closing_marks(text, at + 1), true) } else { (at, false) }
-}
-
-// Whether there's an opening mark since the text's last space, as before the number of "[SRD-4.2]".
-fn has_opening_mark(text: Str) -> Bool {
-  unicode.split_suffix_where(text, c => not c.is_space()).1.chars.any(is_opening_mark)
-}
-
-fn count_opening_marks(text: Str) -> Int { count_marks(text, is_opening_mark) }
-
-fn strip_opening_marks(text: Str) -> Str {
-  unicode.split_suffix_where(text, c => is_opening_mark(c) or c.is_space()).0
-}
-
-// Returns what's before the marks and cues that the text ends with, and whether there was a cue.
-fn strip_marks_and_cues(text: Str, known_cues: [Text]) -> (Str, Bool) {
-  var lead = strip_opening_marks(text), has_cue = false
-  while strip_last_word(lead, known_cues) is some(rest) {
-    lead = strip_opening_marks(rest)
-    has_cue = true
-  }
-
-  (lead, has_cue)
-}
-
-// Maps where each pair of parentheses opens to where it closes.
-fn match_parentheses(text: Str) -> Map<Size, Size> {
-  var pairs = Map<Size, Size>(), unclosed = List<Size>()
-  for at, byte in text.bytes {
-    if byte == '(' { unclosed.push(at) }
-    if byte == ')' and unclosed.pop() is some(open) { pairs[open] = at }
-  }
-
-  pairs
-}
-
 // A range, and the index of the mention that ends it.
 data Span { reference: Reference, last: Int }
 
@@ -128,50 +68,32 @@ fn Reader.gap_before(self, at: Int) -> Str {
   @text[(if at > 0 { @mentions[at - 1].end } else { 0 })..@mentions[at].start]
 }
 
-// Returns the mention as it would be read with no marks around it.
-fn Reader.unmarked(self, at: Int, gap: Str, follows_cue: Bool) -> Mention {
-  mention = @mentions[at]
-  (lead, has_cue) = strip_marks_and_cues(gap, cues_for(mention.number))
-
-  // The parentheses of "(4.2 up to 4.4) seconds later" aren't the last number's own.
-  end = skip_closing_marks(@text, mention.end)
-  are_own =
-    end == mention.end or count_closing_marks(@text[mention.end..end]) <= count_opening_marks(gap)
-  after = @original[(if are_own { end } else { mention.end })..]
-  Mention {
-    ..mention,
-    lead,
-    has_own_cue: mention.has_own_cue or has_cue,
-    is_cued: mention.is_cued
-      or has_cue
-      or (follows_cue and list_separators.has(unicode.trim(lead))),
-    is_something_else: not has_cue
-      and (mention.has_joined_unit or names_something_else(gap, lead, after)),
-  }
+// Returns the mention as it would be read with no marks around it, after this gap.
+fn Reader.unmarked(self, at: Int, gap: Str, follows_cue: Bool = false) -> Mention {
+  @mentions[at].unmarked(@original, gap, follows_cue)
 }
 
-// Notes whether a mention has a cue once marks are ignored, and returns the mention if that or
-// its marks make it read differently.
-fn Reader.visit(edit self, at: Int) -> Mention? {
-  mention = @mentions[at]
-
-  // In "paragraphs 4.2(1)-(3) and (5)-(7)", 5 is one more item, and gets no cue.
-  follows_cue = at > 0
+// Whether the mention before this one has a cue to share, past any marks or range. In "paragraphs
+// 4.2(1)-(3) and (5)-(7)", 5 is one more item, and gets none.
+fn Reader.follows_cue(self, at: Int) -> Bool {
+  at > 0
     and @notes[at - 1].passes_on_cue
-    and @mentions[at - 1].can_share_cue(mention.number)
+    and @mentions[at - 1].can_share_cue(@mentions[at].number)
     and not (@notes[at - 1].is_last_item and @looks_like_item(at))
-  var gap = @gap_before(at)
-  if follows_cue == (at > 0 and @mentions[at - 1].is_cued) and not gap.chars.any(is_mark) {
-    if mention.is_cued { @notes[at].passes_on_cue = true }
+}
+
+// Returns the mention as the first number of a range with additions, or none if no marks and no
+// range before it could make it read differently.
+fn Reader.as_first(self, at: Int) -> Mention? {
+  (gap, follows_cue) = (@gap_before(at), @follows_cue(at))
+  if follows_cue == (at > 0 and @mentions[at - 1].is_cued()) and not gap.chars.any(is_mark) {
     return none
   }
 
   // A cue carries on past marks in "sections **1**, **3** to **5**" or after a range, but not in
   // "see **4.2**, 3 to 5 times".
-  if has_opening_mark(gap) or @has_ended_range(at - 1) { gap = gap[skip_closing_marks(gap, 0)..] }
-  unmarked = @unmarked(at, gap, follows_cue)
-  if unmarked.is_cued { @notes[at].passes_on_cue = true }
-  unmarked
+  skips_marks = has_opening_mark(gap) or @has_ended_range(at - 1)
+  @unmarked(at, if skips_marks { gap[skip_closing_marks(gap, 0)..] } else { gap }, follows_cue)
 }
 
 // The next number opens in the same way, as in "(item 4.2) to (item 4.4)".
@@ -180,11 +102,6 @@ fn Reader.has_twin(self, at: Int, opening: Str) -> Bool {
   gap = @gap_before(at + 1)
   gap.ends_with(opening)
     and split_link_with_additions(gap[skip_closing(gap, 0).0..], next) is not none
-}
-
-// The word before a number, with any marks that are joined to its start.
-fn last_word(gap: Str) -> Str {
-  unicode.split_suffix_where(strip_opening_marks(gap), c => not c.is_space()).1
 }
 
 // Whether the closing marks after a number may be its own.
@@ -240,7 +157,7 @@ fn Reader.first_pair(self, start: Size, end: Size) -> Pair? {
 
 // Returns what's before a reference in its parentheses, if nothing but its own aside is after it.
 fn Reader.opening_of(self, range: Unfinished, aside: Pair, at: Int) -> Text? {
-  inner = @unmarked(at, @text[range.at..@mentions[at].start], range.first.is_cued)
+  inner = @unmarked(at, @text[range.at..@mentions[at].start], range.first.is_cued())
   text = @text[..aside.close + 1]
   var end = skip_closing(text, inner.end).0
   if end < aside.close and @first_pair(end, end + 2) is some(own_aside) {
@@ -279,8 +196,7 @@ fn Reader.link_to(self, range: Unfinished, last: Int) -> (Str, Link)? {
 // Returns the range if it ends at this mention, and the title that comes before its word.
 fn Reader.end_at(self, range: Unfinished, last: Int) -> (Span, Str)? {
   (title, link) = try @link_to(range, last)
-  reference =
-    try @target.range_between(range.first, @unmarked(last, @gap_to(range, last), false), link)
+  reference = try @target.range_between(range.first, @unmarked(last, @gap_to(range, last)), link)
   (Span { reference, last }, title)
 }
 
@@ -297,9 +213,9 @@ fn Reader.looks_like_item(self, at: Int) -> Bool {
 // Notes that the mention at `last` ends a run of items of the range's first number, which is at
 // `at`.
 fn Reader.note_items(edit self, at: Int, range: Unfinished, last: Int) {
-  item = @unmarked(last, @gap_to(range, last), false)
+  item = @unmarked(last, @gap_to(range, last))
   @notes[at].has_cited_items =
-    not range.first.is_something_else and (range.first.is_reference() or item.is_cued)
+    not range.first.is_something_else and (range.first.is_reference() or item.is_cued())
   @notes[last].ends_range = true
   @notes[last].is_last_item = true
   @notes[last].passes_on_cue = @notes[at].passes_on_cue
@@ -410,7 +326,7 @@ fn Reader.read_range(edit self, at: Int, first: Mention) -> Span? {
     // Marks part it from a word such as "table". The search finds out whether they're its own.
     gap = @gap_before(at)
     marks = gap[strip_opening_marks(gap).size..]
-    try @find_end(at, @unmarked(at, marks, false), count_opening_marks(marks))
+    try @find_end(at, @unmarked(at, marks), count_opening_marks(marks))
   } else {
     try @find_end(at, first, none)
   }

@@ -81,7 +81,7 @@ fn Letters.list_before(self, link_at: Size, may_have_title: Bool) -> Size? {
 
 // Returns the list that a range's word, a dash or a separator carries on to `start`.
 fn Letters.list_at(edit self, start: Size) -> Size? {
-  lead = strip_marks_and_cues(@text[..start], lettered_cues).0
+  lead = strip_cues(@text[..start], lettered_cues, :ignored).0
   (before, may_have_title) = try split_list_link(lead)
   list = @list_before(before.size, may_have_title)
   if list is none and may_have_title { @dead_end = before.size }

@@ -90,12 +90,12 @@ fn is_other_series(word: Str) -> Bool {
 fn strip_label(lead: Str) -> Str? {
   (before, label) = unicode.split_suffix_where(lead.trim_suffix("."), is_word_char)
   is_word = not unicode.split_prefix_where(label, unicode.is_letter).0.is_empty()
-  if is_word and not is_other_series(label) { strip_marks_and_cues(before, cues).0 } else { none }
+  if is_word and not is_other_series(label) { strip_cues(before, cues, :ignored).0 } else { none }
 }
 
 // Returns the title and the link that lead to `last`, past its marks, its cue and any label.
 fn split_link_with_additions(gap: Str, last: Mention) -> (Str, Link)? {
-  lead = strip_marks_and_cues(gap, cues_for(last.number)).0
+  lead = strip_cues(gap, cues_for(last.number), :ignored).0
   direct = split_long_link(lead)
 
   // Only "through" can follow a title, so the "to" of "through to" is a label.

@@ -1,6 +1,6 @@
 // Finds the references in a text, such as "4.2" and "sections 4 through 6". Where a number could be
 // a reference or something else, it's taken as one, since a missed reference costs more.
-part additions, appendices, capitalized, links
+part additions, appendices, capitalized, links, marks, mentions
 
 import scan
 import unicode
@@ -30,38 +30,6 @@ const digits = ascii_set_where(c => c is '0'..='9')
 const part_bytes = ascii_set_where(c => c is '0'..='9' | 'a'..='z' | '_')
 const letters = ascii_set_where(c => c is 'a'..='z' | 'A'..='Z')
 
-// After one of these, even a number with no dot is a reference.
-const cues: List<Text> = [
-  "§", "¶", "see", "section", "sections", "sec.", "secs.", "paragraph", "paragraphs", "para",
-  "para.", "paras", "paras.", "subsection", "subsections", "subparagraph", "subparagraphs",
-  "clause", "clauses", "chapter", "chapters",
-]
-
-const other_series: List<Text> = ["figure", "fig.", "table", "equation", "eq.", "version"]
-
-const units: List<Text> = [
-  "%", "°", "mm", "cm", "km", "inch", "inches", "ft", "kg", "lb", "lbf", "kN", "kPa", "MPa", "psi",
-  "ksi", "Hz", "kHz", "MHz", "ms", "seconds", "volts", "VDC", "VAC",
-]
-
-// Something that's spelled like a paragraph number.
-data Spelling { number: Number, start: Size, end: Size }
-
-// A spelling, and what the words around it say.
-data Mention {
-  number: Number,
-  stands_for: Number?,  // its paragraph, if that has another number
-  short_end: ShortEnd?,
-  line: Int,
-  start: Size,
-  end: Size,
-  lead: Text,  // the text since the last mention, in lower case, without any cue at its end
-  has_own_cue: Bool,
-  is_cued: Bool,            // by its own cue, or by that of a list that it's in
-  has_joined_unit: Bool,    // what looks like its suffix is a unit, as in 2.5mm
-  is_something_else: Bool,  // a measurement, or the number of a figure or a table
-}
-
 // Returns what's before the first of the words that the text ends with.
 fn strip_last_word(text: Str, words: [Text]) -> Str? {
   from text
@@ -74,29 +42,6 @@ fn strip_last_word(text: Str, words: [Text]) -> Str? {
   }
 
   none
-}
-
-fn starts_with_unit(text: Str) -> Bool {
-  (_, rest) = unicode.split_prefix_where(text, c => c is ' ' | '\u{a0}' | '\u{202f}')
-  units.any(unit => rest.strip_prefix(unit) is some(after) and after.skip(0, letters) == 0)
-}
-
-// `lead` is what's left of the gap before a number. A word on an earlier line may only end a
-// heading, such as "Load table".
-fn names_something_else(gap: Str, lead: Str, after: Str) -> Bool {
-  starts_line = gap[strip_opening_marks(gap).size..].has('\n')
-  (not starts_line and strip_last_word(lead, other_series) is not none) or starts_with_unit(after)
-}
-
-// Returns where the number that starts here ends. A full stop after it isn't part of it.
-fn end_of_number(text: Str, start: Size) -> Size {
-  var end = text.skip(start, part_bytes)
-  while text.get(end) == '.' and text.get(end + 1) is some(c) and c.is_digit() {
-    end = text.skip(end + 1, part_bytes)
-  }
-
-  while text[end - 1] == '_' { end -= 1 }
-  end
 }
 
 // Returns the paragraph that a number stands for, if that has another. If there was never a 4.2b,
@@ -113,83 +58,6 @@ fn Target.section_of(self, cited: Number) -> Number? {
   if @form == :document { cited.without_section_zero() } else { none }
 }
 
-fn find_numerals(text: Str) -> List<Spelling> {
-  var numerals = List<Spelling>(), end = 0
-  while text[end..].find_in(digits) is some(offset) {
-    start = end + offset
-    end = end_of_number(text, start)
-    found = number.parse(text[start..end]) else continue
-    numerals.push(Spelling { number: found, start, end })
-  }
-
-  numerals
-}
-
-fn find_mentions(written: Str, target: Target) -> List<Mention> {
-  text = lower_numbers(written, target)
-  line_index = scan.LineIndex(text)
-
-  // Whether 1a is used says nothing about the capitals of A.1AB.
-  var spellings = find_numerals(text)
-  if target.form == :document { spellings = with_lettered(spellings, written, target) }
-
-  var mentions = List<Mention>(), gap_start = 0
-  for spelling in take spellings {
-    Spelling { number: found, start, end: number_end } = take spelling
-    gap = unicode.lower(text[gap_start..start])
-    short_end = if found.stem().is_empty() and mentions.last() is some(previous) {
-      find_short_end(previous, gap, written[start..])
-    } else {
-      none
-    }
-
-    end = if short_end is some(short) { start + short.size } else { number_end }
-    gap_start = end
-
-    var lead = unicode.split_suffix_where(gap, c => c.is_space()).0, has_cue = false
-    while strip_last_word(lead, cues_for(found)) is some(rest) {
-      lead = rest
-      has_cue = true
-    }
-
-    continues_list = mentions.last() is some(last)
-      and last.is_cued
-      and last.can_share_cue(found)
-      and list_separators.has(unicode.trim(lead))
-    is_cued = has_cue or continues_list
-    suffix_start = number_end - found.last().suffix.size
-    has_joined_unit = suffix_start < number_end
-      and starts_with_unit(text[suffix_start..])
-      and not is_cued
-      and not target.used.has(found)
-    mentions.push(Mention {
-      stands_for: target.paragraph_of(found),
-      number: found,
-      short_end,
-      line: line_index.line_at(start),
-      start,
-      end,
-      lead,
-      has_own_cue: has_cue,
-      is_cued,
-      has_joined_unit,
-      is_something_else: has_joined_unit
-        or (not has_cue and names_something_else(gap, lead, text[end..])),
-    })
-  }
-
-  mentions
-}
-
-fn Mention.is_dotted(self) -> Bool { @number.parts.size > 1 }
-
-// The 3 of "Appendix A, 3 times" is no appendix.
-fn Mention.can_share_cue(self, next: Number) -> Bool {
-  not @number.last().is_letter or next.is_lettered()
-}
-
-fn Mention.is_reference(self) -> Bool { not @is_something_else and (@is_cued or @is_dotted()) }
-
 fn Target.range_between(self, left: Mention, right: Mention, link: Link) -> Reference? {
   if left.is_something_else or right.is_something_else { return none }
 
@@ -202,9 +70,10 @@ fn Target.range_between(self, left: Mention, right: Mention, link: Link) -> Refe
 
   // 4.2-7 is short for 4.2 through 4.7, but §4.2-§7 isn't.
   is_short =
-    link == :dash and left.is_dotted() and not right.has_own_cue and not right.number.is_lettered()
+    link == :dash and left.is_dotted() and right.cue != :own and not right.number.is_lettered()
   last = if is_short { @spell_out(left.number, right) } else { right.number }
-  is_range = is_short or left.is_cued or right.is_cued or (link == :through and left.is_dotted())
+  is_range =
+    is_short or left.is_cued() or right.is_cued() or (link == :through and left.is_dotted())
   if is_range and first <= last { Reference { first, last } } else { none }
 }
 
@@ -231,7 +100,8 @@ pub fn find(written: Str, target: Target) -> List<Found> {
   plain_ranges = find_plain_ranges(mentions, target)
   var reader = Reader(text, mentions, target), found = List<Found>()
   for at, left in mentions {
-    unmarked = reader.visit(at)
+    unmarked = reader.as_first(at)
+    if (unmarked else left).is_cued() { reader.notes[at].passes_on_cue = true }
 
     // In "4.2 (see 4.1) through 4.4", 4.1 starts no range, since 4.4 already ends one.
     var is_plain = plain_ranges[at] is not none and not reader.has_ended_range(at + 1)

@@ -163,7 +163,7 @@ fn plain_range(left: Mention, right: Mention) -> Reference? {
   if left.is_something_else or right.is_something_else { return none }
   lead = right.lead.trim()
   is_dotted = left.number.parts.size > 1
-  is_reference = is_dotted or left.is_cued
+  is_reference = is_dotted or left.is_cued()
   is_through =
     ends_with_word(lead, "through") and (lead == "through" or (is_reference and not lead.has('.')))
   is_between = lead == "and" and ends_with_word(left.lead, "between")
@@ -175,9 +175,9 @@ fn plain_range(left: Mention, right: Mention) -> Reference? {
     return Reference { first: min(first, right.number), last: max(first, right.number) }
   }
 
-  is_short = is_dash and is_dotted and not right.has_own_cue
+  is_short = is_dash and is_dotted and right.cue != :own
   last = if is_short { Number { parts: first.stem() + right.number.parts } } else { right.number }
-  is_range = is_short or left.is_cued or right.is_cued or (is_through and is_dotted)
+  is_range = is_short or left.is_cued() or right.is_cued() or (is_through and is_dotted)
   if is_range and first <= last { Reference { first, last } } else { none }
 }
 
