@@ -32,70 +32,6 @@ data Pair { open: Size, close: Size }
 // With no limit, "(1) (2) (3)…" would take quadratic time.
 const max_skips_to = 8
 
-// What the reading of earlier mentions has found out about one.
-data Notes {
-  ends_range: Bool = false,
-  is_last_item: Bool = false,     // it's the 3 of "4.2(1)-(3)"
-  has_cited_items: Bool = false,  // it's the 4.2 there, or the 4 of "4(1) to §(3)"
-  passes_on_cue: Bool = false,    // it has a cue, or ends a range that has one
-  skips_to: Int = 0,              // how many searches have reached it by skipping other numbers
-}
-
-// Visits each of a text's mentions in order.
-type Reader {
-  original: Str,
-  text: Text,  // in lower case
-  mentions: [Mention],
-  target: read Target,
-  notes: List<Notes>,
-  parentheses: Map<Size, Size>,
-}
-
-fn Reader.new(text: Str, mentions: [Mention], target: Target) -> Reader {
-  Reader {
-    original: text,
-    text: text.lower_ascii(),
-    mentions,
-    target,
-    notes: List.filled(mentions.size, Notes {}),
-    parentheses: match_parentheses(text),
-  }
-}
-
-fn Reader.has_ended_range(self, at: Int) -> Bool { @notes.get(at)?.ends_range == true }
-
-fn Reader.gap_before(self, at: Int) -> Str {
-  @text[(if at > 0 { @mentions[at - 1].end } else { 0 })..@mentions[at].start]
-}
-
-// Returns the mention as it would be read with no marks around it, after this gap.
-fn Reader.unmarked(self, at: Int, gap: Str, follows_cue: Bool = false) -> Mention {
-  @mentions[at].unmarked(@original, gap, follows_cue)
-}
-
-// Whether the mention before this one has a cue to share, past any marks or range. In "paragraphs
-// 4.2(1)-(3) and (5)-(7)", 5 is one more item, and gets none.
-fn Reader.follows_cue(self, at: Int) -> Bool {
-  at > 0
-    and @notes[at - 1].passes_on_cue
-    and @mentions[at - 1].can_share_cue(@mentions[at].number)
-    and not (@notes[at - 1].is_last_item and @looks_like_item(at))
-}
-
-// Returns the mention as the first number of a range with additions, or none if no marks and no
-// range before it could make it read differently.
-fn Reader.as_first(self, at: Int) -> Mention? {
-  (gap, follows_cue) = (@gap_before(at), @follows_cue(at))
-  if follows_cue == (at > 0 and @mentions[at - 1].is_cued()) and not gap.chars.any(is_mark) {
-    return none
-  }
-
-  // A cue carries on past marks in "sections **1**, **3** to **5**" or after a range, but not in
-  // "see **4.2**, 3 to 5 times".
-  skips_marks = has_opening_mark(gap) or @has_ended_range(at - 1)
-  @unmarked(at, if skips_marks { gap[skip_closing_marks(gap, 0)..] } else { gap }, follows_cue)
-}
-
 // The next number opens in the same way, as in "(item 4.2) to (item 4.4)".
 fn Reader.has_twin(self, at: Int, opening: Str) -> Bool {
   next = @mentions.get(at + 1) else return false
@@ -319,8 +255,8 @@ fn Reader.find_end(edit self, at: Int, first: Mention, series_depth: Int?) -> Sp
   inside
 }
 
-// Returns the range that starts at the mention that was just visited.
-fn Reader.read_range(edit self, at: Int, first: Mention) -> Span? {
+// Returns the range with any additions that starts at this mention, and notes where it ends.
+fn Reader.find_span(edit self, at: Int, first: Mention) -> Span? {
   if @notes[at].is_last_item { return none }
   span = if first.is_something_else and not @mentions[at].is_something_else {
     // Marks part it from a word such as "table". The search finds out whether they're its own.
