@@ -5,9 +5,10 @@
 // - mentions: where the numbers are, and what their cues and units say. appendices adds those that
 //   start with a letter, and capitalized decides which capitals belong to a number.
 // - links: which words join two numbers.
-// - additions: how far a range runs past asides, labels and marks.
+// - additions: how far a range runs past titles, labels and marks. asides takes it past
+//   parentheses.
 // - ranges: whether the plain reading or the one with additions wins.
-part additions, appendices, capitalized, links, marks, mentions, ranges
+part additions, appendices, asides, capitalized, links, marks, mentions, ranges
 
 import scan
 import unicode
