@@ -65,11 +65,16 @@ fn Paragraph.row(self) -> Row {
   }
 }
 
-// `approved` is none if this is the approved document itself.
-pub fn parse(text: Str, approved: Document?) -> (Draft, Document) {
-  (mark, rest) = split_mark(text)
-  all_lines = lines.split_exactly(rest)
-  names = approved?.names else starts.find_names(all_lines)
+// Only a revision may have plus signs.
+type Version = approved | revised
+
+// `names` are those of the approved document's appendices.
+fn parse(
+  mark: Str,
+  all_lines: [Line],
+  take names: Set<Part>,
+  version: Version,
+) -> (Draft, Document) {
   var title_page = Passage { line: 1, written: mark }, paragraphs = List<Paragraph>()
   var retirements = List<Retirement>(), line_of = Map<Number, Int>()
   for index, each in all_lines {
@@ -87,7 +92,7 @@ pub fn parse(text: Str, approved: Document?) -> (Draft, Document) {
         above.plain.add("\n")
       }
       :paragraph(marker) => {
-        if approved is none and each.content[marker.start] == '+' {
+        if version == :approved and each.content[marker.start] == '+' {
           fail Mistake { line, message: "an approved paragraph can't have plus signs" }
         }
 
@@ -102,9 +107,22 @@ pub fn parse(text: Str, approved: Document?) -> (Draft, Document) {
 
   written = Draft(paragraphs.map(paragraph => paragraph.row()), retirements)
   line_end = first_end(all_lines) else "\n"
-  has_section_zero = approved?.has_section_zero
-    else (paragraphs.first() is some(first) and first.spelling.ends_with(".0"))
+  has_section_zero = paragraphs.first() is some(first) and first.spelling.ends_with(".0")
   (written, Document { title_page, paragraphs, line_end, has_section_zero, names })
+}
+
+pub fn parse_approved(text: Str) -> (Draft, Document) {
+  (mark, rest) = split_mark(text)
+  all_lines = lines.split_exactly(rest)
+  parse(mark, all_lines, starts.find_names(all_lines), :approved)
+}
+
+// Reads a revision of this approved document, whose appendices and style of sections it goes by.
+pub fn Document.parse_revision(self, text: Str) -> (Draft, Document) {
+  (mark, rest) = split_mark(text)
+  var parsed = parse(mark, lines.split_exactly(rest), @names, :revised)
+  parsed.1.has_section_zero = @has_section_zero
+  parsed
 }
 
 // Refuses an indented 4.2 in paragraph 4, unless the approved outline has a 4.2 for it to cite.

@@ -2,12 +2,12 @@ import ./draft { LineEnd }
 import ./numbering
 
 fn saved(approved_text: Str, revised_text: Str) -> Text {
-  (earlier, approved) = parse(approved_text, none)
-  (later, revised) = parse(revised_text, approved)
+  (earlier, approved) = parse_approved(approved_text)
+  (later, revised) = approved.parse_revision(revised_text)
   revised.text(numbering.revise(outline.as_approved(earlier, :document), later))
 }
 
-fn as_revision(text: Str) -> Draft { parse(text, parse("", none).1).0 }
+fn as_revision(text: Str) -> Draft { parse_approved("").1.parse_revision(text).0 }
 
 test "a paragraph has the words of all its lines, however they're spaced" {
   text = "Title\n3.0. Limit\u{a0} loads\r\n\r\n  of 1.5\nretired 4\nretired aircraft\n++.\n"
@@ -17,7 +17,7 @@ test "a paragraph has the words of all its lines, however they're spaced" {
 
 test "a skipped level is refused" {
   text = each("Title\n3.1 a", "3 a\n3.1.1 b", "3.0 a\n3.0.1 b")
-  expect parse(text, none) fails Mistake { line: 2, .. }
+  expect parse_approved(text) fails Mistake { line: 2, .. }
   expect as_revision(each(text, "+ a\n+++3.4 b")) fails Mistake { line: 2, .. }
 }
 
@@ -135,7 +135,7 @@ test "any name that's invented reads back, even once its neighbors are gone" (st
     if deleted is some(at) { _ = headings.remove(at % (headings.size - 1)) }
     next = lettered(text, headings.join(","))
     expect next.count("#") == headings.size
-    expect parse(next.replace(",", "\n").replace("#", "Appendix "), none).0.entries.size
+    expect parse_approved(next.replace(",", "\n").replace("#", "Appendix ")).0.entries.size
       == headings.size
     expect lettered(next, next) == next
     text = next

@@ -6,9 +6,9 @@
 import cli
 import io
 import system
-import ./document { Document }
-import ./draft { Draft, Form }
+import ./draft { Draft, Form, Mistake }
 import ./impact { Changes }
+import ./layout { Layout }
 import ./mixups
 import ./numbering
 import ./outline { Outline }
@@ -45,8 +45,8 @@ claim before write_results(_, written, _, _) {
 }
 
 // Nor is a whole document, in which every heading may have been taken for text.
-claim before write_results(_, written, whole, _) {
-  whole is none or not written.paragraphs.is_empty()
+claim before write_results(_, written, written_as, _) {
+  written_as is :outline or not written.paragraphs.is_empty()
 }
 
 // There's no other way to save or print one. cli prints only its own messages, such as the help.
@@ -69,7 +69,7 @@ Options is cli.Cli {
 
 type Failure { message: Text }
 
-fn failure_in(file: cli.File, mistake: draft.Mistake, form: Form) -> Failure {
+fn failure_in(file: cli.File, mistake: Mistake, form: Form) -> Failure {
   Failure { message: "{file}:{mistake.line}: {mistake.explain(form)}" }
 }
 
@@ -94,16 +94,59 @@ fn check_inputs_are_safe(options: Options) {
   }
 }
 
-// Returns the paragraphs, and for a whole document, how it's written.
-fn parse(text: Str, form: Form, approved: Document?) -> (Draft, Document?) {
-  match form {
-    :outline => (draft.parse(text), none)
-    :document => document.parse(text, approved)
+data Approved { outline: Outline, layout: Layout }
+
+fn read_approved(file: cli.File, form: Form) -> Approved {
+  (written, written_as) = layout.parse_approved(read(file), form)
+  approved = outline.as_approved(written, form)
+  written_as.check_approved(approved)
+  Approved { outline: approved, layout: written_as }
+}
+
+// Only an outline may be empty, and only if the approved one is.
+fn check_has_paragraphs(file: cli.File, revised: Draft, written_as: Layout, approved: Outline) {
+  retires_all = not approved.paragraphs.is_empty()
+  if revised.entries.is_empty() and (retires_all or written_as is :document(_)) {
+    harm = if retires_all { ", which would retire every approved number" } else { "" }
+    fail Failure { message: "{file}: it has no paragraphs{harm}" }
   }
 }
 
-fn write_results(out: Path?, numbered: Outline, whole: Document?, findings: Report) {
-  text = if whole is some(revised) { revised.text(numbered) } else { numbered.text() }
+fn check_order(revised: Draft, numbered: Outline) {
+  strverscmp.confirm_order(numbered.numbers(), numbered.spellings) catch e {
+    fail Mistake {
+      line: revised.entries[e.at].line,
+      message: "strverscmp doesn't sort {e.earlier} before {e.later}",
+      other_line: revised.entries[e.at - 1].line,
+    }
+  }
+}
+
+data Revision { written: Draft, numbered: Outline, layout: Layout }
+
+// Reads the revision, and numbers it.
+fn read_revision(file: cli.File, approved: Approved, case: Case) -> Revision {
+  text = read(file)
+  (written, written_as) = approved.layout.parse_revision(text)
+  check_has_paragraphs(file, written, written_as, approved.outline)
+  numbered = numbering.revise(approved.outline, written, case)
+  check_order(written, numbered)
+  written_as.check_revision(text, numbered, approved.outline)
+  Revision { written, numbered, layout: written_as }
+}
+
+fn review(options: Options, approved: Outline, revision: Revision) -> Report {
+  (entries, numbered) = (revision.written.entries, revision.numbered)
+  changes = Changes(approved, numbered, entries.map(entry => entry.label))
+  var findings = Report(changes, numbered.spellings, revision.layout.form())
+  for mixup in mixups.find(approved, entries) { findings.warn_of(mixup, numbered) }
+  findings.check_revised("{options.revised}", revision.layout, numbered)
+  for file in options.citing { findings.check_citing("{file}", read(file)) }
+  findings
+}
+
+fn write_results(out: Path?, numbered: Outline, written_as: Layout, findings: Report) {
+  text = written_as.text(numbered)
   if out is not none {
     io.save_or_print(out, add => add(text))
     io.write_stdout(findings.text())
@@ -116,73 +159,17 @@ fn write_results(out: Path?, numbered: Outline, whole: Document?, findings: Repo
 fn run(options: Options) -> Bool {
   check_inputs_are_safe(options)
   form: Form = if options.document { :document } else { :outline }
-  approved_text = read(options.approved)
-  (approved_draft, approved_document) = parse(approved_text, form, none) catch e {
-    fail failure_in(options.approved, e, form)
-  }
-
-  approved = outline.as_approved(approved_draft, form) catch e {
-    fail failure_in(options.approved, e, form)
-  }
-
-  if approved_document is some(whole) {
-    whole.check_indented_lines(approved, approved) catch e {
-      fail failure_in(options.approved, e, form)
-    }
-  }
-
-  revised_text = read(options.revised)
-  (revised, revised_document) = parse(revised_text, form, approved_document) catch e {
-    fail failure_in(options.revised, e, form)
-  }
-
-  if revised.entries.is_empty() and not approved.paragraphs.is_empty() {
-    fail Failure {
-      message: "{options.revised}: it has no paragraphs, which would retire every approved number",
-    }
-  }
-
-  if revised.entries.is_empty() and form == :document {
-    fail Failure { message: "{options.revised}: it has no paragraphs" }
-  }
-
   case: Case = if options.capitals { :capitals } else { :small }
-  numbered = numbering.revise(approved, revised, case) catch e {
-    fail failure_in(options.revised, e, form)
+  approved = read_approved(options.approved, form) catch Mistake(mistake) {
+    fail failure_in(options.approved, mistake, form)
   }
 
-  strverscmp.confirm_order(numbered.numbers(), numbered.spellings) catch e {
-    mistake = draft.Mistake {
-      line: revised.entries[e.at].line,
-      message: "strverscmp doesn't sort {e.earlier} before {e.later}",
-      other_line: revised.entries[e.at - 1].line,
-    }
-
+  revision = read_revision(options.revised, approved, case) catch Mistake(mistake) {
     fail failure_in(options.revised, mistake, form)
   }
 
-  if revised_document is some(whole) {
-    whole.check_indented_lines(numbered, approved) catch e {
-      fail failure_in(options.revised, e, form)
-    }
-
-    whole.check_new_names(revised_text, numbered) catch e {
-      fail failure_in(options.revised, e, form)
-    }
-  }
-
-  changes = Changes(approved, numbered, revised.entries.map(entry => entry.label))
-  var findings = Report(changes, numbered.spellings, form)
-  for mixup in mixups.find(approved, revised.entries) { findings.warn_of(mixup, numbered) }
-  if revised_document is some(whole) {
-    findings.check_revised("{options.revised}", whole)
-  } else {
-    findings.check_outline(numbered)
-  }
-
-  for file in options.citing { findings.check_citing("{file}", read(file)) }
-
-  write_results(options.out?.path(), numbered, revised_document, findings) catch e {
+  findings = review(options, approved.outline, revision)
+  write_results(options.out?.path(), revision.numbered, revision.layout, findings) catch e {
     fail Failure { message: "the output is incomplete: {e.unquoted()}" }
   }
 

@@ -2,6 +2,7 @@
 import ./document { Document }
 import ./draft { Form }
 import ./impact { Changes, Place }
+import ./layout { Layout }
 import ./mixups { Mixup }
 import ./number { Number }
 import ./outline { Outline }
@@ -58,7 +59,7 @@ fn Report.check(edit self, source: Str, reference: Reference) {
 }
 
 // Checks the references that the outline's paragraphs make to each other.
-pub fn Report.check_outline(edit self, numbered: Outline) {
+fn Report.check_outline(edit self, numbered: Outline) {
   for paragraph in numbered.paragraphs {
     for found in references.find(paragraph.words, @target) {
       @check("paragraph {@spell(paragraph.number)}", found.reference)
@@ -68,12 +69,20 @@ pub fn Report.check_outline(edit self, numbered: Outline) {
 
 // Checks the references in the whole document. Each passage is searched by itself, so that no range
 // runs into the next paragraph.
-pub fn Report.check_revised(edit self, name: Str, revised: Document) {
+fn Report.check_document(edit self, name: Str, revised: Document) {
   revised.each_passage(passage => {
     for found in references.find(passage.plain, @target) {
       @check("{name}:{passage.line + found.line - 1}", found.reference)
     }
   })
+}
+
+// Checks the references that the revision makes to itself. `name` is its file's.
+pub fn Report.check_revised(edit self, name: Str, layout: Layout, numbered: Outline) {
+  match layout {
+    :outline => @check_outline(numbered)
+    :document(whole) => @check_document(name, whole)
+  }
 }
 
 // Checks the references in another document.
