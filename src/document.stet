@@ -1,7 +1,8 @@
 // Reads a whole document, and writes it back with its new numbers.
 import unicode
-import ./draft { Draft, Mistake, Retirement, Row }
+import ./draft { Draft, Retirement, Row }
 import ./lines { Line }
+import ./mistake { Mistake }
 import ./number { Number, Part }
 import ./outline { Outline }
 import ./starts { Marker }
@@ -136,7 +137,7 @@ pub fn Document.check_indented_lines(self, numbered: Outline, approved: Outline)
         fail Mistake {
           line: paragraph.passage.line + offset,
           message: "{word} is indented; unindent the line if it's a heading, or wrap it elsewhere",
-          is_about_paragraph: false,
+          advises_indenting: false,
         }
       }
     }
@@ -160,7 +161,7 @@ pub fn Document.check_new_names(self, text: Str, numbered: Outline) {
       fail Mistake {
         line,
         message: "with the new appendices, a word here would be an appendix's name; wrap the line elsewhere",
-        is_about_paragraph: false,
+        advises_indenting: false,
       }
     }
   }

@@ -1,5 +1,5 @@
-import ./draft { LineEnd }
 import ./numbering
+import ./outline_lines { LineEnd }
 
 fn saved(approved_text: Str, revised_text: Str) -> Text {
   (earlier, approved) = parse_approved(approved_text)

@@ -1,11 +1,11 @@
-import ./draft
 import ./numbering
+import ./outline_lines
 
 // The outlines have commas between their lines. A gain is shown as +, a loss as -, and a retired
 // number as !.
 fn impact(approved_lines: Str, revised_lines: Str, cited: Str) -> Text {
   approved = outline.parse(approved_lines.replace(",", "\n"))
-  revised = draft.parse(revised_lines.replace(",", "\n"))
+  revised = outline_lines.parse(revised_lines.replace(",", "\n"))
   origins = revised.entries.map(entry => entry.label)
   changes = Changes(approved, numbering.revise(approved, revised), origins)
   found = changes.impact_on(references.find("see {cited}", references.empty_outline)[0].reference)

@@ -1,8 +1,10 @@
 // Does each job that differs between an outline and a whole document, so that main needn't ask
 // which it has.
 import ./document { Document }
-import ./draft { Draft, Form }
+import ./draft { Draft }
+import ./form { Form }
 import ./outline { Outline }
+import ./outline_lines
 
 // How a file sets out its paragraphs. A whole document keeps all of its text, to be written back.
 pub type Layout = outline | document(Document)
@@ -21,7 +23,7 @@ fn in_document(take parsed: (Draft, Document)) -> (Draft, Layout) {
 
 pub fn parse_approved(text: Str, form: Form) -> (Draft, Layout) {
   match form {
-    :outline => (draft.parse(text), :outline)
+    :outline => (outline_lines.parse(text), :outline)
     :document => in_document(document.parse_approved(text))
   }
 }
@@ -29,7 +31,7 @@ pub fn parse_approved(text: Str, form: Form) -> (Draft, Layout) {
 // Reads a revision of the approved file that has this layout.
 pub fn Layout.parse_revision(self, text: Str) -> (Draft, Layout) {
   match self {
-    :outline => (draft.parse(text), :outline)
+    :outline => (outline_lines.parse(text), :outline)
     :document(approved) => in_document(approved.parse_revision(text))
   }
 }

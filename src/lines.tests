@@ -1,4 +1,4 @@
-import ./draft { LineEnd }
+import ./outline_lines { LineEnd }
 
 fn ends(text: Str) -> List<Str> { split_exactly(text).map(line => line.end) }
 

@@ -6,9 +6,11 @@
 import cli
 import io
 import system
-import ./draft { Draft, Form, Mistake }
+import ./draft { Draft }
+import ./form { Form }
 import ./impact { Changes }
 import ./layout { Layout }
+import ./mistake { Mistake }
 import ./mixups
 import ./numbering
 import ./outline { Outline }

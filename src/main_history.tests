@@ -4,8 +4,8 @@
 import unicode
 import server/scenarios { CommandResult, read_file, run_command, write_file }
 import ./command { no_paragraphs, refused }
-import ./draft { LineEnd }
 import ./main { with_tool }
+import ./outline_lines { LineEnd }
 import ./strverscmp { Glibc }
 
 type Depth = Int where 0 <= it <= 3

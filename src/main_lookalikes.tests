@@ -2,8 +2,8 @@
 import unicode
 import server/scenarios
 import ./command { Outcome, save }
-import ./draft { LineEnd }
 import ./main { with_tool }
+import ./outline_lines { LineEnd }
 
 table Margin | written: Str    | is_indent: Bool {
   flush      | ""              | false

@@ -1,6 +1,8 @@
+import ./outline_lines
+
 // The outlines have commas between their lines.
 fn found(approved: Str, revised: Str) -> Text {
-  entries = draft.parse(revised.replace(",", "\n")).entries
+  entries = outline_lines.parse(revised.replace(",", "\n")).entries
   mixups = find(outline.parse(approved.replace(",", "\n")), entries)
   mixups.map(mixup => "{entries[mixup.entry].words} was {mixup.owner}").join(",")
 }

@@ -1,9 +1,9 @@
-import ./draft
 import ./number
+import ./outline_lines
 
 // The numbers that are kept, of an outline whose lines are separated by commas.
 fn kept(lines: Str) -> Text {
-  entries = draft.parse(lines.replace(",", "\n")).entries
+  entries = outline_lines.parse(lines.replace(",", "\n")).entries
   var labels = List<Text>()
   for at, is_unmoved in find_unmoved(entries) {
     if is_unmoved {
@@ -57,7 +57,7 @@ fn revision_of(lines: [(Depth, Placement)]) -> List<Entry> {
     path.push(label)
   }
 
-  draft.parse(text).entries
+  outline_lines.parse(text).entries
 }
 
 // Whether just these entries could keep their numbers, in an outline that nests and sorts.
@@ -103,7 +103,7 @@ test "the best choice is made for every order of four paragraphs, with any subpa
     for family in ["", " #.1\n", " #.2\n #.1\n", " #.1\n  #.1.1\n", " +\n  #.1.1\n 5.1\n"] {
       for parent in 1..=4 {
         lines = wholes.map(whole => "{whole}\n{if whole == parent { family } else { "" }}")
-        entries = draft.parse(lines.join("").replace("#", "{parent}")).entries
+        entries = outline_lines.parse(lines.join("").replace("#", "{parent}")).entries
         expect find_unmoved(entries) == best_choice(entries)
       }
     }

@@ -1,8 +1,9 @@
 // Numbers a revised outline, given the approved one.
 part proofs/numbering
 
-import ./draft { Draft, Entry, Mistake }
+import ./draft { Draft, Entry }
 import ./invent
+import ./mistake { Mistake }
 import ./moves
 import ./number { Number, Part }
 import ./outline { Outline, Paragraph }
@@ -45,7 +46,7 @@ fn check_numbers_are_known(approved: Outline, revised: Draft) {
     fail Mistake {
       line: retirement.line,
       message: "{retirement.spelling} isn't retired in the approved outline; to retire a number, delete its paragraph",
-      is_about_paragraph: false,
+      advises_indenting: false,
     }
   }
 }

@@ -1,9 +1,10 @@
+import ./outline_lines
 import ./strverscmp
 
 // These outlines have commas between their lines, and no words.
 fn revised(approved: Str, lines: Str) -> Text {
   before = outline.parse(approved.replace(",", "\n"))
-  after = revise(before, draft.parse(lines.replace(",", "\n"))) catch mistake {
+  after = revise(before, outline_lines.parse(lines.replace(",", "\n"))) catch mistake {
     return "{mistake.line}: {mistake.message}"
   }
 
@@ -58,7 +59,7 @@ test "insertions between any two short spellings sort by glibc, or are refused b
     for high in labels {
       if low >= high or low.lower_ascii() >= high.lower_ascii() { continue }
       approved = outline.parse("{low}\n{high}")
-      numbered = revise(approved, draft.parse("{low}\n+\n+\n{high}"), case) catch mistake {
+      numbered = revise(approved, outline_lines.parse("{low}\n+\n+\n{high}"), case) catch mistake {
         expect high != high.lower_ascii()
         expect mistake.message.starts_with("there's no room before {high},")
         continue

@@ -1,5 +1,7 @@
 // A numbered outline: what the command is given as approved, and what it writes.
-import ./draft { Draft, Entry, Form, Mistake }
+import ./draft { Draft, Entry }
+import ./form { Form }
+import ./mistake { Mistake }
 import ./number { Number }
 import ./spelling { Spellings }
 

@@ -1,9 +1,10 @@
 import unicode
 import ./lines { is_soft_break, split }
 import ./number { Part, writable }
+import ./outline_lines
 import ./spelling { Spellings }
 
-pub fn parse(text: Str) -> Outline { as_approved(draft.parse(text), :outline) }
+pub fn parse(text: Str) -> Outline { as_approved(outline_lines.parse(text), :outline) }
 
 fn refusal(text: Str) -> Text {
   _ = parse(text) catch mistake { return "{mistake.line}: {mistake.message}" }
@@ -48,7 +49,7 @@ data Line { outdent: u8, part: Part, picks: List<u8>, more_words: Text }
 // hides a paragraph.
 fn as_one_line(text: Str) -> Text {
   words = split(text).join(" ")
-  _ = draft.parse("+ {words}") catch _ {
+  _ = outline_lines.parse("+ {words}") catch _ {
     return unicode.split_where(words, is_soft_break).join(" ").trim()
   }
 

@@ -12,7 +12,7 @@ part additions, appendices, asides, capitalized, links, marks, mentions, ranges
 
 import scan
 import unicode
-import ./draft { Form }
+import ./form { Form }
 import ./lines
 import ./number { Number, Part }
 import ./spelling { Spellings }

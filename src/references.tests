@@ -1,5 +1,5 @@
-import ./draft { LineEnd }
 import ./number { n, writable }
+import ./outline_lines { LineEnd }
 
 pub const empty_outline = Target { form: :outline, used: Set() }
 

@@ -1,6 +1,6 @@
 // Checks references against a revision, and words what was found.
 import ./document { Document }
-import ./draft { Form }
+import ./form { Form }
 import ./impact { Changes, Place }
 import ./layout { Layout }
 import ./mixups { Mixup }

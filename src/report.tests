@@ -1,9 +1,9 @@
-import ./draft
 import ./numbering
+import ./outline_lines
 
 fn report_on(approved_text: Str, revised_text: Str, citing: Str) -> Text {
   approved = outline.parse(approved_text)
-  revised = draft.parse(revised_text)
+  revised = outline_lines.parse(revised_text)
   numbered = numbering.revise(approved, revised)
   changes = Changes(approved, numbered, revised.entries.map(entry => entry.label))
   var report = Report(changes, numbered.spellings, :outline)

@@ -1,7 +1,7 @@
 // Decides what a line of a whole document is, by how it starts.
 import unicode
-import ./draft { Mistake }
 import ./lines { Line }
+import ./mistake { Mistake, hidden_line }
 import ./number { Number, Part }
 
 // What starts a paragraph, such as 3.4, ++, +++3.4 or the A of "Appendix A", and where in its line
@@ -137,7 +137,7 @@ fn miswritten_retirement(line: Int) -> Mistake {
   Mistake {
     line,
     message: "a retired line is only the word retired and a number; write one number on each line, or wrap the line elsewhere if it's text",
-    is_about_paragraph: false,
+    advises_indenting: false,
   }
 }
 
@@ -168,7 +168,7 @@ pub fn read(content: Str, line: Int, names: Set<Part>) -> Start {
   for piece in unicode.split_where(words, lines.is_soft_break)[1..] {
     hidden = unicode.trim(piece)
     if not read_at(hidden, 0).is_text(names) or looks_retired(hidden, names) {
-      fail draft.hidden_line(split_word(hidden).0, line)
+      fail hidden_line(split_word(hidden).0, line)
     }
   }
 
@@ -196,6 +196,6 @@ pub fn read(content: Str, line: Int, names: Set<Part>) -> Start {
   fail Mistake {
     line,
     message: "a new paragraph can't be indented; wrap the line elsewhere if it's text",
-    is_about_paragraph: false,
+    advises_indenting: false,
   }
 }

@@ -1,3 +1,4 @@
+import ./draft { Entry }
 import ./number { n }
 
 fn parents(text: Str) -> List<Int> { parse(text).entries.map(entry => entry.parent else -1) }
