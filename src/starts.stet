@@ -1,4 +1,6 @@
-// Decides what a line of a whole document is, by how it starts.
+// Decides what a line of a whole document is, by how it starts. lookalikes has the refusals.
+part lookalikes
+
 import unicode
 import ./lines { Line }
 import ./mistake { Mistake, hidden_line }
@@ -122,38 +124,6 @@ fn Start.is_text(self, names: Set<Part>) -> Bool {
   self is :text or (@appendix() is some(word) and not is_name(word, names))
 }
 
-// Whether the words start as "Retired: 3.2-3.4" does. Any punctuation may end the number, so only
-// its first part matters.
-fn looks_retired(words: Str, names: Set<Part>) -> Bool {
-  (word, after) = unicode.split_prefix_where(words, is_alphanumeric)
-  if not word.equals_no_case_ascii("retired") { return false }
-
-  listed = unicode.trim(unicode.trim(after).trim_prefix(":"))
-  first = parse_number(unicode.split_prefix_where(listed, is_alphanumeric).0) else return false
-  not first.is_lettered() or is_name(first.last(), names)
-}
-
-fn miswritten_retirement(line: Int) -> Mistake {
-  Mistake {
-    line,
-    message: "a retired line is only the word retired and a number; write one number on each line, or wrap the line elsewhere if it's text",
-    advises_indenting: false,
-  }
-}
-
-// Refuses an unindented line of text that was probably meant as a heading.
-fn check_is_no_heading(words: Str, line: Int, names: Set<Part>) {
-  word = unicode.split_prefix_where(words, c => not c.is_space()).0
-  if word.strip_suffix(":") is some(marker) and not read_at(marker, 0).is_text(names) {
-    fail Mistake { line, message: "{marker} can't have a colon after it" }
-  }
-
-  title = word.trim_start_chars("+")
-  if title != word and not unicode.split_prefix_where(title, unicode.is_letter).0.is_empty() {
-    fail Mistake { line, message: "{word} needs a space after its plus signs" }
-  }
-}
-
 // Returns the first word of an indented line, if that's a number.
 pub fn indented_number(content: Str) -> (Str, Number)? {
   (margin, words) = unicode.split_prefix_where(content, is_margin)
@@ -162,40 +132,24 @@ pub fn indented_number(content: Str) -> (Str, Number)? {
   (word, try parse_number(word))
 }
 
+// A line's words after its margin, and what they start if indentation is ignored.
+data Opening { words: Str, is_indented: Bool, start: Start }
+
+fn Opening.new(content: Str, names: Set<Part>) -> Opening {
+  from content
+
+  (margin, words) = unicode.split_prefix_where(content, is_margin)
+  start = read_at(content, margin.size)
+  Opening {
+    words,
+    is_indented: is_indent(margin),
+    start: if start.is_text(names) { :text } else { start },
+  }
+}
+
 // `names` are those of the approved document's appendices.
 pub fn read(content: Str, line: Int, names: Set<Part>) -> Start {
-  (margin, words) = unicode.split_prefix_where(content, is_margin)
-  for piece in unicode.split_where(words, lines.is_soft_break)[1..] {
-    hidden = unicode.trim(piece)
-    if not read_at(hidden, 0).is_text(names) or looks_retired(hidden, names) {
-      fail hidden_line(split_word(hidden).0, line)
-    }
-  }
-
-  start = read_at(content, margin.size)
-  if start.is_text(names) {
-    if looks_retired(words, names) { fail miswritten_retirement(line) }
-    if not is_indent(margin) { check_is_no_heading(words, line, names) }
-    return :text
-  }
-
-  if start is :retirement(_, _) and unicode.words(words).size > 2 {
-    fail miswritten_retirement(line)
-  }
-
-  :paragraph(marker) = start else return start
-  if not is_indent(margin) {
-    if marker.is_appendix and marker.depth > 0 {
-      fail Mistake { line, message: "an appendix is at level one, so it takes one plus sign" }
-    }
-
-    return start
-  }
-
-  if marker.label is not none or marker.is_appendix { return :text }
-  fail Mistake {
-    line,
-    message: "a new paragraph can't be indented; wrap the line elsewhere if it's text",
-    advises_indenting: false,
-  }
+  opening = Opening(content, names)
+  opening.check(line, names)
+  if opening.is_indented and opening.start is :paragraph(_) { :text } else { take opening.start }
 }
