@@ -130,7 +130,7 @@ fn Reader.end_at(self, range: Unfinished, last: Int) -> (Span, Str)? {
   (Span { reference, last }, title)
 }
 
-fn Reader.continues_word(self, at: Int) -> Bool { @gap_before(at).chars.all(is_word_char) }
+fn Reader.continues_word(self, at: Int) -> Bool { @gap_before(at).chars.all(is_label_char) }
 
 // As `end_at`, except that this mention may be part of a later one's label, as in "D6-12-4.4".
 fn Reader.end_near(self, range: Unfinished, at: Int) -> (Span, Str)? {

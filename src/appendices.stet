@@ -21,10 +21,8 @@ fn ends_in_word(text: Str) -> Bool {
   not word.is_empty()
 }
 
-fn is_alphanumeric(c: Char) -> Bool { unicode.is_letter(c) or c.is_digit() }
-
 // A number, and the index of the first one in its list or range.
-data Candidate { spelling: Spelling, list: Size, is_used: Bool }
+data Candidate { occurrence: Occurrence, list: Size, is_used: Bool }
 
 // Visits each of a text's capitals in order.
 type Letters {
@@ -41,13 +39,13 @@ type Letters {
 
 // As with 4.2A, the later capitals of AA.1 or A.1Ab are small letters only if that's a used number
 // or an item of one. But AS is a word, and not an item of A.
-fn Letters.spelling_at(self, start: Size) -> Spelling? {
+fn Letters.occurrence_at(self, start: Size) -> Occurrence? {
   capital = @original[start..start + 1]
   longest = end_of_number(@text, start)
   if number.parse_lettered(capital + @text[start + 1..longest]) is some(cited)
       and @target.takes_capitals(cited, @original, longest)
       and (cited.parts.size > 1 or @target.used.has(cited)) {
-    return Spelling { number: cited, start, end: longest }
+    return Occurrence { number: cited, start, end: longest }
   }
 
   name_end = min(@text.skip(start, part_bytes), longest)
@@ -56,7 +54,7 @@ fn Letters.spelling_at(self, start: Size) -> Spelling? {
   is_item =
     end == name_end and not capitals.has(@original[end - 1]) and @target.has_appendix_of(cited)
   is_name = name_end == start + 1 or is_item or @target.used.has(cited.top())
-  if is_name { Spelling { number: cited, start, end } } else { none }
+  if is_name { Occurrence { number: cited, start, end } } else { none }
 }
 
 // Goes back from `link_at` past marks, asides and any title, and returns the list of the number
@@ -64,8 +62,8 @@ fn Letters.spelling_at(self, start: Size) -> Spelling? {
 fn Letters.list_before(self, link_at: Size, may_have_title: Bool) -> Size? {
   var end = link_at
   loop {
-    leader = try @found.get(@found.partition_point(each => each.spelling.start < end) - 1)
-    gap_start = min(skip_closing(@text, leader.spelling.end).0, end)
+    leader = try @found.get(@found.partition_point(each => each.occurrence.start < end) - 1)
+    gap_start = min(skip_closing(@text, leader.occurrence.end).0, end)
     start = if gap_start < @dead_end <= end { @dead_end } else { gap_start }
     (unread, _) = unicode.split_suffix_where(@text[start..end], c => {
       c is not ')' | '.' | ';' | '0'..='9' and (may_have_title or c.is_space() or is_mark(c))
@@ -91,28 +89,28 @@ fn Letters.list_at(edit self, start: Size) -> Size? {
 // In "A.1 through R-A.3", R is a label unless it's an appendix.
 fn Letters.drop_label(edit self, start: Size) {
   last = @found.last() else return
-  gap = strip_opening_marks(@text[last.spelling.end..start])
-  if not last.is_used and gap.trim_suffix(".").chars.all(is_word_char) { _ = @found.pop() }
+  gap = strip_opening_marks(@text[last.occurrence.end..start])
+  if not last.is_used and gap.trim_suffix(".").chars.all(is_label_char) { _ = @found.pop() }
 }
 
 fn Letters.visit(edit self, start: Size) {
   if ends_in_word(@text[..start]) { return }
-  spelling = @spelling_at(start) else return
-  is_dotted = spelling.number.parts.size > 1
-  (rest_of_word, _) = unicode.split_prefix_where(@text[spelling.end..], unicode.is_letter)
+  occurrence = @occurrence_at(start) else return
+  is_dotted = occurrence.number.parts.size > 1
+  (rest_of_word, _) = unicode.split_prefix_where(@text[occurrence.end..], unicode.is_letter)
   if not is_dotted and not rest_of_word.is_empty() { return }
 
-  is_used = @target.has_appendix_of(spelling.number)
+  is_used = @target.has_appendix_of(occurrence.number)
   if is_dotted and is_used { @drop_label(start) }
   has_cue = strip_last_word(strip_opening_marks(@text[..start]), appendix_cues) is not none
   list = @list_at(start)
   if list is not none or has_cue or (is_dotted and is_used) {
-    @found.push(Candidate { spelling, list: list else @found.size, is_used })
+    @found.push(Candidate { occurrence, list: list else @found.size, is_used })
   }
 }
 
 // An appendix that was never used counts only beside one that was, as in "appendices A through F".
-fn find_lettered(text: Str, target: Target) -> List<Spelling> {
+fn find_lettered(text: Str, target: Target) -> List<Occurrence> {
   opened_at = Map.of_pairs(match_parentheses(text).map((open, close) => (close, open)))
   var search = Letters { original: text, text: text.lower_ascii(), target, opened_at }
   for at, byte in text.bytes {
@@ -120,14 +118,14 @@ fn find_lettered(text: Str, target: Target) -> List<Spelling> {
   }
 
   used_lists = Set.of(search.found.filter_map(each => if each.is_used { each.list } else { none }))
-  search.found.filter_map(each => if used_lists.has(each.list) { each.spelling } else { none })
+  search.found.filter_map(each => if used_lists.has(each.list) { each.occurrence } else { none })
 }
 
 // The 1.2 of A.1.2 is no number of its own.
-fn with_lettered(take numerals: List<Spelling>, text: Str, target: Target) -> List<Spelling> {
+fn with_lettered(take numerals: List<Occurrence>, text: Str, target: Target) -> List<Occurrence> {
   numerals.append(find_lettered(text, target))
   numerals.sort_by_int(each => each.start)
-  var kept = List<Spelling>()
+  var kept = List<Occurrence>()
   for each in take numerals {
     if each.start >= (kept.last()?.end else 0) { kept.push(each) }
   }

@@ -30,8 +30,6 @@ fn lower_numbers(text: Str, target: Target) -> Text {
   respelled + text[end..]
 }
 
-const suffix_bytes = ascii_set_where(c => c is 'a'..='z' | 'A'..='Z' | '_')
-
 // The 2A of "4.1-2A", read with its capitals and without them. Only the range can say which is
 // meant, since that depends on whether 4.2a is used, and not on 2a.
 data ShortEnd { with_capitals: Part, without: Part, size: Size }

@@ -24,7 +24,8 @@ fn Passage.add(edit self, content: Str, end: Str) {
 data Paragraph {
   lead: Text,  // what's before its marker, on the same line
   marker: Marker,
-  spelling: Text,  // its label as it's written, such as 3.0
+  spelling: Text,  // its label's, as in a Row, so 3A.0 has 3A
+  has_zero: Bool,  // it's a section's label that's written as 3.0
   passage: Passage,
 }
 
@@ -49,8 +50,15 @@ fn first_end(all_lines: [Line]) -> Text? {
 fn Paragraph.new(first: Line, line: Int, marker: Marker) -> Paragraph {
   var passage = Passage { line }
   passage.add(first.content[marker.end..], first.end)
-  spelling = first.content[marker.start..marker.end].trim_start_chars("+")
-  Paragraph { lead: first.content[..marker.start], marker, spelling, passage }
+  written = first.content[marker.start..marker.end].trim_start_chars("+")
+  spelling = if marker.label is some(label) { starts.spelling_in(written, label) } else { "" }
+  Paragraph {
+    lead: first.content[..marker.start],
+    marker,
+    spelling,
+    has_zero: spelling != written,
+    passage,
+  }
 }
 
 // The words are the same however the paragraph is spaced or wrapped.
@@ -60,22 +68,17 @@ fn Paragraph.row(self) -> Row {
     line: @passage.line,
     depth: @marker.depth,
     label: @marker.label,
-    spelling: if @marker.label is some(label) { starts.spelling_in(@spelling, label) } else { "" },
+    spelling: @spelling,
     words,
     is_appendix: @marker.is_appendix,
   }
 }
 
 // Only a revision may have plus signs.
-type Version = approved | revised
+type Role = approved | revised
 
 // `names` are those of the approved document's appendices.
-fn parse(
-  mark: Str,
-  all_lines: [Line],
-  take names: Set<Part>,
-  version: Version,
-) -> (Draft, Document) {
+fn parse(mark: Str, all_lines: [Line], take names: Set<Part>, role: Role) -> (Draft, Document) {
   var title_page = Passage { line: 1, written: mark }, paragraphs = List<Paragraph>()
   var retirements = List<Retirement>(), line_of = Map<Number, Int>()
   for index, each in all_lines {
@@ -93,7 +96,7 @@ fn parse(
         above.plain.add("\n")
       }
       :paragraph(marker) => {
-        if version == :approved and each.content[marker.start] == '+' {
+        if role == :approved and each.content[marker.start] == '+' {
           fail Mistake { line, message: "an approved paragraph can't have plus signs" }
         }
 
@@ -108,7 +111,7 @@ fn parse(
 
   written = Draft(paragraphs.map(paragraph => paragraph.row()), retirements)
   line_end = first_end(all_lines) else "\n"
-  has_section_zero = paragraphs.first() is some(first) and first.spelling.ends_with(".0")
+  has_section_zero = paragraphs.first() is some(first) and first.has_zero
   (written, Document { title_page, paragraphs, line_end, has_section_zero, names })
 }
 
@@ -175,7 +178,7 @@ pub fn Document.each_passage(self, visit: fn(Passage)) {
 // Whether ".0" follows the paragraph's number. One that's kept has it if the revision does.
 fn Document.needs_zero(self, paragraph: Paragraph, now: Number) -> Bool {
   if not now.stem().is_empty() or now.is_lettered() { return false }
-  if paragraph.marker.label == now { paragraph.spelling.ends_with(".0") } else { @has_section_zero }
+  if paragraph.marker.label == now { paragraph.has_zero } else { @has_section_zero }
 }
 
 // CR and then LF would be read as one line end, and a saved document would gain a line.

@@ -79,7 +79,7 @@ fn plain_link(left: Mention, right: Mention) -> Link? {
 
 fn is_hyphen(c: Char) -> Bool { c is '-' | '‐' | '‑' }
 
-fn is_word_char(c: Char) -> Bool { unicode.is_letter(c) or c.is_digit() or is_hyphen(c) }
+fn is_label_char(c: Char) -> Bool { is_alphanumeric(c) or is_hyphen(c) }
 
 fn is_other_series(word: Str) -> Bool {
   name = word[..word.skip(0, letters)].trim_suffix("s")
@@ -88,7 +88,7 @@ fn is_other_series(word: Str) -> Bool {
 
 // Returns what's before a label such as "item", "req." or "srd-".
 fn strip_label(lead: Str) -> Str? {
-  (before, label) = unicode.split_suffix_where(lead.trim_suffix("."), is_word_char)
+  (before, label) = unicode.split_suffix_where(lead.trim_suffix("."), is_label_char)
   is_word = not unicode.split_prefix_where(label, unicode.is_letter).0.is_empty()
   if is_word and not is_other_series(label) { strip_cues(before, cues, :ignored).0 } else { none }
 }

@@ -36,7 +36,8 @@ fn looks_retired(words: Str, names: Set<Part>) -> Bool {
   if not word.equals_no_case_ascii("retired") { return false }
 
   listed = unicode.trim(unicode.trim(after).trim_prefix(":"))
-  first = parse_number(unicode.split_prefix_where(listed, is_alphanumeric).0) else return false
+  first =
+    parse_document_number(unicode.split_prefix_where(listed, is_alphanumeric).0) else return false
   not first.is_lettered() or is_name(first.last(), names)
 }
 

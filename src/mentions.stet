@@ -16,13 +16,13 @@ const units: List<Text> = [
   "ksi", "Hz", "kHz", "MHz", "ms", "seconds", "volts", "VDC", "VAC",
 ]
 
-// Something that's spelled like a paragraph number.
-data Spelling { number: Number, start: Size, end: Size }
+// A place in a text that looks like a paragraph number.
+data Occurrence { number: Number, start: Size, end: Size }
 
 // A cue is shared along a list, as 5 shares that of "sections 3 and 5".
 type Cue = absent | shared | own
 
-// A spelling, and what the words around it say.
+// An occurrence, and what the words around it say.
 data Mention {
   number: Number,
   stands_for: Number?,  // its paragraph, if that has another number
@@ -114,13 +114,13 @@ fn end_of_number(text: Str, start: Size) -> Size {
   end
 }
 
-fn find_numerals(text: Str) -> List<Spelling> {
-  var numerals = List<Spelling>(), end = 0
+fn find_numerals(text: Str) -> List<Occurrence> {
+  var numerals = List<Occurrence>(), end = 0
   while text[end..].find_in(digits) is some(offset) {
     start = end + offset
     end = end_of_number(text, start)
     found = number.parse(text[start..end]) else continue
-    numerals.push(Spelling { number: found, start, end })
+    numerals.push(Occurrence { number: found, start, end })
   }
 
   numerals
@@ -131,12 +131,12 @@ fn find_mentions(written: Str, target: Target) -> List<Mention> {
   line_index = scan.LineIndex(text)
 
   // Whether 1a is used says nothing about the capitals of A.1AB.
-  var spellings = find_numerals(text)
-  if target.form == :document { spellings = with_lettered(spellings, written, target) }
+  var occurrences = find_numerals(text)
+  if target.form == :document { occurrences = with_lettered(occurrences, written, target) }
 
   var mentions = List<Mention>(), gap_start = 0
-  for spelling in take spellings {
-    Spelling { number: found, start, end: number_end } = take spelling
+  for occurrence in take occurrences {
+    Occurrence { number: found, start, end: number_end } = take occurrence
     gap = unicode.lower(text[gap_start..start])
     short_end = if found.stem().is_empty() and mentions.last() is some(previous) {
       find_short_end(previous, gap, written[start..])

@@ -1,6 +1,5 @@
 // Paragraph numbers such as 4.2a.1, and their order.
-
-const digits = ascii_set_where(c => c is '0'..='9')
+import ./chars { digits }
 
 // The letters of an inserted paragraph. A suffix never ends with `_`, which sorts before `a`, and
 // so there's room for another between any two.

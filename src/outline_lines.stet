@@ -11,10 +11,10 @@ const blanks = ascii_set(" \t")
 const page_break = "\u{c}"
 
 // A number may be written with a full stop, as in "4. Structure".
-fn parse_number(word: Str) -> Number? { number.parse(word.trim_suffix(".")) }
+fn parse_outline_number(word: Str) -> Number? { number.parse(word.trim_suffix(".")) }
 
 fn read_number(word: Str, line: Int) -> Number {
-  parse_number(word) else fail Mistake {
+  parse_outline_number(word) else fail Mistake {
     line,
     message: "expected a number such as 4.2 or 4.2a, or + for a new paragraph",
   }
@@ -24,7 +24,9 @@ fn read_number(word: Str, line: Int) -> Number {
 fn check_no_line_is_hidden(paragraph: Str, line: Int) {
   for piece in unicode.split_where(unicode.trim(paragraph), lines.is_soft_break)[1..] {
     word = unicode.split_prefix_where(unicode.trim(piece), c => not c.is_space()).0
-    if word is "+" | "retired" or parse_number(word) is not none { fail hidden_line(word, line) }
+    if word is "+" | "retired" or parse_outline_number(word) is not none {
+      fail hidden_line(word, line)
+    }
   }
 }
 

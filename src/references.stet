@@ -12,6 +12,7 @@ part additions, appendices, asides, capitalized, links, marks, mentions, ranges
 
 import scan
 import unicode
+import ./chars { digits, is_alphanumeric, suffix_bytes }
 import ./form { Form }
 import ./lines
 import ./number { Number, Part }
@@ -34,7 +35,6 @@ pub data Found { line: Int, reference: Reference }
 // What references point into. `used` has every number that one of its paragraphs has or once had.
 pub data Target { form: Form, used: Set<Number> }
 
-const digits = ascii_set_where(c => c is '0'..='9')
 const part_bytes = ascii_set_where(c => c is '0'..='9' | 'a'..='z' | '_')
 const letters = ascii_set_where(c => c is 'a'..='z' | 'A'..='Z')
 

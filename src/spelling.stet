@@ -1,7 +1,6 @@
 // How numbers are spelled. 4.2A and 4.2a are the same Number, so their case is kept apart from it.
+import ./chars { suffix_bytes }
 import ./number { Number, Part }
-
-const suffix_bytes = ascii_set_where(c => c is 'A'..='Z' | '_' | 'a'..='z')
 
 // The case of the letters that are invented.
 pub type Case = small | capitals

@@ -2,6 +2,7 @@
 part lookalikes
 
 import unicode
+import ./chars { is_alphanumeric }
 import ./lines { Line }
 import ./mistake { Mistake, hidden_line }
 import ./number { Number, Part }
@@ -27,12 +28,13 @@ fn split_word(text: Str) -> (Str, Str) {
   (word.trim_suffix("."), unicode.trim(rest))
 }
 
-fn parse_number(word: Str) -> Number? {
+// A whole document also has appendices, and its 3.0 is section 3.
+fn parse_document_number(word: Str) -> Number? {
   written = number.parse(word) else return number.parse_lettered(word)
   written.without_section_zero() else written
 }
 
-// The spelling of a number that `parse_number` read from this word, so that 3A.0 gives 3A.
+// The spelling of a number that `parse_document_number` read from this word, so that 3A.0 gives 3A.
 pub fn spelling_in(word: Str, parsed: Number) -> Text {
   if parsed.stem().is_empty() { word.trim_suffix(".0") } else { word }
 }
@@ -41,20 +43,18 @@ fn parse_marker(word: Str, start: Size) -> Marker? {
   (pluses, end) = (word.skip(0, "+"), start + word.size)
   if 0 < pluses == word.size { return Marker { start, end, depth: pluses - 1, label: none } }
 
-  label = try parse_number(word[pluses..])
+  label = try parse_document_number(word[pluses..])
   Marker { start, end, depth: if pluses > 0 { pluses - 1 } else { label.stem().size }, label }
 }
 
-fn is_alphanumeric(c: Char) -> Bool { unicode.is_letter(c) or c.is_digit() }
-
-fn is_word_char(c: Char) -> Bool { is_alphanumeric(c) or c is '+' | '_' }
+fn is_marker_char(c: Char) -> Bool { is_alphanumeric(c) or c is '+' | '_' }
 
 // Reads what follows "Appendix". Any punctuation may end it, as in "Appendix A: Loads".
 fn parse_heading(content: Str, at: Size) -> Marker? {
   start = at + unicode.split_prefix_where(content[at..], c => c.is_space()).0.size
   var end = start
   loop {
-    end += unicode.split_prefix_where(content[end..], is_word_char).0.size
+    end += unicode.split_prefix_where(content[end..], is_marker_char).0.size
     if not (content.get(end) == '.' and content.get(end + 1) is some('0'..='9')) { break }
     end += 1
   }
@@ -72,7 +72,7 @@ fn Marker.is_letter(self) -> Bool { @label is some(label) and label.last().is_le
 // What the line would be if it started at `at`.
 fn read_at(content: Str, at: Size) -> Start {
   (word, rest) = split_word(content[at..])
-  if word == "retired" and parse_number(split_word(rest).0) is some(retired) {
+  if word == "retired" and parse_document_number(split_word(rest).0) is some(retired) {
     return :retirement(retired, spelling_in(split_word(rest).0, retired))
   }
 
@@ -129,7 +129,7 @@ pub fn indented_number(content: Str) -> (Str, Number)? {
   (margin, words) = unicode.split_prefix_where(content, is_margin)
   if not is_indent(margin) { return none }
   word = split_word(words).0
-  (word, try parse_number(word))
+  (word, try parse_document_number(word))
 }
 
 // A line's words after its margin, and what they start if indentation is ignored.
