@@ -34,6 +34,9 @@ fn split_link(lead: Str) -> (Str, Link)? {
   if strip_last_word(lead, through_words) is some(before) { return (before, :through) }
   if strip_last_word(lead, ["to"]) is some(before) { return (before, :to) }
   if strip_last_word(lead, ["and"]) is some(before) { return (before, :between) }
+
+  // This is only for speed, since there are many dashes, and all but the hyphen are outside ASCII.
+  if lead.bytes.last() is not some('-' | 128..=255) { return none }
   (try strip_last_word(lead, dashes), :dash)
 }
 

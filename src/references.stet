@@ -42,8 +42,9 @@ const letters = ascii_set_where(c => c is 'a'..='z' | 'A'..='Z')
 fn strip_last_word(text: Str, words: [Text]) -> Str? {
   from text
 
+  last = try text.bytes.last()
   for word in words {
-    if word.bytes.last() != text.bytes.last() { continue }  // This is only for speed.
+    if word.bytes.last() != last { continue }  // This is only for speed.
     rest = text.strip_suffix(word) else continue
     if letters.has(word[0]) and rest.bytes.last() is some(c) and letters.has(c) { continue }
     return unicode.split_suffix_where(rest, c => c.is_space()).0
