@@ -9,13 +9,6 @@ import ./outline_lines
 // How a file sets out its paragraphs. A whole document keeps all of its text, to be written back.
 pub type Layout = outline | document(Document)
 
-pub fn Layout.form(self) -> Form {
-  match self {
-    :outline => :outline
-    :document(_) => :document
-  }
-}
-
 fn in_document(take parsed: (Draft, Document)) -> (Draft, Layout) {
   (written, whole) = take parsed
   (written, :document(whole))

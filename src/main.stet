@@ -96,13 +96,11 @@ fn check_inputs_are_safe(options: Options) {
   }
 }
 
-data Approved { outline: Outline, layout: Layout }
-
-fn read_approved(file: cli.File, form: Form) -> Approved {
+fn read_approved(file: cli.File, form: Form) -> (Outline, Layout) {
   (written, written_as) = layout.parse_approved(read(file), form)
   approved = outline.as_approved(written, form)
   written_as.check_approved(approved)
-  Approved { outline: approved, layout: written_as }
+  (approved, written_as)
 }
 
 // Only an outline may be empty, and only if the approved one is.
@@ -124,26 +122,27 @@ fn check_order(revised: Draft, numbered: Outline) {
   }
 }
 
-data Revision { written: Draft, numbered: Outline, layout: Layout }
-
-// Reads the revision, and numbers it.
-fn read_revision(file: cli.File, approved: Approved, case: Case) -> Revision {
+// Returns the revision as it's written, its numbered outline, and its layout.
+fn read_revision(
+  file: cli.File,
+  approved: Outline,
+  take approved_as: Layout,
+  case: Case,
+) -> (Draft, Outline, Layout) {
   text = read(file)
-  (written, written_as) = approved.layout.parse_revision(text)
-  check_has_paragraphs(file, written, written_as, approved.outline)
-  numbered = numbering.revise(approved.outline, written, case)
-  check_order(written, numbered)
-  written_as.check_revision(text, numbered, approved.outline)
-  Revision { written, numbered, layout: written_as }
+  (revised, written_as) = approved_as.parse_revision(text)
+  check_has_paragraphs(file, revised, written_as, approved)
+  numbered = numbering.revise(approved, revised, case)
+  check_order(revised, numbered)
+  written_as.check_revision(text, numbered, approved)
+  (revised, numbered, written_as)
 }
 
-fn review(options: Options, approved: Outline, revision: Revision) -> Report {
-  (entries, numbered) = (revision.written.entries, revision.numbered)
-  changes = Changes(approved, numbered, entries.map(entry => entry.label))
-  var findings = Report(changes, numbered.spellings, revision.layout.form())
-  for mixup in mixups.find(approved, entries) { findings.warn_of(mixup, numbered) }
-  findings.check_revised("{options.revised}", revision.layout, numbered)
-  for file in options.citing { findings.check_citing("{file}", read(file)) }
+// Starts the report, with what became of the paragraphs.
+fn compare(approved: Outline, revised: Draft, numbered: Outline, form: Form) -> Report {
+  changes = Changes(approved, numbered, revised.entries.map(entry => entry.label))
+  var findings = Report(changes, numbered.spellings, form)
+  for mixup in mixups.find(approved, revised.entries) { findings.warn_of(mixup, numbered) }
   findings
 }
 
@@ -162,16 +161,21 @@ fn run(options: Options) -> Bool {
   check_inputs_are_safe(options)
   form: Form = if options.document { :document } else { :outline }
   case: Case = if options.capitals { :capitals } else { :small }
-  approved = read_approved(options.approved, form) catch Mistake(mistake) {
+  (approved, approved_as) = read_approved(options.approved, form) catch Mistake(mistake) {
     fail failure_in(options.approved, mistake, form)
   }
 
-  revision = read_revision(options.revised, approved, case) catch Mistake(mistake) {
+  (revised, numbered, written_as) = read_revision(
+    options.revised, approved, approved_as, case,
+  ) catch Mistake(mistake) {
     fail failure_in(options.revised, mistake, form)
   }
 
-  findings = review(options, approved.outline, revision)
-  write_results(options.out?.path(), revision.numbered, revision.layout, findings) catch e {
+  var findings = compare(approved, revised, numbered, form)
+  findings.check_revised("{options.revised}", written_as, numbered)
+  for file in options.citing { findings.check_citing("{file}", read(file)) }
+
+  write_results(options.out?.path(), numbered, written_as, findings) catch e {
     fail Failure { message: "the output is incomplete: {e.unquoted()}" }
   }
 
