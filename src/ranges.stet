@@ -135,9 +135,5 @@ fn Reader.visit(edit self, at: Int, mention: Mention) -> List<Reference> {
   if first.is_cued() { @notes[at].passes_on_cue = true }
 
   ranges = @choose_ranges(at, first)
-  if ranges.is_empty() and @stands_alone(at) {
-    return [Reference { first: mention.number, last: mention.number }]
-  }
-
-  ranges
+  if ranges.is_empty() and @stands_alone(at) { [Reference.single(mention.number)] } else { ranges }
 }

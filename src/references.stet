@@ -21,6 +21,8 @@ import ./spelling { Spellings }
 // A reference to one paragraph has it as both its first and its last.
 pub data Reference { first: Number, last: Number } where first <= last
 
+fn Reference.single(cited: Number) -> Reference { Reference { first: cited, last: cited } }
+
 pub fn Reference.spelled(self, spellings: Spellings) -> Text {
   first = spellings.spell(@first)
   if @first == @last { first } else { "{first} through {spellings.spell(@last)}" }
