@@ -1,19 +1,61 @@
 # freeze
 
-Numbers the new paragraphs of an approved engineering document without disturbing the old numbers,
-and reports the references whose meaning has changed.
+Once an engineering document is approved, other documents cite its paragraph numbers, so its writers
+can't renumber it. `freeze` takes the approved version and a revised one, and numbers the new
+paragraphs without disturbing the old numbers: a paragraph between 4.2 and 4.3 becomes 4.2a. It then
+reports each reference whose meaning has changed, such as a "4.2 through 4.3" that now takes in the
+new paragraph.
 
-Build it on Linux with glibc and a C compiler. The program needs the rest of out/ beside it.
+It finds references by their wording, and can miss some. Read [Limits](#limits) before you rely on a
+clean report.
+
+## Building and running it
+You need Stet, a C compiler, and Linux with glibc, whose strverscmp checks the order of the numbers.
+Keep the program together with the rest of out/.
 
     stet release -o out/freeze
+    out/freeze APPROVED REVISED [CITING...] [--document] [--capitals] [--out FILE]
 
-## Using it
+1. Copy the approved file and edit the copy. Reword, move or delete paragraphs, but **leave each one
+   its approved number,** which is how the program knows it. Start each new paragraph with `+`.
+2. Run the command on both files, and on any CITING files, which are plain text that cites the
+   document. Add `--document` if the two versions are whole documents, and not outlines.
+3. Review the references in the report.
+4. Save the result with `--out FILE`, which then prints only the report. FILE can't be one of the
+   inputs. Once it's approved, it's the next revision's APPROVED. Keep its `retired` lines, which
+   are the only record of the numbers that must never be used again.
 
-    freeze APPROVED REVISED [CITING...] [--document] [--capitals] [--out FILE]
+The exit code is 0 if nothing needs review, 1 if something does, and 2 if the command couldn't do
+its job. A refusal names the file and any line at fault, APPROVED's first. It prints nothing on
+standard output, and leaves any `--out` file as it was.
 
-An outline has one paragraph on each line, indented under its parent. To revise one, edit a copy:
-reword, move, indent or delete lines, **leaving each with its approved number,** and start each new
-paragraph with `+`. CITING files are plain text that cites the document.
+### An outline
+An outline has one paragraph on each line, indented under its parent. This is example/approved.txt:
+
+    4 Structure
+      4.1 Materials
+      4.2 Limit loads
+      4.3 Ultimate loads
+      4.4 Finish
+    5 Verification
+      5.1 Test the loads of 4.2 through 4.3.
+
+The revision, example/revised.txt, rewords 4.1, adds a paragraph and deletes 4.4:
+
+    4 Structure
+      4.1 Materials and processes
+      4.2 Limit loads
+      + Fatigue loads
+      4.3 Ultimate loads
+    5 Verification
+      5.1 Test the loads of 4.2 through 4.3.
+
+A work order, example/work-order.txt, cites the outline:
+
+    Buy the alloy per 4.1.
+    Paint it per 4.4.
+
+The command prints the numbered outline and then the report, and exits with 1:
 
     $ out/freeze example/approved.txt example/revised.txt example/work-order.txt
     4 Structure
@@ -40,40 +82,83 @@ paragraph with `+`. CITING files are plain text that cites the document.
 A reference *gained* or *lost* a paragraph that it covers in only one version. It *outlived* a
 number that it spells out, and that's now retired.
 
-`--out FILE` saves the outline, and prints only the report. Once it's approved, that file is the
-next revision's APPROVED. Keep its `retired` lines, which are the only record of those numbers.
+### A whole document
+A whole document has a title page, text under its headings, and appendices. Its headings aren't
+indented, so a new one has a plus sign for each level. This is example/document/approved.txt:
 
-Either outline is refused if a soft line break (a vertical tab or U+2028) or a page break (a form
-feed) comes after a paragraph's first word, and the next word is `+`, a paragraph number or
-`retired`. Use a line end or a space there. Any other such break stays in the words. A revision with
-no paragraphs is refused too, if the approved outline has some. A refusal names the file and any
-line at fault, APPROVED's first. It prints nothing on standard output, and leaves any `--out` file
-as it was.
+    PUMP SPECIFICATION
 
-The exit code is 0 if nothing needs review, 1 if something does, and 2 if the command couldn't do
-its job. NOTES.md says how numbers are chosen, and which wordings count as references.
+    3.0 REQUIREMENTS
+    3.1 Flow
+    The pump shall deliver 40 liters a minute.
+    3.2 Noise
+    The pump shall be quieter than 70 dB.
 
-## Capitals
-With `--capitals`, invented letters are capitals: 4.2A, 4.2B, and 4.2AA between those. Likewise
-4.0A, 3A.0 and A.1A. An inserted appendix is still Aa, since AA reads as the one after Z.
+    4.0 VERIFICATION
+    4.1 Bench test
+    Verify 3.1 through 3.2 with the cases of Appendix A.
 
-With or without the option, 4.2A and 4.2a are the same number. One that's kept or retired stays as
-APPROVED spells it, and a new one starts with its parent's, spelled the same way. The report spells
-each used number as the saved file does. A reference to a used number, or to an item of one, may be
-in any case, as in "4.2Ab" and "4.1B to 4.3". A unit, as in 4.3MHz, is never an item.
+    APPENDIX A Test cases
+    A.1 Cold start
 
-The saved numbers still have to sort by strverscmp, which puts capitals before `_` and small letters:
-- **Nothing fits between 4.2 and 4.2A, between 4.2A and 4.2AA, or before 4.0A, so a paragraph that's
-  inserted or moved there is refused.**
-- With the option, what follows a 4.2a is 4.2aA, and not 4.2B. Without it, what goes between 4.2A
-  and 4.2B is 4.2Aa.
-- A revision that keeps both an approved 4.2a and an approved 4.2B is refused.
+The revision, example/document/revised.txt, adds two paragraphs at level two:
 
-## Whole documents
-With `--document`, APPROVED and REVISED are whole documents. A paragraph starts at each unindented
-line that begins in one of these ways. A page break isn't indentation. Every other line belongs to
-the paragraph above, or to the title page, unless it's `retired` and then a number, or is refused as
-below.
+    PUMP SPECIFICATION
+
+    3.0 REQUIREMENTS
+    3.1 Flow
+    The pump shall deliver 40 liters a minute.
+    ++ Shock
+    The pump shall survive a drop.
+    3.2 Noise
+    The pump shall be quieter than 70 dB.
+
+    4.0 VERIFICATION
+    4.1 Bench test
+    Verify 3.1 through 3.2 with the cases of Appendix A.
+
+    APPENDIX A Test cases
+    A.1 Cold start
+    ++ Hot start
+
+The report gives each reference's line in the revision, and the exit code is again 1:
+
+    $ out/freeze example/document/approved.txt example/document/revised.txt --document
+    PUMP SPECIFICATION
+
+    3.0 REQUIREMENTS
+    3.1 Flow
+    The pump shall deliver 40 liters a minute.
+    3.1a Shock
+    The pump shall survive a drop.
+    3.2 Noise
+    The pump shall be quieter than 70 dB.
+
+    4.0 VERIFICATION
+    4.1 Bench test
+    Verify 3.1 through 3.2 with the cases of Appendix A.
+
+    APPENDIX A Test cases
+    A.1 Cold start
+    A.2 Hot start
+
+    Paragraphs:
+      added 3.1a
+      added A.2
+
+    References: 2 checked, 2 to review
+      example/document/revised.txt:13: 3.1 through 3.2
+        gained 3.1a (added)
+      example/document/revised.txt:13: A
+        gained A.2 (added)
+
+Only the numbers change. The rest comes back byte for byte, except that final blank lines are
+dropped, the last line is ended, and the `retired` lines are gathered at the end.
+
+## Writing a whole document
+A paragraph starts at each unindented line that begins in one of these ways. Every other line is
+text of the paragraph above it or of the title page, unless it's `retired` and then a number. If a
+line of text happens to begin like a heading, indent it.
 
 | The line starts | The paragraph is |
 |-|-|
@@ -84,11 +169,11 @@ below.
 | `Appendix A`, `APPENDIX A` | The approved appendix A |
 | `Appendix +`, `APPENDIX +` | A new appendix |
 
-**A wrapped line that starts with a number, or with "Appendix A", is taken for a paragraph unless
-you indent it. That includes one that starts "28V" or "28v".** It's usually refused, but not if the
-number could be a paragraph's there.
+Appendices are a list of their own, after the sections. A new last one gets the letter after the
+highest ever used, and one that's inserted after A is Aa.
 
-These are refused too, even in a document that the command saved earlier:
+The command refuses the lines below, most of which look like a heading or a `retired` line but
+wouldn't be read as one. It does so even in a document that it saved earlier.
 
 | What's refused | Example | What to do |
 |-|-|-|
@@ -99,34 +184,24 @@ These are refused too, even in a document that the command saved earlier:
 | An indented line whose first word is only plus signs | `++ Shock` | The same |
 | A line that starts with "retired", in any case and with or without a colon, and then a number, which may end at punctuation. Only the forms `retired 3.2` and `retired 3.2.` are accepted. "retired aircraft" and "retired Boeing" are text | `retired 3.2, 3.3`, `retired A.1;`, `Retired 3.2` | Write `retired` and one number on each line, or wrap it elsewhere |
 | Text that a new appendix would turn into a heading, a `retired` line or one of the above | `Appendix Bay drawings`, when Ba is inserted | Wrap it elsewhere |
-| A skipped level | `3.1.1` straight under 3 | |
-| A revision with no paragraph, even if APPROVED has none | | |
+| A skipped level | `3.1.1` straight under 3 | Add the missing heading, or indent it if it's text |
 
-**A heading that's written in any other way, such as `## 4.2` or `APPENDIX II`, is text. It gets no
-number, and deleting it retires nothing.**
+## Numbering with capitals
+With `--capitals`, the invented letters are capitals, as in 4.2A, 4.2B, and 4.2AA between those. An
+inserted appendix is still Aa, since AA reads as the one after Z.
 
-The document comes back byte for byte, with each paragraph's number in place of its plus signs or
-old number. Its `retired` lines and final blank lines are dropped, its last line is ended, and the
-retired numbers follow. Added line ends match its first.
+With or without the option, 4.2A and 4.2a are the same number. One that's kept or retired stays as
+APPROVED spells it, and the report spells it that way too.
 
-3.0 means section 3 in references too, and the report and the `retired` lines say 3. A section's new
-number gets ".0" if the first approved section has it. **"3.0-5" is 3 through 3.5, and not sections
-3 through 5, so a change in section 4 isn't reported for it.**
+## Writing references
+References are checked throughout the revision and the CITING files. A number with a dot, such as
+4.2, is a reference unless it's a measurement or the number of a table or a figure. One with no dot
+needs a word before it, as in "section 4". A reference covers its subparagraphs, so 4.2 covers
+4.2.1, but not 4.2a. In a whole document, 3.0 means section 3, and "A.1", "Appendix A" and
+"appendices A through C" are references if there is or was an appendix A.
 
-Appendices are a list of their own. A new last one gets the letter after the highest ever used, and
-one that's inserted after A is Aa. One that needs a letter before A or after Z is refused, and so is
-a section after an appendix. Where A is used, "A.1", "Appendix A" and "appendices A through C" are
-references, in citing files too. **A letter by itself needs the word "Appendix", or has to follow
-another appendix's number, so write "4.2 through Appendix C" and not "4.2 through C".**
-
-References are checked on the title page and throughout each paragraph, and are reported by their
-line in REVISED. A range may wrap, but never into the next paragraph.
-
-## How ranges may be worded
 A range is written with through, thru, to, a dash, or between … and. It may have any of these
-additions, alone or together, and still counts as one reference, printed as `4.2 through 4.4`. That
-holds inside parentheses too, as in `(**Section 4.2** to **Section 4.4**)`. A run of items, such as
-`4.2(1)-(3)`, is no range, and is described below.
+additions, alone or together, and is still one reference, printed as `4.2 through 4.4`.
 
 | Addition | Example |
 |-|-|
@@ -136,32 +211,76 @@ holds inside parentheses too, as in `(**Section 4.2** to **Section 4.4**)`. A ru
 | "and including" after through, thru or to, and "up" before to | `4.2 up to and including 4.4` |
 | After through, thru or to, one word as a label on a last number that has a dot, but not Table or Figure | `Req. 4.2 to Req. 4.4`, `SRD-4.2 thru SRD-4.4` |
 
-**A range in any other wording, such as "4.2a through c", is checked only as the single numbers
-that it spells out, so a change inside it isn't reported.**
+A reference to an item of a paragraph is checked and printed as one to that paragraph. So "4.2(1)"
+and "4.2(1)-(3)" mean 4.2. So does "4.2b", unless that number is *used*, which means that either
+version has it or it's retired.
 
-Any word may be a label. **So "Use 4.2 to verify 4.4" is taken for a range, and a move within it,
-such as from 4.2.1 to 4.3.1, isn't reported.**
+NOTES.md has the finer rules for choosing numbers and for reading references.
 
-A dash that starts a line, indented or not, is always a bullet. **So a range that wraps before its
-dash is two single numbers.**
+## Limits
+### Changes that can pass
+In each of these cases the command can exit with 0, though something needed review.
 
-## Items of a paragraph
-A reference to an item is checked and printed as one to its paragraph. A number is *used* if either
-version has it, or it's retired. One that isn't used, but is without its last letter, is an item: so
-4.2b is 4.2, and 4.2ab is 4.2a. **Once 4.2b is used, it always means that paragraph.**
+**The result may not be what you meant.**
+- A revision that's cut short retires the rest of the paragraphs. The report lists them as deleted,
+  but the exit code is 0 unless one is cited. An APPROVED that has lost its `retired` lines gives
+  those numbers out again.
+- In a whole document, a wrapped line such as "3.5 times the limit load" is taken for a paragraph
+  unless you indent it, and **its value is rewritten if it moves.** Such a line is usually refused,
+  but not if the number could be a paragraph's there. The same goes for one that starts with "28V",
+  "3D" or "Appendix A". In a revision, "+ 0.5 mm" or a `+` bullet becomes a new section.
+- A heading that's written in any other way than those above, such as `## 4.2` or `APPENDIX II`, is
+  text. It gets no number, and deleting it retires nothing.
+- Output that's saved with `>` includes the report, so use `--out`. With `--document`, such a file
+  is accepted as the next APPROVED, and the report becomes part of its last paragraph.
+- Moving a large paragraph may renumber its smaller siblings instead, since the command retires as
+  few numbers as it can. If 4.1 and its three subparagraphs move below 4.4, they keep their numbers,
+  and 4.2 to 4.4 become 4.0a to 4.0c.
+- A revision that was renumbered by mistake is only noticed if a paragraph's very same words turn up
+  under another number, and no other approved paragraph has them.
 
-That goes for both ends of a range, so "4.2b through 4.2c" is just 4.2, and "4.2b through 4.2.3" is
-4.2 through 4.2.3. But an item that's written last, and is the higher end, stays as it's written if
-it would fall below the lower, as in "4.2a through 4.2d" where 4.2a is used.
+**A reference may be misread, or not read at all.**
+- "Section 4 is verified through 4.1" is taken for a range, and so hides the deletion of 4.3. So are
+  "Use section 4 to verify 4.1" and "Apply 4.2.1 to 4.2". For the same reason, "Use 4.2 to verify
+  4.4" hides a move from 4.2.1 to 4.3.1.
+- "Sec 4", "Section No. 4" and "App. A" aren't counted. Nor are "Sect. 4", `Section **4**`,
+  `Appendix "B"`, "4.3b2", "SRD_100_4.3", or a 4.3 in the column after "Shaker table".
+- A range in any other wording than those above, such as "4.2a through c", is checked only as the
+  single numbers that it spells out, so a change inside it isn't reported. Write "4.2 through
+  Appendix C", and not "4.2 through C".
+- A dash that starts a line is always a bullet, so a range that wraps before its dash is two single
+  numbers.
+- In a whole document, "3.0-5" is 3 through 3.5, so a change in section 4 isn't reported for it.
+- Once 4.2a or 4.2A is used, "4.2a" always means that paragraph, and no longer item a of 4.2.
+  Deleting 4.2 then reports nothing for it.
 
-"4.2(1)-(3)" and "4.2(1) through (7)" are each one reference to 4.2. That's wherever parentheses are
-joined to the first number, and the other end is a number with no dot, alone in parentheses.
-"4.2(1) to 4.4(3)" is a range.
+### False alarms
+- "Tables 4.2 through 4.4", "Figures 4.3 and 4.4" and "Fig 4.3" are taken for paragraphs. So is a
+  "Table 4.2" that wraps after "Table", or is written `Table **4.2**`.
+- "Appendix B, As-Built Drawings" is taken to cite appendix A too, and "Appendix A - By Part Number"
+  is A through B.
+- Another document's own 4.2 is taken for this one's, and so is a value with no common unit.
+- A bullet doesn't end a title, so "- Meet 4.2" and then "- Route the wires through 4.4" is a range.
+
+### Revisions that are refused
+- strverscmp sorts capitals before `_` and small letters, so **nothing fits between 4.2 and 4.2A,**
+  between 4.2A and 4.2AA, or before 4.0A. Such a gap stays closed when a number is retired, so
+  nothing can go between 4.1 and 4.2A once 4.2 is deleted, though 4.1A would sort there. Without
+  `--capitals`, nothing fits between 4.2 and 4.2B either, if 4.2A was never used.
+- A revision can't keep both an approved 4.2a and an approved 4.2B, which strverscmp sorts the other
+  way.
+- Nothing can go before a number that ends in a plain 0. No appendix can go before A, no last one
+  after Z, and no section after an appendix. So swapping appendices A and B is refused if A has more
+  paragraphs.
+- A revision with no paragraphs is refused, unless it and APPROVED are both outlines with none.
+- A soft line break or a page break can't come inside a line just before what would start a
+  paragraph or a `retired` line. Use a line end or a space there.
 
 ## What's proved
-The proofs start once the lines of both versions have been read, and end before the numbered
-paragraphs and the findings are turned into text. **So they don't show that every heading or
-reference is recognized.** A revised paragraph is known by the approved number that's left on it.
+The compiler proves these rules for every input. The proofs start once the lines of both versions
+have been read, and end before the numbered paragraphs and the findings are turned into text. **So
+they don't show that every heading or reference is recognized.** A revised paragraph is known by the
+approved number that's left on it.
 
 - **A paragraph that hasn't moved keeps its number.** It's sure to if neither it nor any paragraph
   that it's under has changed parent, or changed order with a sibling. Becoming an appendix, or
@@ -185,11 +304,11 @@ reference is recognized.** A revised paragraph is known by the approved number t
 - The numbering may refuse a revision only for these causes. Reading the files, and the checks in
   the next section, can refuse it for others.
   - It has a number that no approved paragraph has, or adds a `retired` line.
-  - It puts a sibling before a number that ends in a plain 0, such as 4.1.0, or an appendix before A.
+  - It puts a sibling before a number that ends in a plain 0, such as 4.1.0, or an appendix before
+    A.
   - Its last appendix is new or has moved. It's only tested that this is accepted until Z is used.
   - A new or moved paragraph comes before a sibling whose number has capitals. It's only tested that
-    this is accepted outside the gaps listed under Capitals, here and in NOTES.md. A gap stays closed
-    when a number is retired, so nothing can go between 4.1 and 4.2A once 4.2 is deleted.
+    this is accepted outside the gaps that are listed under Limits.
 
 ## What's checked on every run
 - glibc's strverscmp confirms the order, or the run is refused. It's proved that nothing is printed
@@ -199,34 +318,25 @@ reference is recognized.** A revised paragraph is known by the approved number t
 - APPROVED is refused unless its numbers rise, match its nesting and aren't retired.
 
 ## What's only tested
-- **Reading and writing outlines,** including how indentation gives each paragraph its parent, and
-  the `retired` lines that carry old numbers from one revision to the next. Generated outlines have
-  to read back as they were written, whatever their line ends and page breaks. One that hides a
-  paragraph after a soft break has to be refused.
-- **Reading and writing whole documents:** which lines start paragraphs, that the rest comes back
-  byte for byte, and that a saved document comes back unchanged, even with mixed line ends.
-  Drawn lines that look like headings or `retired` lines have to be refused as listed above, or else
-  be saved as they are.
-- **That `--out` never replaces an input,** and saves all of the outline or none of it.
-- **Which of the siblings that crossed count as moved.** That the choice retires the fewest numbers,
-  and the rule for ties, are compared with a search of every choice, on up to ten paragraphs.
-- **Which number is invented,** such as 4.2a and not 4.2b, and the warning about renumbering.
-- **The case of invented letters, and that whatever is saved can be the next APPROVED.** The
-  generated runs below turn `--capitals` on and off, and their revisions respell the numbers.
-- **Finding references in text, and the paragraph that an item belongs to.** Ranges are drawn with
-  any mix of additions, and each has to be read as its plain wording is, and be found under a
-  heading, in parentheses or beside another range. Its ends have to be read the same in any case, if
-  they're used numbers or items. A drawn bulleted list has to have just the references that its
-  lines have, and a drawn run of numbered items has to be read as its paragraph is. A drawn phrase
-  about an appendix has to be read as the same phrase about a section is.
-- **That every reference that's found is checked and printed, and the exit code.** Generated runs of
-  revisions go through the command, and a slow model predicts the whole report. Their paragraphs
-  cite each other, and a citing file has every range over up to 20 numbers, including retired ones
-  and some that were never used, such as lettered items. Another is in capitals, but cites only
-  used numbers and their items. Drawn words have to get the same findings in a paragraph as in a
-  citing file. The same runs are made of whole documents with appendices, where the model also
-  predicts every saved byte but the new numbers.
-- **Speed.** A script revises 100,000 paragraphs with as many ranges, as an outline and as a whole
-  document, and each takes about a second. Each reference also takes time for every changed
-  paragraph that it covers, so 20,000 references to a section in which 20,000 paragraphs moved take
-  a few seconds.
+- **Reading and writing outlines is only tested.** That includes how indentation gives each
+  paragraph its parent, and the `retired` lines that carry old numbers from one revision to the
+  next. Generated outlines have to read back as they were written.
+- **So is reading and writing whole documents.** Generated documents have to come back byte for
+  byte, and lines that look like headings have to be refused as listed above, or saved as they are.
+- **So is finding references, and the paragraph that an item belongs to.** Generated ranges with any
+  mix of additions have to be read as their plain wording is, and plain ranges are compared with a
+  separate reading. Other tests generate bulleted lists, items, capitals and appendices.
+- **So is the choice of which siblings moved,** which is compared with a search of every choice on
+  up to ten paragraphs.
+- Generated runs of revisions go through the whole command, as outlines and as whole documents, with
+  and without `--capitals`. A slow model predicts the report, the exit code and every saved byte but
+  the new numbers. That tests that **every reference that's found is checked and printed,** that
+  invented letters have the right case, and that whatever is saved can be the next APPROVED.
+- Tests of single cases cover which number is invented, such as 4.2a and not 4.2b, the warning about
+  renumbering, and that `--out` never replaces an input. Simulated failures test that it saves all
+  of the result or none of it.
+- A script revises 100,000 paragraphs with as many ranges, which takes about a second. Each
+  reference also takes time for every changed paragraph that it covers, so 20,000 references to a
+  section in which 20,000 paragraphs moved take a few seconds.
+
+To check a change, run `stet prove --thorough`, and then `stet test --thorough --scripts`.
